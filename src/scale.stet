@@ -1,0 +1,50 @@
+// The marks on one of a camera's scales: every multiple of `step` from `low` to `high`.
+pub type Scale<T: Decimal> { pub readonly low: T, pub readonly high: T, pub readonly step: T }
+  claim @step.units > 0 and @low.units <= @high.units
+  claim @low.units % @step.units == 0 and @high.units % @step.units == 0
+
+// Returns the marks within a movement's limits, or none if there are none. A limit needn't be on a
+// mark.
+pub fn Scale.between<T: Decimal>(low: T, high: T, step: T) -> Scale<T>? {
+  require step.units > 0
+
+  claim every value: T {
+    is_mark = low <= value <= high and value.units % step.units == 0
+    is_mark == (result is some(scale) and scale.has(value))
+  }
+
+  first = low.units.ceil_div(step.units)
+  last = high.units.floor_div(step.units)
+  if first > last { return none }
+  Scale { low: T.units(first * step.units), high: T.units(last * step.units), step }
+}
+
+pub fn Scale.has<T: Decimal>(self, value: T) -> Bool {
+  @low <= value <= @high and value.units % @step.units == 0
+}
+
+pub fn Scale.is_one_mark<T: Decimal>(self) -> Bool { @low == @high }
+
+// Returns the marks from `low` to `high`, which are marks of this scale.
+pub fn Scale.part<T: Decimal>(self, low: T, high: T) -> Scale<T> {
+  require @has(low), @has(high), low <= high
+
+  Scale { low, high, step: @step }
+}
+
+pub fn Scale.halves<T: Decimal>(self) -> (Scale<T>, Scale<T>) {
+  require not @is_one_mark()
+
+  // No mark is lost, and none is made up.
+  claim every value: T { @has(value) == (result.0.has(value) or result.1.has(value)) }
+
+  steps = (@high.units - @low.units) / @step.units
+  middle = @low.units + steps / 2 * @step.units
+  (@part(@low, T.units(middle)), @part(T.units(middle + @step.units), @high))
+}
+
+pub fn Scale.nearest_zero<T: Decimal>(self) -> T {
+  claim @has(result)
+
+  T.units(0).clamp(@low, @high)
+}
