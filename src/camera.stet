@@ -1,0 +1,34 @@
+// The camera, and one way to set it.
+//
+// The center of the lens stays put, and is the origin: x is to the right, y is up and z is ahead,
+// square to the film. The lens turns about its center, and focusing moves the film.
+import ./apertures { Stop }
+import ./scale { Scale }
+import ./units { Angle, Length }
+
+// `rise` and `shift` say how far the lens is above, and to the right of, the film's center. They're
+// part of the composition, so they're given and not solved for.
+pub data Film { width: Length, height: Length, rise: Length = 0, shift: Length = 0 }
+
+pub data Camera {
+  focal_length: Length,
+  stops: List<Stop>,
+  film: Film,
+  tilt: Scale<Angle>,
+  swing: Scale<Angle>,
+  focus: Scale<Length>,
+}
+
+pub data Setting {
+  stop: Stop,
+  tilt: Angle,    // Positive points the lens down.
+  swing: Angle,   // Positive points the lens to the right.
+  focus: Length,  // from the lens to the film
+}
+
+pub fn Camera.allows(self, setting: Setting) -> Bool {
+  @stops.has(setting.stop)
+    and @tilt.has(setting.tilt)
+    and @swing.has(setting.swing)
+    and @focus.has(setting.focus)
+}
