@@ -1,8 +1,10 @@
 // Cameras and points that several modules' tests share.
-import vectors { vec3 }
+import random
+import vectors { Vec3, vec3 }
 import ./apertures { Circle, FNumber, Stop }
 import ./camera { Camera, Film, Setting }
-import ./optics { Sight }
+import ./coverage
+import ./optics { Lens, Sight }
 import ./scale { Scale }
 import ./units { Angle, Length }
 
@@ -32,4 +34,64 @@ pub fn setting(f_number: FNumber, tilt: Angle, swing: Angle, focus: Length) -> S
 
 pub fn sight(right: F64, up: F64, ahead: F64) -> Sight {
   Sight.of(vec3(right, up, ahead)) else panic("a test's point is ahead of the lens")
+}
+
+// A camera with few enough marks to try them all. Its circle is often what stops the lens turning.
+pub fn coarse_camera(edit rng: random.Rng) -> Camera {
+  circles = [
+    Circle { diameter: whole(rng.between(130, 220)), from: none },
+    Circle { diameter: whole(rng.between(150, 260)), from: 22 },
+  ]
+
+  Camera {
+    focal_length: 150,
+    stops: apertures.stops([8, 22, 45, 128], circles),
+    film: Film { width: 120, height: 96, rise: whole(rng.between(-15, 15)) },
+    tilt: marks<Angle>(whole(-rng.between(0, 5)), whole(rng.between(0, 10)), 2),
+    swing: marks<Angle>(whole(-rng.between(0, 5)), whole(rng.between(0, 5)), 2),
+    focus: marks<Length>(146, whole(rng.between(150, 175)), 1),
+  }
+}
+
+// Returns up to six points near a random plane. `view` is how far off the axis they may be.
+pub fn positions(edit rng: random.Rng, view: F64 = 0.3) -> List<Vec3<F64>> {
+  (lean_right, lean_up) = (rng.normal() / 4000.0, rng.normal() / 2000.0)
+  (middle, depth) = (rng.float() / 1000.0, rng.float().powi(3) / 2000.0)
+  List.filled_by(rng.between(1, 6), _ => {
+    ray = vec3(view * (2.0 * rng.float() - 1.0), view * (2.0 * rng.float() - 1.0), 1.0)
+    nearness = middle + lean_right * ray.x + lean_up * ray.y + depth * rng.normal()
+    ray.scale(1.0 / max(nearness, 1e-7))
+  })
+}
+
+pub fn sights(edit rng: random.Rng) -> List<Sight> {
+  positions(edit rng).map(position => sight(position.x, position.y, position.z))
+}
+
+fn every_mark<T: Decimal>(scale: Scale<T>) -> List<T> {
+  var all = List<T>()
+  for units in scale.low.units..=scale.high.units by scale.step.units { all.push(T.units(units)) }
+  all
+}
+
+pub data Trial { setting: Setting, microns: F64 }
+
+// The slow model of the search: every setting that covers the film, with its largest blur.
+pub fn try_every_setting(camera: Camera, points: [Sight]) -> List<Trial> {
+  var trials = List<Trial>()
+  for stop in camera.stops {
+    for tilt in every_mark(camera.tilt) {
+      for swing in every_mark(camera.swing) {
+        for focus in every_mark(camera.focus) {
+          tried = Setting { stop, tilt, swing, focus }
+          if not coverage.covers(camera, tried) { continue }
+          lens = Lens.at(camera, tried)
+          largest = points.map(point => lens.blur(point)).max() else 0.0
+          trials.push(Trial { setting: tried, microns: (largest * 1000.0).ceil() })
+        }
+      }
+    }
+  }
+
+  trials
 }

@@ -73,6 +73,8 @@ pub fn Lens.blur(self, sight: Sight) -> F64 {
 // Blur is judged and printed in whole microns. Rounding up never makes a soft point look sharp.
 pub fn microns(blur: F64) -> F64 { (blur * 1000.0).ceil() }
 
+pub fn is_sharp(microns: F64, limit: Length) -> Bool { microns <= F64(limit.units) / 1000.0 }
+
 // Returns where the point falls in the upright picture, from its center. Tilt and swing don't move
 // it, since the ray through the lens's center isn't bent.
 pub fn place_in_picture(film: Film, focus: Length, sight: Sight) -> Vec2<F64> {
