@@ -1,0 +1,58 @@
+// Leaves out a tilt or a swing that the scene doesn't call for.
+//
+// Turning the lens also moves the focus a little, so the very least blur often comes from a swing
+// that does nothing but land the image between two focus marks. That's poor advice for a flat
+// scene.
+import ./camera { Camera, Setting }
+import ./coverage
+import ./optics { Sight }
+import ./scale { Scale }
+import ./search
+import ./units { Angle, Length }
+
+// A scale that can't be set to zero is left as it is.
+fn locked(scale: Scale<Angle>) -> Scale<Angle> {
+  if scale.has(0) { scale.part(0, 0) } else { scale }
+}
+
+// Returns the blur, in microns, that comes from missing the focus by half a mark.
+fn rounding_blur(camera: Camera, setting: Setting) -> F64 {
+  F64(camera.focus.step) / 2.0 / F64(setting.stop.f_number) * 1000.0
+}
+
+// Fewer movements come first, and then smaller ones.
+fn effort(setting: Setting) -> (Int, Angle) {
+  (
+    [setting.tilt, setting.swing].count(angle => angle != 0),
+    setting.tilt.abs() + setting.swing.abs(),
+  )
+}
+
+// Returns the search's best setting, or one at the same stop with fewer movements. That one has to
+// keep sharp points sharp, and add no more blur than rounding the focus might.
+pub fn simplest_setting(camera: Camera, sights: [Sight], limit: Length) -> Setting? {
+  require not sights.is_empty()
+
+  claim if result is some(setting) { camera.allows(setting) and coverage.covers(camera, setting) }
+
+  best = try search.best_setting(camera, sights, limit)
+  least_blur = search.largest_blur(camera, best, sights)
+
+  var chosen = best
+  for (locks_tilt, locks_swing) in [(true, true), (false, true), (true, false)] {
+    simpler_camera = Camera {
+      ..camera,
+      stops: [best.stop],
+      tilt: if locks_tilt { locked(camera.tilt) } else { camera.tilt },
+      swing: if locks_swing { locked(camera.swing) } else { camera.swing },
+    }
+
+    simpler = search.best_setting(simpler_camera, sights, limit) else continue
+    blur = search.largest_blur(camera, simpler, sights)
+    is_as_good = blur <= least_blur + rounding_blur(camera, best)
+      and optics.is_sharp(blur, limit) == optics.is_sharp(least_blur, limit)
+    if is_as_good and effort(simpler) < effort(chosen) { chosen = simpler }
+  }
+
+  chosen
+}

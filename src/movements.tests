@@ -1,0 +1,52 @@
+import random
+import ./fixtures { coarse_camera, field_camera, marks, setting, sight, try_every_setting }
+
+test "one point straight ahead needs no movements, though one would shave its blur" {
+  point = [sight(0.0, 0.0, 2850.0)]
+  expect search.best_setting(field_camera(), point, 0.1)?.tilt != 0
+  expect simplest_setting(field_camera(), point, 0.1) == setting(5.6, 0, 0, 158.5)
+}
+
+test "a near and a far point on the center line need no swing" {
+  points = [sight(0.0, -1721.0, 6000.0), sight(0.0, -1721.0, 60_000.0)]
+  expect simplest_setting(field_camera(), points, 0.1) == setting(5.6, 5, 0, 150.5)
+}
+
+test "a wall on the left needs a swing to the left, and no tilt" {
+  points = [sight(-1721.0, 0.0, 6000.0), sight(-1721.0, 0.0, 60_000.0)]
+  expect simplest_setting(field_camera(), points, 0.1) == setting(5.6, 0, -5, 150.5)
+}
+
+test "a small tilt is kept if it cuts the blur, even when it gains no stop" {
+  camera = Camera { ..field_camera(), focus: marks<Length>(80, 320, 0.1) }
+  points = [sight(0.0, -8600.0, 30_000.0), sight(0.0, -8600.0, 1e6)]
+  expect optics.is_sharp(search.largest_blur(camera, setting(5.6, 0, 0, 150.4), points), 0.1)
+  expect simplest_setting(camera, points, 0.1) == setting(5.6, 1, 0, 150)
+}
+
+test "a tilt that's fixed away from zero stays there" {
+  camera = Camera { ..field_camera(), tilt: marks<Angle>(3, 3, 1) }
+  expect simplest_setting(camera, [sight(0.0, 0.0, 3000.0)], 0.1) == setting(5.6, 3, 0, 158)
+}
+
+test "simplifying never costs a stop or a sharp point, and costs little blur" (seed: Int) {
+  var rng = random.new(seed)
+  camera = coarse_camera(edit rng)
+  points = fixtures.sights(edit rng)
+  trials = try_every_setting(camera, points)
+  found = simplest_setting(camera, points, 0.1)
+  expect (found is none) == trials.is_empty()
+
+  chosen = found else return
+  own = trials.first_where(trial => trial.setting == chosen) else panic("it isn't allowed")
+  rounding = 500.0 / F64(chosen.stop.f_number)  // The focus marks are 1 mm apart.
+  for trial in trials {
+    if trial.microns <= 100.0 {
+      expect own.microns <= 100.0 and chosen.stop.f_number <= trial.setting.stop.f_number
+    }
+
+    if own.microns > 100.0 or trial.setting.stop == chosen.stop {
+      expect own.microns <= trial.microns + rounding
+    }
+  }
+}
