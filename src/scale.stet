@@ -48,3 +48,31 @@ pub fn Scale.nearest_zero<T: Decimal>(self) -> T {
 
   T.units(0).clamp(@low, @high)
 }
+
+// Returns the marks that are neither too low nor too high, if there are any. Every mark below one
+// that's too low has to be too low as well, and likewise above.
+pub fn Scale.narrowed<T: Decimal>(
+  self,
+  is_too_low: fn(T) -> Bool,
+  is_too_high: fn(T) -> Bool,
+) -> Scale<T>? {
+  claim if result is some(part) {
+    every value: T {
+      if part.has(value) { @has(value) }
+    }
+  }
+
+  var first = self, last = self
+  while not first.is_one_mark() {
+    (lower, upper) = first.halves()
+    first = if is_too_low(lower.high) { upper } else { lower }
+  }
+
+  while not last.is_one_mark() {
+    (lower, upper) = last.halves()
+    last = if is_too_high(upper.low) { lower } else { upper }
+  }
+
+  if first.low > last.low or is_too_low(first.low) or is_too_high(last.low) { return none }
+  @part(first.low, last.low)
+}

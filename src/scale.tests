@@ -26,3 +26,9 @@ test "the mark nearest zero" {
   expect degrees(2, 3, 1).nearest_zero() == 2
   expect degrees(-5, -3, 1).nearest_zero() == -3
 }
+
+test "narrowing keeps the marks that are neither too low nor too high" {
+  (low, high) = (Angle.units(each(-4..5) * 700_000), Angle.units(each(-4..5) * 700_000))
+  expect degrees(-2, 2, 1).narrowed(mark => mark < low, mark => mark > high)
+    == Scale.between<Angle>(max(low, -2), min(high, 2), 1)
+}

@@ -1,0 +1,81 @@
+import random
+import ./fixtures { coarse_camera, field_camera, marks, setting, sight, try_every_setting }
+import ./units { Angle }
+
+fn rigid_camera() -> Camera {
+  Camera { ..field_camera(), tilt: marks<Angle>(0, 0, 1), swing: marks<Angle>(0, 0, 1) }
+}
+
+test "a point that's out of frame has no say" {
+  points = [sight(0.0, 0.0, 2850.0), sight(900.0, 0.0, each(10.0, 500.0))]
+  expect frame(field_camera(), points, 0.1).setting == setting(5.6, 0, 0, 158.5)
+}
+
+test "a foreground that only the tilt brings into frame counts" {
+  // It leaves the frame beyond 161 mm. Its image is at 165 mm, or 157 mm with the floor's tilt.
+  near = sight(0.0, -500.0, 1680.0)
+  expect not is_seen_when_focused(field_camera(circle: 400), near)
+
+  points = [near, sight(0.0, -500.0, 50_000.0)]
+  chosen = frame(field_camera(circle: 400), points, 0.1).setting
+  expect optics.is_in_frame(field_camera().film, chosen.focus, near)
+  expect search.largest_blur(field_camera(), chosen, points) <= 100.0
+}
+
+test "it stops down further to keep a point on the edge in frame" {
+  // The far point leaves the frame beyond 151.5 mm, and the two are best focused at 152 mm.
+  points = [sight(0.0, 0.0, 6000.0), sight(0.0, 316_000.0, 1e6)]
+  expect frame(rigid_camera(), points, 0.1).setting == setting(32, 0, 0, 151.5)
+}
+
+test "a far point is lost if focusing on the rest takes it out of frame" {
+  points = [sight(0.0, 0.0, 600.0), sight(0.0, 316_000.0, 1e6)]
+  expect frame(rigid_camera(), points, 0.1).setting == setting(5.6, 0, 0, 200)
+}
+
+test "a point that's in frame only when it's ignored is held in frame" {
+  // The near point leaves the frame beyond 160 mm, and the two are best focused at 171 mm.
+  points = [sight(0.0, 179.9, 600.0), sight(0.0, 0.0, 1e6)]
+  expect frame(rigid_camera(), points, 0.1).setting == setting(64, 0, 0, 160)
+}
+
+test "it says why there's no setting" {
+  expect frame(field_camera(), [], 0.1) fails :nothing_in_frame
+  expect frame(field_camera(), [sight(900.0, 0.0, 1000.0)], 0.1) fails :nothing_in_frame
+  expect frame(field_camera(circle: 60), [sight(0.0, 0.0, 1000.0)], 0.1) fails :film_not_covered
+}
+
+test "holding keeps just the marks that have the points in frame" (seed: Int) {
+  var rng = random.new(seed)
+  film = Film { width: 120, height: 96, rise: each(0, 70), shift: each(0, -70) }
+  camera = Camera { ..field_camera(), film }
+  point = sight(rng.normal() * 300.0, each(0.0, rng.normal() * 300.0), 1000.0)
+  held = holding(camera, [point])
+  for millimeters in 80..=320 {
+    focus: Length = fixtures.whole(millimeters)
+    expect (held is some(part) and part.focus.has(focus)) == optics.is_in_frame(film, focus, point)
+  }
+}
+
+test "every point is in frame and sharp if any setting allows, and at the widest stop" (seed: Int) {
+  var rng = random.new(seed)
+  camera = coarse_camera(edit rng)
+  points = fixtures.positions(edit rng, view: 0.34).map(at => sight(at.x, at.y, at.z))
+  flawless = try_every_setting(camera, points).filter(trial => {
+    trial.microns <= 150.0
+      and points.all(point => optics.is_in_frame(camera.film, trial.setting.focus, point))
+  })
+
+  widest = flawless.map(trial => trial.setting.stop.f_number).min() else return
+  chosen = frame(camera, points, 0.15).setting
+  expect chosen.stop.f_number == widest and flawless.any(trial => trial.setting == chosen)
+}
+
+test "the setting is the one for just the points that it has in frame" (seed: Int) {
+  var rng = random.new(seed)
+  camera = coarse_camera(edit rng)
+  points = fixtures.positions(edit rng, view: 0.4).map(at => sight(at.x, at.y, at.z))
+  framed = frame(camera, points, 0.1) catch _ { return }
+  seen = points.filter(point => optics.is_in_frame(camera.film, framed.setting.focus, point))
+  expect movements.simplest_setting(framed.camera, seen, 0.1) == framed.setting
+}
