@@ -1,0 +1,40 @@
+// Solves a scene, and judges each of its points at the setting that's offered.
+import ./camera { Setting }
+import ./coverage
+import ./framing
+import ./optics { Lens }
+import ./scene { Point, Scene }
+
+// A point in the frame has its blur, in whole microns.
+pub type Verdict = sharp(F64) | soft(F64) | out_of_frame
+
+pub data Reading { point: Point, verdict: Verdict }
+
+pub data Solution { setting: Setting, readings: List<Reading> }
+
+fn judge(scene: Scene, setting: Setting, point: Point) -> Verdict {
+  sight = scene.sight(point) else return :out_of_frame
+  if not optics.is_in_frame(scene.camera.film, setting.focus, sight) { return :out_of_frame }
+
+  microns = optics.microns(Lens.at(scene.camera, setting).blur(sight))
+  if optics.is_sharp(microns, scene.limit) { :sharp(microns) } else { :soft(microns) }
+}
+
+pub fn solve(scene: Scene) -> Solution {
+  claim if succeeds { scene.camera.allows(result.setting) }
+  claim if succeeds { coverage.covers(scene.camera, result.setting) }
+
+  // Every point is listed once, in order, and is judged at the setting that's offered.
+  claim if succeeds { result.readings.size == scene.points.size }
+  claim if succeeds {
+    every index, reading in result.readings {
+      reading.point == scene.points[index]
+        and identical(reading.verdict, judge(scene, result.setting, reading.point))
+    }
+  }
+
+  sights = scene.points.filter_map(point => scene.sight(point))
+  setting = framing.frame(scene.camera, sights, scene.limit).setting
+  readings = scene.points.map(point => Reading { point, verdict: judge(scene, setting, point) })
+  Solution { setting, readings }
+}

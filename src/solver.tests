@@ -1,0 +1,55 @@
+import ./camera { Camera }
+import ./fixtures { field_camera, marks, setting }
+import ./units { Angle, Length }
+
+fn point(name: Str, right: Length, up: Length, ahead: Length) -> Point {
+  Point { name, right, up, ahead }
+}
+
+fn scene_of(points: List<Point>) -> Scene {
+  Scene { camera: field_camera(), pitch: 0, limit: 0.1, points }
+}
+
+fn verdicts(scene: Scene) -> List<Verdict> { solve(scene).readings.map(reading => reading.verdict) }
+
+test "each point is sharp, soft or out of frame" {
+  scene = scene_of([
+    point("near", 0, 0, 1500),
+    point("middle", 0, 0, 3000),
+    point("far", 0, 0, 1_000_000),
+    point("aside", 3000, 0, 3000),
+    point("behind", 0, 0, -3000),
+    point("at the lens", 0, 0, 0),
+  ])
+
+  expect verdicts(scene)
+    is [:soft(_), :sharp(_), :soft(_), :out_of_frame, :out_of_frame, :out_of_frame]
+}
+
+test "a blur that's exactly at the limit is sharp" {
+  scene = scene_of([point("sky", 0, 0, 1_000_000_000)])
+  wide_open = setting(5.6, 0, 0, 150)  // The Airy disk is 7.5 microns.
+  expect judge(Scene { ..scene, limit: 0.008 }, wide_open, scene.points[0]) == :sharp(8.0)
+  expect judge(Scene { ..scene, limit: 0.0079 }, wide_open, scene.points[0]) == :soft(8.0)
+}
+
+test "a point that the marks can't reach is soft, though an exact focus would make it sharp" {
+  camera = Camera { ..field_camera(), tilt: marks<Angle>(0, 0, 1), swing: marks<Angle>(0, 0, 1) }
+  scene = Scene { ..scene_of([point("bust", 0, 0, 1650)]), limit: 0.05 }  // Its image is at 165 mm.
+  expect verdicts(Scene { ..scene, camera }) is [:sharp(_)]
+  expect verdicts(Scene { ..scene, camera: Camera { ..camera, focus: marks<Length>(80, 320, 10) } })
+    is [:soft(_)]
+}
+
+test "a point that's nearer than the focal length is soft" {
+  expect verdicts(scene_of([point("fly", 0, 0, 100)])) is [:soft(_)]
+}
+
+test "a camera that points down sees a table that a level one doesn't" {
+  table_top = scene_of([point("cup", 0, -600, 500), point("jug", 0, -600, 750)])
+  expect solve(table_top) fails :nothing_in_frame
+
+  // The table is 600 / cos 45° = 849 mm below the lens along the film, so sin t = 150 / 849.
+  chosen = solve(Scene { ..table_top, pitch: 45 }).setting
+  expect (chosen.tilt, chosen.swing) == (10, 0)
+}
