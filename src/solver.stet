@@ -1,6 +1,7 @@
 // Solves a scene, and judges each of its points at the setting that's offered.
 import ./camera { Setting }
 import ./coverage
+import ./deciding
 import ./framing
 import ./optics { Lens }
 import ./scene { Point, Scene }
@@ -8,7 +9,7 @@ import ./scene { Point, Scene }
 // A point in the frame has its blur, in whole microns.
 pub type Verdict = sharp(F64) | soft(F64) | out_of_frame
 
-pub data Reading { point: Point, verdict: Verdict }
+pub data Reading { point: Point, verdict: Verdict, is_deciding: Bool }
 
 pub data Solution { setting: Setting, readings: List<Reading> }
 
@@ -34,7 +35,16 @@ pub fn solve(scene: Scene) -> Solution {
   }
 
   sights = scene.points.filter_map(point => scene.sight(point))
-  setting = framing.frame(scene.camera, sights, scene.limit).setting
-  readings = scene.points.map(point => Reading { point, verdict: judge(scene, setting, point) })
+  framed = framing.frame(scene.camera, sights, scene.limit)
+  setting = framed.setting
+
+  seen = sights.filter(sight => optics.is_in_frame(scene.camera.film, setting.focus, sight))
+  deciders = deciding.deciding_points(framed.camera, seen, scene.limit, setting)
+  readings = scene.points.map(point => Reading {
+    point,
+    verdict: judge(scene, setting, point),
+    is_deciding: scene.sight(point) is some(sight) and deciders.has(sight),
+  })
+
   Solution { setting, readings }
 }

@@ -24,6 +24,10 @@ test "each point is sharp, soft or out of frame" {
 
   expect verdicts(scene)
     is [:soft(_), :sharp(_), :soft(_), :out_of_frame, :out_of_frame, :out_of_frame]
+  expect solve(scene).readings
+      .filter(reading => reading.is_deciding)
+      .map(reading => reading.point.name)
+    == ["near", "far"]
 }
 
 test "a blur that's exactly at the limit is sharp" {
