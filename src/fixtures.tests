@@ -95,3 +95,15 @@ pub fn try_every_setting(camera: Camera, points: [Sight]) -> List<Trial> {
 
   trials
 }
+
+// The same camera as `field_camera`, as the first seven lines of a scene file.
+pub const field_camera_lines = """
+  lens: 150 mm
+  apertures: f/5.6 to f/64
+  image circle: 230 mm
+  film: 4x5 landscape
+  tilt: -20 to 20 by 1
+  swing: -20 to 20 by 1
+  bellows: 80 mm to 320 mm by 0.5 mm
+
+  """
