@@ -1,0 +1,58 @@
+import ./fixtures { field_camera, field_camera_lines, setting }
+import ./scene_file
+
+fn report_on(points: Str) -> Text {
+  scene = scene_file.parse(field_camera_lines + points)
+  solved(scene, solver.solve(scene))
+}
+
+test "a movement says which way the lens points, and whether it's at the limit" {
+  scale = field_camera().tilt
+  expect movement_text(scale, 0, "up", "down") == "none"
+  expect movement_text(scale, 5, "up", "down") == "5°, lens pointing down"
+  expect movement_text(scale, -20, "up", "down") == "20°, lens pointing up (the camera's limit)"
+}
+
+test "a ceiling tilts the lens up, and a wall swings it toward the wall" {
+  expect report_on("point a: 6 m ahead, 1721 mm up\npoint b: 60 m ahead, 1721 mm up")
+    .contains("Tilt        5°, lens pointing up\nSwing       none\n")
+  side = each("left", "right")
+  expect report_on("point a: 6 m ahead, 1721 mm {side}\npoint b: 60 m ahead, 1721 mm {side}")
+    .contains("Tilt        none\nSwing       5°, lens pointing {side}\n")
+}
+
+test "the focus is also given from infinity" {
+  expect focus_text(field_camera(), setting(8, 0, 0, 150))
+    == "150 mm from lens to film, the same as at infinity"
+  expect focus_text(field_camera(), setting(8, 0, 0, 149.5))
+    == "149.5 mm from lens to film, 0.5 mm less than at infinity"
+  expect focus_text(field_camera(), setting(8, 0, 0, 320))
+    == "320 mm from lens to film, 170 mm more than at infinity (the camera's limit)"
+}
+
+test "the exposure is given in stops and as a factor" {
+  (focus, stops, factor) = each(
+    (300, "+2.00", "4.00"),
+    (225, "+1.17", "2.25"),
+    (150, "+0.00", "1.00"),
+    (147, "-0.06", "0.96"),
+  )
+  expect exposure_text(field_camera(), setting(8, 0, 0, fixtures.whole(focus)))
+    == "{stops} stops for the bellows, or {factor} times as long"
+}
+
+test "a point that's out of frame says where it is" {
+  (offset, place) = each(
+    ("3 m ahead, 2 m left", "to the left"),
+    ("3 m ahead, 2 m right, 1 m up", "to the right"),
+    ("3 m ahead, 1.1 m right, 1 m up", "above"),
+    ("3 m ahead, 2 m down", "below"),
+    ("3 m behind", "not in front of the lens"),
+  )
+
+  expect report_on("point a: 3 m ahead\npoint b: {offset}").contains("\nb  out of frame  {place}\n")
+}
+
+test "a name can't send control codes to the terminal" {
+  expect not report_on("point a\u{1b}[2J: 3 m ahead").contains("\u{1b}")
+}
