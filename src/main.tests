@@ -72,7 +72,8 @@ test "no setting is offered for a lens that can't cover, or for an empty frame" 
     expect run_command("", input: field_camera_lines.replace("230", "60") + "point a: 3 m ahead")
       == CommandResult {
         exit_code: 1,
-        stdout: "No setting: a corner of the film is always outside the image circle.\n",
+        stdout: "No setting: a corner of the film is always outside the image circle.\n"
+          + "Straight and at infinity, this film needs a 153.7 mm image circle, and the lens has 60 mm.\n",
       }
 
     expect run_command("", input: field_camera_lines + "point a: 3 m behind") == CommandResult {

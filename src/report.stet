@@ -73,12 +73,29 @@ fn point_row(scene: Scene, setting: Setting, reading: Reading) -> List<Text> {
   }
 }
 
+// A lens that's too small for its film can only cover it with the bellows racked out, and nothing
+// else in the report would say why the focus is so far off.
+fn small_circle_note(camera: Camera) -> Text {
+  stop = camera.stops.max_by(stop => stop.circle) else panic("a lens has a stop")
+  straight = Setting { stop, tilt: 0, swing: 0, focus: camera.focal_length }
+  if coverage.covers(camera, straight) { return "" }
+
+  needed = coverage.circle_needed(camera, straight).to_fixed(1)
+  "Straight and at infinity, this film needs a {needed} mm image circle, "
+    + "and the lens has {length_text(stop.circle)}.\n"
+}
+
 fn summary(scene: Scene, readings: [Reading]) -> Text {
   sharp = readings.count(reading => reading.verdict is :sharp(_))
   soft = readings.count(reading => reading.verdict is :soft(_))
   outside = readings.count(reading => reading.verdict is :out_of_frame)
   counts = "{sharp} sharp, {soft} soft, {outside} out of frame."
-  advice = if soft > 0 { "No setting makes all the points in the frame sharp.\n" } else { "" }
+  advice = if soft == 0 {
+    ""
+  } else {
+    "No setting makes all the points in the frame sharp.\n" + small_circle_note(scene.camera)
+  }
+
   "{counts} Sharp means a blur of at most {length_text(scene.limit)}.\n{advice}"
 }
 
@@ -105,11 +122,13 @@ pub fn solved(scene: Scene, solution: Solution) -> Text {
 }
 
 pub fn unsolved(scene: Scene, reason: NoSetting) -> Text {
+  note = small_circle_note(scene.camera)
   match reason {
-    :film_not_covered => "No setting: a corner of the film is always outside the image circle.\n"
+    :film_not_covered =>
+      "No setting: a corner of the film is always outside the image circle.\n{note}"
     :nothing_in_frame => {
       points: List<List<Text>> = scene.points.map(point => [point.name, "out of frame"])
-      "No setting: no point is in the frame once the camera is focused.\n\n"
+      "No setting: no point is in the frame once the camera is focused.\n{note}\n"
         + unicode.format_table(points, [])
     }
   }

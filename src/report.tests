@@ -56,3 +56,13 @@ test "a point that's out of frame says where it is" {
 test "a name can't send control codes to the terminal" {
   expect not report_on("point a\u{1b}[2J: 3 m ahead").contains("\u{1b}")
 }
+
+test "a lens that only covers its film up close says so, when that leaves a point soft" {
+  lines = field_camera_lines.replace("230 mm", "120 mm")
+  far = scene_file.parse(lines + "point hill: 1 km ahead")
+  expect solved(far, solver.solve(far))
+    .ends_with("a 153.7 mm image circle, and the lens has 120 mm.\n")
+
+  near = scene_file.parse(lines + "point coin: 30 cm ahead")
+  expect not solved(near, solver.solve(near)).contains("Straight")
+}
