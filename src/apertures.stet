@@ -60,6 +60,10 @@ pub fn circle_at(circles: [Circle], f_number: FNumber) -> Length? {
 
 // Leaves out a stop whose circle isn't known, since nothing shows that it covers the film.
 pub fn stops(numbers: [FNumber], circles: [Circle]) -> List<Stop> {
+  claim every stop in result {
+    numbers.has(stop.f_number) and circle_at(circles, stop.f_number) == stop.circle
+  }
+
   numbers.filter_map(f_number => Stop { f_number, circle: try circle_at(circles, f_number) })
 }
 

@@ -71,7 +71,11 @@ pub fn Lens.blur(self, sight: Sight) -> F64 {
 }
 
 // Blur is judged and printed in whole microns. Rounding up never makes a soft point look sharp.
-pub fn microns(blur: F64) -> F64 { (blur * 1000.0).ceil() }
+pub fn microns(blur: F64) -> F64 {
+  claim result.is_nan() or blur * 1000.0 <= result
+
+  (blur * 1000.0).ceil()
+}
 
 pub fn is_sharp(microns: F64, limit: Length) -> Bool { microns <= F64(limit.units) / 1000.0 }
 

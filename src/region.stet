@@ -22,6 +22,13 @@ pub fn Region.whole(camera: Camera, stop: Stop) -> Region {
   Region { stop, tilt: camera.tilt, swing: camera.swing, focus: camera.focus }
 }
 
+pub spec fn Region.is_within(self, camera: Camera) -> Bool {
+  camera.stops.has(@stop)
+    and @tilt.is_part_of(camera.tilt)
+    and @swing.is_part_of(camera.swing)
+    and @focus.is_part_of(camera.focus)
+}
+
 // Returns the region's setting, if it holds just one.
 pub fn Region.only_setting(self) -> Setting? {
   if not (@tilt.is_one_mark() and @swing.is_one_mark() and @focus.is_one_mark()) { return none }
@@ -32,6 +39,13 @@ pub fn Region.only_setting(self) -> Setting? {
 // moves an image about a third as far as doubling the bellows does.
 pub fn Region.halves(self) -> [Region; 2] {
   require @only_setting() is none
+
+  claim every half in result {
+    half.stop == @stop
+      and half.tilt.is_part_of(@tilt)
+      and half.swing.is_part_of(@swing)
+      and half.focus.is_part_of(@focus)
+  }
 
   tilt_doubt = radians(@tilt.high - @tilt.low) / 3.0
   swing_doubt = radians(@swing.high - @swing.low) / 3.0

@@ -23,6 +23,10 @@ pub fn Scale.has<T: Decimal>(self, value: T) -> Bool {
   @low <= value <= @high and value.units % @step.units == 0
 }
 
+pub spec fn Scale.is_part_of<T: Decimal>(self, whole: Scale<T>) -> Bool {
+  @step == whole.step and whole.low <= @low and @high <= whole.high
+}
+
 pub fn Scale.is_one_mark<T: Decimal>(self) -> Bool { @low == @high }
 
 // Returns the marks from `low` to `high`, which are marks of this scale.
@@ -37,6 +41,7 @@ pub fn Scale.halves<T: Decimal>(self) -> (Scale<T>, Scale<T>) {
 
   // No mark is lost, and none is made up.
   claim every value: T { @has(value) == (result.0.has(value) or result.1.has(value)) }
+  claim result.0.is_part_of(self) and result.1.is_part_of(self)
 
   steps = (@high.units - @low.units) / @step.units
   middle = @low.units + steps / 2 * @step.units

@@ -45,8 +45,14 @@ data Ranked { rank: Rank, region: Region }
 
 fn is_better(a: Ranked, b: Ranked) -> Bool { a.rank < b.rank }
 
+spec fn all_within(queue: Heap<Ranked>, camera: Camera) -> Bool {
+  every ranked in queue.items() { ranked.region.is_within(camera) }
+}
+
 // Returns none if no setting in the region covers the film.
 fn promise(camera: Camera, region: Region, sights: [Sight], limit: Length) -> Ranked? {
+  claim if result is some(ranked) { ranked.region == region }
+
   bounds = Bounds.of(camera, region)
   if not bounds.may_cover(camera, region.stop) { return none }
 
@@ -77,12 +83,17 @@ pub fn best_setting(camera: Camera, sights: [Sight], limit: Length) -> Setting? 
   var troublesome: List<Sight> = [sights[0]]
   var queue = Heap<Ranked>()
   for stop in camera.stops {
+    invariant all_within(queue, camera)
+
     whole = promise(camera, Region.whole(camera, stop), troublesome, limit) else continue
     queue.push(whole, is_better)
   }
 
   var best: (Rank, Setting)? = none
   while queue.pop(is_better) is some(next) {
+    invariant all_within(queue, camera)
+    invariant if best is some((_, kept)) { camera.allows(kept) and coverage.covers(camera, kept) }
+
     if best is some((best_rank, _)) and best_rank <= next.rank { break }
 
     if next.region.only_setting() is some(setting) {
@@ -96,6 +107,8 @@ pub fn best_setting(camera: Camera, sights: [Sight], limit: Length) -> Setting? 
       best = (rank, setting)
     } else {
       for half in next.region.halves() {
+        invariant all_within(queue, camera)
+
         if promise(camera, half, troublesome, limit) is some(ranked) {
           queue.push(ranked, is_better)
         }

@@ -5,6 +5,7 @@ import ./deciding
 import ./framing
 import ./optics { Lens }
 import ./scene { Point, Scene }
+import ./units { Length }
 
 // A point in the frame has its blur, in whole microns.
 pub type Verdict = sharp(F64) | soft(F64) | out_of_frame
@@ -13,12 +14,28 @@ pub data Reading { point: Point, verdict: Verdict, is_deciding: Bool }
 
 pub data Solution { setting: Setting, readings: List<Reading> }
 
+fn verdict_on(blur: F64, limit: Length) -> Verdict {
+  claim result is not :out_of_frame
+  claim if result is :soft(shown) { not (shown <= F64(limit.units) / 1000.0) }
+
+  // No blur over the limit is called sharp, however it's rounded for printing.
+  claim if result is :sharp(_) { blur * 1000.0 <= F64(limit.units) / 1000.0 }
+
+  microns = optics.microns(blur)
+  if optics.is_sharp(microns, limit) { :sharp(microns) } else { :soft(microns) }
+}
+
 fn judge(scene: Scene, setting: Setting, point: Point) -> Verdict {
+  claim if scene.sight(point) is some(seen)
+      and optics.is_in_frame(scene.camera.film, setting.focus, seen) {
+    identical(result, verdict_on(Lens.at(scene.camera, setting).blur(seen), scene.limit))
+  } else {
+    result is :out_of_frame
+  }
+
   sight = scene.sight(point) else return :out_of_frame
   if not optics.is_in_frame(scene.camera.film, setting.focus, sight) { return :out_of_frame }
-
-  microns = optics.microns(Lens.at(scene.camera, setting).blur(sight))
-  if optics.is_sharp(microns, scene.limit) { :sharp(microns) } else { :soft(microns) }
+  verdict_on(Lens.at(scene.camera, setting).blur(sight), scene.limit)
 }
 
 pub fn solve(scene: Scene) -> Solution {
