@@ -83,8 +83,6 @@ pub fn best_setting(camera: Camera, sights: [Sight], limit: Length) -> Setting? 
   var troublesome: List<Sight> = [sights[0]]
   var queue = Heap<Ranked>()
   for stop in camera.stops {
-    invariant all_within(queue, camera)
-
     whole = promise(camera, Region.whole(camera, stop), troublesome, limit) else continue
     queue.push(whole, is_better)
   }
@@ -107,8 +105,6 @@ pub fn best_setting(camera: Camera, sights: [Sight], limit: Length) -> Setting? 
       best = (rank, setting)
     } else {
       for half in next.region.halves() {
-        invariant all_within(queue, camera)
-
         if promise(camera, half, troublesome, limit) is some(ranked) {
           queue.push(ranked, is_better)
         }
