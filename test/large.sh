@@ -1,0 +1,30 @@
+#!/bin/sh
+# Solves a scene of 100,000 points on a camera with very fine marks, whose answer is known.
+set -eu
+
+cat > floor.scene <<'END'
+lens: 150 mm
+apertures: f/5.6 to f/64 in thirds
+image circle: 400 mm
+film: 4x5 landscape
+tilt: -40 to 40 by 0.1
+swing: -40 to 40 by 0.1
+bellows: 80 mm to 500 mm by 0.01 mm
+END
+
+# By the hinge rule, a floor that's 150 / sin 7.3° below the lens needs a tilt of 7.3°, and the
+# film at 150 / cos 7.3°.
+awk 'BEGIN {
+  for (i = 0; i < 100000; i++) {
+    side = i % 2 ? "left" : "right"
+    printf "point p%d: %d mm ahead, 1180.5 mm down, %d mm %s\n", i, 4000 + i, i % 1499, side
+  }
+}' >> floor.scene
+
+"$PROGRAM" floor.scene > out
+grep -q '^Aperture    f/5.6 ' out
+grep -q '^Tilt        7.3°, lens pointing down$' out
+grep -q '^Swing       none$' out
+grep -q '^Focus       151.2[0-9]* mm ' out
+grep -q '^100000 sharp, 0 soft, 0 out of frame' out
+[ "$(grep -c '^p[0-9]* *sharp ' out)" = 100000 ]
