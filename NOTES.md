@@ -8,6 +8,10 @@
 - **What is sharp?** The spec gives no limit. The scene may give one, and the default is the film's
   diagonal divided by 1500, which is 0.102 mm on 4x5.
 - **Does a point that's out of frame count?** We say no: it's listed, and has no say in the settings.
+- **Is a setting rounded, or chosen from the marks?** The spec says rounded. We search the marks
+  themselves, which is never worse than rounding, and can save a stop.
+- **Are the points listed if no setting covers the film?** They aren't, since there's no setting to
+  judge them at. The report says what image circle the film needs.
 
 ## Rules that must always hold
 
@@ -16,7 +20,28 @@
 2. No corner of my film is outside the lens's image circle.
 3. A point that's called sharp is in the frame and within the blur limit at the printed settings, and
    not just at some ideal ones that I can't set.
-4. Every point that I entered is listed once, as sharp, soft or out of frame.
+4. With any setting, every point that I entered is listed once, as sharp, soft or out of frame.
 5. I'm never stopped down further than I need to be, and never told that points must be soft when
    some setting makes them all sharp.
 6. A mistake in my scene is reported, and never guessed at.
+
+## Other rules
+
+- Blur is rounded up to whole microns. Settings with the same blur go to the wider stop, then to the
+  smaller movements, and then to tilting down and swinging right.
+- A tilt or a swing is left at zero if the same stop still works without it, and the largest blur
+  grows by no more than missing the focus by half a mark would add. One that gains a stop is kept,
+  even if all that it does is land the image between two focus marks.
+- The frame narrows as the bellows grows. If some setting has every point in frame and sharp, such a
+  setting is offered, even at a narrower stop than losing a point would allow.
+- Otherwise the points that count start as those in frame when each is focused on with a straight
+  lens. One that the setting leaves out of frame stops counting. One that it brings into frame counts
+  from then on, and the focus has to keep it there.
+- The deciding points include the blurriest one. Where two would decide equally, one is named.
+- A point that's too close to focus on is soft, and still counts, so it can make the others soft too.
+- Marks are multiples of their spacing, from 0° or from a bellows length of 0. A limit that's between
+  two marks is moved inward.
+- A stop's engraved number is taken as exact, so f/11 is 11 and not 11.3.
+- The named films are 84 by 56, 120 by 96, 170 by 120 and 245 by 195 mm, which is what a holder leaves
+  bare.
+- A number has at most six decimal places, and an f-number two. Two points can't share a name.
