@@ -30,6 +30,9 @@ test "pointing the lens down makes up for a fall, and adds to a rise" {
 test "no circle reaches a corner that's behind the lens's plane" {
   expect circle_needed(field_camera(), setting(22, 85, 0, 150)) == F64.infinity()
   expect not covers(field_camera(), setting(22, 85, 0, 150))
+
+  shifted = Camera { ..field_camera(), film: Film { width: 120, height: 96, rise: 22, shift: -38 } }
+  expect circle_needed(shifted, setting(22, 24, 25, 80)) == F64.infinity()
 }
 
 type Degrees = Int where -25 <= it <= 25
@@ -58,5 +61,9 @@ test "it matches the corners' angles from the lens's axis" (
   camera = Camera { ..field_camera(), film }
   chosen = setting(22, whole(tilt), whole(swing), whole(focus))
   expect covers(camera, chosen) == (widest <= (115.0 / 150.0).atan())
-  expect (circle_needed(camera, chosen) / 300.0).atan().is_near(widest, 1e-9)
+  if widest >= 90.0.to_radians() {
+    expect circle_needed(camera, chosen) == F64.infinity()
+  } else {
+    expect (circle_needed(camera, chosen) / 300.0).atan().is_near(widest, 1e-9)
+  }
 }
