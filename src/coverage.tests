@@ -61,9 +61,8 @@ test "it matches the corners' angles from the lens's axis" (
   camera = Camera { ..field_camera(), film }
   chosen = setting(22, whole(tilt), whole(swing), whole(focus))
   expect covers(camera, chosen) == (widest <= (115.0 / 150.0).atan())
-  if widest >= 90.0.to_radians() {
-    expect circle_needed(camera, chosen) == F64.infinity()
-  } else {
-    expect (circle_needed(camera, chosen) / 300.0).atan().is_near(widest, 1e-9)
-  }
+
+  // Past a right angle the circle is infinite, and its angle stops growing.
+  expected = min(widest, 90.0.to_radians())
+  expect (circle_needed(camera, chosen) / 300.0).atan().is_near(expected, 1e-9)
 }
