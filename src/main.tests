@@ -98,3 +98,123 @@ test "input that can't be read exits with 2" with scenarios {
       == refusal("the lens line is missing. It takes a focal length above 0, as in 150 mm")
   })
 }
+
+test "a rock that costs four stops to keep in frame is named as deciding" with scenarios {
+  input = """
+    lens: 150 mm
+    apertures: f/5.6 to f/64
+    image circle: 230 mm
+    film: 96 mm by 120 mm
+    tilt: -15 to 15 by 1
+    swing: -5 to 5 by 1
+    bellows: 140 mm to 200 mm by 0.5 mm
+    pitch: 15 down
+    point rock: 1290 mm ahead, 930 mm down, 380 mm right
+    point tree: 47000 mm ahead, 1400 mm up, 3900 mm left
+    point fern: 1300 mm ahead, 820 mm down, 320 mm left
+    point log: 3450 mm ahead, 830 mm down, 1060 mm right
+    """
+
+  stdout = """
+    Aperture    f/22
+    Tilt        9°, lens pointing down
+    Swing       1°, lens pointing left
+    Focus       158 mm from lens to film, 8 mm more than at infinity
+    Exposure    +0.15 stops for the bellows, or 1.11 times as long
+    Coverage    the corners need 201.6 mm of the 230 mm image circle
+    Decided by  rock, tree, fern, log
+
+    rock  sharp  0.067 mm
+    tree  sharp  0.083 mm
+    fern  sharp  0.094 mm
+    log   sharp  0.102 mm
+
+    4 sharp, 0 soft, 0 out of frame. Sharp means a blur of at most 0.102 mm.
+
+    """
+
+  with_tool(() => {
+    expect run_command("", input: input) == CommandResult { exit_code: 0, stdout }
+  })
+}
+
+test "a stone on the edge is named beside the blurriest point" with scenarios {
+  input = """
+    lens: 210 mm
+    apertures: f/5.6 to f/64
+    image circle: 300 mm
+    film: 96 mm by 120 mm
+    tilt: -15 to 15 by 1
+    swing: -5 to 5 by 1
+    bellows: 200 mm to 250 mm by 0.5 mm
+    pitch: 10 down
+    point stone: 2310 mm ahead, 1090 mm down, 90 mm left
+    point hill: 136000 mm ahead, 3100 mm up, 29000 mm right
+    point stump: 3900 mm ahead, 980 mm down, 550 mm right
+    point moss: 2800 mm ahead, 970 mm down, 20 mm right
+    """
+
+  stdout = """
+    Aperture    f/45
+    Tilt        8°, lens pointing down
+    Swing       none
+    Focus       219.5 mm from lens to film, 9.5 mm more than at infinity
+    Exposure    +0.13 stops for the bellows, or 1.09 times as long
+    Coverage    the corners need 204.9 mm of the 300 mm image circle
+    Decided by  stone, moss
+
+    stone  sharp  0.094 mm
+    hill   sharp  0.067 mm
+    stump  sharp  0.077 mm
+    moss   sharp  0.101 mm
+
+    4 sharp, 0 soft, 0 out of frame. Sharp means a blur of at most 0.102 mm.
+
+    """
+
+  with_tool(() => {
+    expect run_command("", input: input) == CommandResult { exit_code: 0, stdout }
+  })
+}
+
+test "the deciding points of a soft scene get a setting by themselves" with scenarios {
+  input = """
+    lens: 150 mm
+    apertures: f/5.6 to f/64
+    image circle: 230 mm
+    film: 120 mm by 96 mm
+    tilt: none
+    swing: none
+    bellows: 140 mm to 200 mm by 0.5 mm
+    point twig: 610 mm ahead, 180 mm up
+    point hill: 1000000 mm ahead
+    """
+
+  stdout = """
+    Aperture    f/64
+    Tilt        none
+    Swing       none
+    Focus       162.5 mm from lens to film, 12.5 mm more than at infinity
+    Exposure    +0.23 stops for the bellows, or 1.17 times as long
+    Coverage    the corners need 141.9 mm of the 230 mm image circle
+    Decided by  twig, hill
+
+    twig  soft  0.440 mm
+    hill  soft  0.216 mm
+
+    0 sharp, 2 soft, 0 out of frame. Sharp means a blur of at most 0.102 mm.
+    No setting makes all the points in the frame sharp.
+
+    """
+
+  with_tool(() => {
+    expect run_command("", input: input) == CommandResult { exit_code: 1, stdout }
+  })
+}
+
+test "of two points in the same place, one is named as deciding" with scenarios {
+  with_tool(() => {
+    ran = run_command("", input: field_camera_lines + "point a: 3 m ahead\npoint b: 3 m ahead")
+    expect ran.stdout.contains("\nDecided by  a\n")
+  })
+}
