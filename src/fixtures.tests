@@ -6,6 +6,7 @@ import ./camera { Camera, Film, Setting }
 import ./coverage
 import ./optics { Lens, Sight }
 import ./scale { Scale }
+import ./scene { Point, Scene }
 import ./units { Angle, Length }
 
 pub fn marks<T: Decimal>(low: T, high: T, step: T) -> Scale<T> {
@@ -68,6 +69,50 @@ pub fn sights(edit rng: random.Rng) -> List<Sight> {
   positions(edit rng).map(position => sight(position.x, position.y, position.z))
 }
 
+// Returns a direction that crosses an edge of the frame at some length of the bellows.
+fn ray_to_edge(edit rng: random.Rng, camera: Camera) -> Vec3<F64> {
+  (across, side) = (rng.float() - 0.5, if rng.chance(0.5) { 0.5 } else { -0.5 })
+  (x, y) = if rng.chance(0.3) { (side, across) } else { (across, side) }
+  Film { width, height, rise, shift } = camera.film
+  focus = F64(camera.focus.low) + rng.float() * F64(camera.focus.high - camera.focus.low)
+  vec3((x * F64(width) + F64(shift)) / focus, (y * F64(height) + F64(rise)) / focus, 1.0)
+}
+
+fn length(millimeters: F64) -> Length {
+  Length.from_float(millimeters, :half_even) else panic("a test's point isn't that far")
+}
+
+// Returns a scene for a coarse camera. Most of its points are at the edge of the frame, and others
+// are inside it, far outside it, behind the camera or in the same place as another. Sometimes the
+// lens has risen past the film's edge, so that a longer bellows brings points in as it loses
+// others.
+pub fn edge_scene(edit rng: random.Rng) -> Scene {
+  var camera = coarse_camera(edit rng)
+  if rng.chance(0.3) {
+    camera.film.rise = whole(rng.between(50, 90))
+    for edit stop in camera.stops { stop.circle += 170 }
+  }
+
+  (lean_up, middle, depth) = (rng.normal() / 2000.0, rng.float() / 1500.0, rng.float() / 5000.0)
+  var points = List<Point>()
+  for index in 0..rng.between(1, 7) {
+    edge = ray_to_edge(edit rng, camera)
+    ray = match rng.below(12) {
+      0 | 1 => edge.mix(ray_to_edge(edit rng, camera), 0.5)
+      2 | 3 => vec3(2.0, edge.y, 1.0)
+      4 => -edge
+      else => edge
+    }
+
+    at = ray.scale(1.0 / max(middle + lean_up * ray.y + depth * rng.normal(), 1e-6))
+    fresh = Point { name: "", right: length(at.x), up: length(at.y), ahead: length(at.z) }
+    place = if rng.chance(0.1) { rng.choice(points) else fresh } else { fresh }
+    points.push(Point { ..place, name: "p{index}" })
+  }
+
+  Scene { camera, pitch: 0, limit: Length.units(rng.between(60, 200) * 1000), points }
+}
+
 fn every_mark<T: Decimal>(scale: Scale<T>) -> List<T> {
   var all = List<T>()
   for units in scale.low.units..=scale.high.units by scale.step.units { all.push(T.units(units)) }
@@ -94,6 +139,12 @@ pub fn try_every_setting(camera: Camera, points: [Sight]) -> List<Trial> {
   }
 
   trials
+}
+
+pub fn points_in_frame(scene: Scene, focus: Length) -> List<Point> {
+  scene.points.filter(point => {
+    scene.sight(point) is some(seen) and optics.is_in_frame(scene.camera.film, focus, seen)
+  })
 }
 
 // The same camera as `field_camera`, as the first seven lines of a scene file.

@@ -1,5 +1,6 @@
+import random
 import ./camera { Camera }
-import ./fixtures { field_camera, marks, setting }
+import ./fixtures { edge_scene, field_camera, marks, points_in_frame, setting }
 import ./units { Angle, Length }
 
 fn point(name: Str, right: Length, up: Length, ahead: Length) -> Point {
@@ -56,4 +57,33 @@ test "a camera that points down sees a table that a level one doesn't" {
   // The table is 600 / cos 45° = 849 mm below the lens along the film, so sin t = 150 / 849.
   chosen = solve(Scene { ..table_top, pitch: 45 }).setting
   expect (chosen.tilt, chosen.swing) == (10, 0)
+}
+
+// Returns what the photographer gets by entering only these points.
+fn setting_for(scene: Scene, points: [Point]) -> Setting? {
+  solution = solve(Scene { ..scene, points }) catch _ { return none }
+  solution.setting
+}
+
+test "the deciding points alone get the same setting, and none is named needlessly" (seed: Int) {
+  var rng = random.new(seed)
+  for _ in 0..20 {
+    scene = edge_scene(edit rng)
+    solution = solve(scene) catch _ { continue }
+    chosen = solution.setting
+    named = solution.readings.filter(reading => reading.is_deciding).map(reading => reading.point)
+    expect setting_for(scene, named) == chosen
+    expect named == scene.points.filter(point => named.has(point))
+
+    shown = points_in_frame(scene, chosen.focus)
+    expect named.all(point => shown.has(point)) or setting_for(scene, shown) != chosen
+
+    lens = Lens.at(scene.camera, chosen)
+    blurriest = shown.max_by(point => lens.blur(scene.sight(point) else panic("it's in frame")))
+      else panic("a setting has a point in frame")
+    expect named.has(blurriest)
+    for spare in named.filter(point => point != blurriest) {
+      expect setting_for(scene, named.filter(point => point != spare)) != chosen
+    }
+  }
 }
