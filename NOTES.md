@@ -24,6 +24,7 @@
 5. I'm never stopped down further than I need to be, and never told that points must be soft when
    some setting makes them all sharp.
 6. A mistake in my scene is reported, and never guessed at.
+7. The points after "Decided by", entered by themselves, give me the very same settings.
 
 ## Other rules
 
@@ -37,7 +38,9 @@
 - Otherwise the points that count start as those in frame when each is focused on with a straight
   lens. One that the setting leaves out of frame stops counting. One that it brings into frame counts
   from then on, and the focus has to keep it there.
-- The deciding points include the blurriest one. Where two would decide equally, one is named.
+- The deciding points are in the scene's order, and include the blurriest one. No other could be left
+  out without changing the setting, so where two would decide equally, one is named. One that's out
+  of frame is named only if the points in frame, all together, don't lead to the setting.
 - A point that's too close to focus on is soft, and still counts, so it can make the others soft too.
 - Marks are multiples of their spacing, from 0° or from a bellows length of 0. A limit that's between
   two marks is moved inward.

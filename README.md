@@ -45,9 +45,10 @@ It prints:
 
     5 sharp, 0 soft, 1 out of frame. Sharp means a blur of at most 0.102 mm.
 
-The points after "Decided by" lead to these settings by themselves. They're the ones to measure
-again, or to give up for a wider aperture. If no stop makes every point in the frame sharp, you get
-the setting whose largest blur is least, and the soft points are listed.
+The points after "Decided by", entered by themselves, get these same settings. They're the ones to
+measure again, or to give up for a wider aperture. One may be there not for its blur, but because the
+focus has to keep it in frame. If no stop makes every point in the frame sharp, you get the setting
+whose largest blur is least, and the soft points are listed.
 
 It exits with 0 if every point is sharp, 1 if one is soft or out of frame or there's no setting, 2 if
 the scene can't be read, and 3 if the output can't be written.
@@ -95,6 +96,7 @@ Proved, for every scene that gets a setting:
   setting before it accepts it. A stop's circle never comes from a figure for a narrower stop.
 - Every point gets one verdict, in order, worked out at that very setting. A point is sharp only if
   it's in the frame and its blur is within the limit.
+- A scene with only the deciding points gets the same aperture, tilt, swing and focus.
 
 Only tested:
 
@@ -102,4 +104,5 @@ Only tested:
   coverage with the corners' angles. Framing, diffraction and exposure have worked examples.
 - That the stop is the widest workable one and the blur is least, and that a setting is found if
   there is one. The search is compared with trying every setting, on random cameras and scenes.
-- The choice of deciding points, reading the scene file, the table of stops and the printed report.
+- That the deciding points include the blurriest, have none to spare, and are in frame if they can be.
+- Reading the scene file, the table of stops and the printed report.

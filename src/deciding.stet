@@ -1,22 +1,51 @@
 // Finds the few points that decide a setting.
 //
 // They aren't simply the blurriest. Once the settings are on marks, a point with little blur may be
-// all that rules out the next mark, so this asks the search which points it can do without.
-import ./camera { Camera, Setting }
-import ./movements
-import ./optics { Lens, Sight }
-import ./units { Length }
+// all that rules out the next mark, and one at the edge may be all that holds the focus back. So
+// this solves the scene again, from the start, to learn which points it can do without.
+import ./camera { Setting }
+import ./framing
+import ./optics { Lens }
+import ./scene { Point, Scene }
 
-// Returns points that lead to the setting by themselves. The first is the blurriest, and leaving
-// out any other would change the setting. `setting` is the one that all of `sights` lead to.
-pub fn deciding_points(
-  camera: Camera,
-  sights: [Sight],
-  limit: Length,
-  setting: Setting,
-) -> List<Sight> {
-  lens = Lens.at(camera, setting)
-  var kept = sights.sorted_by(sight => -lens.blur(sight))
+// Says whether the scene would get this setting, if these were its only points.
+pub fn leads_to(scene: Scene, points: [Point], setting: Setting) -> Bool {
+  found = framing.frame(scene.camera, scene.sights(points), scene.limit) catch _ { return false }
+  found == setting
+}
+
+fn in_scene_order(scene: Scene, indexes: [Int]) -> List<Point> {
+  indexes.sorted().map(index => scene.points[index])
+}
+
+// Returns the indexes of the points that are in frame, blurriest first, and of the others.
+fn by_blur(scene: Scene, setting: Setting) -> (List<Int>, List<Int>) {
+  lens = Lens.at(scene.camera, setting)
+  var inside = List<(Int, F64)>(), outside = List<Int>()
+  for index, point in scene.points {
+    if scene.sight(point) is some(sight)
+        and optics.is_in_frame(scene.camera.film, setting.focus, sight) {
+      inside.push((index, lens.blur(sight)))
+    } else {
+      outside.push(index)
+    }
+  }
+
+  (inside.sorted_by(((_, blur)) => -blur).map(((index, _)) => index), outside)
+}
+
+// Returns points that lead to the setting by themselves, in the scene's order. They include the
+// blurriest, and leaving out any other would change the setting. They're all in frame, unless the
+// points in frame don't lead to the setting.
+pub fn deciding_points(scene: Scene, setting: Setting) -> List<Point> {
+  claim if leads_to(scene, scene.points, setting) { leads_to(scene, result, setting) }
+
+  (inside, outside) = by_blur(scene, setting)
+  var kept = inside, named = in_scene_order(scene, inside)
+  if outside.is_empty() or not leads_to(scene, named, setting) {
+    kept = inside + outside
+    named = scene.points
+  }
 
   // Dropping long runs first, and the sharpest points first, keeps the searches few.
   var run = kept.size
@@ -26,11 +55,16 @@ pub fn deciding_points(
     while end > 1 {
       start = max(end - run, 1)
       fewer = kept[..start] + kept[end..]
-      if movements.simplest_setting(camera, fewer, limit) == setting { kept = fewer }
+      points = in_scene_order(scene, fewer)
+      if leads_to(scene, points, setting) {
+        kept = fewer
+        named = points
+      }
+
       end = start
     }
 
-    if run <= 1 and kept.size == size_before { return kept }
+    if run <= 1 and kept.size == size_before { return named }
     run = run.ceil_div(2)
   }
 }

@@ -1,29 +1,47 @@
 import random
-import ./fixtures { coarse_camera, field_camera, sight }
+import vectors { Vec3, vec3 }
+import ./camera { Camera }
+import ./fixtures { coarse_camera, field_camera, point_at, points_in_frame }
 import ./search
 
+fn scene_of(camera: Camera, positions: [Vec3<F64>]) -> Scene {
+  points = List.filled_by(positions.size, index => point_at("p{index}", positions[index]))
+  Scene { camera, pitch: 0, limit: 0.1, points }
+}
+
+fn setting_for(scene: Scene, points: [Point]) -> Setting? {
+  framing.frame(scene.camera, scene.sights(points), scene.limit) catch _ { return none }
+}
+
 test "the nearest and the farthest point decide, and those between them don't" {
-  (near, far) = (sight(0.0, 0.0, 4000.0), sight(0.0, 0.0, 1e6))
-  points = List.filled_by(500, index => sight(0.0, 0.0, 5000.0 + 100.0 * F64(index))) + [near, far]
-  chosen = movements.simplest_setting(field_camera(), points, 0.1) else panic("the circle is wide")
-  deciding = deciding_points(field_camera(), points, 0.1, chosen)
-  expect deciding.size == 2 and deciding.has(near)
-  expect deciding.any(point => point.nearness < 1.0 / 30_000.0)
+  distances = List.filled_by(500, index => 5000.0 + 100.0 * F64(index)) + [4000.0, 1e6]
+  scene = scene_of(field_camera(), distances.map(ahead => vec3(0.0, 0.0, ahead)))
+  chosen = setting_for(scene, scene.points) else panic("the circle is wide")
+  deciding = deciding_points(scene, chosen)
+  expect deciding.size == 2 and deciding.any(point => point.ahead == 4000)
+  expect deciding.any(point => point.ahead > 30_000)
 }
 
 test "the deciding points give the same setting and blur, and none is to spare" (seed: Int) {
   var rng = random.new(seed)
   camera = coarse_camera(edit rng)
-  points = fixtures.sights(edit rng) + fixtures.sights(edit rng)
-  chosen = movements.simplest_setting(camera, points, 0.1) else return
-  deciding = deciding_points(camera, points, 0.1, chosen)
+  scene = scene_of(camera, fixtures.positions(edit rng) + fixtures.positions(edit rng))
+  chosen = setting_for(scene, scene.points) else return
+  deciding = deciding_points(scene, chosen)
 
-  expect deciding.all(point => points.has(point))
-  expect movements.simplest_setting(camera, deciding, 0.1) == chosen
-  expect search.largest_blur(camera, chosen, deciding[..1])
-    == search.largest_blur(camera, chosen, points)
-  for index in 1..deciding.size {
-    expect movements.simplest_setting(camera, deciding[..index] + deciding[index + 1..], 0.1)
-      != chosen
-  }
+  expect deciding.all(point => scene.points.has(point))
+  expect setting_for(scene, deciding) == chosen
+
+  // Only the blurriest point may be one that the setting can do without.
+  largest = search.largest_blur(camera, chosen, scene.sights(points_in_frame(scene, chosen.focus)))
+  blurriest = deciding.filter(point => {
+    search.largest_blur(camera, chosen, scene.sights([point])) == largest
+  })
+
+  spare = deciding.filter(point => {
+    setting_for(scene, deciding.filter(other => other != point)) == chosen
+  })
+
+  expect not blurriest.is_empty()
+  expect spare.size <= 1 and spare.all(point => blurriest.has(point))
 }

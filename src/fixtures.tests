@@ -82,6 +82,10 @@ fn length(millimeters: F64) -> Length {
   Length.from_float(millimeters, :half_even) else panic("a test's point isn't that far")
 }
 
+pub fn point_at(name: Str, at: Vec3<F64>) -> Point {
+  Point { name, right: length(at.x), up: length(at.y), ahead: length(at.z) }
+}
+
 // Returns a scene for a coarse camera. Most of its points are at the edge of the frame, and others
 // are inside it, far outside it, behind the camera or in the same place as another. Sometimes the
 // lens has risen past the film's edge, so that a longer bellows brings points in as it loses
@@ -105,7 +109,7 @@ pub fn edge_scene(edit rng: random.Rng) -> Scene {
     }
 
     at = ray.scale(1.0 / max(middle + lean_up * ray.y + depth * rng.normal(), 1e-6))
-    fresh = Point { name: "", right: length(at.x), up: length(at.y), ahead: length(at.z) }
+    fresh = point_at("", at)
     place = if rng.chance(0.1) { rng.choice(points) else fresh } else { fresh }
     points.push(Point { ..place, name: "p{index}" })
   }

@@ -12,11 +12,6 @@ import ./units { Length }
 
 pub type NoSetting = film_not_covered | nothing_in_frame
 
-pub data Framed {
-  setting: Setting,
-  camera: Camera,  // with its focus held to the marks that the setting was chosen from
-}
-
 // Says whether the point is outside the frame, and a longer bellows would take it further out. Or,
 // if `is_outbound` is false, whether it's outside in a direction that a longer one wouldn't.
 fn is_past_edge(film: Film, focus: Length, sight: Sight, is_outbound: Bool) -> Bool {
@@ -36,11 +31,11 @@ fn holding(camera: Camera, sights: [Sight]) -> Camera? {
 }
 
 // Returns a setting that has every point in frame and sharp, if there is one.
-fn perfect(camera: Camera, sights: [Sight], limit: Length) -> Framed? {
+fn perfect(camera: Camera, sights: [Sight], limit: Length) -> Setting? {
   held = try holding(camera, sights)
   setting = try movements.simplest_setting(held, sights, limit)
   if not optics.is_sharp(search.largest_blur(held, setting, sights), limit) { return none }
-  Framed { setting, camera: held }
+  setting
 }
 
 // Says whether the point is on the ground glass with the lens straight, and focused as near to it
@@ -65,7 +60,7 @@ table next_role(role: Role, is_in_frame: Bool) -> Role {
   :held     | _     => :held
 }
 
-fn compromise(camera: Camera, sights: [Sight], limit: Length) -> Framed {
+fn compromise(camera: Camera, sights: [Sight], limit: Length) -> Setting {
   var cast = sights.map(sight => {
     (sight, if is_seen_when_focused(camera, sight) { Role.on_trial } else { Role.left_out })
   })
@@ -82,15 +77,13 @@ fn compromise(camera: Camera, sights: [Sight], limit: Length) -> Framed {
       (sight, next_role(role, optics.is_in_frame(camera.film, setting.focus, sight)))
     })
 
-    if next_cast == cast { return Framed { setting, camera: held } }
+    if next_cast == cast { return setting }
     cast = next_cast
   }
 }
 
-pub fn frame(camera: Camera, sights: [Sight], limit: Length) -> Framed {
-  claim if succeeds {
-    camera.allows(result.setting) and coverage.covers(camera, result.setting)
-  }
+pub fn frame(camera: Camera, sights: [Sight], limit: Length) -> Setting {
+  claim if succeeds { camera.allows(result) and coverage.covers(camera, result) }
 
   if sights.is_empty() { fail NoSetting.nothing_in_frame }
   perfect(camera, sights, limit) else compromise(camera, sights, limit)

@@ -8,7 +8,7 @@ fn rigid_camera() -> Camera {
 
 test "a point that's out of frame has no say" {
   points = [sight(0.0, 0.0, 2850.0), sight(900.0, 0.0, each(10.0, 500.0))]
-  expect frame(field_camera(), points, 0.1).setting == setting(5.6, 0, 0, 158.5)
+  expect frame(field_camera(), points, 0.1) == setting(5.6, 0, 0, 158.5)
 }
 
 test "a foreground that only the tilt brings into frame counts" {
@@ -17,7 +17,7 @@ test "a foreground that only the tilt brings into frame counts" {
   expect not is_seen_when_focused(field_camera(circle: 400), near)
 
   points = [near, sight(0.0, -500.0, 50_000.0)]
-  chosen = frame(field_camera(circle: 400), points, 0.1).setting
+  chosen = frame(field_camera(circle: 400), points, 0.1)
   expect optics.is_in_frame(field_camera().film, chosen.focus, near)
   expect search.largest_blur(field_camera(), chosen, points) <= 100.0
 }
@@ -25,18 +25,18 @@ test "a foreground that only the tilt brings into frame counts" {
 test "it stops down further to keep a point on the edge in frame" {
   // The far point leaves the frame beyond 151.5 mm, and the two are best focused at 152 mm.
   points = [sight(0.0, 0.0, 6000.0), sight(0.0, 316_000.0, 1e6)]
-  expect frame(rigid_camera(), points, 0.1).setting == setting(32, 0, 0, 151.5)
+  expect frame(rigid_camera(), points, 0.1) == setting(32, 0, 0, 151.5)
 }
 
 test "a far point is lost if focusing on the rest takes it out of frame" {
   points = [sight(0.0, 0.0, 600.0), sight(0.0, 316_000.0, 1e6)]
-  expect frame(rigid_camera(), points, 0.1).setting == setting(5.6, 0, 0, 200)
+  expect frame(rigid_camera(), points, 0.1) == setting(5.6, 0, 0, 200)
 }
 
 test "a point that's in frame only when it's ignored is held in frame" {
   // The near point leaves the frame beyond 160 mm, and the two are best focused at 171 mm.
   points = [sight(0.0, 179.9, 600.0), sight(0.0, 0.0, 1e6)]
-  expect frame(rigid_camera(), points, 0.1).setting == setting(64, 0, 0, 160)
+  expect frame(rigid_camera(), points, 0.1) == setting(64, 0, 0, 160)
 }
 
 test "it says why there's no setting" {
@@ -67,7 +67,7 @@ test "every point is in frame and sharp if any setting allows, and at the widest
   })
 
   widest = flawless.map(trial => trial.setting.stop.f_number).min() else return
-  chosen = frame(camera, points, 0.15).setting
+  chosen = frame(camera, points, 0.15)
   expect chosen.stop.f_number == widest and flawless.any(trial => trial.setting == chosen)
 }
 
@@ -75,7 +75,10 @@ test "the setting is the one for just the points that it has in frame" (seed: In
   var rng = random.new(seed)
   camera = coarse_camera(edit rng)
   points = fixtures.positions(edit rng, view: 0.4).map(at => sight(at.x, at.y, at.z))
-  framed = frame(camera, points, 0.1) catch _ { return }
-  seen = points.filter(point => optics.is_in_frame(camera.film, framed.setting.focus, point))
-  expect movements.simplest_setting(framed.camera, seen, 0.1) == framed.setting
+  chosen = frame(camera, points, 0.1) catch _ { return }
+  seen = points.filter(point => optics.is_in_frame(camera.film, chosen.focus, point))
+
+  // The focus is free, or is held back by one of those points.
+  cameras = seen.filter_map(point => holding(camera, [point])) + [camera]
+  expect cameras.any(held => movements.simplest_setting(held, seen, 0.1) == chosen)
 }

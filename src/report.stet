@@ -100,9 +100,8 @@ fn summary(scene: Scene, readings: [Reading]) -> Text {
 }
 
 pub fn solved(scene: Scene, solution: Solution) -> Text {
-  Solution { setting, readings } = solution
+  Solution { setting, readings, deciders } = solution
   camera = scene.camera
-  deciders = readings.filter(reading => reading.is_deciding).map(reading => reading.point.name)
   settings: List<List<Text>> = [
     ["Aperture", aperture_text(camera, setting)],
     ["Tilt", movement_text(camera.tilt, setting.tilt, "up", "down")],
@@ -110,7 +109,7 @@ pub fn solved(scene: Scene, solution: Solution) -> Text {
     ["Focus", focus_text(camera, setting)],
     ["Exposure", exposure_text(camera, setting)],
     ["Coverage", coverage_text(camera, setting)],
-    ["Decided by", deciders.join(", ")],
+    ["Decided by", deciders.map(point => point.name).join(", ")],
   ]
 
   points = readings.map(reading => point_row(scene, setting, reading))

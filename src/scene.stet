@@ -20,3 +20,8 @@ pub fn Scene.sight(self, point: Point) -> Sight? {
   (up, ahead) = (F64(point.up), F64(point.ahead))
   Sight.of(vec3(F64(point.right), up * cosine + ahead * sine, ahead * cosine - up * sine))
 }
+
+// Leaves out the points that aren't in front of the camera.
+pub fn Scene.sights(self, points: [Point]) -> List<Sight> {
+  points.filter_map(point => @sight(point))
+}

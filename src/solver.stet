@@ -10,9 +10,9 @@ import ./units { Length }
 // A point in the frame has its blur, in whole microns.
 pub type Verdict = sharp(F64) | soft(F64) | out_of_frame
 
-pub data Reading { point: Point, verdict: Verdict, is_deciding: Bool }
+pub data Reading { point: Point, verdict: Verdict }
 
-pub data Solution { setting: Setting, readings: List<Reading> }
+pub data Solution { setting: Setting, readings: List<Reading>, deciders: List<Point> }
 
 fn verdict_on(blur: F64, limit: Length) -> Verdict {
   claim result is not :out_of_frame
@@ -51,17 +51,10 @@ pub fn solve(scene: Scene) -> Solution {
     }
   }
 
-  sights = scene.points.filter_map(point => scene.sight(point))
-  framed = framing.frame(scene.camera, sights, scene.limit)
-  setting = framed.setting
+  // The deciding points, entered by themselves, get the very same setting.
+  claim if succeeds { deciding.leads_to(scene, result.deciders, result.setting) }
 
-  seen = sights.filter(sight => optics.is_in_frame(scene.camera.film, setting.focus, sight))
-  deciders = deciding.deciding_points(framed.camera, seen, scene.limit, setting)
-  readings = scene.points.map(point => Reading {
-    point,
-    verdict: judge(scene, setting, point),
-    is_deciding: scene.sight(point) is some(sight) and deciders.has(sight),
-  })
-
-  Solution { setting, readings }
+  setting = framing.frame(scene.camera, scene.sights(scene.points), scene.limit)
+  readings = scene.points.map(point => Reading { point, verdict: judge(scene, setting, point) })
+  Solution { setting, readings, deciders: deciding.deciding_points(scene, setting) }
 }

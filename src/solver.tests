@@ -25,10 +25,7 @@ test "each point is sharp, soft or out of frame" {
 
   expect verdicts(scene)
     is [:soft(_), :sharp(_), :soft(_), :out_of_frame, :out_of_frame, :out_of_frame]
-  expect solve(scene).readings
-      .filter(reading => reading.is_deciding)
-      .map(reading => reading.point.name)
-    == ["near", "far"]
+  expect solve(scene).deciders.map(point => point.name) == ["near", "far"]
 }
 
 test "a blur that's exactly at the limit is sharp" {
@@ -69,9 +66,7 @@ test "the deciding points alone get the same setting, and none is named needless
   var rng = random.new(seed)
   for _ in 0..20 {
     scene = edge_scene(edit rng)
-    solution = solve(scene) catch _ { continue }
-    chosen = solution.setting
-    named = solution.readings.filter(reading => reading.is_deciding).map(reading => reading.point)
+    Solution { setting: chosen, deciders: named, .. } = solve(scene) catch _ { continue }
     expect setting_for(scene, named) == chosen
     expect named == scene.points.filter(point => named.has(point))
 
