@@ -7,7 +7,6 @@ import ./camera { Camera, Film, Setting }
 import ./coverage
 import ./movements
 import ./optics { Sight }
-import ./search
 import ./units { Length }
 
 pub type NoSetting = film_not_covered | nothing_in_frame
@@ -32,10 +31,7 @@ fn holding(camera: Camera, sights: [Sight]) -> Camera? {
 
 // Returns a setting that has every point in frame and sharp, if there is one.
 fn perfect(camera: Camera, sights: [Sight], limit: Length) -> Setting? {
-  held = try holding(camera, sights)
-  setting = try movements.simplest_setting(held, sights, limit)
-  if not optics.is_sharp(search.largest_blur(held, setting, sights), limit) { return none }
-  setting
+  movements.simplest_setting(try holding(camera, sights), sights, limit, needs_sharp: true)
 }
 
 // Says whether the point is on the ground glass with the lens straight, and focused as near to it

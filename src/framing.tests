@@ -1,5 +1,6 @@
 import random
 import ./fixtures { coarse_camera, field_camera, marks, setting, sight, try_every_setting }
+import ./search
 import ./units { Angle }
 
 fn rigid_camera() -> Camera {

@@ -30,12 +30,17 @@ fn effort(setting: Setting) -> (Int, Angle) {
 
 // Returns the search's best setting, or one at the same stop with fewer movements. That one has to
 // keep sharp points sharp, and add no more blur than rounding the focus might.
-pub fn simplest_setting(camera: Camera, sights: [Sight], limit: Length) -> Setting? {
+pub fn simplest_setting(
+  camera: Camera,
+  sights: [Sight],
+  limit: Length,
+  needs_sharp: Bool = false,
+) -> Setting? {
   require not sights.is_empty()
 
   claim if result is some(setting) { camera.allows(setting) and coverage.covers(camera, setting) }
 
-  best = try search.best_setting(camera, sights, limit)
+  best = try search.best_setting(camera, sights, limit, needs_sharp)
   least_blur = search.largest_blur(camera, best, sights)
 
   var chosen = best
@@ -47,7 +52,7 @@ pub fn simplest_setting(camera: Camera, sights: [Sight], limit: Length) -> Setti
       swing: if locks_swing { locked(camera.swing) } else { camera.swing },
     }
 
-    simpler = search.best_setting(simpler_camera, sights, limit) else continue
+    simpler = search.best_setting(simpler_camera, sights, limit, needs_sharp) else continue
     blur = search.largest_blur(camera, simpler, sights)
     is_as_good = blur <= least_blur + rounding_blur(camera, best)
       and optics.is_sharp(blur, limit) == optics.is_sharp(least_blur, limit)

@@ -74,7 +74,14 @@ pub fn largest_blur(camera: Camera, setting: Setting, sights: [Sight]) -> F64 {
 // Returns the setting with the least blur, at the widest stop that can make every point sharp. If
 // no stop can, it's the one with the least blur at any stop. A tie goes to the wider stop, and then
 // to the smaller movements. Returns none if no setting covers the film.
-pub fn best_setting(camera: Camera, sights: [Sight], limit: Length) -> Setting? {
+//
+// With `needs_sharp`, it returns none in place of a soft setting, and so can give up much sooner.
+pub fn best_setting(
+  camera: Camera,
+  sights: [Sight],
+  limit: Length,
+  needs_sharp: Bool = false,
+) -> Setting? {
   require not sights.is_empty()
 
   claim if result is some(setting) { camera.allows(setting) and coverage.covers(camera, setting) }
@@ -93,6 +100,7 @@ pub fn best_setting(camera: Camera, sights: [Sight], limit: Length) -> Setting? 
     invariant if best is some((_, kept)) { camera.allows(kept) and coverage.covers(camera, kept) }
 
     if best is some((best_rank, _)) and best_rank <= next.rank { break }
+    if needs_sharp and next.rank.softness > 0.0 { break }
 
     if next.region.only_setting() is some(setting) {
       if not coverage.covers(camera, setting) { continue }
@@ -101,6 +109,7 @@ pub fn best_setting(camera: Camera, sights: [Sight], limit: Length) -> Setting? 
       troublesome.push_unique(worst)
 
       rank = Rank.of(next.region, lens.blur(worst), limit)
+      if needs_sharp and rank.softness > 0.0 { continue }
       if best is some((best_rank, _)) and best_rank <= rank { continue }
       best = (rank, setting)
     } else {

@@ -56,4 +56,6 @@ test "it's as good as trying every setting" (seed: Int) {
   }
 
   expect best_setting(camera, points.reversed(), Length.units(limit * 1000)) == found
+  expect best_setting(camera, points, Length.units(limit * 1000), needs_sharp: true)
+    == if workable.is_empty() { none } else { found }
 }
