@@ -2,7 +2,6 @@ import random
 import vectors { Vec3, vec3 }
 import ./camera { Camera }
 import ./fixtures { coarse_camera, field_camera, point_at, points_in_frame }
-import ./search
 
 fn scene_of(camera: Camera, positions: [Vec3<F64>]) -> Scene {
   points = List.filled_by(positions.size, index => point_at("p{index}", positions[index]))
@@ -33,9 +32,10 @@ test "the deciding points give the same setting and blur, and none is to spare" 
   expect setting_for(scene, deciding) == chosen
 
   // Only the blurriest point may be one that the setting can do without.
-  largest = search.largest_blur(camera, chosen, scene.sights(points_in_frame(scene, chosen.focus)))
+  largest =
+    fixtures.largest_blur(camera, chosen, scene.sights(points_in_frame(scene, chosen.focus)))
   blurriest = deciding.filter(point => {
-    search.largest_blur(camera, chosen, scene.sights([point])) == largest
+    fixtures.largest_blur(camera, chosen, scene.sights([point])) == largest
   })
 
   spare = deciding.filter(point => {

@@ -123,6 +123,13 @@ fn every_mark<T: Decimal>(scale: Scale<T>) -> List<T> {
   all
 }
 
+// Returns the largest blur of any of the points, in whole microns.
+pub fn largest_blur(camera: Camera, chosen: Setting, points: [Sight]) -> F64 {
+  lens = Lens.at(camera, chosen)
+  largest = points.map(point => lens.blur(point)).max() else 0.0
+  (largest * 1000.0).ceil()
+}
+
 pub data Trial { setting: Setting, microns: F64 }
 
 // The slow model of the search: every setting that covers the film, with its largest blur.
@@ -134,9 +141,7 @@ pub fn try_every_setting(camera: Camera, points: [Sight]) -> List<Trial> {
         for focus in every_mark(camera.focus) {
           tried = Setting { stop, tilt, swing, focus }
           if not coverage.covers(camera, tried) { continue }
-          lens = Lens.at(camera, tried)
-          largest = points.map(point => lens.blur(point)).max() else 0.0
-          trials.push(Trial { setting: tried, microns: (largest * 1000.0).ceil() })
+          trials.push(Trial { setting: tried, microns: largest_blur(camera, tried, points) })
         }
       }
     }

@@ -1,6 +1,5 @@
 import random
 import ./fixtures { coarse_camera, field_camera, marks, setting, sight, try_every_setting }
-import ./search
 import ./units { Angle }
 
 fn rigid_camera() -> Camera {
@@ -20,7 +19,7 @@ test "a foreground that only the tilt brings into frame counts" {
   points = [near, sight(0.0, -500.0, 50_000.0)]
   chosen = frame(field_camera(circle: 400), points, 0.1)
   expect optics.is_in_frame(field_camera().film, chosen.focus, near)
-  expect search.largest_blur(field_camera(), chosen, points) <= 100.0
+  expect fixtures.largest_blur(field_camera(), chosen, points) <= 100.0
 }
 
 test "it stops down further to keep a point on the edge in frame" {

@@ -7,7 +7,7 @@ import ./camera { Camera, Setting }
 import ./coverage
 import ./optics { Sight }
 import ./scale { Scale }
-import ./search
+import ./search { Found, View }
 import ./units { Angle, Length }
 
 // A scale that can't be set to zero is left as it is.
@@ -30,18 +30,13 @@ fn effort(setting: Setting) -> (Int, Angle) {
 
 // Returns the search's best setting, or one at the same stop with fewer movements. That one has to
 // keep sharp points sharp, and add no more blur than rounding the focus might.
-pub fn simplest_setting(
-  camera: Camera,
-  sights: [Sight],
-  limit: Length,
-  needs_sharp: Bool = false,
-) -> Setting? {
-  require not sights.is_empty()
+pub fn simplest_among(camera: Camera, views: [View], limit: Length, needs_sharp: Bool) -> Setting? {
+  proved require every view in views { view.focus.is_part_of(camera.focus) }
 
   claim if result is some(setting) { camera.allows(setting) and coverage.covers(camera, setting) }
 
-  best = try search.best_setting(camera, sights, limit, needs_sharp)
-  least_blur = search.largest_blur(camera, best, sights)
+  Found { setting: best, microns: least_blur } =
+    try search.best_among(camera, views, limit, needs_sharp)
 
   var chosen = best
   for (locks_tilt, locks_swing) in [(true, true), (false, true), (true, false)] {
@@ -52,12 +47,26 @@ pub fn simplest_setting(
       swing: if locks_swing { locked(camera.swing) } else { camera.swing },
     }
 
-    simpler = search.best_setting(simpler_camera, sights, limit, needs_sharp) else continue
-    blur = search.largest_blur(camera, simpler, sights)
+    Found { setting: simpler, microns: blur } =
+      search.best_among(simpler_camera, views, limit, needs_sharp) else continue
     is_as_good = blur <= least_blur + rounding_blur(camera, best)
       and optics.is_sharp(blur, limit) == optics.is_sharp(least_blur, limit)
     if is_as_good and effort(simpler) < effort(chosen) { chosen = simpler }
   }
 
   chosen
+}
+
+// The same, for points that count at every focus.
+pub fn simplest_setting(
+  camera: Camera,
+  sights: [Sight],
+  limit: Length,
+  needs_sharp: Bool = false,
+) -> Setting? {
+  require not sights.is_empty()
+
+  claim if result is some(setting) { camera.allows(setting) and coverage.covers(camera, setting) }
+
+  simplest_among(camera, [View { focus: camera.focus, sights }], limit, needs_sharp)
 }

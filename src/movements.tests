@@ -20,7 +20,7 @@ test "a wall on the left needs a swing to the left, and no tilt" {
 test "a small tilt is kept if it cuts the blur, even when it gains no stop" {
   camera = Camera { ..field_camera(), focus: marks<Length>(80, 320, 0.1) }
   points = [sight(0.0, -8600.0, 30_000.0), sight(0.0, -8600.0, 1e6)]
-  expect optics.is_sharp(search.largest_blur(camera, setting(5.6, 0, 0, 150.4), points), 0.1)
+  expect optics.is_sharp(fixtures.largest_blur(camera, setting(5.6, 0, 0, 150.4), points), 0.1)
   expect simplest_setting(camera, points, 0.1) == setting(5.6, 1, 0, 150)
 }
 
@@ -49,4 +49,18 @@ test "simplifying never costs a stop or a sharp point, and costs little blur" (s
       expect own.microns <= trial.microns + rounding
     }
   }
+}
+
+test "the views compete on the stop first, and a movement that one of them spares is left out" {
+  near = View { focus: marks<Length>(155, 160, 0.5), sights: [sight(0.0, 0.0, 2850.0)] }
+  deep = View {
+    focus: marks<Length>(150, 154.5, 0.5),
+    sights: [sight(0.0, 0.0, 6000.0), sight(0.0, 0.0, 1e6)],
+  }
+
+  floor = View { ..deep, sights: [sight(0.0, -1721.0, 6000.0), sight(0.0, -1721.0, 60_000.0)] }
+  expect search.best_among(field_camera(), [near, floor], 0.1, needs_sharp: true)?.setting.tilt != 0
+
+  views = each([near, deep], [deep, near], [near, floor], [floor, near])
+  expect simplest_among(field_camera(), views, 0.1, needs_sharp: true) == setting(5.6, 0, 0, 158.5)
 }

@@ -22,6 +22,17 @@ pub fn Region.whole(camera: Camera, stop: Stop) -> Region {
   Region { stop, tilt: camera.tilt, swing: camera.swing, focus: camera.focus }
 }
 
+pub fn Region.just(camera: Camera, setting: Setting) -> Region {
+  require camera.allows(setting)
+
+  Region {
+    stop: setting.stop,
+    tilt: camera.tilt.part(setting.tilt, setting.tilt),
+    swing: camera.swing.part(setting.swing, setting.swing),
+    focus: camera.focus.part(setting.focus, setting.focus),
+  }
+}
+
 pub spec fn Region.is_within(self, camera: Camera) -> Bool {
   camera.stops.has(@stop)
     and @tilt.is_part_of(camera.tilt)

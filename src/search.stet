@@ -8,6 +8,7 @@ import ./camera { Camera, Setting }
 import ./coverage
 import ./optics { Lens, Sight }
 import ./region { Bounds, Region }
+import ./scale { Scale }
 import ./units { Angle, Length }
 
 // A lower rank is better. The fields are compared in order.
@@ -65,12 +66,6 @@ fn blurriest(lens: Lens, sights: [Sight]) -> Sight {
   sights.max_by(sight => lens.blur(sight)) else panic("there's a point to focus on")
 }
 
-// Returns the largest blur of any of the points, in whole microns.
-pub fn largest_blur(camera: Camera, setting: Setting, sights: [Sight]) -> F64 {
-  lens = Lens.at(camera, setting)
-  optics.microns(lens.blur(blurriest(lens, sights)))
-}
-
 // Returns the setting with the least blur, at the widest stop that can make every point sharp. If
 // no stop can, it's the one with the least blur at any stop. A tie goes to the wider stop, and then
 // to the smaller movements. Returns none if no setting covers the film.
@@ -122,4 +117,31 @@ pub fn best_setting(
   }
 
   best.map(((_, setting)) => setting)
+}
+
+// Some of a camera's focus marks, and the points that count at them.
+pub data View { focus: Scale<Length>, sights: List<Sight> }
+
+// A setting, and the largest blur of the points that count at it, in whole microns.
+pub data Found { setting: Setting, microns: F64 }
+
+// Returns the best of the settings in all the views, in the same order as `best_setting`.
+pub fn best_among(camera: Camera, views: [View], limit: Length, needs_sharp: Bool) -> Found? {
+  proved require every view in views { view.focus.is_part_of(camera.focus) }
+
+  claim if result is some(found) {
+    camera.allows(found.setting) and coverage.covers(camera, found.setting)
+  }
+
+  var held = copy camera, best: (Rank, Setting)? = none
+  for view in views {
+    held.focus = view.focus
+    setting = best_setting(held, view.sights, limit, needs_sharp) else continue
+    lens = Lens.at(camera, setting)
+    rank = Rank.of(Region.just(camera, setting), lens.blur(blurriest(lens, view.sights)), limit)
+    if best is some((best_rank, _)) and best_rank <= rank { continue }
+    best = (rank, setting)
+  }
+
+  best.map(((rank, setting)) => Found { setting, microns: rank.microns })
 }

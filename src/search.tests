@@ -52,10 +52,21 @@ test "it's as good as trying every setting" (seed: Int) {
   if found is some(chosen) and expected is some(best) {
     expect trials.has(fixtures.Trial { setting: chosen, microns: best.microns })
     expect chosen.stop == best.setting.stop and movement(chosen) == movement(best.setting)
-    expect largest_blur(camera, chosen, points) == best.microns
+    expect fixtures.largest_blur(camera, chosen, points) == best.microns
   }
 
   expect best_setting(camera, points.reversed(), Length.units(limit * 1000)) == found
   expect best_setting(camera, points, Length.units(limit * 1000), needs_sharp: true)
     == if workable.is_empty() { none } else { found }
+}
+
+test "cutting the focus marks into views doesn't change the best setting" (seed: Int) {
+  var rng = random.new(seed)
+  camera = coarse_camera(edit rng)
+  sights = fixtures.sights(edit rng)
+  (shorter, longer) = camera.focus.halves()
+  views = [View { focus: longer, sights }, View { focus: shorter, sights }]
+  expected = best_setting(camera, sights, 0.1)
+    .map(best => Found { setting: best, microns: fixtures.largest_blur(camera, best, sights) })
+  expect best_among(camera, views, 0.1, needs_sharp: false) == expected
 }
