@@ -218,3 +218,187 @@ test "of two points in the same place, one is named as deciding" with scenarios 
     expect ran.stdout.contains("\nDecided by  a\n")
   })
 }
+
+test "a lamp far outside the picture doesn't cost the fork that's in it" with scenarios {
+  input = """
+    lens: 150 mm
+    apertures: f/5.6 to f/64
+    image circle: 230 mm
+    film: 120 mm by 96 mm
+    tilt: -15 to 15 by 1
+    swing: -5 to 5 by 1
+    bellows: 140 mm to 200 mm by 0.5 mm
+    pitch: 40 down
+    point fork: 480 mm ahead, 690 mm down, 240 mm left
+    point jug: 1080 mm ahead, 670 mm down, 260 mm right
+    point plate: 620 mm ahead, 670 mm down, 20 mm right
+    point lamp: 1000 mm ahead, 2000 mm right
+    """
+
+  stdout = """
+    Aperture    f/16
+    Tilt        8°, lens pointing down
+    Swing       none
+    Focus       176.5 mm from lens to film, 26.5 mm more than at infinity
+    Exposure    +0.47 stops for the bellows, or 1.38 times as long
+    Coverage    the corners need 167.4 mm of the 230 mm image circle
+    Decided by  fork, plate
+
+    fork   sharp         0.082 mm
+    jug    sharp         0.029 mm
+    plate  sharp         0.089 mm
+    lamp   out of frame  to the right
+
+    3 sharp, 0 soft, 1 out of frame. Sharp means a blur of at most 0.102 mm.
+
+    """
+
+  with_tool(() => {
+    expect run_command("", input: input) == CommandResult { exit_code: 1, stdout }
+  })
+}
+
+test "an oak far outside the picture doesn't cost the peak on its edge" with scenarios {
+  input = """
+    lens: 150 mm
+    apertures: f/5.6 to f/64
+    image circle: 230 mm
+    film: 120 mm by 96 mm
+    tilt: none
+    swing: none
+    bellows: 140 mm to 200 mm by 0.5 mm
+    point gate: 6000 mm ahead
+    point peak: 1000000 mm ahead, 316000 mm up
+    point oak: 12000 mm ahead, 9000 mm right
+    """
+
+  stdout = """
+    Aperture    f/32
+    Tilt        none
+    Swing       none
+    Focus       151.5 mm from lens to film, 1.5 mm more than at infinity
+    Exposure    +0.03 stops for the bellows, or 1.02 times as long
+    Coverage    the corners need 152.2 mm of the 230 mm image circle
+    Decided by  gate, peak
+
+    gate  sharp         0.084 mm
+    peak  sharp         0.064 mm
+    oak   out of frame  to the right
+
+    2 sharp, 0 soft, 1 out of frame. Sharp means a blur of at most 0.102 mm.
+
+    """
+
+  with_tool(() => {
+    expect run_command("", input: input) == CommandResult { exit_code: 1, stdout }
+  })
+}
+
+test "the frame isn't called empty when a narrow stop has the peak in it" with scenarios {
+  input = """
+    lens: 150 mm
+    apertures: f/5.6 to f/64
+    image circle: 230 mm
+    film: 120 mm by 96 mm
+    tilt: none
+    swing: none
+    bellows: 140 mm to 200 mm by 0.5 mm
+    point peak: 1000000 mm ahead, 326000 mm up
+    point oak: 12000 mm ahead, 9000 mm right
+    """
+
+  stdout = """
+    Aperture    f/45
+    Tilt        none
+    Swing       none
+    Focus       147 mm from lens to film, 3 mm less than at infinity
+    Exposure    -0.06 stops for the bellows, or 0.96 times as long
+    Coverage    the corners need 156.8 mm of the 230 mm image circle
+    Decided by  peak
+
+    peak  sharp         0.090 mm
+    oak   out of frame  to the right
+
+    1 sharp, 0 soft, 1 out of frame. Sharp means a blur of at most 0.102 mm.
+
+    """
+
+  with_tool(() => {
+    expect run_command("", input: input) == CommandResult { exit_code: 1, stdout }
+  })
+}
+
+test "a point on the edge is left out when it can't be sharp with the rest" with scenarios {
+  input = """
+    lens: 150 mm
+    apertures: f/5.6 to f/64
+    image circle: 230 mm
+    film: 120 mm by 96 mm
+    tilt: none
+    swing: none
+    bellows: 140 mm to 200 mm by 0.5 mm
+    point rose: 750 mm ahead
+    point peak: 1000000 mm ahead, 316000 mm up
+    """
+
+  stdout = """
+    Aperture    f/5.6 (the widest stop with a known image circle)
+    Tilt        none
+    Swing       none
+    Focus       187.5 mm from lens to film, 37.5 mm more than at infinity
+    Exposure    +0.64 stops for the bellows, or 1.56 times as long
+    Coverage    the corners need 122.9 mm of the 230 mm image circle
+    Decided by  rose
+
+    rose  sharp         0.010 mm
+    peak  out of frame  above
+
+    1 sharp, 0 soft, 1 out of frame. Sharp means a blur of at most 0.102 mm.
+
+    """
+
+  with_tool(() => {
+    expect run_command("", input: input) == CommandResult { exit_code: 1, stdout }
+  })
+}
+
+test "an oak far outside the picture neither costs the rock nor decides" with scenarios {
+  input = """
+    lens: 150 mm
+    apertures: f/5.6 to f/64
+    image circle: 230 mm
+    film: 96 mm by 120 mm
+    tilt: -15 to 15 by 1
+    swing: -5 to 5 by 1
+    bellows: 140 mm to 200 mm by 0.5 mm
+    pitch: 15 down
+    point rock: 1290 mm ahead, 930 mm down, 380 mm right
+    point tree: 47000 mm ahead, 1400 mm up, 3900 mm left
+    point fern: 1300 mm ahead, 820 mm down, 320 mm left
+    point log: 3450 mm ahead, 830 mm down, 1060 mm right
+    point oak: 12000 mm ahead, 9000 mm right
+    """
+
+  stdout = """
+    Aperture    f/22
+    Tilt        9°, lens pointing down
+    Swing       1°, lens pointing left
+    Focus       158 mm from lens to film, 8 mm more than at infinity
+    Exposure    +0.15 stops for the bellows, or 1.11 times as long
+    Coverage    the corners need 201.6 mm of the 230 mm image circle
+    Decided by  rock, tree, fern, log
+
+    rock  sharp         0.067 mm
+    tree  sharp         0.083 mm
+    fern  sharp         0.094 mm
+    log   sharp         0.102 mm
+    oak   out of frame  to the right
+
+    4 sharp, 0 soft, 1 out of frame. Sharp means a blur of at most 0.102 mm.
+
+    """
+
+  with_tool(() => {
+    expect run_command("", input: input) == CommandResult { exit_code: 1, stdout }
+  })
+}
