@@ -156,6 +156,19 @@ pub fn points_in_frame(scene: Scene, focus: Length) -> List<Point> {
   })
 }
 
+// The slow model of "fuller": every setting that has these points in frame and at least one more,
+// with all the points in its frame sharp.
+pub fn fuller_settings(scene: Scene, had: [Point]) -> List<Trial> {
+  every_mark(scene.camera.focus).flat_map(focus => {
+    shown = points_in_frame(scene, focus)
+    if shown.size == had.size or not had.all(point => shown.has(point)) { return List<Trial>() }
+
+    camera = Camera { ..scene.camera, focus: scene.camera.focus.part(focus, focus) }
+    try_every_setting(camera, shown.filter_map(point => scene.sight(point)))
+      .filter(trial => trial.microns <= F64(scene.limit.units / 1000))
+  })
+}
+
 // The same camera as `field_camera`, as the first seven lines of a scene file.
 pub const field_camera_lines = """
   lens: 150 mm

@@ -1,6 +1,6 @@
 import random
 import ./camera { Camera }
-import ./fixtures { edge_scene, field_camera, marks, points_in_frame, setting }
+import ./fixtures { edge_scene, field_camera, fuller_settings, marks, points_in_frame, setting }
 import ./units { Angle, Length }
 
 fn point(name: Str, right: Length, up: Length, ahead: Length) -> Point {
@@ -80,5 +80,15 @@ test "the deciding points alone get the same setting, and none is named needless
     for spare in named.filter(point => point != blurriest) {
       expect setting_for(scene, named.filter(point => point != spare)) != chosen
     }
+  }
+}
+
+test "no point is lost if some setting keeps it and the others, all of them sharp" (seed: Int) {
+  var rng = random.new(seed)
+  for _ in 0..10 {
+    scene = edge_scene(edit rng)
+    chosen = setting_for(scene, scene.points)
+    shown = if chosen is some(offered) { points_in_frame(scene, offered.focus) } else { [] }
+    expect fuller_settings(scene, shown).map(trial => trial.setting).first() == none
   }
 }
