@@ -21,10 +21,12 @@
 3. A point that's called sharp is in the frame and within the blur limit at the printed settings, and
    not just at some ideal ones that I can't set.
 4. With any setting, every point that I entered is listed once, as sharp, soft or out of frame.
-5. I'm never stopped down further than I need to be, and never told that points must be soft when
-   some setting makes them all sharp.
+5. I'm never stopped down further than the points in my picture need, and never told that they must
+   be soft when some setting makes them all sharp.
 6. A mistake in my scene is reported, and never guessed at.
 7. The points after "Decided by", entered by themselves, give me the very same settings.
+8. I never lose a point from the picture when some setting keeps it and the others there, with
+   everything in the frame sharp.
 
 ## Other rules
 
@@ -38,6 +40,11 @@
 - Otherwise the points that count start as those in frame when each is focused on with a straight
   lens. One that the setting leaves out of frame stops counting. One that it brings into frame counts
   from then on, and the focus has to keep it there.
+- That setting gives way to a fuller one, even at a narrower stop: one that has in frame every point
+  that it has and at least one more, with all of them sharp. Of the fuller ones, those with the most
+  points in frame compete as usual, on the stop, the blur and needless movements.
+- The report says that no point is in the frame only if no setting has one or more in frame, all of
+  them sharp.
 - The deciding points are in the scene's order, and include the blurriest one. No other could be left
   out without changing the setting, so where two would decide equally, one is named. One that's out
   of frame is named only if the points in frame, all together, don't lead to the setting.

@@ -50,6 +50,13 @@ measure again, or to give up for a wider aperture. One may be there not for its 
 focus has to keep it in frame. If no stop makes every point in the frame sharp, you get the setting
 whose largest blur is least, and the soft points are listed.
 
+The frame narrows as the bellows grows, so the focus decides whether a point at the edge is in the
+picture. You never lose one when some setting keeps it and the others there, with everything in the
+frame sharp, even if that takes a narrower stop. The blur of a point that's out of frame doesn't
+count. But when several points at the edge compete and can't all be had, one that's left out may
+still have a say in the setting, and may then be named after "Decided by". If you can do without it,
+take it out of the scene.
+
 It exits with 0 if every point is sharp, 1 if one is soft or out of frame or there's no setting, 2 if
 the scene can't be read, and 3 if the output can't be written.
 
@@ -104,5 +111,8 @@ Only tested:
   coverage with the corners' angles. Framing, diffraction and exposure have worked examples.
 - That the stop is the widest workable one and the blur is least, and that a setting is found if
   there is one. The search is compared with trying every setting, on random cameras and scenes.
+- That no point is lost when some setting keeps it and the others, all sharp, and that the setting
+  with the most points is then offered. That's compared with trying every setting too, on random
+  scenes that crowd the edges of the frame.
 - That the deciding points include the blurriest, have none to spare, and are in frame if they can be.
 - Reading the scene file, the table of stops and the printed report.

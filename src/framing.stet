@@ -2,9 +2,11 @@
 //
 // The frame narrows as the bellows grows, so the focus decides which points are in it, and they
 // decide the focus. This finds a setting that was chosen for just the points that it has in frame.
-// The search never gains by pushing a point out, since it's judged on a fixed set of them.
+// The search never gains by pushing a point out, since it's judged on a fixed set of them. That
+// setting then gives way to any fuller one, which shows those points and more, all of them sharp.
 import ./camera { Camera, Film, Setting }
 import ./coverage
+import ./fullest { Visible }
 import ./movements
 import ./optics { Sight }
 import ./units { Length }
@@ -31,6 +33,8 @@ fn holding(camera: Camera, sights: [Sight]) -> Camera? {
 
 // Returns a setting that has every point in frame and sharp, if there is one.
 fn perfect(camera: Camera, sights: [Sight], limit: Length) -> Setting? {
+  claim if result is some(setting) { camera.allows(setting) and coverage.covers(camera, setting) }
+
   movements.simplest_setting(try holding(camera, sights), sights, limit, needs_sharp: true)
 }
 
@@ -57,6 +61,8 @@ table next_role(role: Role, is_in_frame: Bool) -> Role {
 }
 
 fn compromise(camera: Camera, sights: [Sight], limit: Length) -> Setting {
+  claim if succeeds { camera.allows(result) and coverage.covers(camera, result) }
+
   var cast = sights.map(sight => {
     (sight, if is_seen_when_focused(camera, sight) { Role.on_trial } else { Role.left_out })
   })
@@ -78,9 +84,29 @@ fn compromise(camera: Camera, sights: [Sight], limit: Length) -> Setting {
   }
 }
 
+// Of the settings that have more in frame than the points that are `shown`, and all of it sharp,
+// returns the best of those that have the most.
+fn fuller(camera: Camera, sights: [Sight], limit: Length, shown: [Sight]) -> Setting? {
+  claim if result is some(setting) { camera.allows(setting) and coverage.covers(camera, setting) }
+
+  if shown.size == sights.size { return none }
+
+  held = holding(camera, shown) else panic("one focus has shown these points together")
+  visible = sights.filter_map(sight => Visible { sight, marks: (try holding(held, [sight])).focus })
+  views = fullest.views(held, visible, limit, fewest: shown.size + 1)
+  movements.simplest_among(held, views, limit, needs_sharp: true)
+}
+
 pub fn frame(camera: Camera, sights: [Sight], limit: Length) -> Setting {
   claim if succeeds { camera.allows(result) and coverage.covers(camera, result) }
 
   if sights.is_empty() { fail NoSetting.nothing_in_frame }
-  perfect(camera, sights, limit) else compromise(camera, sights, limit)
+  if perfect(camera, sights, limit) is some(setting) { return setting }
+
+  settled = compromise(camera, sights, limit) catch :nothing_in_frame {
+    return fuller(camera, sights, limit, shown: []) else fail NoSetting.nothing_in_frame
+  }
+
+  shown = sights.filter(sight => optics.is_in_frame(camera.film, settled.focus, sight))
+  fuller(camera, sights, limit, shown) else settled
 }

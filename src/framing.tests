@@ -1,5 +1,7 @@
 import random
-import ./fixtures { coarse_camera, field_camera, marks, setting, sight, try_every_setting }
+import ./fixtures {
+  coarse_camera, field_camera, marks, points_in_frame, setting, sight, try_every_setting,
+}
 import ./units { Angle }
 
 fn rigid_camera() -> Camera {
@@ -71,14 +73,61 @@ test "every point is in frame and sharp if any setting allows, and at the widest
   expect chosen.stop.f_number == widest and flawless.any(trial => trial.setting == chosen)
 }
 
-test "the setting is the one for just the points that it has in frame" (seed: Int) {
+// Returns the setting that's offered unless there's a fuller one.
+fn first_choice(camera: Camera, points: [Sight], limit: Length) -> Setting? {
+  if points.is_empty() { return none }
+  perfect(camera, points, limit) else (compromise(camera, points, limit) catch _ { return none })
+}
+
+test "the first choice is the one for just the points that it has in frame" (seed: Int) {
   var rng = random.new(seed)
   camera = coarse_camera(edit rng)
   points = fixtures.positions(edit rng, view: 0.4).map(at => sight(at.x, at.y, at.z))
-  chosen = frame(camera, points, 0.1) catch _ { return }
+  chosen = first_choice(camera, points, 0.1) else return
   seen = points.filter(point => optics.is_in_frame(camera.film, chosen.focus, point))
 
   // The focus is free, or is held back by one of those points.
   cameras = seen.filter_map(point => holding(camera, [point])) + [camera]
   expect cameras.any(held => movements.simplest_setting(held, seen, 0.1) == chosen)
+}
+
+// Says whether the lens is tilted, and whether it's swung.
+fn turns(chosen: Setting) -> [Bool; 2] { [chosen.tilt != 0, chosen.swing != 0] }
+
+fn turn_count(chosen: Setting) -> Int { turns(chosen).count(is_turned => is_turned) }
+
+test "the first choice gives way only to the best of the fullest settings" (seed: Int) {
+  var rng = random.new(seed)
+  for _ in 0..20 {
+    scene = fixtures.edge_scene(edit rng)
+    points = scene.sights(scene.points)
+    first = first_choice(scene.camera, points, scene.limit)
+    had = if first is some(kept) { points_in_frame(scene, kept.focus) } else { [] }
+    fuller_ones = fixtures.fuller_settings(scene, had)
+    if fuller_ones.is_empty() {
+      expect (some(frame(scene.camera, points, scene.limit)) catch _ { none }) == first
+      continue
+    }
+
+    // The most points come first, then the widest stop, and then the least blur.
+    groups = fuller_ones.group_by(trial => {
+      (-points_in_frame(scene, trial.setting.focus).size, trial.setting.stop.f_number)
+    })
+
+    rivals = groups[groups.keys().min() else panic("there's a fuller setting")]
+    least = rivals.map(trial => trial.microns).min() else panic("a group has a setting")
+    rounding = 500.0 / F64(rivals[0].setting.stop.f_number)  // The focus marks are 1 mm apart.
+    as_good = rivals.filter(trial => trial.microns <= least + rounding)
+
+    chosen = frame(scene.camera, points, scene.limit)
+    expect as_good.any(trial => trial.setting == chosen)
+    expect as_good.all(trial => turn_count(chosen) <= turn_count(trial.setting))
+
+    blur = fixtures.largest_blur(
+      scene.camera,
+      chosen,
+      scene.sights(points_in_frame(scene, chosen.focus)),
+    )
+    expect as_good.all(trial => blur <= trial.microns or turns(trial.setting) != turns(chosen))
+  }
 }

@@ -56,6 +56,24 @@ test "a camera that points down sees a table that a level one doesn't" {
   expect (chosen.tilt, chosen.swing) == (10, 0)
 }
 
+test "a point that's out of frame is named if the others don't lead to the setting" {
+  // Alone, the path gets 149 mm, where the root would be in frame and soft. It's out beyond that.
+  (path, root) = (point("path", -2462, -2243, 7018), point("root", 984, -1026, 3203))
+  camera = Camera {
+    ..field_camera(),
+    stops: field_camera().stops[2..],
+    tilt: marks<Angle>(-6, 6, 2),
+    swing: marks<Angle>(0, 0, 1),
+    focus: marks<Length>(140, 175, 1),
+  }
+
+  scene = Scene { ..scene_of([path, root]), camera }
+  expect verdicts(scene) is [:sharp(_), :out_of_frame]
+  expect setting_for(scene, [path]) == setting(11, 6, 0, 149)
+  expect setting_for(scene, [path, root]) == setting(11, 4, 0, 150)
+  expect solve(scene).deciders == [path, root]
+}
+
 // Returns what the photographer gets by entering only these points.
 fn setting_for(scene: Scene, points: [Point]) -> Setting? {
   solution = solve(Scene { ..scene, points }) catch _ { return none }
