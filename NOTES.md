@@ -2,16 +2,7 @@
 
 ## Open questions about the spec
 
-- **Widest aperture, or least blur?** The spec asks for both, and they pull apart. We take the widest
-  stop at which every point in the frame can be sharp, and then the least blur at that stop. If no
-  stop is workable, we take the least blur at any stop, and list the soft points.
-- **What is sharp?** The spec gives no limit. The scene may give one, and the default is the film's
-  diagonal divided by 1500, which is 0.102 mm on 4x5.
-- **Does a point that's out of frame count?** We say no: it's listed, and has no say in the settings.
-- **Is a setting rounded, or chosen from the marks?** The spec says rounded. We search the marks
-  themselves, which is never worse than rounding, and can save a stop.
-- **Are the points listed if no setting covers the film?** They aren't, since there's no setting to
-  judge them at. The report says what image circle the film needs.
+There are none.
 
 ## Rules that must always hold
 
@@ -30,6 +21,13 @@
 
 ## Other rules
 
+- The widest workable stop comes before the least blur: the setting has the least blur at the widest
+  stop that can make every point in its frame sharp. If no stop can, it has the least at any stop.
+- Unless the scene gives a blur limit, it's the film's diagonal over 1500, or 0.102 mm on 4x5.
+- A point that's out of frame is listed, and its blur doesn't count.
+- Settings are chosen from the marks themselves, and not rounded to them.
+- If no setting covers the film, the points aren't listed, and the report says what image circle the
+  film needs.
 - Blur is rounded up to whole microns. Settings with the same blur go to the wider stop, then to the
   smaller movements, and then to tilting down and swinging right.
 - A tilt or a swing is left at zero if the same stop still works without it, and the largest blur
