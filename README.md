@@ -90,7 +90,8 @@ The exposure factor is the bellows length over the focal length, squared. It lea
 failure and the falloff toward the corners.
 
 With marks 0.1° apart or more, most scenes take a few milliseconds, and the slowest of 1,600 random
-ones took 2 seconds. 100,000 points take about a second. Marks far finer than any camera's, such as
+ones took 4 seconds. 100,000 points take about a second. Thousands that run past the edges of the
+frame, with some of them soft, have taken up to 11. Marks far finer than any camera's, such as
 0.000001°, can use up the machine's time or memory.
 
 ## What's proved, and what's only tested
