@@ -1,7 +1,7 @@
 import random
 import vectors { Vec3, vec3 }
 import ./camera { Camera }
-import ./fixtures { coarse_camera, field_camera, point_at, points_in_frame }
+import ./fixtures { Rig, coarse_camera, field_camera, point_at, points_in_frame }
 
 fn scene_of(camera: Camera, positions: [Vec3<F64>]) -> Scene {
   points = List.filled_by(positions.size, index => point_at("p{index}", positions[index]))
@@ -23,8 +23,9 @@ test "the nearest and the farthest point decide, and those between them don't" {
 
 test "the deciding points give the same setting and blur, and none is to spare" (seed: Int) {
   var rng = random.new(seed)
-  camera = coarse_camera(edit rng)
-  scene = scene_of(camera, fixtures.positions(edit rng) + fixtures.positions(edit rng))
+  camera = coarse_camera(edit rng, each(Rig.all))
+  scene =
+    scene_of(camera, fixtures.positions(edit rng, camera) + fixtures.positions(edit rng, camera))
   chosen = setting_for(scene, scene.points) else return
   deciding = deciding_points(scene, chosen)
 

@@ -1,6 +1,6 @@
 // Cameras and points that several modules' tests share.
 import random
-import vectors { Vec3, vec3 }
+import vectors { Vec3, vec2, vec3 }
 import ./apertures { Circle, FNumber, Stop }
 import ./camera { Camera, Film, Setting }
 import ./coverage
@@ -37,14 +37,32 @@ pub fn sight(right: F64, up: F64, ahead: F64) -> Sight {
   Sight.of(vec3(right, up, ahead)) else panic("a test's point is ahead of the lens")
 }
 
+// The kinds of camera that are drawn. `normal` is a level 4x5 with a 150 mm lens. The others have
+// any film, either way up, and are shifted sideways and pitched. A lens is measured in the film's
+// diagonals.
+pub table Rig | lens: (F64, F64) | magnification: (F64, F64) {
+  normal      | (1.0, 1.0)       | (0.0, 0.0)
+  wide        | (0.3, 0.7)       | (0.0, 0.0)
+  long        | (1.3, 3.0)       | (0.0, 0.0)
+  close_up    | (0.5, 1.5)       | (0.3, 2.0)
+}
+
+fn drawn(edit rng: random.Rng, range: (F64, F64)) -> F64 {
+  range.0 + rng.float() * (range.1 - range.0)
+}
+
+fn length(millimeters: F64) -> Length {
+  Length.from_float(millimeters, :half_even) else panic("a test's point isn't that far")
+}
+
 // A camera with few enough marks to try them all. Its circle is often what stops the lens turning.
-pub fn coarse_camera(edit rng: random.Rng) -> Camera {
+pub fn coarse_camera(edit rng: random.Rng, rig: Rig) -> Camera {
   circles = [
     Circle { diameter: whole(rng.between(130, 220)), from: none },
     Circle { diameter: whole(rng.between(150, 260)), from: 22 },
   ]
 
-  Camera {
+  normal = Camera {
     focal_length: 150,
     stops: apertures.stops([8, 22, 45, 128], circles),
     film: Film { width: 120, height: 96, rise: whole(rng.between(-15, 15)) },
@@ -52,21 +70,68 @@ pub fn coarse_camera(edit rng: random.Rng) -> Camera {
     swing: marks<Angle>(whole(-rng.between(0, 5)), whole(rng.between(0, 5)), 2),
     focus: marks<Length>(146, whole(rng.between(150, 175)), 1),
   }
+
+  if rig is :normal { normal } else { refitted(edit rng, normal, rig) }
 }
 
-// Returns up to six points near a random plane. `view` is how far off the axis they may be.
-pub fn positions(edit rng: random.Rng, view: F64 = 0.3) -> List<Vec3<F64>> {
+// Gives a normal camera another film and lens, with its circles and bellows in proportion.
+fn refitted(edit rng: random.Rng, normal: Camera, rig: Rig) -> Camera {
+  (long, short) = [(84, 56), (120, 96), (170, 120), (245, 195)][rng.below(4)]
+  (width, height) = if rng.chance(0.5) { (long, short) } else { (short, long) }
+  diagonal = F64(width).hypot(F64(height))
+  focal_length = (diagonal * drawn(edit rng, rig.lens)).round()
+  extension = 1.0 + drawn(edit rng, rig.magnification)
+  step = length((focal_length * extension / 150.0).round_to(2))
+  circle_scale = diagonal / 150.0 / extension
+
+  // Some of these scales lean the other way, and some don't reach zero.
+  angles = [normal.tilt, marks<Angle>(-9, 3, 1.5), marks<Angle>(2.5, 10, 2.5)]
+  Camera {
+    focal_length: length(focal_length),
+    stops: normal.stops.map(stop => {
+      Stop { ..stop, circle: length((F64(stop.circle) * circle_scale).round()) }
+    }),
+    film: Film {
+      width: whole(width),
+      height: whole(height),
+      rise: whole(rng.between(-height / 6, height / 6)),
+      shift: whole(rng.between(-width / 6, width / 6)),
+    },
+    tilt: angles[[0, 0, 1, 2][rng.below(4)]],
+    swing: normal.swing,
+    focus: marks<Length>(step * 146, step * normal.focus.high.to_int(:floor), step),
+  }
+}
+
+// Returns where a point is, given where it would be for the normal camera. That keeps its image
+// near the same focus mark.
+fn position_for(camera: Camera, ray: Vec3<F64>, nearness: F64) -> Vec3<F64> {
+  focus = F64(camera.focus.step) * 150.0
+  farthest = max(1.0 / F64(camera.focal_length) - 1.0 / focus, 0.0)
+  ray.scale(1.0 / (farthest + nearness * 150.0 / focus))
+}
+
+// Returns up to six points near a random plane. `view` is how far off the axis they may be, on the
+// normal camera.
+pub fn positions(edit rng: random.Rng, camera: Camera, view: F64 = 0.3) -> List<Vec3<F64>> {
   (lean_right, lean_up) = (rng.normal() / 4000.0, rng.normal() / 2000.0)
   (middle, depth) = (rng.float() / 1000.0, rng.float().powi(3) / 2000.0)
+  reach = vec2(F64(camera.film.width) / 120.0, F64(camera.film.height) / 96.0)
+    .scale(1.0 / F64(camera.focus.step))
   List.filled_by(rng.between(1, 6), _ => {
-    ray = vec3(view * (2.0 * rng.float() - 1.0), view * (2.0 * rng.float() - 1.0), 1.0)
-    nearness = middle + lean_right * ray.x + lean_up * ray.y + depth * rng.normal()
-    ray.scale(1.0 / max(nearness, 1e-7))
+    (x, y) = (drawn(edit rng, (-view, view)), drawn(edit rng, (-view, view)))
+    nearness = middle + lean_right * x + lean_up * y + depth * rng.normal()
+    position_for(camera, vec3(x * reach.x, y * reach.y, 1.0), max(nearness, 1e-7))
   })
 }
 
-pub fn sights(edit rng: random.Rng) -> List<Sight> {
-  positions(edit rng).map(position => sight(position.x, position.y, position.z))
+pub fn sights(edit rng: random.Rng, camera: Camera) -> List<Sight> {
+  positions(edit rng, camera).map(position => sight(position.x, position.y, position.z))
+}
+
+// Returns the blur, in microns, that comes from missing the focus by half a mark.
+pub fn half_mark_blur(camera: Camera, stop: Stop) -> F64 {
+  500.0 * F64(camera.focus.step) / F64(stop.f_number)
 }
 
 // Returns a direction that crosses an edge of the frame at some length of the bellows.
@@ -78,43 +143,53 @@ fn ray_to_edge(edit rng: random.Rng, camera: Camera) -> Vec3<F64> {
   vec3((x * F64(width) + F64(shift)) / focus, (y * F64(height) + F64(rise)) / focus, 1.0)
 }
 
-fn length(millimeters: F64) -> Length {
-  Length.from_float(millimeters, :half_even) else panic("a test's point isn't that far")
-}
-
 pub fn point_at(name: Str, at: Vec3<F64>) -> Point {
   Point { name, right: length(at.x), up: length(at.y), ahead: length(at.z) }
 }
 
+// Returns a place as it's measured along the level, given where a pitched camera sees it.
+fn leveled(seen: Vec3<F64>, pitch: Angle) -> Vec3<F64> {
+  (sine, cosine) = (F64(pitch).to_radians().sin(), F64(pitch).to_radians().cos())
+  vec3(seen.x, seen.y * cosine - seen.z * sine, seen.z * cosine + seen.y * sine)
+}
+
 // Returns a scene for a coarse camera. Most of its points are at the edge of the frame, and others
 // are inside it, far outside it, behind the camera or in the same place as another. Sometimes the
-// lens has risen past the film's edge, so that a longer bellows brings points in as it loses
+// lens has moved past the film's edge, so that a longer bellows brings points in as it loses
 // others.
-pub fn edge_scene(edit rng: random.Rng) -> Scene {
-  var camera = coarse_camera(edit rng)
+pub fn edge_scene(edit rng: random.Rng, rig: Rig) -> Scene {
+  var camera = coarse_camera(edit rng, rig)
   if rng.chance(0.3) {
-    camera.film.rise = whole(rng.between(50, 90))
-    for edit stop in camera.stops { stop.circle += 170 }
+    way = if rig is :normal { 0 } else { rng.below(4) }
+    past = drawn(edit rng, (0.52, 0.94)) * if way % 2 == 0 { 1.0 } else { -1.0 }
+    if way < 2 {
+      camera.film.rise = length((F64(camera.film.height) * past).round())
+    } else {
+      camera.film.shift = length((F64(camera.film.width) * past).round())
+    }
+
+    for edit stop in camera.stops { stop.circle *= 2 }
   }
 
+  pitch: Angle = if rig is :normal { 0 } else { whole(rng.between(-90, 90)) }
   (lean_up, middle, depth) = (rng.normal() / 2000.0, rng.float() / 1500.0, rng.float() / 5000.0)
   var points = List<Point>()
   for index in 0..rng.between(1, 7) {
     edge = ray_to_edge(edit rng, camera)
     ray = match rng.below(12) {
       0 | 1 => edge.mix(ray_to_edge(edit rng, camera), 0.5)
-      2 | 3 => vec3(2.0, edge.y, 1.0)
+      2 | 3 => vec3(if rig is :wide { 6.0 } else { 2.0 }, edge.y, 1.0)
       4 => -edge
       else => edge
     }
 
-    at = ray.scale(1.0 / max(middle + lean_up * ray.y + depth * rng.normal(), 1e-6))
-    fresh = point_at("", at)
+    at = position_for(camera, ray, max(middle + lean_up * ray.y + depth * rng.normal(), 1e-6))
+    fresh = point_at("", leveled(at, pitch))
     place = if rng.chance(0.1) { rng.choice(points) else fresh } else { fresh }
     points.push(Point { ..place, name: "p{index}" })
   }
 
-  Scene { camera, pitch: 0, limit: Length.units(rng.between(60, 200) * 1000), points }
+  Scene { camera, pitch, limit: Length.units(rng.between(60, 200) * 1000), points }
 }
 
 fn every_mark<T: Decimal>(scale: Scale<T>) -> List<T> {

@@ -1,6 +1,6 @@
 import random
 import ./fixtures {
-  coarse_camera, field_camera, marks, points_in_frame, setting, sight, try_every_setting,
+  Rig, coarse_camera, field_camera, marks, points_in_frame, setting, sight, try_every_setting,
 }
 import ./units { Angle }
 
@@ -61,8 +61,8 @@ test "holding keeps just the marks that have the points in frame" (seed: Int) {
 
 test "every point is in frame and sharp if any setting allows, and at the widest stop" (seed: Int) {
   var rng = random.new(seed)
-  camera = coarse_camera(edit rng)
-  points = fixtures.positions(edit rng, view: 0.34).map(at => sight(at.x, at.y, at.z))
+  camera = coarse_camera(edit rng, each(Rig.all))
+  points = fixtures.positions(edit rng, camera, view: 0.34).map(at => sight(at.x, at.y, at.z))
   flawless = try_every_setting(camera, points).filter(trial => {
     trial.microns <= 150.0
       and points.all(point => optics.is_in_frame(camera.film, trial.setting.focus, point))
@@ -81,8 +81,8 @@ fn first_choice(camera: Camera, points: [Sight], limit: Length) -> Setting? {
 
 test "the first choice is the one for just the points that it has in frame" (seed: Int) {
   var rng = random.new(seed)
-  camera = coarse_camera(edit rng)
-  points = fixtures.positions(edit rng, view: 0.4).map(at => sight(at.x, at.y, at.z))
+  camera = coarse_camera(edit rng, each(Rig.all))
+  points = fixtures.positions(edit rng, camera, view: 0.4).map(at => sight(at.x, at.y, at.z))
   chosen = first_choice(camera, points, 0.1) else return
   seen = points.filter(point => optics.is_in_frame(camera.film, chosen.focus, point))
 
@@ -98,8 +98,9 @@ fn turn_count(chosen: Setting) -> Int { turns(chosen).count(is_turned => is_turn
 
 test "the first choice gives way only to the best of the fullest settings" (seed: Int) {
   var rng = random.new(seed)
+  rig = each(Rig.all)
   for _ in 0..20 {
-    scene = fixtures.edge_scene(edit rng)
+    scene = fixtures.edge_scene(edit rng, rig)
     points = scene.sights(scene.points)
     first = first_choice(scene.camera, points, scene.limit)
     had = if first is some(kept) { points_in_frame(scene, kept.focus) } else { [] }
@@ -116,7 +117,7 @@ test "the first choice gives way only to the best of the fullest settings" (seed
 
     rivals = groups[groups.keys().min() else panic("there's a fuller setting")]
     least = rivals.map(trial => trial.microns).min() else panic("a group has a setting")
-    rounding = 500.0 / F64(rivals[0].setting.stop.f_number)  // The focus marks are 1 mm apart.
+    rounding = fixtures.half_mark_blur(scene.camera, rivals[0].setting.stop)
     as_good = rivals.filter(trial => trial.microns <= least + rounding)
 
     chosen = frame(scene.camera, points, scene.limit)

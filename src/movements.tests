@@ -1,5 +1,5 @@
 import random
-import ./fixtures { coarse_camera, field_camera, marks, setting, sight, try_every_setting }
+import ./fixtures { Rig, coarse_camera, field_camera, marks, setting, sight, try_every_setting }
 
 test "one point straight ahead needs no movements, though one would shave its blur" {
   point = [sight(0.0, 0.0, 2850.0)]
@@ -31,15 +31,15 @@ test "a tilt that's fixed away from zero stays there" {
 
 test "simplifying never costs a stop or a sharp point, and costs little blur" (seed: Int) {
   var rng = random.new(seed)
-  camera = coarse_camera(edit rng)
-  points = fixtures.sights(edit rng)
+  camera = coarse_camera(edit rng, each(Rig.all))
+  points = fixtures.sights(edit rng, camera)
   trials = try_every_setting(camera, points)
   found = simplest_setting(camera, points, 0.1)
   expect (found is none) == trials.is_empty()
 
   chosen = found else return
   own = trials.first_where(trial => trial.setting == chosen) else panic("it isn't allowed")
-  rounding = 500.0 / F64(chosen.stop.f_number)  // The focus marks are 1 mm apart.
+  rounding = fixtures.half_mark_blur(camera, chosen.stop)
   for trial in trials {
     if trial.microns <= 100.0 {
       expect own.microns <= 100.0 and chosen.stop.f_number <= trial.setting.stop.f_number

@@ -1,5 +1,5 @@
 import random
-import ./fixtures { coarse_camera, field_camera, marks, setting, sight, try_every_setting }
+import ./fixtures { Rig, coarse_camera, field_camera, marks, setting, sight, try_every_setting }
 
 // A floor 1.72 m below the lens, for which the hinge rule gives a tilt of 5°.
 fn floor() -> List<Sight> {
@@ -35,8 +35,8 @@ fn movement(chosen: Setting) -> Angle { chosen.tilt.abs() + chosen.swing.abs() }
 
 test "it's as good as trying every setting" (seed: Int) {
   var rng = random.new(seed)
-  camera = coarse_camera(edit rng)
-  points = fixtures.sights(edit rng)
+  camera = coarse_camera(edit rng, each(Rig.all))
+  points = fixtures.sights(edit rng, camera)
   limit = rng.between(20, 200)
   trials = try_every_setting(camera, points)
   workable = trials.filter(trial => trial.microns <= F64(limit))
@@ -62,8 +62,8 @@ test "it's as good as trying every setting" (seed: Int) {
 
 test "cutting the focus marks into views doesn't change the best setting" (seed: Int) {
   var rng = random.new(seed)
-  camera = coarse_camera(edit rng)
-  sights = fixtures.sights(edit rng)
+  camera = coarse_camera(edit rng, each(Rig.all))
+  sights = fixtures.sights(edit rng, camera)
   (shorter, longer) = camera.focus.halves()
   views = [View { focus: longer, sights }, View { focus: shorter, sights }]
   expected = best_setting(camera, sights, 0.1)

@@ -1,6 +1,8 @@
 import random
 import ./camera { Camera }
-import ./fixtures { edge_scene, field_camera, fuller_settings, marks, points_in_frame, setting }
+import ./fixtures {
+  Rig, edge_scene, field_camera, fuller_settings, marks, points_in_frame, setting,
+}
 import ./units { Angle, Length }
 
 fn point(name: Str, right: Length, up: Length, ahead: Length) -> Point {
@@ -82,8 +84,9 @@ fn setting_for(scene: Scene, points: [Point]) -> Setting? {
 
 test "the deciding points alone get the same setting, and none is named needlessly" (seed: Int) {
   var rng = random.new(seed)
+  rig = each(Rig.all)
   for _ in 0..20 {
-    scene = edge_scene(edit rng)
+    scene = edge_scene(edit rng, rig)
     Solution { setting: chosen, deciders: named, .. } = solve(scene) catch _ { continue }
     expect setting_for(scene, named) == chosen
     expect named == scene.points.filter(point => named.has(point))
@@ -103,10 +106,27 @@ test "the deciding points alone get the same setting, and none is named needless
 
 test "no point is lost if some setting keeps it and the others, all of them sharp" (seed: Int) {
   var rng = random.new(seed)
+  rig = each(Rig.all)
   for _ in 0..10 {
-    scene = edge_scene(edit rng)
+    scene = edge_scene(edit rng, rig)
     chosen = setting_for(scene, scene.points)
     shown = if chosen is some(offered) { points_in_frame(scene, offered.focus) } else { [] }
     expect fuller_settings(scene, shown).map(trial => trial.setting).first() == none
   }
+}
+
+// The tests on drawn scenes skip what doesn't apply, so they'd pass on scenes that were all
+// hopeless.
+test "each kind of drawn scene has sharp, soft and lost points, and turns the lens both ways" {
+  var rng = random.new(1)
+  rig = each(Rig.all)
+  solutions = List
+    .filled_by(200, _ => edge_scene(edit rng, rig))
+    .filter_map(scene => some(solve(scene)) catch _ { none })
+  judged = solutions.flat_map(solution => solution.readings.map(reading => reading.verdict))
+  expect judged.count(verdict => verdict is :sharp(_)) >= 100
+  expect judged.count(verdict => verdict is :soft(_)) >= 10
+  expect judged.count(verdict => verdict is :out_of_frame) >= 100
+  expect solutions.count(solution => solution.setting.tilt != 0) >= 20
+  expect solutions.count(solution => solution.setting.swing != 0) >= 20
 }
