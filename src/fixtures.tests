@@ -192,7 +192,7 @@ pub fn edge_scene(edit rng: random.Rng, rig: Rig) -> Scene {
   Scene { camera, pitch, limit: Length.units(rng.between(60, 200) * 1000), points }
 }
 
-fn every_mark<T: Decimal>(scale: Scale<T>) -> List<T> {
+pub fn every_mark<T: Decimal>(scale: Scale<T>) -> List<T> {
   var all = List<T>()
   for units in scale.low.units..=scale.high.units by scale.step.units { all.push(T.units(units)) }
   all

@@ -6,30 +6,13 @@
 // setting then gives way to any fuller one, which shows those points and more, all of them sharp.
 import ./camera { Camera, Film, Setting }
 import ./coverage
+import ./edges { holding, still_holding }
 import ./fullest { Visible }
 import ./movements
 import ./optics { Sight }
 import ./units { Length }
 
 pub type NoSetting = film_not_covered | nothing_in_frame
-
-// Says whether the point is outside the frame, and a longer bellows would take it further out. Or,
-// if `is_outbound` is false, whether it's outside in a direction that a longer one wouldn't.
-fn is_past_edge(film: Film, focus: Length, sight: Sight, is_outbound: Bool) -> Bool {
-  place = optics.place_in_picture(film, focus, sight)
-  (place.x.abs() > F64(film.width) / 2.0 and (place.x * sight.ray.x > 0.0) == is_outbound)
-    or (place.y.abs() > F64(film.height) / 2.0 and (place.y * sight.ray.y > 0.0) == is_outbound)
-}
-
-// Returns the camera with just the focus marks that have all of these points in frame.
-fn holding(camera: Camera, sights: [Sight]) -> Camera? {
-  focus = try camera.focus.narrowed(
-    focus => sights.any(sight => is_past_edge(camera.film, focus, sight, is_outbound: false)),
-    focus => sights.any(sight => is_past_edge(camera.film, focus, sight, is_outbound: true)),
-  )
-
-  Camera { ..camera, focus }
-}
 
 // Returns a setting that has every point in frame and sharp, if there is one.
 fn perfect(camera: Camera, sights: [Sight], limit: Length) -> Setting? {
@@ -67,12 +50,19 @@ fn compromise(camera: Camera, sights: [Sight], limit: Length) -> Setting {
     (sight, if is_seen_when_focused(camera, sight) { Role.on_trial } else { Role.left_out })
   })
 
+  spec var last_focus = camera.focus.low
   loop {
+    invariant camera.focus.has(last_focus)
+    invariant every (sight, role) in cast {
+      role is not :held or optics.is_in_frame(camera.film, last_focus, sight)
+    }
+
     counted = cast.filter_map(((sight, role)) => if role is :left_out { none } else { sight })
     if counted.is_empty() { fail NoSetting.nothing_in_frame }
 
     kept = cast.filter_map(((sight, role)) => if role is :held { sight } else { none })
-    held = holding(camera, kept) else panic("the last round's focus has the held points in frame")
+    prove edges.shows_all(camera.film, last_focus, kept)
+    held = still_holding(camera, kept)
     setting = movements.simplest_setting(held, counted, limit) else fail NoSetting.film_not_covered
 
     next_cast = cast.map(((sight, role)) => {
@@ -81,17 +71,20 @@ fn compromise(camera: Camera, sights: [Sight], limit: Length) -> Setting {
 
     if next_cast == cast { return setting }
     cast = next_cast
+    spec last_focus = setting.focus
   }
 }
 
 // Of the settings that have more in frame than the points that are `shown`, and all of it sharp,
 // returns the best of those that have the most.
 fn fuller(camera: Camera, sights: [Sight], limit: Length, shown: [Sight]) -> Setting? {
+  proved require edges.can_show_all(camera, shown)
+
   claim if result is some(setting) { camera.allows(setting) and coverage.covers(camera, setting) }
 
   if shown.size == sights.size { return none }
 
-  held = holding(camera, shown) else panic("one focus has shown these points together")
+  held = still_holding(camera, shown)
   visible = sights.filter_map(sight => Visible { sight, marks: (try holding(held, [sight])).focus })
   views = fullest.views(held, visible, limit, fewest: shown.size + 1)
   movements.simplest_among(held, views, limit, needs_sharp: true)

@@ -47,18 +47,6 @@ test "it says why there's no setting" {
   expect frame(field_camera(circle: 60), [sight(0.0, 0.0, 1000.0)], 0.1) fails :film_not_covered
 }
 
-test "holding keeps just the marks that have the points in frame" (seed: Int) {
-  var rng = random.new(seed)
-  film = Film { width: 120, height: 96, rise: each(0, 70), shift: each(0, -70) }
-  camera = Camera { ..field_camera(), film }
-  point = sight(rng.normal() * 300.0, each(0.0, rng.normal() * 300.0), 1000.0)
-  held = holding(camera, [point])
-  for millimeters in 80..=320 {
-    focus: Length = fixtures.whole(millimeters)
-    expect (held is some(part) and part.focus.has(focus)) == optics.is_in_frame(film, focus, point)
-  }
-}
-
 test "every point is in frame and sharp if any setting allows, and at the widest stop" (seed: Int) {
   var rng = random.new(seed)
   camera = coarse_camera(edit rng, each(Rig.all))

@@ -1,7 +1,7 @@
 // How a thin lens images a point. Lengths here are in millimeters, unless they're named otherwise.
 import vectors { Vec2, Vec3, vec2, vec3 }
 import ./camera { Camera, Film, Setting }
-import ./units { Angle, Length, radians }
+import ./units { Angle, Length, millimeters, radians }
 
 // The Airy disk of green light, at 550 nm, is this wide for each unit of the working f-number.
 const airy_disk = 2.44 * 0.00055
@@ -82,12 +82,12 @@ pub fn is_sharp(microns: F64, limit: Length) -> Bool { microns <= F64(limit.unit
 // Returns where the point falls in the upright picture, from its center. Tilt and swing don't move
 // it, since the ray through the lens's center isn't bent.
 pub fn place_in_picture(film: Film, focus: Length, sight: Sight) -> Vec2<F64> {
-  sight.ray.xy().scale(F64(focus)) - vec2(F64(film.shift), F64(film.rise))
+  sight.ray.xy().scale(millimeters(focus)) - vec2(millimeters(film.shift), millimeters(film.rise))
 }
 
 pub fn is_in_frame(film: Film, focus: Length, sight: Sight) -> Bool {
   place = place_in_picture(film, focus, sight)
-  place.x.abs() <= F64(film.width) / 2.0 and place.y.abs() <= F64(film.height) / 2.0
+  place.x.abs() <= millimeters(film.width) / 2.0 and place.y.abs() <= millimeters(film.height) / 2.0
 }
 
 // Returns what the exposure has to be multiplied by, for the length of the bellows.

@@ -54,6 +54,22 @@ pub fn Scale.nearest_zero<T: Decimal>(self) -> T {
   T.units(0).clamp(@low, @high)
 }
 
+spec fn is_rising<T: Decimal>(test: fn(T) -> Bool) -> Bool {
+  every less: T {
+    every more: T {
+      if less <= more and test(less) { test(more) }
+    }
+  }
+}
+
+spec fn is_falling<T: Decimal>(test: fn(T) -> Bool) -> Bool {
+  every less: T {
+    every more: T {
+      if less <= more and test(more) { test(less) }
+    }
+  }
+}
+
 // Returns the marks that are neither too low nor too high, if there are any. Every mark below one
 // that's too low has to be too low as well, and likewise above.
 pub fn Scale.narrowed<T: Decimal>(
@@ -61,19 +77,35 @@ pub fn Scale.narrowed<T: Decimal>(
   is_too_low: fn(T) -> Bool,
   is_too_high: fn(T) -> Bool,
 ) -> Scale<T>? {
+  claim if result is some(part) { part.is_part_of(self) }
   claim if result is some(part) {
     every value: T {
       if part.has(value) { @has(value) }
     }
   }
 
+  claim if is_falling(is_too_low) and is_rising(is_too_high) {
+    every value: T {
+      is_kept = @has(value) and not is_too_low(value) and not is_too_high(value)
+      is_kept == (result is some(part) and part.has(value))
+    }
+  }
+
   var first = self, last = self
   while not first.is_one_mark() {
+    invariant first.is_part_of(self)
+    invariant first.low == @low or is_too_low(first.low - @step)
+    invariant first.high == @high or not is_too_low(first.high)
+
     (lower, upper) = first.halves()
     first = if is_too_low(lower.high) { upper } else { lower }
   }
 
   while not last.is_one_mark() {
+    invariant last.is_part_of(self)
+    invariant last.high == @high or is_too_high(last.high + @step)
+    invariant last.low == @low or not is_too_high(last.low)
+
     (lower, upper) = last.halves()
     last = if is_too_high(upper.low) { lower } else { upper }
   }

@@ -40,6 +40,21 @@ pub fn parse_degrees(text: Str) -> Angle? {
   Angle.read(digits.trim())
 }
 
+// This is `F64(length)` up to 9,000 km, in a form whose rounding a proof can follow.
+pub fn millimeters(length: Length) -> F64 {
+  claim result.abs() <= 1e13
+
+  proof rounding_keeps_order(length.units, length.units)
+  F64(length.units) / 1e6
+}
+
+pub proof fn rounding_keeps_order(less: Int, more: Int) {
+  require Int.min_value() <= less <= more, more <= Int.max_value()
+
+  claim F64(less) / 1e6 <= F64(more) / 1e6
+  claim (F64(less) / 1e6).abs() <= 1e13
+}
+
 pub fn radians(angle: Angle) -> F64 { F64(angle).to_radians() }
 
 pub fn length_text(length: Length) -> Text { "{length.text().without_trailing_zeros()} mm" }

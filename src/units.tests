@@ -20,3 +20,8 @@ test "what's printed reads back the same" (length: Length, angle: Angle) {
   expect parse_length(length_text(length)) == length
   expect parse_degrees(angle_text(angle)) == angle
 }
+
+test "millimeters is the nearest float, for any length on a camera" (units: i32, scale: u16) {
+  length = Length.units(Int(units) * Int(scale))
+  expect millimeters(length) == F64(length)
+}

@@ -1,0 +1,113 @@
+// Finds the focus marks that have points in frame.
+//
+// As the bellows grows, a point moves steadily across the picture, so those marks are one run. That
+// holds of the rounded floats too, so they agree with `optics.is_in_frame` even on the very edge.
+import ./camera { Camera, Film }
+import ./optics { Sight }
+import ./units { Length, millimeters }
+
+// The same as `is_past_edge`, along one axis of the picture.
+fn is_past(place: F64, slope: F64, reach: F64, is_outbound: Bool) -> Bool {
+  is_leaving = (place > 0.0 and slope > 0.0) or (place < 0.0 and slope < 0.0)
+  not (place.abs() <= reach) and is_leaving == is_outbound
+}
+
+// Says whether the point is outside the frame, and a longer bellows would take it further out. Or,
+// if `is_outbound` is false, whether it's outside in a direction that a longer one wouldn't.
+fn is_past_edge(film: Film, focus: Length, sight: Sight, is_outbound: Bool) -> Bool {
+  place = optics.place_in_picture(film, focus, sight)
+  is_past(place.x, sight.ray.x, millimeters(film.width) / 2.0, is_outbound)
+    or is_past(place.y, sight.ray.y, millimeters(film.height) / 2.0, is_outbound)
+}
+
+pub spec fn shows_all(film: Film, focus: Length, sights: [Sight]) -> Bool {
+  every sight in sights { optics.is_in_frame(film, focus, sight) }
+}
+
+// Returns the camera with just the focus marks that have all of these points in frame.
+pub fn holding(camera: Camera, sights: [Sight]) -> Camera? {
+  claim if result is some(held) {
+    held == Camera { ..camera, focus: held.focus } and held.focus.is_part_of(camera.focus)
+  }
+
+  claim every mark: Length {
+    is_kept = result is some(held) and held.focus.has(mark)
+    is_kept == (camera.focus.has(mark) and shows_all(camera.film, mark, sights))
+  }
+
+  prove every shorter: Length {
+    every longer: Length {
+      every sight in sights { is_steady(camera.film, sight, shorter, longer) }
+    }
+  } by {
+    moves_steadily(camera.film, sight, shorter, longer)
+  }
+
+  focus = try camera.focus.narrowed(
+    focus => sights.any(sight => is_past_edge(camera.film, focus, sight, is_outbound: false)),
+    focus => sights.any(sight => is_past_edge(camera.film, focus, sight, is_outbound: true)),
+  )
+
+  Camera { ..camera, focus }
+}
+
+pub spec fn can_show_all(camera: Camera, sights: [Sight]) -> Bool {
+  any mark: Length {
+    camera.focus.has(mark) and shows_all(camera.film, mark, sights)
+  }
+}
+
+// The same as `holding`, for points that have been in frame together.
+pub fn still_holding(camera: Camera, sights: [Sight]) -> Camera {
+  proved require can_show_all(camera, sights)
+
+  claim holding(camera, sights) == result
+
+  held = holding(camera, sights)
+
+  // So the panic is never reached.
+  prove held is not none
+  held else panic("one focus has shown these points together")
+}
+
+// A point that has left the frame stays out, and one that's yet to come in was out before.
+spec fn is_steady(film: Film, sight: Sight, shorter: Length, longer: Length) -> Bool {
+  shorter > longer
+    or ((not is_past_edge(film, shorter, sight, true) or is_past_edge(film, longer, sight, true))
+      and (not is_past_edge(film, longer, sight, false)
+        or is_past_edge(film, shorter, sight, false)))
+}
+
+proof fn moves_steadily(film: Film, sight: Sight, shorter: Length, longer: Length) {
+  claim is_steady(film, sight, shorter, longer)
+
+  if shorter > longer { return }
+  units.rounding_keeps_order(shorter.units, longer.units)
+  (less, more) = (millimeters(shorter), millimeters(longer))
+  moves_along_axis(sight.ray.x, less, more, millimeters(film.shift), millimeters(film.width) / 2.0)
+  moves_along_axis(sight.ray.y, less, more, millimeters(film.rise), millimeters(film.height) / 2.0)
+}
+
+proof fn moves_along_axis(slope: F64, less: F64, more: F64, offset: F64, reach: F64) {
+  require less <= more,
+    less.abs() <= 1e13,
+    more.abs() <= 1e13,
+    offset.abs() <= 1e13,
+    reach.abs() <= 1e13
+
+  claim if is_past(slope * less - offset, slope, reach, true) {
+    is_past(slope * more - offset, slope, reach, true)
+  }
+
+  claim if is_past(slope * more - offset, slope, reach, false) {
+    is_past(slope * less - offset, slope, reach, false)
+  }
+
+  prove if slope == 0.0 { slope * less - offset == slope * more - offset }
+  prove if slope > 0.0 { not (slope * less - offset > slope * more - offset) }
+  prove if slope < 0.0 { not (slope * less - offset < slope * more - offset) }
+  prove if slope.is_nan() { (slope * less - offset).is_nan() }
+  prove if slope.is_finite() {
+    not (slope * less - offset).is_nan() and not (slope * more - offset).is_nan()
+  }
+}
