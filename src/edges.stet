@@ -82,6 +82,8 @@ proof fn moves_steadily(film: Film, sight: Sight, shorter: Length, longer: Lengt
   claim is_steady(film, sight, shorter, longer)
 
   if shorter > longer { return }
+
+  // Each rounding on the way from a mark to a place in the picture keeps the order.
   units.rounding_keeps_order(shorter.units, longer.units)
   (less, more) = (millimeters(shorter), millimeters(longer))
   moves_along_axis(sight.ray.x, less, more, millimeters(film.shift), millimeters(film.width) / 2.0)

@@ -62,11 +62,18 @@ pub fn Lens.defocus(self, sight: Sight) -> F64 {
 
 pub fn diffraction(opening: F64, focus: F64) -> F64 { airy_disk * focus / opening }
 
+// A blur that floats can't work out is infinite. A NaN would be neither better nor worse than any
+// other, and so could displace the best setting.
 pub fn combined(defocus: F64, diffraction: F64) -> F64 {
-  (defocus * defocus + diffraction * diffraction).sqrt()
+  claim result >= 0.0
+
+  blur = (defocus * defocus + diffraction * diffraction).sqrt()
+  if blur >= 0.0 { blur } else { F64.infinity() }
 }
 
 pub fn Lens.blur(self, sight: Sight) -> F64 {
+  claim result >= 0.0
+
   combined(@defocus(sight), diffraction(@opening, @focus))
 }
 
@@ -75,6 +82,12 @@ pub fn microns(blur: F64) -> F64 {
   claim result.is_nan() or blur * 1000.0 <= result
 
   (blur * 1000.0).ceil()
+}
+
+pub proof fn microns_keep_order(less: F64, more: F64) {
+  require 0.0 <= less <= more
+
+  claim 0.0 <= microns(less) <= microns(more)
 }
 
 pub fn is_sharp(microns: F64, limit: Length) -> Bool { microns <= F64(limit.units) / 1000.0 }

@@ -92,3 +92,7 @@ test "life size needs four times the exposure" {
   expect bellows_factor(150, 150) == 1.0
   expect bellows_factor(150, 300) == 4.0
 }
+
+test "a blur that floats can't work out is infinite, and so never sharp" {
+  expect combined(F64.infinity() * 0.0, 0.01) == F64.infinity()
+}

@@ -3,7 +3,7 @@
 // setting.
 import vectors { Vec3, vec3 }
 import ./apertures { Stop }
-import ./camera { Camera, Setting }
+import ./camera { Camera, Film, Setting }
 import ./coverage
 import ./optics { Sight }
 import ./scale { Scale }
@@ -40,6 +40,15 @@ pub spec fn Region.is_within(self, camera: Camera) -> Bool {
     and @focus.is_part_of(camera.focus)
 }
 
+pub spec fn Region.has(self, setting: Setting) -> Bool {
+  opaque
+
+  setting.stop == @stop
+    and @tilt.has(setting.tilt)
+    and @swing.has(setting.swing)
+    and @focus.has(setting.focus)
+}
+
 // Returns the region's setting, if it holds just one.
 pub fn Region.only_setting(self) -> Setting? {
   if not (@tilt.is_one_mark() and @swing.is_one_mark() and @focus.is_one_mark()) { return none }
@@ -56,6 +65,11 @@ pub fn Region.halves(self) -> [Region; 2] {
       and half.tilt.is_part_of(@tilt)
       and half.swing.is_part_of(@swing)
       and half.focus.is_part_of(@focus)
+  }
+
+  // No setting is lost.
+  claim every setting: Setting {
+    if @has(setting) { result[0].has(setting) or result[1].has(setting) }
   }
 
   tilt_doubt = radians(@tilt.high - @tilt.low) / 3.0
@@ -111,13 +125,13 @@ pub type Bounds {
   axis_spread: F64,  // No axis in the region is more radians than this from the middle one.
 }
 
-pub fn Bounds.of(camera: Camera, region: Region) -> Bounds {
+pub fn Bounds.of(focal_length: Length, region: Region) -> Bounds {
   Region { stop, tilt, swing, focus } = region
   middle_tilt = (tilt.low + tilt.high).div(2, :floor)
   middle_swing = (swing.low + swing.high).div(2, :floor)
   Bounds {
-    focal_length: F64(camera.focal_length),
-    opening: F64(camera.focal_length) / F64(stop.f_number),
+    focal_length: F64(focal_length),
+    opening: F64(focal_length) / F64(stop.f_number),
     tilt: Turn.over(tilt),
     swing: Turn.over(swing),
     focus: Span { low: F64(focus.low), high: F64(focus.high) },
@@ -134,6 +148,8 @@ fn Bounds.along_axis(self, x: Span, y: Span) -> Span {
 
 // No setting in the region blurs the point less than this.
 pub fn Bounds.least_blur(self, sight: Sight) -> F64 {
+  claim result >= 0.0
+
   along = @along_axis(Span.exactly(sight.ray.x), Span.exactly(sight.ray.y))
   convergence = along.scale(1.0 / @focal_length).plus(Span.exactly(-sight.nearness))
   ratio = @focus.times(convergence)  // It's 1 if the point is in focus.
@@ -146,10 +162,10 @@ pub fn Bounds.least_blur(self, sight: Sight) -> F64 {
 }
 
 // Returns false only if every setting in the region leaves a corner outside the circle.
-pub fn Bounds.may_cover(self, camera: Camera, stop: Stop) -> Bool {
+pub fn Bounds.may_cover(self, film: Film, stop: Stop) -> Bool {
   rim_cosine = @focal_length / @focal_length.hypot(F64(stop.circle) / 2.0)
   per_focus = Span { low: 1.0 / @focus.high, high: 1.0 / @focus.low }
-  coverage.corners(camera.film).all(corner => {
+  coverage.corners(film).all(corner => {
     along = @along_axis(per_focus.scale(corner.x), per_focus.scale(corner.y))
     shortest_ray = vec3(corner.x / @focus.high, corner.y / @focus.high, 1.0).length()
     along.high >= rim_cosine * shortest_ray * (1.0 - slack)

@@ -1,5 +1,5 @@
 import random
-import ./camera { Film }
+import ./apertures { FNumber }
 import ./fixtures { field_camera, marks, setting, sight, whole }
 import ./optics { Lens }
 
@@ -32,9 +32,9 @@ test "no setting in a region beats its bounds" (seed: Int) {
 
     ahead = 100.0 * 1000.0.pow(rng.float())
     point = sight(rng.normal() * ahead / 2.0, rng.normal() * ahead / 2.0, ahead)
-    bounds = Bounds.of(camera, region)
+    bounds = Bounds.of(camera.focal_length, region)
     expect bounds.least_blur(point) <= Lens.at(camera, chosen).blur(point)
-    expect bounds.may_cover(camera, chosen.stop) or not coverage.covers(camera, chosen)
+    expect bounds.may_cover(camera.film, chosen.stop) or not coverage.covers(camera, chosen)
   }
 }
 
@@ -48,10 +48,10 @@ test "the bounds of one setting are tight" {
   }
 
   point = sight(300.0, -500.0, 2000.0)
-  bounds = Bounds.of(field_camera(), region)
+  bounds = Bounds.of(150, region)
   expect region.only_setting() == chosen
   expect bounds.least_blur(point).is_near(Lens.at(field_camera(), chosen).blur(point), 1e-6)
-  expect not bounds.may_cover(field_camera(), chosen.stop)
+  expect not bounds.may_cover(field_camera().film, chosen.stop)
 }
 
 test "halving again and again reaches each setting once" {
@@ -67,4 +67,51 @@ test "halving again and again reaches each setting once" {
   }
 
   expect reached.size == 41 * 41 * 5
+}
+
+// Returns marks of any fineness around one of them, as far as `least` and `most` allow.
+fn any_scale<T: Decimal>(edit rng: random.Rng, least: Int, most: Int) -> (T, Scale<T>) {
+  step = [1000, 100_000, 500_000, 2_500_000][rng.below(4)]
+  (first, last) = (least.ceil_div(step), most.floor_div(step))
+  mark = rng.between(first, last)
+  reach = [0, 1, 3, 40, last - first][rng.below(5)]
+  (low, high) = (max(mark - rng.between(0, reach), first), min(mark + rng.between(0, reach), last))
+  (T.units(mark * step), marks<T>(T.units(low * step), T.units(high * step), T.units(step)))
+}
+
+// The proofs about the search assume this, as `rivals.bounds_hold`. The bounds are nearest to being
+// wrong for a point that's all but in focus, and for a circle that only just covers the film.
+test "the bounds hold for any lens, film and movement, with nothing to spare" (seed: Int) {
+  var rng = random.new(seed)
+  for _ in 0..200 {
+    millimeters = rng.between(20, 1200)
+    most_angle = [5_000_000, 30_000_000, 89_999_999][rng.below(3)]
+    (tilt, tilts) = any_scale<Angle>(edit rng, -most_angle, most_angle)
+    (swing, swings) = any_scale<Angle>(edit rng, -most_angle, most_angle)
+    (focus, focuses) = any_scale<Length>(edit rng, millimeters * 500_000, millimeters * 4_000_000)
+    film = Film {
+      width: whole(rng.between(24, 500)),
+      height: whole(rng.between(24, 500)),
+      rise: whole(rng.between(-100, 100)),
+      shift: whole(rng.between(-100, 100)),
+    }
+
+    camera = Camera { ..field_camera(), focal_length: whole(millimeters), film }
+    var chosen = setting(FNumber.units(rng.between(100, 25_600)), tilt, swing, focus)
+    chosen.stop.circle =
+      Length.from_float(coverage.circle_needed(camera, chosen), :ceiling) else 500
+    region = Region { stop: chosen.stop, tilt: tilts, swing: swings, focus: focuses }
+    bounds = Bounds.of(camera.focal_length, region)
+    expect bounds.may_cover(film, chosen.stop) or not coverage.covers(camera, chosen)
+
+    lens = Lens.at(camera, chosen)
+    x = F64(film.shift) + (rng.float() - 0.5) * F64(film.width)
+    y = F64(film.rise) + (rng.float() - 0.5) * F64(film.height)
+    ray = vec3(x / lens.focus, y / lens.focus, 1.0)
+    in_focus = lens.axis.dot(ray) / lens.focal_length - 1.0 / lens.focus
+    for miss in [0.0, 1e-12, 1e-6, 1e-3, 1.0] {
+      point = Sight { ray, nearness: max(in_focus + miss * rng.normal() / lens.focus, 1e-12) }
+      expect bounds.least_blur(point) <= lens.blur(point)
+    }
+  }
 }

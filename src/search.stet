@@ -3,67 +3,29 @@
 // Solving with real numbers and then rounding can lose a stop, since a rounded tilt wants another
 // focus. So this searches the marks themselves, by branch and bound: it halves the most promising
 // region until no region could beat the best setting so far.
-import ./apertures { FNumber }
 import ./camera { Camera, Setting }
 import ./coverage
-import ./optics { Lens, Sight }
-import ./region { Bounds, Region }
+import ./frontier { Frontier }
+import ./optics { Sight }
+import ./rank { Rank, rank_setting }
+import ./region { Region }
+import ./rivals { Standing, all_sharp, is_rival, standing_of }
 import ./scale { Scale }
-import ./units { Angle, Length }
+import ./units { Length }
 
-// A lower rank is better. The fields are compared in order.
-data Rank {
-  softness: F64,  // the same as `microns`, but 0 for every setting that makes the points sharp
-  f_number: FNumber,
-  microns: F64,
-  movement: Angle,
-  blur: F64,
-
-  // These only settle exact ties, so that the order of the points can't change the answer.
-  tilt_up: Angle,
-  swing_left: Angle,
-  focus: Length,
+// Says whether the search may return this setting.
+spec fn competes(
+  camera: Camera,
+  rival: Setting,
+  sights: [Sight],
+  limit: Length,
+  needs_sharp: Bool,
+) -> Bool {
+  is_rival(camera, rival, sights) and (not needs_sharp or all_sharp(camera, rival, sights, limit))
 }
 
-Rank is Ordered
-
-// Ranks a setting by its blur, or gives a region a rank that none of its settings can beat.
-fn Rank.of(region: Region, blur: F64, limit: Length) -> Rank {
-  microns = optics.microns(blur)
-  Rank {
-    softness: if optics.is_sharp(microns, limit) { 0.0 } else { microns },
-    f_number: region.stop.f_number,
-    microns,
-    movement: region.tilt.nearest_zero().abs() + region.swing.nearest_zero().abs(),
-    blur,
-    tilt_up: -region.tilt.high,
-    swing_left: -region.swing.high,
-    focus: region.focus.low,
-  }
-}
-
-data Ranked { rank: Rank, region: Region }
-
-fn is_better(a: Ranked, b: Ranked) -> Bool { a.rank < b.rank }
-
-spec fn all_within(queue: Heap<Ranked>, camera: Camera) -> Bool {
-  every ranked in queue.items() { ranked.region.is_within(camera) }
-}
-
-// Returns none if no setting in the region covers the film.
-fn promise(camera: Camera, region: Region, sights: [Sight], limit: Length) -> Ranked? {
-  claim if result is some(ranked) { ranked.region == region }
-
-  bounds = Bounds.of(camera, region)
-  if not bounds.may_cover(camera, region.stop) { return none }
-
-  var blur = 0.0
-  for sight in sights { blur = max(blur, bounds.least_blur(sight)) }
-  Ranked { rank: Rank.of(region, blur, limit), region }
-}
-
-fn blurriest(lens: Lens, sights: [Sight]) -> Sight {
-  sights.max_by(sight => lens.blur(sight)) else panic("there's a point to focus on")
+spec fn is_at_least(best: (Rank, Setting)?, standing: Standing) -> Bool {
+  best is some((rank, _)) and rank.standing() <= standing
 }
 
 // Returns the setting with the least blur, at the widest stop that can make every point sharp. If
@@ -80,39 +42,76 @@ pub fn best_setting(
   require not sights.is_empty()
 
   claim if result is some(setting) { camera.allows(setting) and coverage.covers(camera, setting) }
+  claim if needs_sharp and result is some(setting) { all_sharp(camera, setting, sights, limit) }
 
-  // Only a few points ever matter, so the bounds use just those that have been the blurriest.
-  var troublesome: List<Sight> = [sights[0]]
-  var queue = Heap<Ranked>()
-  for stop in camera.stops {
-    whole = promise(camera, Region.whole(camera, stop), troublesome, limit) else continue
-    queue.push(whole, is_better)
+  // It finds a setting if there is one, and no other stands better.
+  claim every rival: Setting {
+    if competes(camera, rival, sights, limit, needs_sharp) {
+      result is some(setting)
+        and standing_of(camera, setting, sights, limit) <= standing_of(camera, rival, sights, limit)
+    }
+  }
+
+  var regions = Frontier(camera, sights, limit)
+  for index, stop in camera.stops {
+    invariant every rival: Setting {
+      if is_rival(camera, rival, sights) and camera.stops[..index].has(rival.stop) {
+        regions.has(rival)
+      }
+    }
+
+    regions.add(Region.whole(camera, stop))
   }
 
   var best: (Rank, Setting)? = none
-  while queue.pop(is_better) is some(next) {
-    invariant all_within(queue, camera)
-    invariant if best is some((_, kept)) { camera.allows(kept) and coverage.covers(camera, kept) }
+  while regions.pop() is some(next) {
+    invariant identical(regions.camera, camera)
+      and identical(regions.sights, sights)
+      and regions.limit == limit
+    invariant if best is some((kept_rank, kept)) {
+      camera.allows(kept)
+        and coverage.covers(camera, kept)
+        and kept_rank.standing() == standing_of(camera, kept, sights, limit)
+        and not (needs_sharp and kept_rank.is_soft)
+    }
+
+    // Each rival is yet to be looked at, or is no better than the best so far.
+    invariant every rival: Setting {
+      if competes(camera, rival, sights, limit, needs_sharp) {
+        regions.has(rival) or is_at_least(best, standing_of(camera, rival, sights, limit))
+      }
+    }
+
+    prove every rival: Setting {
+      if competes(camera, rival, sights, limit, needs_sharp) {
+        next.rank.standing() <= standing_of(camera, rival, sights, limit)
+          or is_at_least(best, standing_of(camera, rival, sights, limit))
+      }
+    }
 
     if best is some((best_rank, _)) and best_rank <= next.rank { break }
-    if needs_sharp and next.rank.softness > 0.0 { break }
+    if needs_sharp and next.rank.is_soft { break }
 
     if next.region.only_setting() is some(setting) {
-      if not coverage.covers(camera, setting) { continue }
-      lens = Lens.at(camera, setting)
-      worst = blurriest(lens, sights)
-      troublesome.push_unique(worst)
+      prove every rival: Setting {
+        if next.region.has(rival) { rival == setting }
+      }
 
-      rank = Rank.of(next.region, lens.blur(worst), limit)
-      if needs_sharp and rank.softness > 0.0 { continue }
+      if not coverage.covers(camera, setting) { continue }
+      rank = regions.try_out(setting)
+      if needs_sharp and rank.is_soft { continue }
       if best is some((best_rank, _)) and best_rank <= rank { continue }
       best = (rank, setting)
     } else {
-      for half in next.region.halves() {
-        if promise(camera, half, troublesome, limit) is some(ranked) {
-          queue.push(ranked, is_better)
-        }
-      }
+      [low, high] = next.region.halves()
+      regions.add(low)
+      regions.add(high)
+    }
+  }
+
+  prove every rival: Setting {
+    if competes(camera, rival, sights, limit, needs_sharp) {
+      is_at_least(best, standing_of(camera, rival, sights, limit))
     }
   }
 
@@ -137,8 +136,7 @@ pub fn best_among(camera: Camera, views: [View], limit: Length, needs_sharp: Boo
   for view in views {
     held.focus = view.focus
     setting = best_setting(held, view.sights, limit, needs_sharp) else continue
-    lens = Lens.at(camera, setting)
-    rank = Rank.of(Region.just(camera, setting), lens.blur(blurriest(lens, view.sights)), limit)
+    (rank, _) = rank_setting(camera, setting, view.sights, limit)
     if best is some((best_rank, _)) and best_rank <= rank { continue }
     best = (rank, setting)
   }

@@ -1,5 +1,6 @@
 import random
 import ./fixtures { Rig, coarse_camera, field_camera, marks, setting, sight, try_every_setting }
+import ./units { Angle }
 
 // A floor 1.72 m below the lens, for which the hinge rule gives a tilt of 5°.
 fn floor() -> List<Sight> {

@@ -1,0 +1,80 @@
+// Terms for the claims that compare a chosen setting with any other, which is called its rival.
+import ./apertures { FNumber }
+import ./camera { Camera, Setting }
+import ./coverage
+import ./optics { Lens, Sight }
+import ./region { Bounds, Region }
+import ./units { Length }
+
+pub spec fn microns_at(camera: Camera, setting: Setting, sight: Sight) -> F64 {
+  optics.microns(Lens.at(camera, setting).blur(sight))
+}
+
+pub spec fn all_sharp(camera: Camera, setting: Setting, sights: [Sight], limit: Length) -> Bool {
+  opaque
+
+  every sight in sights { optics.is_sharp(microns_at(camera, setting, sight), limit) }
+}
+
+// These claims' one assumption: no region that has this setting gets bounds that are gloomier than
+// the setting itself. That's trigonometry on floats, so it's left to region.tests.
+pub spec fn bounds_hold(camera: Camera, setting: Setting, sights: [Sight]) -> Bool {
+  opaque
+
+  every region: Region {
+    if region.is_within(camera) and region.has(setting) {
+      Bounds.of(camera.focal_length, region).may_cover(camera.film, region.stop)
+        and every sight in sights {
+          Bounds.of(camera.focal_length, region).least_blur(sight)
+            <= Lens.at(camera, setting).blur(sight)
+        }
+    }
+  }
+}
+
+// Says whether the setting could have been offered, however soft it leaves the points.
+pub spec fn is_rival(camera: Camera, setting: Setting, sights: [Sight]) -> Bool {
+  opaque
+
+  camera.allows(setting)
+    and coverage.covers(camera, setting)
+    and bounds_hold(camera, setting, sights)
+}
+
+pub spec fn largest_blur(camera: Camera, setting: Setting, sights: [Sight]) -> F64 {
+  opaque
+
+  claim result >= 0.0
+  claim every sight in sights { microns_at(camera, setting, sight) <= result }
+  claim sights.size == 0 or any sight in sights { microns_at(camera, setting, sight) == result }
+
+  last = sights.last() else return 0.0
+  max(largest_blur(camera, setting, sights[..sights.size - 1]), microns_at(camera, setting, last))
+}
+
+// Whether a setting is soft, its blur if so, its stop and its blur. A lower standing is better, so
+// sharp settings come first, by their stop and then their blur. The soft ones follow, by their blur
+// and then their stop.
+pub type Standing = (Bool, F64, FNumber, F64)
+
+pub spec fn standing(f_number: FNumber, microns: F64, limit: Length) -> Standing {
+  is_soft = not optics.is_sharp(microns, limit)
+  (is_soft, if is_soft { microns } else { 0.0 }, f_number, microns)
+}
+
+pub spec fn standing_of(
+  camera: Camera,
+  setting: Setting,
+  sights: [Sight],
+  limit: Length,
+) -> Standing {
+  opaque
+
+  claim if sights.size > 0 { result.0 == not all_sharp(camera, setting, sights, limit) }
+
+  standing(setting.stop.f_number, largest_blur(camera, setting, sights), limit)
+}
+
+pub spec fn is_among(sight: Sight, sights: [Sight]) -> Bool {
+  any other in sights { identical(other, sight) }
+}
