@@ -32,3 +32,13 @@ pub fn Camera.allows(self, setting: Setting) -> Bool {
     and @swing.has(setting.swing)
     and @focus.has(setting.focus)
 }
+
+// Says whether this is the other camera, perhaps with fewer stops or marks.
+pub spec fn Camera.is_part_of(self, whole: Camera) -> Bool {
+  @focal_length == whole.focal_length
+    and @film == whole.film
+    and (every stop in @stops { whole.stops.has(stop) })
+    and @tilt.is_part_of(whole.tilt)
+    and @swing.is_part_of(whole.swing)
+    and @focus.is_part_of(whole.focus)
+}

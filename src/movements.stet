@@ -6,8 +6,9 @@
 import ./camera { Camera, Setting }
 import ./coverage
 import ./optics { Sight }
+import ./rivals { all_sharp, is_rival, is_sharp_rival }
 import ./scale { Scale }
-import ./search { Found, View }
+import ./search { Found, View, competes_in, is_sharp_in }
 import ./units { Angle, Length }
 
 // A scale that can't be set to zero is left as it is.
@@ -34,12 +35,28 @@ pub fn simplest_among(camera: Camera, views: [View], limit: Length, needs_sharp:
   proved require every view in views { view.focus.is_part_of(camera.focus) }
 
   claim if result is some(setting) { camera.allows(setting) and coverage.covers(camera, setting) }
+  claim if needs_sharp and result is some(setting) { is_sharp_in(views, camera, setting, limit) }
+  claim every rival: Setting {
+    if competes_in(views, camera, rival, limit, needs_sharp) { result is not none }
+  }
+
+  // Leaving out a movement never costs a stop, or a point's sharpness.
+  claim every rival: Setting {
+    if competes_in(views, camera, rival, limit, needs_sharp: true) {
+      result is some(setting)
+        and is_sharp_in(views, camera, setting, limit)
+        and setting.stop.f_number <= rival.stop.f_number
+    }
+  }
 
   Found { setting: best, microns: least_blur } =
     try search.best_among(camera, views, limit, needs_sharp)
 
   var chosen = best
   for (locks_tilt, locks_swing) in [(true, true), (false, true), (true, false)] {
+    invariant camera.allows(chosen) and coverage.covers(camera, chosen) and chosen.stop == best.stop
+    invariant if optics.is_sharp(least_blur, limit) { is_sharp_in(views, camera, chosen, limit) }
+
     simpler_camera = Camera {
       ..camera,
       stops: [best.stop],
@@ -49,6 +66,13 @@ pub fn simplest_among(camera: Camera, views: [View], limit: Length, needs_sharp:
 
     Found { setting: simpler, microns: blur } =
       search.best_among(simpler_camera, views, limit, needs_sharp) else continue
+    prove every view in views {
+      all_sharp(simpler_camera, simpler, view.sights, limit)
+        == all_sharp(camera, simpler, view.sights, limit)
+    } by {
+      rivals.same_in_part(simpler_camera, camera, view.sights, limit)
+    }
+
     is_as_good = blur <= least_blur + rounding_blur(camera, best)
       and optics.is_sharp(blur, limit) == optics.is_sharp(least_blur, limit)
     if is_as_good and effort(simpler) < effort(chosen) { chosen = simpler }
@@ -67,6 +91,18 @@ pub fn simplest_setting(
   require not sights.is_empty()
 
   claim if result is some(setting) { camera.allows(setting) and coverage.covers(camera, setting) }
+  claim if needs_sharp and result is some(setting) { all_sharp(camera, setting, sights, limit) }
+  claim every rival: Setting {
+    if not needs_sharp and is_rival(camera, rival, sights) { result is not none }
+  }
+
+  claim every rival: Setting {
+    if is_sharp_rival(camera, rival, sights, limit) {
+      result is some(setting)
+        and all_sharp(camera, setting, sights, limit)
+        and setting.stop.f_number <= rival.stop.f_number
+    }
+  }
 
   simplest_among(camera, [View { focus: camera.focus, sights }], limit, needs_sharp)
 }

@@ -27,6 +27,11 @@ pub Rank is Ordered
 
 pub spec fn Rank.standing(self) -> Standing { (@is_soft, @softness, @f_number, @microns) }
 
+// Says whether the rank has this setting's stop, and is sharp or soft as its blur says.
+pub spec fn Rank.is_for(self, setting: Setting, limit: Length) -> Bool {
+  @standing() == rivals.standing(setting.stop.f_number, @microns, limit)
+}
+
 // Ranks a setting by its blur, or gives a region a rank that none of its settings can beat.
 pub fn Rank.of(region: Region, blur: F64, limit: Length) -> Rank {
   proved require blur >= 0.0

@@ -78,3 +78,26 @@ pub spec fn standing_of(
 pub spec fn is_among(sight: Sight, sights: [Sight]) -> Bool {
   any other in sights { identical(other, sight) }
 }
+
+// Says whether the setting could have been offered, and makes all of these points sharp.
+pub spec fn is_sharp_rival(
+  camera: Camera,
+  setting: Setting,
+  sights: [Sight],
+  limit: Length,
+) -> Bool {
+  is_rival(camera, setting, sights) and all_sharp(camera, setting, sights, limit)
+}
+
+// Taking marks or stops from a camera changes nothing for the settings that it still allows.
+pub proof fn same_in_part(part: Camera, whole: Camera, sights: [Sight], limit: Length) {
+  require part.is_part_of(whole)
+
+  claim every setting: Setting {
+    all_sharp(part, setting, sights, limit) == all_sharp(whole, setting, sights, limit)
+  }
+
+  claim every setting: Setting {
+    if part.allows(setting) and is_rival(whole, setting, sights) { is_rival(part, setting, sights) }
+  }
+}

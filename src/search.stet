@@ -3,6 +3,7 @@
 // Solving with real numbers and then rounding can lose a stop, since a rounded tilt wants another
 // focus. So this searches the marks themselves, by branch and bound: it halves the most promising
 // region until no region could beat the best setting so far.
+import ./apertures { Stop }
 import ./camera { Camera, Setting }
 import ./coverage
 import ./frontier { Frontier }
@@ -124,6 +125,59 @@ pub data View { focus: Scale<Length>, sights: List<Sight> }
 // A setting, and the largest blur of the points that count at it, in whole microns.
 pub data Found { setting: Setting, microns: F64 }
 
+// Says whether the setting is in one of the views, and makes that view's points sharp.
+pub spec fn is_sharp_in(views: [View], camera: Camera, setting: Setting, limit: Length) -> Bool {
+  any view in views {
+    view.focus.has(setting.focus) and all_sharp(camera, setting, view.sights, limit)
+  }
+}
+
+// Says whether the setting is a rival in one of the views. With `needs_sharp`, it has to be sharp.
+pub spec fn competes_in(
+  views: [View],
+  camera: Camera,
+  rival: Setting,
+  limit: Length,
+  needs_sharp: Bool,
+) -> Bool {
+  any view in views {
+    view.focus.has(rival.focus) and competes(camera, rival, view.sights, limit, needs_sharp)
+  }
+}
+
+// Returns the best setting in one view, and its rank.
+fn best_in(camera: Camera, view: View, limit: Length, needs_sharp: Bool) -> (Rank, Setting)? {
+  proved require view.focus.is_part_of(camera.focus)
+
+  claim if result is some((rank, setting)) {
+    camera.allows(setting)
+      and coverage.covers(camera, setting)
+      and view.focus.has(setting.focus)
+      and rank.is_for(setting, limit)
+      and rank.is_soft == not all_sharp(camera, setting, view.sights, limit)
+      and not (needs_sharp and rank.is_soft)
+  }
+
+  claim every rival: Setting {
+    if view.focus.has(rival.focus) and is_rival(camera, rival, view.sights) {
+      if all_sharp(camera, rival, view.sights, limit) {
+        is_sharp_by(result, rival.stop)
+      } else {
+        needs_sharp or result is not none
+      }
+    }
+  }
+
+  held = Camera { ..camera, focus: view.focus }
+  proof rivals.same_in_part(held, camera, view.sights, limit)
+  setting = try best_setting(held, view.sights, limit, needs_sharp)
+  (rank_setting(held, setting, view.sights, limit).0, setting)
+}
+
+spec fn is_sharp_by(best: (Rank, Setting)?, stop: Stop) -> Bool {
+  best is some((rank, setting)) and not rank.is_soft and setting.stop.f_number <= stop.f_number
+}
+
 // Returns the best of the settings in all the views, in the same order as `best_setting`.
 pub fn best_among(camera: Camera, views: [View], limit: Length, needs_sharp: Bool) -> Found? {
   proved require every view in views { view.focus.is_part_of(camera.focus) }
@@ -132,11 +186,46 @@ pub fn best_among(camera: Camera, views: [View], limit: Length, needs_sharp: Boo
     camera.allows(found.setting) and coverage.covers(camera, found.setting)
   }
 
-  var held = copy camera, best: (Rank, Setting)? = none
-  for view in views {
-    held.focus = view.focus
-    setting = best_setting(held, view.sights, limit, needs_sharp) else continue
-    (rank, _) = rank_setting(camera, setting, view.sights, limit)
+  claim if result is some(found) {
+    if optics.is_sharp(found.microns, limit) {
+      is_sharp_in(views, camera, found.setting, limit)
+    } else {
+      not needs_sharp
+    }
+  }
+
+  claim every rival: Setting {
+    if competes_in(views, camera, rival, limit, needs_sharp) { result is not none }
+  }
+
+  claim every rival: Setting {
+    if competes_in(views, camera, rival, limit, needs_sharp: true) {
+      result is some(found)
+        and optics.is_sharp(found.microns, limit)
+        and found.setting.stop.f_number <= rival.stop.f_number
+    }
+  }
+
+  var best: (Rank, Setting)? = none
+  for index, view in views {
+    invariant if best is some((rank, kept)) {
+      camera.allows(kept)
+        and coverage.covers(camera, kept)
+        and rank.is_for(kept, limit)
+        and if rank.is_soft { not needs_sharp } else { is_sharp_in(views, camera, kept, limit) }
+    }
+
+    invariant every rival: Setting {
+      if competes_in(views[..index], camera, rival, limit, needs_sharp) { best is not none }
+    }
+
+    invariant every rival: Setting {
+      if competes_in(views[..index], camera, rival, limit, needs_sharp: true) {
+        is_sharp_by(best, rival.stop)
+      }
+    }
+
+    (rank, setting) = best_in(camera, view, limit, needs_sharp) else continue
     if best is some((best_rank, _)) and best_rank <= rank { continue }
     best = (rank, setting)
   }
