@@ -86,7 +86,7 @@ fn fuller(camera: Camera, sights: [Sight], limit: Length, shown: [Sight]) -> Set
 
   held = still_holding(camera, shown)
   visible = sights.filter_map(sight => Visible { sight, marks: (try holding(held, [sight])).focus })
-  views = fullest.views(held, visible, limit, fewest: shown.size + 1)
+  views = fullest.views(held, held.focus, visible, limit, fewest: shown.size + 1)
   movements.simplest_among(held, views, limit, needs_sharp: true)
 }
 

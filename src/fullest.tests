@@ -5,7 +5,7 @@ fn visible(ahead: F64, low: Length, high: Length) -> Visible {
 }
 
 fn runs(points: [Visible], fewest: Int = 1) -> List<(Length, Length, Int)> {
-  views(field_camera(), points, 0.1, fewest)
+  views(field_camera(), field_camera().focus, points, 0.1, fewest)
     .map(view => (view.focus.low, view.focus.high, view.sights.size))
 }
 

@@ -101,3 +101,16 @@ pub proof fn same_in_part(part: Camera, whole: Camera, sights: [Sight], limit: L
     if part.allows(setting) and is_rival(whole, setting, sights) { is_rival(part, setting, sights) }
   }
 }
+
+pub proof fn sharp_with_fewer(
+  camera: Camera,
+  setting: Setting,
+  sights: [Sight],
+  fewer: [Sight],
+  limit: Length,
+) {
+  require every sight in fewer { is_among(sight, sights) }
+
+  claim if is_rival(camera, setting, sights) { is_rival(camera, setting, fewer) }
+  claim if all_sharp(camera, setting, sights, limit) { all_sharp(camera, setting, fewer, limit) }
+}

@@ -36,6 +36,16 @@ pub fn Scale.part<T: Decimal>(self, low: T, high: T) -> Scale<T> {
   Scale { low, high, step: @step }
 }
 
+// Returns the marks below this one, and the rest.
+pub fn Scale.split_at<T: Decimal>(self, mark: T) -> (Scale<T>, Scale<T>) {
+  require @has(mark), mark > @low
+
+  claim every value: T { @has(value) == (result.0.has(value) or result.1.has(value)) }
+  claim result.0.is_part_of(self) and result.1.is_part_of(self)
+
+  (@part(@low, mark - @step), @part(mark, @high))
+}
+
 pub fn Scale.halves<T: Decimal>(self) -> (Scale<T>, Scale<T>) {
   require not @is_one_mark()
 
