@@ -24,6 +24,14 @@ pub spec fn shows_all(film: Film, focus: Length, sights: [Sight]) -> Bool {
   every sight in sights { optics.is_in_frame(film, focus, sight) }
 }
 
+pub spec fn shown_at(film: Film, focus: Length, sights: [Sight]) -> [Sight] {
+  opaque
+
+  claim result.size <= sights.size and shows_all(film, focus, result)
+
+  sights.filter(sight => optics.is_in_frame(film, focus, sight))
+}
+
 // Returns the camera with just the focus marks that have all of these points in frame.
 pub fn holding(camera: Camera, sights: [Sight]) -> Camera? {
   claim if result is some(held) {
@@ -49,6 +57,12 @@ pub fn holding(camera: Camera, sights: [Sight]) -> Camera? {
   )
 
   Camera { ..camera, focus }
+}
+
+pub spec fn can_show(camera: Camera, sight: Sight) -> Bool {
+  any mark: Length {
+    camera.focus.has(mark) and optics.is_in_frame(camera.film, mark, sight)
+  }
 }
 
 pub spec fn can_show_all(camera: Camera, sights: [Sight]) -> Bool {

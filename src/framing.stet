@@ -4,26 +4,61 @@
 // decide the focus. This finds a setting that was chosen for just the points that it has in frame.
 // The search never gains by pushing a point out, since it's judged on a fixed set of them. That
 // setting then gives way to any fuller one, which shows those points and more, all of them sharp.
+part proofs/framing
+
 import ./camera { Camera, Film, Setting }
 import ./coverage
-import ./edges { holding, still_holding }
-import ./fullest { Visible }
+import ./edges { can_show, holding, shown_at, shows_all, still_holding }
+import ./fullest
 import ./movements
 import ./optics { Sight }
+import ./rivals {
+  all_sharp, bounds_always_hold, can_cover, is_as_wide, is_flawless, is_rival, is_sharp_rival,
+}
 import ./units { Length }
 
 pub type NoSetting = film_not_covered | nothing_in_frame
 
+// Returns the best setting for the `counted` points, of those that have the `kept` ones in frame.
+fn best_keeping(
+  camera: Camera,
+  counted: [Sight],
+  kept: [Sight],
+  limit: Length,
+  needs_sharp: Bool,
+) -> Setting? {
+  claim if result is some(setting) {
+    camera.allows(setting)
+      and coverage.covers(camera, setting)
+      and shows_all(camera.film, setting.focus, kept)
+      and (not needs_sharp or all_sharp(camera, setting, counted, limit))
+  }
+
+  claim every rival: Setting {
+    if is_rival(camera, rival, counted) and shows_all(camera.film, rival.focus, kept) {
+      if all_sharp(camera, rival, counted, limit) {
+        result is some(setting) and is_as_wide(camera, setting, rival, counted, limit)
+      } else {
+        needs_sharp or result is not none
+      }
+    }
+  }
+
+  held = try holding(camera, kept)
+  proof rivals.same_in_part(held, camera, counted, limit)
+  movements.simplest_setting(held, counted, limit, needs_sharp)
+}
+
 // Returns a setting that has every point in frame and sharp, if there is one.
 fn perfect(camera: Camera, sights: [Sight], limit: Length) -> Setting? {
-  claim if result is some(setting) { camera.allows(setting) and coverage.covers(camera, setting) }
-
-  movements.simplest_setting(try holding(camera, sights), sights, limit, needs_sharp: true)
+  best_keeping(camera, sights, sights, limit, needs_sharp: true)
 }
 
 // Says whether the point is on the ground glass with the lens straight, and focused as near to it
 // as the bellows allows.
 fn is_seen_when_focused(camera: Camera, sight: Sight) -> Bool {
+  claim if result { can_show(camera, sight) }
+
   convergence = 1.0 / F64(camera.focal_length) - sight.nearness
   reaching = camera.focus.narrowed(focus => F64(focus) * convergence < 1.0, _ => false)
   optics.is_in_frame(camera.film, reaching?.low else camera.focus.high, sight)
@@ -43,35 +78,77 @@ table next_role(role: Role, is_in_frame: Bool) -> Role {
   :held     | _     => :held
 }
 
+// Returns the best setting for the points that count, of those that have the held ones in frame.
+fn best_for_cast(
+  camera: Camera,
+  cast: [(Sight, Role)],
+  limit: Length,
+  sights: ProofOnly<[Sight]>,
+) -> Setting {
+  proved require is_cast_of(cast, camera, sights)
+
+  claim if succeeds { keeps_held(camera, result, cast) }
+  claim if succeeds and counts_just_shown(camera.film, result.focus, cast) {
+    is_best_for_shown(camera, result, sights, limit)
+  }
+
+  claim if fails :film_not_covered and bounds_always_hold(camera, sights) {
+    not can_keep_held(camera, cast)
+  }
+
+  counted = cast.filter_map(((sight, role)) => if role is :left_out { none } else { sight })
+  if counted.is_empty() { fail NoSetting.nothing_in_frame }
+
+  kept = cast.filter_map(((sight, role)) => if role is :held { sight } else { none })
+  prove every sight in counted { rivals.is_among(sight, sights) and can_show(camera, sight) }
+  prove every setting: Setting {
+    if keeps_held(camera, setting, cast) and bounds_always_hold(camera, sights) {
+      is_rival(camera, setting, counted) and shows_all(camera.film, setting.focus, kept)
+    }
+  } by {
+    rivals.is_rival_if_bounds_hold(camera, setting, sights, counted)
+  }
+
+  setting = best_keeping(camera, counted, kept, limit, needs_sharp: false)
+    else fail NoSetting.film_not_covered
+
+  prove if counts_just_shown(camera.film, setting.focus, cast) {
+    is_best_for_shown(camera, setting, sights, limit)
+  } by {
+    counted_are_shown(camera.film, setting.focus, sights, cast)
+    prove identical(counted, shown_at(camera.film, setting.focus, sights))
+    prove every sight in kept { rivals.is_among(sight, counted) }
+    prove every mark: Length {
+      if shows_all(camera.film, mark, counted) { shows_all(camera.film, mark, kept) }
+    }
+  }
+
+  setting
+}
+
 fn compromise(camera: Camera, sights: [Sight], limit: Length) -> Setting {
   claim if succeeds { camera.allows(result) and coverage.covers(camera, result) }
+  claim if succeeds { is_best_for_shown(camera, result, sights, limit) }
+  claim if fails :film_not_covered and bounds_always_hold(camera, sights) { not can_cover(camera) }
 
   var cast = sights.map(sight => {
     (sight, if is_seen_when_focused(camera, sight) { Role.on_trial } else { Role.left_out })
   })
 
-  spec var last_focus = camera.focus.low
   loop {
-    invariant camera.focus.has(last_focus)
-    invariant every (sight, role) in cast {
-      role is not :held or optics.is_in_frame(camera.film, last_focus, sight)
-    }
+    invariant is_cast_of(cast, camera, sights)
 
-    counted = cast.filter_map(((sight, role)) => if role is :left_out { none } else { sight })
-    if counted.is_empty() { fail NoSetting.nothing_in_frame }
+    // The last round's setting has the held points in frame, so holding them never costs the film.
+    invariant if can_cover(camera) { can_keep_held(camera, cast) }
 
-    kept = cast.filter_map(((sight, role)) => if role is :held { sight } else { none })
-    prove edges.shows_all(camera.film, last_focus, kept)
-    held = still_holding(camera, kept)
-    setting = movements.simplest_setting(held, counted, limit) else fail NoSetting.film_not_covered
-
+    setting = best_for_cast(camera, cast, limit, proof_only(sights))
     next_cast = cast.map(((sight, role)) => {
       (sight, next_role(role, optics.is_in_frame(camera.film, setting.focus, sight)))
     })
 
     if next_cast == cast { return setting }
+    prove keeps_held(camera, setting, next_cast)
     cast = next_cast
-    spec last_focus = setting.focus
   }
 }
 
@@ -80,26 +157,74 @@ fn compromise(camera: Camera, sights: [Sight], limit: Length) -> Setting {
 fn fuller(camera: Camera, sights: [Sight], limit: Length, shown: [Sight]) -> Setting? {
   proved require edges.can_show_all(camera, shown)
 
-  claim if result is some(setting) { camera.allows(setting) and coverage.covers(camera, setting) }
+  claim if result is some(setting) {
+    is_flawless(camera, setting, sights, limit)
+      and shows_all(camera.film, setting.focus, shown)
+      and shown_at(camera.film, setting.focus, sights).size > shown.size
+  }
+
+  claim every rival: Setting {
+    if bounds_always_hold(camera, sights)
+        and is_flawless(camera, rival, sights, limit)
+        and shows_all(camera.film, rival.focus, shown)
+        and shown_at(camera.film, rival.focus, sights).size > shown.size {
+      result is some(setting) and rivals.is_as_full(camera.film, setting, rival, sights)
+    }
+  }
 
   if shown.size == sights.size { return none }
 
   held = still_holding(camera, shown)
-  visible = sights.filter_map(sight => Visible { sight, marks: (try holding(held, [sight])).focus })
-  views = fullest.views(held, held.focus, visible, limit, fewest: shown.size + 1)
-  movements.simplest_among(held, views, limit, needs_sharp: true)
+  fullest.best_setting(camera, held.focus, sights, limit, fewest: shown.size + 1)
 }
 
 pub fn frame(camera: Camera, sights: [Sight], limit: Length) -> Setting {
   claim if succeeds { camera.allows(result) and coverage.covers(camera, result) }
+  claim if succeeds { shown_at(camera.film, result.focus, sights).size > 0 }
+
+  // If a flawless setting keeps the points in the picture, it has no others and no wider stop, and
+  // they're all sharp.
+  claim if succeeds and bounds_always_hold(camera, sights) {
+    shown = shown_at(camera.film, result.focus, sights)
+    every rival: Setting {
+      if is_flawless(camera, rival, sights, limit) and shows_all(camera.film, rival.focus, shown) {
+        identical(shown_at(camera.film, rival.focus, sights), shown)
+          and is_as_wide(camera, result, rival, shown, limit)
+      }
+    }
+  }
+
+  claim if fails :nothing_in_frame and bounds_always_hold(camera, sights) {
+    every rival: Setting {
+      if is_flawless(camera, rival, sights, limit) {
+        shown_at(camera.film, rival.focus, sights).size == 0
+      }
+    }
+  }
+
+  claim if fails :film_not_covered and bounds_always_hold(camera, sights) { not can_cover(camera) }
+
+  proof keeping_points_loses_none(camera.film, sights)
+  prove every rival: Setting {
+    if bounds_always_hold(camera, sights) and is_flawless(camera, rival, sights, limit) {
+      is_sharp_rival(camera, rival, shown_at(camera.film, rival.focus, sights), limit)
+    }
+  } by {
+    rivals.flawless_is_rival(camera, rival, sights, limit)
+  }
 
   if sights.is_empty() { fail NoSetting.nothing_in_frame }
-  if perfect(camera, sights, limit) is some(setting) { return setting }
+  if perfect(camera, sights, limit) is some(setting) {
+    proof all_are_shown(camera.film, setting.focus, sights)
+    return setting
+  }
 
   settled = compromise(camera, sights, limit) catch :nothing_in_frame {
     return fuller(camera, sights, limit, shown: []) else fail NoSetting.nothing_in_frame
   }
 
   shown = sights.filter(sight => optics.is_in_frame(camera.film, settled.focus, sight))
+  prove identical(shown, shown_at(camera.film, settled.focus, sights))
+  proof keeping_is_transitive(camera.film, sights, settled.focus)
   fuller(camera, sights, limit, shown) else settled
 }

@@ -5,77 +5,18 @@
 // shows can't be sharp, then no run in it will do, so the ranges are halved and ruled out whole.
 part proofs/fullest
 
-import ./camera { Camera, Setting }
+import ./camera { Camera, Film, Setting }
+import ./coverage
+import ./edges { holding, shown_at }
+import ./movements
 import ./optics { Sight }
 import ./scale { Scale }
-import ./rivals { is_sharp_rival }
+import ./rivals { all_sharp, bounds_always_hold, is_as_full, is_flawless, is_sharp_rival }
 import ./search { View }
 import ./units { Length }
 
 // A point, and the focus marks that have it in frame.
-pub data Visible { sight: Sight, marks: Scale<Length> }
-
-pub spec fn seen_at(points: [Visible], mark: Length) -> [Sight] {
-  opaque
-
-  points.filter(point => point.marks.low <= mark <= point.marks.high).map(point => point.sight)
-}
-
-// Says whether the view has just the points that are in frame, at each of its marks.
-pub spec fn is_view_of(view: View, points: [Visible]) -> Bool {
-  opaque
-
-  every mark: Length {
-    if view.focus.has(mark) { identical(view.sights, seen_at(points, mark)) }
-  }
-}
-
-// Says whether the views have more than `size` points, or have as many and include this mark.
-pub spec fn is_matched(views: [View], mark: Length, size: Int) -> Bool {
-  opaque
-
-  views.size > 0
-    and (views[0].sights.size > size
-      or (views[0].sights.size == size and any view in views { view.focus.has(mark) }))
-}
-
-// Says whether the rival makes every point in its frame sharp.
-pub spec fn qualifies(camera: Camera, rival: Setting, points: [Visible], limit: Length) -> Bool {
-  opaque
-
-  is_sharp_rival(camera, rival, seen_at(points, rival.focus), limit)
-}
-
-// Says whether these are views of the points within `focus`, all with the same number of them.
-pub spec fn are_runs(views: [View], focus: Scale<Length>, points: [Visible], fewest: Int) -> Bool {
-  opaque
-
-  every view in views {
-    view.focus.is_part_of(focus)
-      and is_view_of(view, points)
-      and view.sights.size == views[0].sights.size
-      and view.sights.size >= fewest
-  }
-}
-
-// No setting within `focus` has more points in frame and sharp than the views do, and one that has
-// as many is in one of them.
-pub spec fn misses_none(
-  views: [View],
-  camera: Camera,
-  focus: Scale<Length>,
-  points: [Visible],
-  limit: Length,
-  fewest: Int,
-) -> Bool {
-  every rival: Setting {
-    if qualifies(camera, rival, points, limit)
-        and focus.has(rival.focus)
-        and seen_at(points, rival.focus).size >= fewest {
-      is_matched(views, rival.focus, seen_at(points, rival.focus).size)
-    }
-  }
-}
+data Visible { sight: Sight, marks: Scale<Length> }
 
 // Returns the marks at which these points come into the frame, and the first after they leave it.
 fn crossings(focus: Scale<Length>, points: [Visible]) -> List<Length> {
@@ -96,7 +37,7 @@ fn crossings(focus: Scale<Length>, points: [Visible]) -> List<Length> {
 
 // Of the runs in which some setting makes the whole frame sharp, returns those with the most
 // points. A run with fewer than `fewest` is of no use.
-pub fn views(
+fn views(
   camera: Camera,
   focus: Scale<Length>,
   points: [Visible],
@@ -106,6 +47,7 @@ pub fn views(
   proved require focus.is_part_of(camera.focus)
 
   claim are_runs(result, focus, points, fewest)
+  claim every view in result { has_sharp_setting(camera, view.focus, view.sights, limit) }
   claim misses_none(result, camera, focus, points, limit, fewest)
 
   sometimes =
@@ -126,6 +68,7 @@ fn views_of_seen(
   proved require focus.is_part_of(camera.focus)
 
   claim are_runs(result, focus, points, fewest)
+  claim every view in result { has_sharp_setting(camera, view.focus, view.sights, limit) }
   claim misses_none(result, camera, focus, points, limit, fewest)
 
   if points.size < fewest { return [] }
@@ -161,10 +104,11 @@ fn views_of_seen(
   fuller_of(shorter, longer, most)
 }
 
-// Returns false only if no setting within `focus` makes these points sharp.
+// Says whether some setting within `focus` makes these points sharp.
 fn can_be_sharp(camera: Camera, focus: Scale<Length>, sights: [Sight], limit: Length) -> Bool {
   proved require focus.is_part_of(camera.focus)
 
+  claim if result { has_sharp_setting(camera, focus, sights, limit) }
   claim every rival: Setting {
     if focus.has(rival.focus) and is_sharp_rival(camera, rival, sights, limit) { result }
   }
@@ -197,4 +141,96 @@ fn fuller_of(take shorter: List<View>, take longer: List<View>, most: Int) -> Li
   }
 
   if longer.any(view => view.sights.size > most) { longer } else { shorter + longer }
+}
+
+// Returns the best of the settings within `focus` that have the most points in frame, with all of
+// them sharp. That has to be at least `fewest`.
+pub fn best_setting(
+  camera: Camera,
+  focus: Scale<Length>,
+  sights: [Sight],
+  limit: Length,
+  fewest: Int,
+) -> Setting? {
+  proved require focus.is_part_of(camera.focus), fewest > 0
+
+  claim if result is some(setting) {
+    is_flawless(camera, setting, sights, limit)
+      and focus.has(setting.focus)
+      and shown_at(camera.film, setting.focus, sights).size >= fewest
+  }
+
+  claim every rival: Setting {
+    if bounds_always_hold(camera, sights)
+        and is_flawless(camera, rival, sights, limit)
+        and focus.has(rival.focus)
+        and shown_at(camera.film, rival.focus, sights).size >= fewest {
+      result is some(setting) and is_as_full(camera.film, setting, rival, sights)
+    }
+  }
+
+  points = visible_points(Camera { ..camera, focus }, sights)
+  runs = views(camera, focus, points, limit, fewest)
+  prove every run in runs { shows_just(run, camera.film, sights) } by {
+    prove is_view_of(run, points)
+  }
+
+  prove every run in runs {
+    run.focus.is_part_of(focus)
+      and run.sights.size == runs[0].sights.size
+      and run.sights.size >= fewest
+  }
+
+  found = movements.simplest_among(camera, runs, limit, needs_sharp: true)
+  prove if found is some(setting) {
+    shown = shown_at(camera.film, setting.focus, sights)
+    focus.has(setting.focus)
+      and all_sharp(camera, setting, shown, limit)
+      and shown.size == runs[0].sights.size
+  }
+
+  // The search has a sharp setting to find in the runs. It's the rival, unless they have more
+  // points.
+  prove every rival: Setting {
+    if bounds_always_hold(camera, sights)
+        and is_flawless(camera, rival, sights, limit)
+        and focus.has(rival.focus)
+        and shown_at(camera.film, rival.focus, sights).size >= fewest {
+      found is some(setting) and is_as_full(camera.film, setting, rival, sights)
+    }
+  } by {
+    rivals.flawless_is_rival(camera, rival, sights, limit)
+    prove qualifies(camera, rival, points, limit)
+    prove is_matched(runs, rival.focus, shown_at(camera.film, rival.focus, sights).size)
+    first_run_competes(runs, camera, sights, limit)
+    prove found is not none
+    if runs.find_where(run => run.focus.has(rival.focus)) is some(index) {
+      flawless_competes(runs, index, camera, rival, sights, limit)
+    }
+  }
+
+  found
+}
+
+// Returns the points that some focus mark has in frame.
+fn visible_points(camera: Camera, sights: [Sight]) -> List<Visible> {
+  claim every mark: Length {
+    if camera.focus.has(mark) {
+      identical(seen_at(result, mark), shown_at(camera.film, mark, sights))
+    }
+  }
+
+  var points = List<Visible>()
+  for index, sight in sights {
+    invariant every mark: Length {
+      if camera.focus.has(mark) {
+        identical(seen_at(points, mark), shown_at(camera.film, mark, sights[..index]))
+      }
+    }
+
+    held = holding(camera, [sight]) else continue
+    points.push(Visible { sight, marks: held.focus })
+  }
+
+  points
 }

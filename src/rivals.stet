@@ -1,7 +1,8 @@
 // Terms for the claims that compare a chosen setting with any other, which is called its rival.
 import ./apertures { FNumber }
-import ./camera { Camera, Setting }
+import ./camera { Camera, Film, Setting }
 import ./coverage
+import ./edges { can_show, shown_at }
 import ./optics { Lens, Sight }
 import ./region { Bounds, Region }
 import ./units { Length }
@@ -22,12 +23,12 @@ pub spec fn bounds_hold(camera: Camera, setting: Setting, sights: [Sight]) -> Bo
   opaque
 
   every region: Region {
-    if region.is_within(camera) and region.has(setting) {
-      Bounds.of(camera.focal_length, region).may_cover(camera.film, region.stop)
-        and every sight in sights {
-          Bounds.of(camera.focal_length, region).least_blur(sight)
-            <= Lens.at(camera, setting).blur(sight)
-        }
+    if region.is_within(camera)
+        and region.has(setting)
+        and Bounds.of(camera.focal_length, region) returns bounds {
+      bounds.may_cover(camera.film, region.stop) and every sight in sights {
+        bounds.least_blur(sight) <= Lens.at(camera, setting).blur(sight)
+      }
     }
   }
 }
@@ -89,6 +90,50 @@ pub spec fn is_sharp_rival(
   is_rival(camera, setting, sights) and all_sharp(camera, setting, sights, limit)
 }
 
+// Says whether the setting could have been offered, and makes every point in its frame sharp.
+pub spec fn is_flawless(camera: Camera, setting: Setting, sights: [Sight], limit: Length) -> Bool {
+  opaque
+
+  camera.allows(setting)
+    and coverage.covers(camera, setting)
+    and all_sharp(camera, setting, shown_at(camera.film, setting.focus, sights), limit)
+}
+
+// Says whether the setting has more points in frame than the rival, or as many at as wide a stop.
+pub spec fn is_as_full(film: Film, setting: Setting, rival: Setting, sights: [Sight]) -> Bool {
+  (size, rival_size) =
+    (shown_at(film, setting.focus, sights).size, shown_at(film, rival.focus, sights).size)
+  size > rival_size or (size == rival_size and setting.stop.f_number <= rival.stop.f_number)
+}
+
+// Says whether the setting makes these points sharp, at a stop that's as wide as the rival's.
+pub spec fn is_as_wide(
+  camera: Camera,
+  setting: Setting,
+  rival: Setting,
+  sights: [Sight],
+  limit: Length,
+) -> Bool {
+  all_sharp(camera, setting, sights, limit) and setting.stop.f_number <= rival.stop.f_number
+}
+
+pub spec fn can_cover(camera: Camera) -> Bool {
+  opaque
+
+  any setting: Setting { camera.allows(setting) and coverage.covers(camera, setting) }
+}
+
+// The same assumption as `is_rival` makes, for every setting that covers the film.
+pub spec fn bounds_always_hold(camera: Camera, sights: [Sight]) -> Bool {
+  opaque
+
+  every setting: Setting {
+    if camera.allows(setting) and coverage.covers(camera, setting) {
+      bounds_hold(camera, setting, sights.filter(sight => can_show(camera, sight)))
+    }
+  }
+}
+
 // Taking marks or stops from a camera changes nothing for the settings that it still allows.
 pub proof fn same_in_part(part: Camera, whole: Camera, sights: [Sight], limit: Length) {
   require part.is_part_of(whole)
@@ -113,4 +158,31 @@ pub proof fn sharp_with_fewer(
 
   claim if is_rival(camera, setting, sights) { is_rival(camera, setting, fewer) }
   claim if all_sharp(camera, setting, sights, limit) { all_sharp(camera, setting, fewer, limit) }
+}
+
+pub proof fn is_rival_if_bounds_hold(
+  camera: Camera,
+  setting: Setting,
+  sights: [Sight],
+  counted: [Sight],
+) {
+  require every sight in counted { is_among(sight, sights) and can_show(camera, sight) }
+
+  claim if bounds_always_hold(camera, sights)
+      and camera.allows(setting)
+      and coverage.covers(camera, setting) {
+    is_rival(camera, setting, counted)
+  }
+
+  prove every sight in counted { is_among(sight, sights.filter(one => can_show(camera, one))) }
+}
+
+pub proof fn flawless_is_rival(camera: Camera, setting: Setting, sights: [Sight], limit: Length) {
+  claim if bounds_always_hold(camera, sights) and is_flawless(camera, setting, sights, limit) {
+    is_sharp_rival(camera, setting, shown_at(camera.film, setting.focus, sights), limit)
+  }
+
+  if camera.allows(setting) {
+    is_rival_if_bounds_hold(camera, setting, sights, shown_at(camera.film, setting.focus, sights))
+  }
 }

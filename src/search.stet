@@ -140,6 +140,8 @@ pub spec fn competes_in(
   limit: Length,
   needs_sharp: Bool,
 ) -> Bool {
+  opaque
+
   any view in views {
     view.focus.has(rival.focus) and competes(camera, rival, view.sights, limit, needs_sharp)
   }

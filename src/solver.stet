@@ -1,9 +1,13 @@
 // Solves a scene, and judges each of its points at the setting that's offered.
+part proofs/solver
+
 import ./camera { Setting }
 import ./coverage
 import ./deciding
+import ./edges { shown_at, shows_all }
 import ./framing
-import ./optics { Lens }
+import ./optics { Lens, Sight }
+import ./rivals
 import ./scene { Point, Scene }
 import ./units { Length }
 
@@ -38,6 +42,39 @@ fn judge(scene: Scene, setting: Setting, point: Point) -> Verdict {
   verdict_on(Lens.at(scene.camera, setting).blur(sight), scene.limit)
 }
 
+spec fn is_shown(scene: Scene, setting: Setting, point: Point) -> Bool {
+  judge(scene, setting, point) is not :out_of_frame
+}
+
+// Says whether the camera can be set this way, with its film covered and no point soft.
+spec fn works(scene: Scene, setting: Setting) -> Bool {
+  opaque
+
+  scene.camera.allows(setting)
+    and coverage.covers(scene.camera, setting)
+    and every point in scene.points { judge(scene, setting, point) is not :soft(_) }
+}
+
+// Says whether `other` has in frame every point that `setting` has.
+spec fn keeps_points(scene: Scene, other: Setting, setting: Setting) -> Bool {
+  opaque
+
+  every point in scene.points {
+    if is_shown(scene, setting, point) { is_shown(scene, other, point) }
+  }
+}
+
+spec fn shows_a_point(scene: Scene, setting: Setting) -> Bool {
+  opaque
+
+  any point in scene.points { is_shown(scene, setting, point) }
+}
+
+// This is only tested. See `rivals.bounds_hold`.
+spec fn bounds_hold(scene: Scene) -> Bool {
+  rivals.bounds_always_hold(scene.camera, scene.sights(scene.points))
+}
+
 pub fn solve(scene: Scene) -> Solution {
   claim if succeeds { scene.camera.allows(result.setting) }
   claim if succeeds { coverage.covers(scene.camera, result.setting) }
@@ -54,7 +91,29 @@ pub fn solve(scene: Scene) -> Solution {
   // The deciding points, entered by themselves, get the very same setting.
   claim if succeeds { deciding.leads_to(scene, result.deciders, result.setting) }
 
-  setting = framing.frame(scene.camera, scene.sights(scene.points), scene.limit)
+  claim if succeeds { shows_a_point(scene, result.setting) }
+
+  // If any setting works and keeps the points in the picture, then I'm not told that they're soft,
+  // I've lost no point that it has, and I'm not stopped down further than it is.
+  claim if succeeds and bounds_hold(scene) {
+    every rival: Setting {
+      if works(scene, rival) and keeps_points(scene, rival, result.setting) {
+        works(scene, result.setting)
+          and keeps_points(scene, result.setting, rival)
+          and result.setting.stop.f_number <= rival.stop.f_number
+      }
+    }
+  }
+
+  // Each reason for giving no setting is true.
+  claim if fails :film_not_covered and bounds_hold(scene) { not rivals.can_cover(scene.camera) }
+  claim if fails :nothing_in_frame and bounds_hold(scene) {
+    every rival: Setting { not (works(scene, rival) and shows_a_point(scene, rival)) }
+  }
+
+  sights = scene.sights(scene.points)
+  proof verdicts_go_by_sights(scene, sights)
+  setting = framing.frame(scene.camera, sights, scene.limit)
   readings = scene.points.map(point => Reading { point, verdict: judge(scene, setting, point) })
   Solution { setting, readings, deciders: deciding.deciding_points(scene, setting) }
 }

@@ -1,0 +1,95 @@
+// Why the framed setting loses no point, and no stop.
+part of framing
+
+// Says whether each point has a role, and all that count are in frame at some mark.
+spec fn is_cast_of(cast: [(Sight, Role)], camera: Camera, sights: [Sight]) -> Bool {
+  cast.size == sights.size and every index, (sight, role) in cast {
+    identical(sight, sights[index]) and (role is :left_out or can_show(camera, sight))
+  }
+}
+
+spec fn keeps_held(camera: Camera, setting: Setting, cast: [(Sight, Role)]) -> Bool {
+  opaque
+
+  camera.allows(setting) and coverage.covers(camera, setting) and every (sight, role) in cast {
+    role is not :held or optics.is_in_frame(camera.film, setting.focus, sight)
+  }
+}
+
+spec fn can_keep_held(camera: Camera, cast: [(Sight, Role)]) -> Bool {
+  any setting: Setting { keeps_held(camera, setting, cast) }
+}
+
+spec fn counts_just_shown(film: Film, focus: Length, cast: [(Sight, Role)]) -> Bool {
+  every (sight, role) in cast {
+    (role is not :left_out) == optics.is_in_frame(film, focus, sight)
+  }
+}
+
+// Says whether the setting has points in frame, and no rival that keeps them there does better.
+spec fn is_best_for_shown(
+  camera: Camera,
+  setting: Setting,
+  sights: [Sight],
+  limit: Length,
+) -> Bool {
+  opaque
+
+  shown = shown_at(camera.film, setting.focus, sights)
+  shown.size > 0 and every rival: Setting {
+    if is_sharp_rival(camera, rival, shown, limit) and shows_all(camera.film, rival.focus, shown) {
+      is_as_wide(camera, setting, rival, shown, limit)
+    }
+  }
+}
+
+proof fn counted_are_shown(film: Film, focus: Length, sights: [Sight], cast: [(Sight, Role)]) {
+  require cast.size == sights.size
+  require every index, (sight, role) in cast {
+    identical(sight, sights[index])
+      and (role is not :left_out) == optics.is_in_frame(film, focus, sight)
+  }
+
+  claim identical(
+    cast.filter_map(((sight, role)) => if role is :left_out { none } else { sight }),
+    shown_at(film, focus, sights),
+  )
+}
+
+// A focus that keeps the points that another shows has the same ones, or more.
+proof fn keeping_points_loses_none(film: Film, sights: [Sight]) {
+  claim every first: Length {
+    every second: Length {
+      if shows_all(film, second, shown_at(film, first, sights)) {
+        identical(shown_at(film, first, sights), shown_at(film, second, sights))
+          or shown_at(film, first, sights).size < shown_at(film, second, sights).size
+      }
+    }
+  } by {
+    same_or_more(film, sights, first, second)
+  }
+}
+
+proof fn same_or_more(film: Film, sights: [Sight], first: Length, second: Length) {
+  claim if shows_all(film, second, shown_at(film, first, sights)) {
+    identical(shown_at(film, first, sights), shown_at(film, second, sights))
+      or shown_at(film, first, sights).size < shown_at(film, second, sights).size
+  }
+}
+
+proof fn all_are_shown(film: Film, focus: Length, sights: [Sight]) {
+  require shows_all(film, focus, sights)
+
+  claim identical(shown_at(film, focus, sights), sights)
+}
+
+proof fn keeping_is_transitive(film: Film, sights: [Sight], first: Length) {
+  claim every second: Length {
+    every third: Length {
+      if shows_all(film, second, shown_at(film, first, sights))
+          and shows_all(film, third, shown_at(film, second, sights)) {
+        shows_all(film, third, shown_at(film, first, sights))
+      }
+    }
+  }
+}
