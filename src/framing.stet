@@ -13,7 +13,8 @@ import ./fullest
 import ./movements
 import ./optics { Sight }
 import ./rivals {
-  all_sharp, bounds_always_hold, can_cover, is_as_wide, is_flawless, is_rival, is_sharp_rival,
+  all_sharp, bounds_always_hold, can_cover, is_as_wide, is_best_for_shown, is_flawless, is_rival,
+  is_sharp_rival,
 }
 import ./units { Length }
 
@@ -192,6 +193,11 @@ pub fn frame(camera: Camera, sights: [Sight], limit: Length) -> Setting {
           and is_as_wide(camera, result, rival, shown, limit)
       }
     }
+  }
+
+  // A soft setting is the best for its points, whatever others a rival brings into frame.
+  claim if succeeds {
+    is_flawless(camera, result, sights, limit) or is_best_for_shown(camera, result, sights, limit)
   }
 
   claim if fails :nothing_in_frame and bounds_always_hold(camera, sights) {

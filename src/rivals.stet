@@ -2,7 +2,7 @@
 import ./apertures { FNumber }
 import ./camera { Camera, Film, Setting }
 import ./coverage
-import ./edges { can_show, shown_at }
+import ./edges { can_show, shown_at, shows_all }
 import ./optics { Lens, Sight }
 import ./region { Bounds, Region }
 import ./units { Length }
@@ -115,6 +115,23 @@ pub spec fn is_as_wide(
   limit: Length,
 ) -> Bool {
   all_sharp(camera, setting, sights, limit) and setting.stop.f_number <= rival.stop.f_number
+}
+
+// Says whether the setting has points in frame, and no rival that keeps them there does better.
+pub spec fn is_best_for_shown(
+  camera: Camera,
+  setting: Setting,
+  sights: [Sight],
+  limit: Length,
+) -> Bool {
+  opaque
+
+  shown = shown_at(camera.film, setting.focus, sights)
+  shown.size > 0 and every rival: Setting {
+    if is_sharp_rival(camera, rival, shown, limit) and shows_all(camera.film, rival.focus, shown) {
+      is_as_wide(camera, setting, rival, shown, limit)
+    }
+  }
 }
 
 pub spec fn can_cover(camera: Camera) -> Bool {

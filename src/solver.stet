@@ -64,6 +64,17 @@ spec fn keeps_points(scene: Scene, other: Setting, setting: Setting) -> Bool {
   }
 }
 
+// Says whether `other` can be offered, and makes sharp every point that `setting` has in frame.
+spec fn sharpens(scene: Scene, other: Setting, setting: Setting) -> Bool {
+  opaque
+
+  scene.camera.allows(other)
+    and coverage.covers(scene.camera, other)
+    and every point in scene.points {
+      if is_shown(scene, setting, point) { judge(scene, other, point) is :sharp(_) }
+    }
+}
+
 spec fn shows_a_point(scene: Scene, setting: Setting) -> Bool {
   opaque
 
@@ -105,6 +116,12 @@ pub fn solve(scene: Scene) -> Solution {
     }
   }
 
+  // If a point is soft, no setting has the points in the picture in frame and sharp, even one that
+  // adds a soft point to them.
+  claim if succeeds and bounds_hold(scene) and not works(scene, result.setting) {
+    every rival: Setting { not sharpens(scene, rival, result.setting) }
+  }
+
   // Each reason for giving no setting is true.
   claim if fails :film_not_covered and bounds_hold(scene) { not rivals.can_cover(scene.camera) }
   claim if fails :nothing_in_frame and bounds_hold(scene) {
@@ -114,6 +131,12 @@ pub fn solve(scene: Scene) -> Solution {
   sights = scene.sights(scene.points)
   proof verdicts_go_by_sights(scene, sights)
   setting = framing.frame(scene.camera, sights, scene.limit)
+  prove every rival: Setting {
+    if bounds_hold(scene) and not works(scene, setting) { not sharpens(scene, rival, setting) }
+  } by {
+    soft_only_if_forced(scene, sights, setting, rival)
+  }
+
   readings = scene.points.map(point => Reading { point, verdict: judge(scene, setting, point) })
   Solution { setting, readings, deciders: deciding.deciding_points(scene, setting) }
 }

@@ -26,23 +26,6 @@ spec fn counts_just_shown(film: Film, focus: Length, cast: [(Sight, Role)]) -> B
   }
 }
 
-// Says whether the setting has points in frame, and no rival that keeps them there does better.
-spec fn is_best_for_shown(
-  camera: Camera,
-  setting: Setting,
-  sights: [Sight],
-  limit: Length,
-) -> Bool {
-  opaque
-
-  shown = shown_at(camera.film, setting.focus, sights)
-  shown.size > 0 and every rival: Setting {
-    if is_sharp_rival(camera, rival, shown, limit) and shows_all(camera.film, rival.focus, shown) {
-      is_as_wide(camera, setting, rival, shown, limit)
-    }
-  }
-}
-
 proof fn counted_are_shown(film: Film, focus: Length, sights: [Sight], cast: [(Sight, Role)]) {
   require cast.size == sights.size
   require every index, (sight, role) in cast {

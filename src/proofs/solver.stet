@@ -83,3 +83,20 @@ proof fn keeps_if_shown(scene: Scene, sights: [Sight], other: Setting, setting: 
 
   shown_points(scene, sights, setting)
 }
+
+proof fn soft_only_if_forced(scene: Scene, sights: [Sight], setting: Setting, rival: Setting) {
+  require are_sights_of(sights, scene),
+    scene.camera.allows(setting),
+    coverage.covers(scene.camera, setting)
+  require rivals.bounds_always_hold(scene.camera, sights)
+  require rivals.is_best_for_shown(scene.camera, setting, sights, scene.limit)
+  require sharpens(scene, rival, setting)
+
+  claim rivals.is_flawless(scene.camera, setting, sights, scene.limit)
+
+  shown = shown_at(scene.camera.film, setting.focus, sights)
+  shown_points(scene, sights, setting)
+  rivals.is_rival_if_bounds_hold(scene.camera, rival, sights, shown)
+  prove shows_all(scene.camera.film, rival.focus, shown)
+  prove rivals.all_sharp(scene.camera, rival, shown, scene.limit)
+}
