@@ -24,6 +24,17 @@ table Exit      | code: u8 {
 }
 
 fn answer(scene: Scene) -> (Text, Exit) {
+  // The report is of this scene's solution, and the exit code is 0 just when every point is sharp.
+  claim if solver.solve(scene) returns solution {
+    result.0 == report.solved(scene, solution)
+      and result.1.code
+        == if solution.readings.all(reading => reading.verdict is :sharp(_)) { 0 } else { 1 }
+  }
+
+  claim if solver.solve(scene) fails reason {
+    result.0 == report.unsolved(scene, reason) and result.1.code == 1
+  }
+
   solution = solver.solve(scene) catch reason {
     return (report.unsolved(scene, reason), :not_all_sharp)
   }
@@ -37,6 +48,25 @@ fn complain(exit: Exit, message: Str) -> u8 {
 }
 
 fn main() -> u8 {
+  // All that's written is one answer, for the scene that was read from the whole input.
+  claim io.write_stdout.calls.size <= 1
+  claim before io.write_stdout(output) { last answer returned (text, _) and output == text.bytes }
+  claim before answer(scene) { last scene_file.parse returned parsed and parsed == scene }
+  claim before scene_file.parse(text) {
+    last io.Reader.read_all returned input and input == text.bytes
+  }
+
+  claim never uses Stdout except [io.write_stdout, cli.read, cli.report]
+
+  // The exit code is the answer's, unless the scene had a mistake or the output was lost.
+  claim not io.write_stdout returned _ or (last answer returned (_, exit) and result == exit.code)
+  claim if io.write_stdout failed _ { result == 3 }
+  claim after scene_file.parse(_) failed _ {
+    result == 2 and complain called and io.write_stdout never called
+  }
+
+  claim if result <= 1 { io.write_stdout returned _ or cli.report called }
+
   options = cli.read<Options>("tilt-focus") catch e { return cli.report(e) }
   input = io.reader_or_stdin(options.file?.path()).read_all() catch e {
     return complain(:bad_input, "{e}")

@@ -1,14 +1,14 @@
 // Words a solution for the photographer.
 import unicode
 import ./apertures { f_number_text }
-import ./camera { Camera, Setting }
+import ./camera { Camera, Film, Setting }
 import ./coverage
 import ./framing { NoSetting }
-import ./optics
+import ./optics { Sight }
 import ./scale { Scale }
 import ./scene { Point, Scene }
 import ./solver { Reading, Solution, Verdict }
-import ./units { Angle, angle_text, length_text }
+import ./units { Angle, Length, angle_text, length_text, millimeters }
 
 fn aperture_text(camera: Camera, setting: Setting) -> Text {
   is_widest = camera.stops.first() == setting.stop
@@ -52,16 +52,52 @@ fn coverage_text(camera: Camera, setting: Setting) -> Text {
 
 fn blur_text(microns: F64) -> Text { "{(microns / 1000.0).to_fixed(3)} mm" }
 
-// Says which way to turn the camera, to get a point that's out of frame into it.
-fn whereabouts(scene: Scene, setting: Setting, point: Point) -> Str {
-  sight = scene.sight(point) else return "not in front of the lens"
-  film = scene.camera.film
-  place = optics.place_in_picture(film, setting.focus, sight)
-  if place.x.abs() / F64(film.width) > place.y.abs() / F64(film.height) {
-    if place.x < 0.0 { "to the left" } else { "to the right" }
-  } else {
-    if place.y < 0.0 { "below" } else { "above" }
+table Whereabouts | words: Str {
+  not_ahead       | "not in front of the lens"
+  left            | "to the left"
+  right           | "to the right"
+  below           | "below"
+  above           | "above"
+}
+
+// Returns the edge that a point outside the frame is furthest past, for the film's size.
+fn edge_passed(film: Film, focus: Length, sight: Sight) -> Whereabouts {
+  // It never names an edge that the point is inside, or the opposite one.
+  claim if not optics.is_in_frame(film, focus, sight) {
+    at = optics.place_in_picture(film, focus, sight)
+    is_aside = not (at.x.abs() <= millimeters(film.width) / 2.0)
+    is_beyond = not (at.y.abs() <= millimeters(film.height) / 2.0)
+    match result {
+      :left => is_aside and at.x < 0.0
+      :right => is_aside and not (at.x < 0.0)
+      :below => is_beyond and at.y < 0.0
+      :above => is_beyond and not (at.y < 0.0)
+      :not_ahead => false
+    }
   }
+
+  place = optics.place_in_picture(film, focus, sight)
+  (width, height) = (millimeters(film.width), millimeters(film.height))
+  is_sideways = place.y.abs() <= height / 2.0
+    or (not (place.x.abs() <= width / 2.0) and place.x.abs() / width > place.y.abs() / height)
+  if is_sideways {
+    if place.x < 0.0 { :left } else { :right }
+  } else {
+    if place.y < 0.0 { :below } else { :above }
+  }
+}
+
+// Says which way to turn the camera, to get a point that's out of frame into it.
+fn whereabouts(scene: Scene, setting: Setting, point: Point) -> Whereabouts {
+  claim result
+    == if scene.sight(point) is some(seen) {
+      edge_passed(scene.camera.film, setting.focus, seen)
+    } else {
+      :not_ahead
+    }
+
+  sight = scene.sight(point) else return :not_ahead
+  edge_passed(scene.camera.film, setting.focus, sight)
 }
 
 fn point_row(scene: Scene, setting: Setting, reading: Reading) -> List<Text> {
@@ -69,7 +105,7 @@ fn point_row(scene: Scene, setting: Setting, reading: Reading) -> List<Text> {
   match reading.verdict {
     :sharp(microns) => [name, "sharp", blur_text(microns)]
     :soft(microns) => [name, "soft", blur_text(microns)]
-    :out_of_frame => [name, "out of frame", whereabouts(scene, setting, reading.point)]
+    :out_of_frame => [name, "out of frame", whereabouts(scene, setting, reading.point).words]
   }
 }
 
@@ -99,25 +135,76 @@ fn summary(scene: Scene, readings: [Reading]) -> Text {
   "{counts} Sharp means a blur of at most {length_text(scene.limit)}.\n{advice}"
 }
 
-pub fn solved(scene: Scene, solution: Solution) -> Text {
-  Solution { setting, readings, deciders } = solution
-  camera = scene.camera
-  settings: List<List<Text>> = [
+fn setting_rows(scene: Scene, solution: Solution) -> List<List<Text>> {
+  spec chosen = solution.setting
+  claim result.size == 7 and every row in result { row.size == 2 }
+
+  // Each number is the solution's, beside its own label, with the word for its direction.
+  claim result[0][0] == "Aperture" and is_stated(result[0][1], f_number_text(chosen.stop.f_number))
+  claim result[1][0] == "Tilt" and states_movement(result[1][1], chosen.tilt, "up", "down")
+  claim result[2][0] == "Swing" and states_movement(result[2][1], chosen.swing, "left", "right")
+  claim result[3][0] == "Focus"
+    and result[3][1].starts_with("{length_text(chosen.focus)} from lens to film, ")
+  claim result[4] == ["Exposure", exposure_text(scene.camera, chosen)]
+  claim result[5] == ["Coverage", coverage_text(scene.camera, chosen)]
+  claim result[6] == ["Decided by", names(solution.deciders)]
+
+  (camera, setting) = (scene.camera, solution.setting)
+  [
     ["Aperture", aperture_text(camera, setting)],
     ["Tilt", movement_text(camera.tilt, setting.tilt, "up", "down")],
     ["Swing", movement_text(camera.swing, setting.swing, "left", "right")],
     ["Focus", focus_text(camera, setting)],
     ["Exposure", exposure_text(camera, setting)],
     ["Coverage", coverage_text(camera, setting)],
-    ["Decided by", deciders.map(point => point.name).join(", ")],
+    ["Decided by", names(solution.deciders)],
   ]
+}
 
-  points = readings.map(reading => point_row(scene, setting, reading))
-  [
-    unicode.format_table(settings, []),
-    unicode.format_table(points, []),
-    summary(scene, readings),
-  ].join("\n")
+fn names(points: [Point]) -> Text { points.map(point => point.name).join(", ") }
+
+// Says whether the cell has these words, and then at most a note in parentheses.
+spec fn is_stated(cell: [u8], words: [u8]) -> Bool {
+  cell == words or (words + " (").is_prefix_of(cell)
+}
+
+spec fn states_movement(cell: [u8], angle: Angle, negative: Str, positive: Str) -> Bool {
+  if angle == 0 { return cell == "none" }
+  is_stated(
+    cell,
+    angle_text(angle.abs()) + ", lens pointing " + if angle < 0 { negative } else { positive },
+  )
+}
+
+fn point_rows(scene: Scene, solution: Solution) -> List<List<Text>> {
+  // Each point has one row, in order, with its name, its verdict and its own blur.
+  claim result.size == solution.readings.size
+  claim every index, reading in solution.readings {
+    result[index] == match reading.verdict {
+      :sharp(microns) => [reading.point.name, "sharp", blur_text(microns)]
+      :soft(microns) => [reading.point.name, "soft", blur_text(microns)]
+      :out_of_frame => [
+        reading.point.name,
+        "out of frame",
+        whereabouts(scene, solution.setting, reading.point).words,
+      ]
+    }
+  }
+
+  solution.readings.map(reading => point_row(scene, solution.setting, reading))
+}
+
+pub fn solved(scene: Scene, solution: Solution) -> Text {
+  claim result
+    == unicode.format_table(setting_rows(scene, solution), [])
+      + "\n"
+      + unicode.format_table(point_rows(scene, solution), [])
+      + "\n"
+      + summary(scene, solution.readings)
+
+  settings = unicode.format_table(setting_rows(scene, solution), [])
+  points = unicode.format_table(point_rows(scene, solution), [])
+  "{settings}\n{points}\n{summary(scene, solution.readings)}"
 }
 
 pub fn unsolved(scene: Scene, reason: NoSetting) -> Text {
