@@ -1,4 +1,6 @@
-import ./fixtures { field_camera, field_camera_lines }
+import random
+import ./fixtures { Rig, edge_scene, field_camera, field_camera_lines }
+import ./written { Written, write_out }
 
 const door = "point front door: 3 m ahead, 1 m left\n"
 
@@ -69,4 +71,78 @@ test "a damaged file is read or refused, without a panic" (position: u16, new_by
   index = Int(position) % input.size
   if new_byte is some(byte) { input[index] = byte } else { input.truncate(index) }
   _ = mistake_in(input.utf8_lossy())
+}
+
+fn drawn_file(edit rng: random.Rng) -> Written {
+  scene = edge_scene(edit rng, Rig.all[rng.below(Rig.all.size)])
+  write_out(edit rng, scene)
+}
+
+test "a scene reads back the same, in any units and order" (seed: Int) {
+  var rng = random.new(seed)
+  file = drawn_file(edit rng)
+  expect parse(file.lines.join("\n")) == file.scene
+}
+
+// Returns the line with a slip of each kind that it has room for. None of them has one clear
+// meaning.
+fn slips(line: Str) -> List<Text> {
+  (key, some(value)) = line.cut(':') else panic("a written line has a key")
+  var found: List<Text> = [
+    key + value,
+    "x" + line,
+    "{key}:",
+    "{key}: about{value}",
+    "{line} or so",
+    "{line},",
+    "{line} {value}",
+    "{line},{value}",
+  ]
+
+  // Each word is garbled, doubled or left out. A few can be left out, and mean something else.
+  words = value.words().list()
+  for index, word in words {
+    (before, after) = ("{key}: {words[..index].join(" ")}", words[index + 1..].join(" "))
+    found.push("{before} {word}q {after}")
+    found.push("{before} {word} {word} {after}")
+    if word != "deg" and not word.ends_with(",") and not word.contains(",") {
+      found.push("{before} {after}")
+    }
+
+    // A number has a letter for a digit, a decimal comma, or a seventh decimal place.
+    digits = word.bytes.skip(0, digit)
+    if digits > 0 {
+      (whole, rest) = (word[..digits], word[digits..])
+      found.push("{before} {whole}O{rest} {after}")
+      found.push("{before} {whole},5{rest} {after}")
+      if not rest.starts_with(".") { found.push("{before} {whole}.0000001{rest} {after}") }
+    }
+  }
+
+  found
+}
+
+const digit = ascii_set("0123456789")
+
+test "a slip in any line is reported at that line" (seed: Int) {
+  var rng = random.new(seed)
+  file = drawn_file(edit rng)
+  index = rng.below(file.lines.size)
+  for slip in slips(file.lines[index]) {
+    var lines = copy file.lines
+    lines[index] = slip
+    expect (slip, mistake_in(lines.join("\n"))?.line) == (slip, index + 1)
+  }
+}
+
+test "a line that's given twice is reported, even if the two agree" (seed: Int) {
+  var rng = random.new(seed)
+  file = drawn_file(edit rng)
+  again = file.lines[rng.below(file.lines.size)]
+  expect mistake_in((file.lines + [again]).join("\n"))?.line == file.lines.size + 1
+}
+
+test "the usual blur limit is the film's diagonal over 1500" {
+  (film, microns) = each(("6x9", 67), ("4x5", 102), ("5x7", 139), ("8x10", 209))
+  expect parse(field_camera_lines.replace("4x5", film) + door).limit.units == microns * 1000
 }
