@@ -64,6 +64,10 @@ pub fn stops(numbers: [FNumber], circles: [Circle]) -> List<Stop> {
     numbers.has(stop.f_number) and circle_at(circles, stop.f_number) == stop.circle
   }
 
+  claim every number in numbers {
+    if circle_at(circles, number) is some(circle) { result.has(Stop { f_number: number, circle }) }
+  }
+
   numbers.filter_map(f_number => Stop { f_number, circle: try circle_at(circles, f_number) })
 }
 

@@ -25,7 +25,15 @@ pub data Mistake { line: Int?, message: Text }
 data Entry { line: Int, value: Text }
 
 // The lines of a file, before the camera's values are read.
-data Draft { entries: Map<Key, Entry> = Map(), points: List<Point> = [], names: Set<Text> = Set() }
+type Draft { entries: Map<Key, Entry> = Map(), points: List<Point> = [], names: Set<Text> = Set() }
+  claim every point in @points { @names.has(point.name) }
+  claim have_own_names(@points)
+
+spec fn have_own_names(points: [Point]) -> Bool {
+  every later in 0..points.size {
+    every earlier in 0..later { points[earlier].name != points[later].name }
+  }
+}
 
 fn Draft.add_point(edit self, line: Int, name: Str, value: Str) {
   if @names.has(name) {
@@ -39,12 +47,56 @@ fn Draft.add_point(edit self, line: Int, name: Str, value: Str) {
   @points.push(Point { name, right, up, ahead })
 }
 
+// A line's key and value, without its comment and spare spaces.
+data Fields { title: Text, value: Text }
+
+fn fields_of(line: Str) -> Fields? {
+  (before, after) = line.cut(':')
+  Fields { title: single_spaced(before), value: single_spaced((try after).cut('#').0) }
+}
+
+fn is_ignored(line: Str) -> Bool { line.is_blank() or line.trim().starts_with("#") }
+
+spec fn is_point(line: Str) -> Bool {
+  fields_of(line) is some(fields) and fields.title.starts_with("point ")
+}
+
+spec fn has_point(points: [Point], name: Str, value: Str) -> Bool {
+  any point in points {
+    point.name == name
+      and phrases.offset(value) is some(place)
+      and (place.right, place.up, place.ahead) == (point.right, point.up, point.ahead)
+  }
+}
+
+spec fn Draft.has_line(self, line: Str) -> Bool {
+  fields = fields_of(line) else return false
+  if fields.title.strip_prefix("point ") is some(name) {
+    return has_point(@points, name, fields.value)
+  }
+
+  any key: Key {
+    key.title == fields.title and @entries.get(key) is some(entry) and entry.value == fields.value
+  }
+}
+
+// Says whether the draft has all that an earlier one had.
+spec fn Draft.extends(self, earlier: Draft) -> Bool {
+  earlier.points.is_prefix_of(@points)
+    and every key, entry in earlier.entries { @entries.get(key) == entry }
+}
+
 fn Draft.add_line(edit self, line: Int, text: Str) {
-  (before, some(after)) = text.cut(':')
+  claim if succeeds { @has_line(text) and @extends(old self) }
+  claim if succeeds {
+    @points.size == old @points.size + if is_point(text) { 1 } else { 0 }
+  }
+
+  claim if fails mistake { mistake.line == line }
+
+  Fields { title, value } = fields_of(text)
     else fail Mistake { line, message: "expected a key, a colon and a value" }
 
-  title = single_spaced(before)
-  value = single_spaced(after.cut('#').0)
   if title.strip_prefix("point ") is some(name) { return @add_point(line, name, value) }
 
   key = Key.all.first_where(key => key.title == title) else {
@@ -110,21 +162,100 @@ fn usual_limit(film: Film) -> Length {
     else panic("the limit is shorter than the film")
 }
 
-pub fn parse(text: Str) -> Scene {
-  var draft = Draft {}
-  for index, line in text.trim_prefix("\u{feff}").lines() {
-    if not (line.is_blank() or line.trim().starts_with("#")) { draft.add_line(index + 1, line) }
+// Says whether the scene has what this value gives for this key.
+spec fn agrees(scene: Scene, key: Key, value: Str) -> Bool {
+  camera = scene.camera
+  match key {
+    :lens => phrases.positive_length(value) == camera.focal_length
+    :stops => phrases.f_numbers(value) is some(numbers)
+      and every stop in camera.stops { numbers.has(stop.f_number) }
+    :circle => phrases.circles(value) is some(circles)
+      and every stop in camera.stops { apertures.circle_at(circles, stop.f_number) == stop.circle }
+    :film => phrases.film(value) is some(film)
+      and (film.width, film.height) == (camera.film.width, camera.film.height)
+    :tilt => phrases.angle_scale(value) == camera.tilt
+    :swing => phrases.angle_scale(value) == camera.swing
+    :bellows => phrases.length_scale(value) == camera.focus
+    :limit => phrases.positive_length(value) == scene.limit
+    :pitch => phrases.pitch(value) == scene.pitch
+    :shift => phrases.offset(value)
+      == Offset { right: camera.film.shift, up: camera.film.rise, ahead: 0 }
+  }
+}
+
+fn Draft.scene(self) -> Scene {
+  claim if succeeds {
+    result.points == @points and result.points.size > 0 and result.camera.stops.size > 0
   }
 
-  camera = draft.camera()
-  pitch = draft.optional(:pitch, phrases.pitch) else 0
-  limit = draft.optional(:limit, phrases.positive_length) else usual_limit(camera.film)
-  if draft.points.is_empty() {
+  claim if succeeds {
+    every key: Key {
+      if @entries.get(key) is some(entry) {
+        agrees(result, key, entry.value)
+      } else {
+        key is :limit | :pitch | :shift
+      }
+    }
+  }
+
+  // No stop of the lens is left out, unless its circle isn't known.
+  claim if succeeds {
+    @entries.get(:stops) is some(range)
+      and phrases.f_numbers(range.value) is some(numbers)
+      and @entries.get(:circle) is some(figures)
+      and phrases.circles(figures.value) is some(circles)
+      and result.camera.stops == apertures.stops(numbers, circles)
+  }
+
+  camera = @camera()
+  pitch = @optional(:pitch, phrases.pitch) else 0
+  limit = @optional(:limit, phrases.positive_length) else usual_limit(camera.film)
+  if @points.is_empty() {
     fail Mistake {
       line: none,
       message: "there are no points. Add one, as in point door: 3 m ahead",
     }
   }
 
-  Scene { camera, pitch, limit, points: draft.points }
+  Scene { camera, pitch, limit, points: @points }
+}
+
+// Says whether the line is a point or a key in its right form, and the scene has what it gives.
+spec fn is_obeyed(line: Str, scene: Scene) -> Bool {
+  fields = fields_of(line) else return false
+  if fields.title.strip_prefix("point ") is some(name) {
+    return has_point(scene.points, name, fields.value)
+  }
+
+  any key: Key {
+    key.title == fields.title and agrees(scene, key, fields.value)
+  }
+}
+
+fn lines_of(text: Str) -> List<Str> { text.trim_prefix("\u{feff}").lines() }
+
+pub fn parse(text: Str) -> Scene {
+  // No line is skipped, overridden or replaced by a default. If one can't be obeyed, this fails.
+  claim if succeeds {
+    every line in lines_of(text) { is_ignored(line) or is_obeyed(line, result) }
+  }
+
+  // There's one point for each of their lines, and no two share a name.
+  claim if succeeds {
+    result.points.size == lines_of(text).count(line => not is_ignored(line) and is_point(line))
+  }
+
+  claim if succeeds { result.points.size > 0 and have_own_names(result.points) }
+
+  var draft = Draft {}
+  lines = lines_of(text)
+  for index, line in lines {
+    invariant every done in lines[..index] { is_ignored(done) or draft.has_line(done) }
+    invariant draft.points.size
+      == lines[..index].count(done => not is_ignored(done) and is_point(done))
+
+    if not is_ignored(line) { draft.add_line(index + 1, line) }
+  }
+
+  draft.scene()
 }
