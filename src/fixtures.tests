@@ -1,4 +1,5 @@
 // Cameras and points that several modules' tests share.
+import math { tau }
 import random
 import vectors { Vec3, vec2, vec3 }
 import ./apertures { Circle, FNumber, Stop }
@@ -242,6 +243,31 @@ pub fn fuller_settings(scene: Scene, had: [Point]) -> List<Trial> {
     try_every_setting(camera, shown.filter_map(point => scene.sight(point)))
       .filter(trial => trial.microns <= F64(scene.limit.units / 1000))
   })
+}
+
+// Traces rays through the rim of the opening, and returns the width of the spot on the film. Each
+// ray is bent by the thin lens's rule: it meets the parallel central ray in the focal plane.
+pub fn traced_spot(
+  point: Vec3<F64>,
+  focal_length: F64,
+  tilt: F64,
+  swing: F64,
+  focus: F64,
+  opening: F64,
+) -> F64 {
+  across = vec3(swing.cos(), 0.0, -swing.sin())
+  upward = vec3(tilt.sin() * swing.sin(), tilt.cos(), tilt.sin() * swing.cos())
+  backward = upward.cross(across)
+
+  hits = List.filled_by(180, index => {
+    turn = tau * F64(index) / 180.0
+    rim = (across.scale(turn.cos()) + upward.scale(turn.sin())).scale(opening / 2.0)
+    incoming = rim - point
+    outgoing = incoming.scale(focal_length / incoming.dot(backward)) - rim
+    rim + outgoing.scale((-focus - rim.z) / outgoing.z)
+  })
+
+  List.filled_by(90, index => (hits[index] - hits[index + 90]).length()).max() else 0.0
 }
 
 // The same camera as `field_camera`, as the first seven lines of a scene file.

@@ -1,6 +1,9 @@
 // These tests run the real main on a simulated machine.
+import random
 import server/scenarios { CommandResult, run_command, write_file }
-import ./fixtures { field_camera_lines }
+import ./fixtures { Rig, edge_scene, field_camera_lines }
+import ./read_back
+import ./written { Written, write_out }
 
 const meadow: [u8] = embed "../examples/meadow.scene"
 
@@ -81,6 +84,37 @@ test "no setting is offered for a lens that can't cover, or for an empty frame" 
       stdout: "No setting: no point is in the frame once the camera is focused.\n\na  out of frame\n",
     }
   })
+}
+
+fn check_run(file: Written) {
+  ran = run_command("", input: file.lines.join("\n"))
+  expect ran.stderr == ""
+  if ran.stdout.starts_with("No setting: ") {
+    expect ran.exit_code == 1
+    return
+  }
+
+  read_back.check_report(file.scene, ran.stdout, ran.exit_code)
+
+  // The points that it names get the same settings by themselves.
+  named = read_back.row(ran.stdout, "Decided by").split_text(", ")
+  fewer = file.lines.filter(line => {
+    line.cut(':').0.strip_prefix("point ").map(name => named.has(name)) else true
+  })
+
+  expect run_command("", input: fewer.join("\n")).stdout.lines()[..6] == ran.stdout.lines()[..6]
+}
+
+test "a camera that's set by the report's words does all that the report says" (seed: Int)
+    with scenarios {
+  var rng = random.new(seed)
+  rig = each(Rig.all)
+  files = List.filled_by(5, _ => {
+    scene = edge_scene(edit rng, rig)
+    write_out(edit rng, scene)
+  })
+
+  with_tool(() => for file in files { check_run(file) })
 }
 
 fn refusal(message: Str) -> CommandResult {

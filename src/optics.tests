@@ -1,5 +1,4 @@
-import math { tau }
-import ./fixtures { field_camera, setting, sight, whole }
+import ./fixtures { field_camera, setting, sight, traced_spot, whole }
 
 fn lens(chosen: Setting) -> Lens { Lens.at(field_camera(), chosen) }
 
@@ -31,24 +30,6 @@ test "the same swing focuses a wall on the right" {
   expect lens(setting(8, 0, 30, 173.205081)).defocus(on_wall) < 1e-6
 }
 
-// Traces rays through the rim of the opening, and returns the width of the spot on the film. Each
-// ray is bent by the thin lens's rule: it meets the parallel central ray in the focal plane.
-fn traced_spot(point: Vec3<F64>, tilt: F64, swing: F64, focus: F64, opening: F64) -> F64 {
-  across = vec3(swing.cos(), 0.0, -swing.sin())
-  upward = vec3(tilt.sin() * swing.sin(), tilt.cos(), tilt.sin() * swing.cos())
-  backward = upward.cross(across)
-
-  hits = List.filled_by(180, index => {
-    turn = tau * F64(index) / 180.0
-    rim = (across.scale(turn.cos()) + upward.scale(turn.sin())).scale(opening / 2.0)
-    incoming = rim - point
-    outgoing = incoming.scale(150.0 / incoming.dot(backward)) - rim
-    rim + outgoing.scale((-focus - rim.z) / outgoing.z)
-  })
-
-  List.filled_by(90, index => (hits[index] - hits[index + 90]).length()).max() else 0.0
-}
-
 type Degrees = Int where -30 <= it <= 30
 type Percent = Int where -60 <= it <= 60
 type Distance = Int where 100 <= it <= 20_000
@@ -63,7 +44,8 @@ test "defocus matches traced rays to half a percent" (
   focus: Bellows,
 ) {
   point = vec3(F64(right) / 100.0, F64(up) / 100.0, 1.0).scale(F64(ahead))
-  traced = traced_spot(point, F64(tilt).to_radians(), F64(swing).to_radians(), F64(focus), 18.75)
+  traced =
+    traced_spot(point, 150.0, F64(tilt).to_radians(), F64(swing).to_radians(), F64(focus), 18.75)
 
   chosen = setting(8, whole(tilt), whole(swing), whole(focus))
   expect lens(chosen)

@@ -1,0 +1,149 @@
+// Reads a report as the photographer would, sets a model camera by its words, and checks all that
+// it says. Nothing here calls the program's own optics or formatting.
+import vectors { Vec3, vec3 }
+import ./apertures { FNumber }
+import ./camera { Setting }
+import ./fixtures { traced_spot }
+import ./scene { Point, Scene }
+import ./units { Angle, Length }
+
+fn cells(line: Str) -> List<Str> {
+  line.split_text("  ").map(cell => cell.trim()).filter(cell => not cell.is_empty())
+}
+
+pub fn row(report: Str, label: Str) -> Str {
+  found = report.lines().map(line => cells(line)).filter(each => each.first() == label)
+  [[_, words]] = found else panic("the report has one row for {label}")
+  words
+}
+
+fn number<T: Decimal>(text: Str) -> T { T.read(text) else panic("{text} isn't a number") }
+
+fn word(text: Str, index: Int) -> Str { text.words().list()[index] }
+
+fn float(text: Str, index: Int) -> F64 { F64(number<Length>(word(text, index))) }
+
+fn movement(words: Str, negative: Str, positive: Str) -> Angle {
+  if words == "none" { return 0 }
+  angle = number<Angle>(words.cut_text("°").0)
+  expect angle > 0 and [negative, positive].has(word(words, 3))
+  if word(words, 3) == positive { angle } else { -angle }
+}
+
+pub fn printed_setting(scene: Scene, report: Str) -> Setting {
+  f_number = number<FNumber>(word(row(report, "Aperture"), 0).trim_prefix("f/"))
+  Setting {
+    stop: scene.camera.stops.first_where(stop => stop.f_number == f_number)
+      else panic("the lens has the stop"),
+    tilt: movement(row(report, "Tilt"), "up", "down"),
+    swing: movement(row(report, "Swing"), "left", "right"),
+    focus: number(word(row(report, "Focus"), 0)),
+  }
+}
+
+fn check_focus_and_exposure(scene: Scene, setting: Setting, report: Str) {
+  (focus, focal_length) = (F64(setting.focus), F64(scene.camera.focal_length))
+  from_infinity = row(report, "Focus").cut_text("film, ").1 else panic("it has a comparison")
+  extension = if from_infinity.starts_with("the same") {
+    0.0
+  } else {
+    float(from_infinity, 0) * if word(from_infinity, 2) == "more" { 1.0 } else { -1.0 }
+  }
+
+  expect (focal_length + extension).is_near(focus, 1e-9)
+
+  exposure = row(report, "Exposure")
+  expect float(exposure, 0).is_near(2.0 * (focus / focal_length).log2(), 0.00501)
+  expect float(exposure, 6).is_near(focus * focus / focal_length / focal_length, 0.00501)
+}
+
+fn check_coverage(scene: Scene, setting: Setting, report: Str) {
+  film = scene.camera.film
+  (tilt, swing) = (F64(setting.tilt).to_radians(), F64(setting.swing).to_radians())
+
+  // The lens points down and to the right, so its axis meets the film above and to the left.
+  backward = vec3(-tilt.cos() * swing.sin(), tilt.sin(), -tilt.cos() * swing.cos())
+  var needed = 0.0
+  for (across, upward) in [(-0.5, -0.5), (-0.5, 0.5), (0.5, -0.5), (0.5, 0.5)] {
+    corner = vec3(
+      across * F64(film.width) - F64(film.shift),
+      upward * F64(film.height) - F64(film.rise),
+      -F64(setting.focus),
+    )
+    angle = (corner.dot(backward) / corner.length()).acos()
+    expect angle < 90.0.to_radians()
+    needed = max(needed, 2.0 * F64(scene.camera.focal_length) * angle.tan())
+  }
+
+  words = row(report, "Coverage")
+  expect needed <= F64(setting.stop.circle) + 1e-6
+  expect float(words, 3).is_near(needed, 0.0501) and float(words, 7) == F64(setting.stop.circle)
+}
+
+// Returns where the point is, along the pitched camera's own axes.
+fn from_camera(scene: Scene, point: Point) -> Vec3<F64> {
+  elevation = F64(point.up).atan2(F64(point.ahead)) + F64(scene.pitch).to_radians()
+  distance = F64(point.up).hypot(F64(point.ahead))
+  vec3(F64(point.right), distance * elevation.sin(), distance * elevation.cos())
+}
+
+fn check_point(scene: Scene, setting: Setting, point: Point, line: Str) {
+  [name, verdict, detail] = cells(line) else panic("a point's row has three cells")
+  expect name == point.name
+
+  (at, film, focus) = (from_camera(scene, point), scene.camera.film, F64(setting.focus))
+  if detail == "not in front of the lens" {
+    expect verdict == "out of frame" and at.z <= 1e-6
+    return
+  }
+
+  // These are 1 at the edges of the picture.
+  rightward = (at.x / at.z * focus - F64(film.shift)) / F64(film.width) * 2.0
+  upward = (at.y / at.z * focus - F64(film.rise)) / F64(film.height) * 2.0
+  furthest = max(rightward.abs(), upward.abs())
+  expect at.z > 0.0
+  if verdict == "out of frame" {
+    toward = match detail {
+      "to the left" => -rightward
+      "to the right" => rightward
+      "below" => -upward
+      "above" => upward
+      else => panic("{detail} isn't a direction")
+    }
+
+    expect toward >= 1.0 - 1e-9 and toward >= furthest - 1e-9
+    return
+  }
+
+  expect furthest <= 1.0 + 1e-9
+  focal_length = F64(scene.camera.focal_length)
+  opening = focal_length / F64(setting.stop.f_number)
+  (tilt, swing) = (F64(setting.tilt).to_radians(), F64(setting.swing).to_radians())
+  spot = traced_spot(at, focal_length, tilt, swing, focus, opening)
+  traced = spot.hypot(2.44 * 0.00055 * focus / opening)
+
+  // It's rounded up to a micron, and the rays agree with the formula to half a percent.
+  blur = number<Length>(word(detail, 0))
+  expect traced * 0.995 <= F64(blur) <= traced * 1.005 + 0.001
+  expect verdict == if blur <= scene.limit { "sharp" } else { "soft" }
+}
+
+pub fn check_report(scene: Scene, report: Str, exit_code: Int) {
+  setting = printed_setting(scene, report)
+  expect scene.camera.allows(setting)
+  check_focus_and_exposure(scene, setting, report)
+  check_coverage(scene, setting, report)
+
+  [_, table, summary] = report.split_text("\n\n") else panic("a report has three parts")
+  lines = table.lines()
+  expect lines.size == scene.points.size
+  for index, point in scene.points { check_point(scene, setting, point, lines[index]) }
+
+  (sharp, soft) = (table.count("  sharp  "), table.count("  soft  "))
+  expect summary.starts_with(
+    "{sharp} sharp, {soft} soft, {lines.size - sharp - soft} out of frame. "
+  )
+  expect float(summary, 15) == F64(scene.limit)
+  expect summary.contains("No setting makes all the points in the frame sharp.") == (soft > 0)
+  expect exit_code == if sharp == lines.size { 0 } else { 1 }
+}
