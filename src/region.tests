@@ -107,7 +107,15 @@ test "the bounds hold for any lens, film and movement, with nothing to spare" (s
     lens = Lens.at(camera, chosen)
     x = F64(film.shift) + (rng.float() - 0.5) * F64(film.width)
     y = F64(film.rise) + (rng.float() - 0.5) * F64(film.height)
-    ray = vec3(x / lens.focus, y / lens.focus, 1.0)
+
+    // The point is in frame at this focus, or at another.
+    seen_at = if rng.chance(0.5) {
+      lens.focus
+    } else {
+      lens.focal_length * (0.5 + 3.5 * rng.float())
+    }
+
+    ray = vec3(x / seen_at, y / seen_at, 1.0)
     in_focus = lens.axis.dot(ray) / lens.focal_length - 1.0 / lens.focus
     for miss in [0.0, 1e-12, 1e-6, 1e-3, 1.0] {
       point = Sight { ray, nearness: max(in_focus + miss * rng.normal() / lens.focus, 1e-12) }
