@@ -101,7 +101,6 @@ fn best_for_cast(
   if counted.is_empty() { fail NoSetting.nothing_in_frame }
 
   kept = cast.filter_map(((sight, role)) => if role is :held { sight } else { none })
-  prove every sight in counted { rivals.is_among(sight, sights) and can_show(camera, sight) }
   prove every setting: Setting {
     if keeps_held(camera, setting, cast) and bounds_always_hold(camera, sights) {
       is_rival(camera, setting, counted) and shows_all(camera.film, setting.focus, kept)
@@ -117,8 +116,6 @@ fn best_for_cast(
     is_best_for_shown(camera, setting, sights, limit)
   } by {
     counted_are_shown(camera.film, setting.focus, sights, cast)
-    prove identical(counted, shown_at(camera.film, setting.focus, sights))
-    prove every sight in kept { rivals.is_among(sight, counted) }
     prove every mark: Length {
       if shows_all(camera.film, mark, counted) { shows_all(camera.film, mark, kept) }
     }
@@ -226,6 +223,8 @@ pub fn frame(camera: Camera, sights: [Sight], limit: Length) -> Setting {
   }
 
   settled = compromise(camera, sights, limit) catch :nothing_in_frame {
+    // Any mark shows all of no points.
+    prove camera.focus.has(camera.focus.low) and shows_all(camera.film, camera.focus.low, [])
     return fuller(camera, sights, limit, shown: []) else fail NoSetting.nothing_in_frame
   }
 

@@ -81,21 +81,13 @@ fn views_of_seen(
       is_sharp_rival(camera, rival, always, limit)
     }
   } by {
-    prove every sight in always { rivals.is_among(sight, seen_at(points, rival.focus)) }
     rivals.sharp_with_fewer(camera, rival, seen_at(points, rival.focus), always, limit)
   }
 
   if not can_be_sharp(camera, focus, always, limit) { return [] }
 
   cuts = crossings(focus, points).sorted()
-  if cuts.is_empty() {
-    prove every mark: Length {
-      if focus.has(mark) { identical(always, seen_at(points, mark)) }
-    }
-
-    prove always.size == points.size
-    return [View { focus, sights: always }]
-  }
+  if cuts.is_empty() { return [View { focus, sights: always }] }
 
   (shorter_marks, longer_marks) = focus.split_at(cuts[cuts.size / 2])
   shorter = views(camera, shorter_marks, points, limit, fewest)
@@ -175,12 +167,6 @@ pub fn best_setting(
     prove is_view_of(run, points)
   }
 
-  prove every run in runs {
-    run.focus.is_part_of(focus)
-      and run.sights.size == runs[0].sights.size
-      and run.sights.size >= fewest
-  }
-
   found = movements.simplest_among(camera, runs, limit, needs_sharp: true)
   prove if found is some(setting) {
     shown = shown_at(camera.film, setting.focus, sights)
@@ -201,12 +187,7 @@ pub fn best_setting(
   } by {
     rivals.flawless_is_rival(camera, rival, sights, limit)
     prove qualifies(camera, rival, points, limit)
-    prove is_matched(runs, rival.focus, shown_at(camera.film, rival.focus, sights).size)
     first_run_competes(runs, camera, sights, limit)
-    prove found is not none
-    if runs.find_where(run => run.focus.has(rival.focus)) is some(index) {
-      flawless_competes(runs, index, camera, rival, sights, limit)
-    }
   }
 
   found

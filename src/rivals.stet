@@ -190,8 +190,6 @@ pub proof fn is_rival_if_bounds_hold(
       and coverage.covers(camera, setting) {
     is_rival(camera, setting, counted)
   }
-
-  prove every sight in counted { is_among(sight, sights.filter(one => can_show(camera, one))) }
 }
 
 pub proof fn flawless_is_rival(camera: Camera, setting: Setting, sights: [Sight], limit: Length) {

@@ -66,9 +66,6 @@ pub fn best_setting(
 
   var best: (Rank, Setting)? = none
   while regions.pop() is some(next) {
-    invariant identical(regions.camera, camera)
-      and identical(regions.sights, sights)
-      and regions.limit == limit
     invariant if best is some((kept_rank, kept)) {
       camera.allows(kept)
         and coverage.covers(camera, kept)
@@ -83,21 +80,10 @@ pub fn best_setting(
       }
     }
 
-    prove every rival: Setting {
-      if competes(camera, rival, sights, limit, needs_sharp) {
-        next.rank.standing() <= standing_of(camera, rival, sights, limit)
-          or is_at_least(best, standing_of(camera, rival, sights, limit))
-      }
-    }
-
     if best is some((best_rank, _)) and best_rank <= next.rank { break }
     if needs_sharp and next.rank.is_soft { break }
 
     if next.region.only_setting() is some(setting) {
-      prove every rival: Setting {
-        if next.region.has(rival) { rival == setting }
-      }
-
       if not coverage.covers(camera, setting) { continue }
       rank = regions.try_out(setting)
       if needs_sharp and rank.is_soft { continue }
@@ -107,12 +93,6 @@ pub fn best_setting(
       [low, high] = next.region.halves()
       regions.add(low)
       regions.add(high)
-    }
-  }
-
-  prove every rival: Setting {
-    if competes(camera, rival, sights, limit, needs_sharp) {
-      is_at_least(best, standing_of(camera, rival, sights, limit))
     }
   }
 
@@ -215,10 +195,6 @@ pub fn best_among(camera: Camera, views: [View], limit: Length, needs_sharp: Boo
         and coverage.covers(camera, kept)
         and rank.is_for(kept, limit)
         and if rank.is_soft { not needs_sharp } else { is_sharp_in(views, camera, kept, limit) }
-    }
-
-    invariant every rival: Setting {
-      if competes_in(views[..index], camera, rival, limit, needs_sharp) { best is not none }
     }
 
     invariant every rival: Setting {

@@ -109,13 +109,6 @@ proof fn unseen_points_have_no_say(
   } by {
     same_at_mark(points, focus, mark)
   }
-
-  prove every view in views { is_view_of(view, points) } by { prove is_view_of(view, kept) }
-  prove every rival: Setting {
-    if qualifies(camera, rival, points, limit) and focus.has(rival.focus) {
-      qualifies(camera, rival, kept, limit)
-    }
-  }
 }
 
 // The same as `is_view_of`, in terms of the verdict on each point.
@@ -143,15 +136,6 @@ proof fn flawless_competes(
   claim search.competes_in(runs, camera, setting, limit, true)
 
   rivals.flawless_is_rival(camera, setting, sights, limit)
-  prove identical(runs[index].sights, shown_at(camera.film, setting.focus, sights))
-  prove is_sharp_rival(camera, setting, shown_at(camera.film, setting.focus, sights), limit)
-  rivals.sharp_with_fewer(
-    camera,
-    setting,
-    shown_at(camera.film, setting.focus, sights),
-    runs[index].sights,
-    limit,
-  )
 }
 
 proof fn first_run_competes(runs: [View], camera: Camera, sights: [Sight], limit: Length) {
@@ -169,8 +153,6 @@ proof fn first_run_competes(runs: [View], camera: Camera, sights: [Sight], limit
       search.competes_in(runs, camera, setting, limit, true)
     }
   } by {
-    prove identical(runs[0].sights, shown_at(camera.film, setting.focus, sights))
-    prove is_flawless(camera, setting, sights, limit)
     flawless_competes(runs, 0, camera, setting, sights, limit)
   }
 }

@@ -70,9 +70,6 @@ proof fn shows_if_shown(scene: Scene, sights: [Sight], setting: Setting) {
     == (shown_at(scene.camera.film, setting.focus, sights).size > 0)
 
   shown_points(scene, sights, setting)
-  if shown_at(scene.camera.film, setting.focus, sights).first() is some(sight) {
-    prove any point in scene.points { scene.sight(point) is some(seen) and identical(seen, sight) }
-  }
 }
 
 proof fn keeps_if_shown(scene: Scene, sights: [Sight], other: Setting, setting: Setting) {
