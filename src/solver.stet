@@ -20,6 +20,7 @@ pub data Solution { setting: Setting, readings: List<Reading>, deciders: List<Po
 
 fn verdict_on(blur: F64, limit: Length) -> Verdict {
   claim result is not :out_of_frame
+  claim if result is :sharp(shown) | :soft(shown) { identical(shown, optics.microns(blur)) }
   claim if result is :soft(shown) { not (shown <= F64(limit.units) / 1000.0) }
 
   // No blur over the limit is called sharp, however it's rounded for printing.
