@@ -96,6 +96,9 @@ frame, with some of them soft, have taken up to 11. Marks far finer than any cam
 
 ## What's proved, and what's only tested
 
+"Sharp", "in frame" and "covers the film" here mean what the program's own optics say. Those optics
+are only tested.
+
 Proved, for every scene that gets a setting:
 
 - Its tilt, swing and focus are on the camera's marks and within its limits, and its aperture is one
@@ -103,17 +106,50 @@ Proved, for every scene that gets a setting:
 - It passed the check of all four corners against the image circle, which the search runs on each
   setting before it accepts it. A stop's circle never comes from a figure for a narrower stop.
 - Every point gets one verdict, in order, worked out at that very setting. A point is sharp only if
-  it's in the frame and its blur is within the limit.
+  it's in the frame and its blur is within the limit. At least one point is in frame.
+- The focus marks that are taken to keep a point in frame are just those at which its verdict has it
+  there, even on the very edge. The one panic that relies on this can't be reached.
 - A scene with only the deciding points gets the same aperture, tilt, swing and focus.
 
-Only tested:
+Proved against every setting that the camera allows and that covers the film, on one assumption. The
+search skips blocks of settings by estimating the best that any of them could do, and the proofs assume
+that no estimate is too gloomy. That's only tested, on lenses of 20 to 1200 mm with any movement.
 
-- The optics that those rules rest on. Defocus is compared with traced rays and the hinge rule, and
-  coverage with the corners' angles. Framing, diffraction and exposure have worked examples.
-- That the stop is the widest workable one and the blur is least, and that a setting is found if
-  there is one. The search is compared with trying every setting, on random cameras and scenes.
-- That no point is lost when some setting keeps it and the others, all sharp, and that the setting
-  with the most points is then offered. That's compared with trying every setting too, on random
-  scenes that crowd the edges of the frame.
+- If some setting keeps the points in your picture, with everything in its frame sharp, then yours are
+  sharp too, it has no point that you've lost, and its stop is no wider than yours.
+- If a point is called soft, no setting has the points in your picture all in frame and sharp.
+- It says that the film can't be covered only if no setting covers it. It says that no point is in the
+  frame only if no setting has one or more there, all of them sharp.
+- Each single search, for a fixed set of points, finds the least blur at the widest workable stop, or
+  the least at any stop if none is workable. That's before needless movements are left out.
+
+Proved, about reading and printing:
+
+- A scene that's accepted has what each of its lines gives. No line but a comment or a blank one is
+  skipped, overridden or replaced by a default, no point is made up, and no two share a name. This
+  starts from the words after a line's colon having been read rightly, which is only tested.
+- The rows for the aperture, tilt, swing and focus have the solution's own numbers, and each movement
+  has the word for its sign. Each point has one row, with its name, its verdict and its blur, or else
+  a side of the frame that it's really past, unless it isn't in front of the lens. Turning a number
+  into digits and lining up the columns are only tested.
+- Help aside, all that's printed is one report, for the scene that was read. The exit code is then 0
+  if every point is sharp, and otherwise 1, or 3 if the report can't be written. A scene that's
+  refused gets a complaint and exit code 2, and no report.
+
+The proofs are about runs that finish. None says that the program always does, or that it never
+panics: arithmetic is checked for overflow as it runs.
+
+Only tested, mostly on drawn scenes with normal, wide, long and close-up lenses, any of the named
+films either way up, shifts and pitch:
+
+- The optics. Defocus is compared with traced rays and the hinge rule, and coverage with the corners'
+  angles. Framing, diffraction and exposure have worked examples.
+- The whole command. A model camera is set from the report's words, and checked against each number,
+  direction and verdict in the report, the counts and the exit code.
+- That the setting with the most points is the one offered, that leaving out a movement costs little
+  blur, and that a tie goes to the smaller movements. Those are compared with trying every setting,
+  and so are the search and the rule that no point is lost.
 - That the deciding points include the blurriest, have none to spare, and are in frame if they can be.
-- Reading the scene file, the table of stops and the printed report.
+- That a scene reads back the same in any units and order, and that a slip in a line, such as a
+  garbled, doubled or missing word, is reported at that line.
+- The defaults for lines that are left out, the table of stops, and the wording when there's no setting.
