@@ -126,15 +126,16 @@ that no estimate is too gloomy. That's only tested, on lenses of 20 to 1200 mm w
 Proved, about reading and printing:
 
 - A scene that's accepted has what each of its lines gives. No line but a comment or a blank one is
-  skipped, overridden or replaced by a default, no point is made up, and no two share a name. This
-  starts from the words after a line's colon having been read rightly, which is only tested.
+  skipped, overridden or replaced by a default, no point is made up, and no two share a name. Telling
+  a comment, splitting a line and reading the words after its colon are only tested, and so is that a
+  good scene is accepted.
 - The rows for the aperture, tilt, swing and focus have the solution's own numbers, and each movement
   has the word for its sign. Each point has one row, with its name, its verdict and its blur, or else
   a side of the frame that it's really past, unless it isn't in front of the lens. Turning a number
   into digits and lining up the columns are only tested.
 - Help aside, all that's printed is one report, for the scene that was read. The exit code is then 0
   if every point is sharp, and otherwise 1, or 3 if the report can't be written. A scene that's
-  refused gets a complaint and exit code 2, and no report.
+  refused for a mistake gets a complaint and exit code 2, and no report.
 
 The proofs are about runs that finish. None says that the program always does, or that it never
 panics: arithmetic is checked for overflow as it runs.
