@@ -66,3 +66,15 @@ test "a lens that only covers its film up close says so, when that leaves a poin
   near = scene_file.parse(lines + "point coin: 30 cm ahead")
   expect not solved(near, solver.solve(near)).contains("Straight")
 }
+
+test "a lamp far outside the picture doesn't turn a slight tilt into a large swing" {
+  points = """
+    point stone: 5 m ahead, 1.43 m down, 1.17 m left
+    point bough: 10 m ahead, 2.95 m up, 1.11 m left
+
+    """
+
+  settings = report_on(points).lines()[..7].join("\n")
+  expect settings.contains("Tilt        1°, lens pointing down\nSwing       none\n")
+  expect report_on(points + "point lamp: 1 m ahead, 2 m right").lines()[..7].join("\n") == settings
+}
