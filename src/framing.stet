@@ -192,6 +192,15 @@ pub fn frame(camera: Camera, sights: [Sight], limit: Length) -> Setting {
     }
   }
 
+  // Points outside the picture have no say, if they'd stay out of the one that the others get
+  // alone.
+  claim if succeeds {
+    shown = shown_at(camera.film, result.focus, sights)
+    if perfect(camera, shown, limit) is some(alone) {
+      result == alone or shown_at(camera.film, alone.focus, sights).size > shown.size
+    }
+  }
+
   // A soft setting is the best for its points, whatever others a rival brings into frame.
   claim if succeeds {
     is_flawless(camera, result, sights, limit) or is_best_for_shown(camera, result, sights, limit)
