@@ -41,6 +41,8 @@ There are none.
 - That setting gives way to a fuller one, even at a narrower stop: one that has in frame every point
   that it has and at least one more, with all of them sharp. Of the fuller ones, those with the most
   points in frame compete as usual, on the stop, the blur and needless movements.
+- Last, if the points in the picture, entered by themselves, get a setting that has them all sharp
+  and brings none of the others into frame, that's the setting offered.
 - The report says that no point is in the frame only if no setting has one or more in frame, all of
   them sharp.
 - The deciding points are in the scene's order, and include the blurriest one. No other could be left

@@ -117,6 +117,8 @@ that no estimate is too gloomy. That's only tested, on lenses of 20 to 1200 mm w
 
 - If some setting keeps the points in your picture, with everything in its frame sharp, then yours are
   sharp too, it has no point that you've lost, and its stop is no wider than yours.
+- Points outside your picture change nothing, if the ones in it would by themselves get a setting that
+  has them all sharp and shows none of those others.
 - If a point is called soft, no setting has the points in your picture all in frame and sharp.
 - It says that the film can't be covered only if no setting covers it. It says that no point is in the
   frame only if no setting has one or more there, all of them sharp.

@@ -176,6 +176,15 @@ fn fuller(camera: Camera, sights: [Sight], limit: Length, shown: [Sight]) -> Set
   fullest.best_setting(camera, held.focus, sights, limit, fewest: shown.size + 1)
 }
 
+// Returns the setting that the points in the picture get by themselves, if that makes them sharp
+// and shows no others. Those outside it may have swayed the choice between a tilt and a swing.
+fn for_picture_alone(camera: Camera, sights: [Sight], limit: Length, chosen: Setting) -> Setting {
+  shown = sights.filter(sight => optics.is_in_frame(camera.film, chosen.focus, sight))
+  alone = perfect(camera, shown, limit) else return chosen
+  shown_alone = sights.filter(sight => optics.is_in_frame(camera.film, alone.focus, sight))
+  if shown_alone.size > shown.size { chosen } else { alone }
+}
+
 pub fn frame(camera: Camera, sights: [Sight], limit: Length) -> Setting {
   claim if succeeds { camera.allows(result) and coverage.covers(camera, result) }
   claim if succeeds { shown_at(camera.film, result.focus, sights).size > 0 }
@@ -234,11 +243,12 @@ pub fn frame(camera: Camera, sights: [Sight], limit: Length) -> Setting {
   settled = compromise(camera, sights, limit) catch :nothing_in_frame {
     // Any mark shows all of no points.
     prove camera.focus.has(camera.focus.low) and shows_all(camera.film, camera.focus.low, [])
-    return fuller(camera, sights, limit, shown: []) else fail NoSetting.nothing_in_frame
+    rescued = fuller(camera, sights, limit, shown: []) else fail NoSetting.nothing_in_frame
+    return for_picture_alone(camera, sights, limit, rescued)
   }
 
   shown = sights.filter(sight => optics.is_in_frame(camera.film, settled.focus, sight))
   prove identical(shown, shown_at(camera.film, settled.focus, sights))
   proof keeping_is_transitive(camera.film, sights, settled.focus)
-  fuller(camera, sights, limit, shown) else settled
+  for_picture_alone(camera, sights, limit, fuller(camera, sights, limit, shown) else settled)
 }

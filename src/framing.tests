@@ -93,8 +93,10 @@ test "the first choice gives way only to the best of the fullest settings" (seed
     first = first_choice(scene.camera, points, scene.limit)
     had = if first is some(kept) { points_in_frame(scene, kept.focus) } else { [] }
     fuller_ones = fixtures.fuller_settings(scene, had)
+    offered = some(frame(scene.camera, points, scene.limit)) catch _ { none }
     if fuller_ones.is_empty() {
-      expect (some(frame(scene.camera, points, scene.limit)) catch _ { none }) == first
+      expect offered
+        == first.map(kept => for_picture_alone(scene.camera, points, scene.limit, kept))
       continue
     }
 
@@ -108,7 +110,9 @@ test "the first choice gives way only to the best of the fullest settings" (seed
     rounding = fixtures.half_mark_blur(scene.camera, rivals[0].setting.stop)
     as_good = rivals.filter(trial => trial.microns <= least + rounding)
 
-    chosen = frame(scene.camera, points, scene.limit)
+    chosen = fuller(scene.camera, points, scene.limit, scene.sights(had))
+      else panic("there's a fuller setting")
+    expect offered == for_picture_alone(scene.camera, points, scene.limit, chosen)
     expect as_good.any(trial => trial.setting == chosen)
     expect as_good.all(trial => turn_count(chosen) <= turn_count(trial.setting))
 
