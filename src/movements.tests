@@ -64,3 +64,10 @@ test "the views compete on the stop first, and a movement that one of them spare
   views = each([near, deep], [deep, near], [near, floor], [floor, near])
   expect simplest_among(field_camera(), views, 0.1, needs_sharp: true) == setting(5.6, 0, 0, 158.5)
 }
+
+test "a tilt is kept in a close-up, where missing the focus blurs less than it does from afar" {
+  // At life size, half a mark is 45 microns at f/5.6. A straight lens leaves 91, and a tilt 16.
+  camera = Camera { ..field_camera(), focus: marks<Length>(80, 450, 1) }
+  points = [sight(0.0, -30.0, 299.0), sight(0.0, 30.0, 301.0)]
+  expect simplest_setting(camera, points, 0.1) == setting(5.6, 1, 0, 300)
+}
