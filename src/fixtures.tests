@@ -130,9 +130,14 @@ pub fn sights(edit rng: random.Rng, camera: Camera) -> List<Sight> {
   positions(edit rng, camera).map(position => sight(position.x, position.y, position.z))
 }
 
-// Returns the blur, in microns, that comes from missing the focus by half a mark.
-pub fn half_mark_blur(camera: Camera, stop: Stop) -> F64 {
-  500.0 * F64(camera.focus.step) / F64(stop.f_number)
+// Returns the blur, in microns, that comes from missing this focus by half a mark. It traces the
+// rays of a point straight ahead, and rounds off what floats lose on the way.
+pub fn half_mark_blur(camera: Camera, chosen: Setting) -> F64 {
+  (focal_length, focus) = (F64(camera.focal_length), F64(chosen.focus))
+  ahead = if focus == focal_length { 1e15 } else { 1.0 / (1.0 / focal_length - 1.0 / focus) }
+  missed = focus + F64(camera.focus.step) / 2.0
+  opening = focal_length / F64(chosen.stop.f_number)
+  (traced_spot(vec3(0.0, 0.0, ahead), focal_length, 0.0, 0.0, missed, opening) * 1000.0).round_to(3)
 }
 
 // Returns a direction that crosses an edge of the frame at some length of the bellows.

@@ -2,6 +2,7 @@ import random
 import ./fixtures {
   Rig, coarse_camera, field_camera, marks, points_in_frame, setting, sight, try_every_setting,
 }
+import ./scene { Scene }
 import ./units { Angle }
 
 fn rigid_camera() -> Camera {
@@ -84,6 +85,13 @@ fn turns(chosen: Setting) -> [Bool; 2] { [chosen.tilt != 0, chosen.swing != 0] }
 
 fn turn_count(chosen: Setting) -> Int { turns(chosen).count(is_turned => is_turned) }
 
+// Settings with the same blur go to the smaller movements, and then by the blur before rounding.
+fn tie_break(scene: Scene, tried: Setting) -> (Angle, F64) {
+  lens = optics.Lens.at(scene.camera, tried)
+  blurs = scene.sights(points_in_frame(scene, tried.focus)).map(seen => lens.blur(seen))
+  (tried.tilt.abs() + tried.swing.abs(), blurs.max() else panic("it has a point in frame"))
+}
+
 test "the first choice gives way only to the best of the fullest settings" (seed: Int) {
   var rng = random.new(seed)
   rig = each(Rig.all)
@@ -106,9 +114,10 @@ test "the first choice gives way only to the best of the fullest settings" (seed
     })
 
     rivals = groups[groups.keys().min() else panic("there's a fuller setting")]
-    least = rivals.map(trial => trial.microns).min() else panic("a group has a setting")
-    rounding = fixtures.half_mark_blur(scene.camera, rivals[0].setting.stop)
-    as_good = rivals.filter(trial => trial.microns <= least + rounding)
+    best = rivals.min_by(trial => (trial.microns, tie_break(scene, trial.setting)))
+      else panic("a group has a setting")
+    rounding = fixtures.half_mark_blur(scene.camera, best.setting)
+    as_good = rivals.filter(trial => trial.microns <= best.microns + rounding)
 
     chosen = fuller(scene.camera, points, scene.limit, scene.sights(had))
       else panic("there's a fuller setting")

@@ -39,7 +39,8 @@ test "simplifying never costs a stop or a sharp point, and costs little blur" (s
 
   chosen = found else return
   own = trials.first_where(trial => trial.setting == chosen) else panic("it isn't allowed")
-  rounding = fixtures.half_mark_blur(camera, chosen.stop)
+  best = search.best_setting(camera, points, 0.1) else panic("there's a setting")
+  rounding = fixtures.half_mark_blur(camera, best)
   for trial in trials {
     if trial.microns <= 100.0 {
       expect own.microns <= 100.0 and chosen.stop.f_number <= trial.setting.stop.f_number
