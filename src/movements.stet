@@ -5,7 +5,7 @@
 // scene.
 import ./camera { Camera, Setting }
 import ./coverage
-import ./optics { Sight }
+import ./optics { Lens, Sight }
 import ./rivals { all_sharp, is_rival, is_sharp_rival }
 import ./scale { Scale }
 import ./search { Found, View, competes_in, is_sharp_in }
@@ -16,9 +16,11 @@ fn locked(scale: Scale<Angle>) -> Scale<Angle> {
   if scale.has(0) { scale.part(0, 0) } else { scale }
 }
 
-// Returns the blur, in microns, that comes from missing the focus by half a mark.
+// Returns the blur, in microns, that comes from missing the focus by half a mark. It's rounded, so
+// that a whole number of microns doesn't come out a hair short.
 fn rounding_blur(camera: Camera, setting: Setting) -> F64 {
-  F64(camera.focus.step) / 2.0 / F64(setting.stop.f_number) * 1000.0
+  lens = Lens.at(camera, setting)
+  (lens.opening * F64(camera.focus.step) / 2.0 / lens.focus * 1000.0).round_to(3)
 }
 
 // Fewer movements come first, and then smaller ones.
