@@ -78,3 +78,12 @@ test "a lamp far outside the picture doesn't turn a slight tilt into a large swi
   expect settings.contains("Tilt        1°, lens pointing down\nSwing       none\n")
   expect report_on(points + "point lamp: 1 m ahead, 2 m right").lines()[..7].join("\n") == settings
 }
+
+test "a bellows that's too short for the lens to cover its film is told the circle it needs" {
+  // The circle would be enough at 450 mm, but the bellows ends at 320.
+  lines = field_camera_lines.replace("150 mm", "450 mm").replace("230 mm", "200 mm")
+  scene = scene_file.parse(lines + "point hill: 1 km ahead")
+  expect solver.solve(scene) fails :film_not_covered
+  expect unsolved(scene, :film_not_covered)
+    .ends_with("this film needs a 216.1 mm image circle, and the lens has 200 mm.\n")
+}
