@@ -91,6 +91,10 @@ fn check_run(file: Written) {
   expect ran.stderr == ""
   if ran.stdout.starts_with("No setting: ") {
     expect ran.exit_code == 1
+    if ran.stdout.contains("outside the image circle") {
+      read_back.check_circle_needed(file.scene, ran.stdout)
+    }
+
     return
   }
 
@@ -111,6 +115,19 @@ test "a camera that's set by the report's words does all that the report says" (
   rig = each(Rig.all)
   files = List.filled_by(5, _ => {
     scene = edge_scene(edit rng, rig)
+    write_out(edit rng, scene)
+  })
+
+  with_tool(() => for file in files { check_run(file) })
+}
+
+test "a film that's never covered is told the circle it needs" (seed: Int) with scenarios {
+  var rng = random.new(seed)
+  rig = each(Rig.all)
+  files = List.filled_by(5, _ => {
+    // The lens is often longer than the bellows, or can't be straightened.
+    var scene = edge_scene(edit rng, rig)
+    scene.camera.focal_length *= rng.between(1, 3)
     write_out(edit rng, scene)
   })
 

@@ -57,7 +57,7 @@ fn check_focus_and_exposure(scene: Scene, setting: Setting, report: Str) {
   expect float(exposure, 6).is_near(focus * focus / focal_length / focal_length, 0.00501)
 }
 
-fn check_coverage(scene: Scene, setting: Setting, report: Str) {
+fn circle_needed(scene: Scene, setting: Setting) -> F64 {
   film = scene.camera.film
   (tilt, swing) = (F64(setting.tilt).to_radians(), F64(setting.swing).to_radians())
 
@@ -75,9 +75,33 @@ fn check_coverage(scene: Scene, setting: Setting, report: Str) {
     needed = max(needed, 2.0 * F64(scene.camera.focal_length) * angle.tan())
   }
 
-  words = row(report, "Coverage")
+  needed
+}
+
+fn check_coverage(scene: Scene, setting: Setting, report: Str) {
+  (needed, words) = (circle_needed(scene, setting), row(report, "Coverage"))
   expect needed <= F64(setting.stop.circle) + 1e-6
   expect float(words, 3).is_near(needed, 0.0501) and float(words, 7) == F64(setting.stop.circle)
+}
+
+// Checks that a report of a film that's never covered gives a circle that's more than the lens has,
+// and is what the film needs with the camera set as the report says.
+pub fn check_circle_needed(scene: Scene, report: Str) {
+  camera = scene.camera
+  [_, note] = report.lines() else panic("the report has a reason and a note")
+  (when, some(words)) = note.cut_text(", this film needs a ") else panic("the note has a figure")
+  stop = camera.stops.max_by(each => each.circle) else panic("a lens has a stop")
+  setting = if when == "Straight and at infinity" {
+    Setting { stop, tilt: 0, swing: 0, focus: camera.focal_length }
+  } else {
+    expect when == "With the lens as straight and the bellows as long as they go"
+    (tilt, swing) = (camera.tilt.nearest_zero(), camera.swing.nearest_zero())
+    Setting { stop, tilt, swing, focus: camera.focus.high }
+  }
+
+  needed = circle_needed(scene, setting)
+  expect needed > F64(stop.circle)
+  expect float(words, 0).is_near(needed, 0.0501) and float(words, 8) == F64(stop.circle)
 }
 
 // Returns where the point is, along the pitched camera's own axes.
