@@ -109,16 +109,32 @@ fn point_row(scene: Scene, setting: Setting, reading: Reading) -> List<Text> {
   }
 }
 
+// Says what image circle the film needs with the camera set this way, unless the lens has it.
+fn circle_note(camera: Camera, how: Str, tilt: Angle, swing: Angle, focus: Length) -> Text? {
+  stop = camera.stops.max_by(stop => stop.circle) else panic("a lens has a stop")
+  setting = Setting { stop, tilt, swing, focus }
+  if coverage.covers(camera, setting) { return none }
+
+  needed = coverage.circle_needed(camera, setting).to_fixed(1)
+  "{how}, this film needs a {needed} mm image circle, and the lens has {length_text(stop.circle)}.\n"
+}
+
 // A lens that's too small for its film can only cover it with the bellows racked out, and nothing
 // else in the report would say why the focus is so far off.
-fn small_circle_note(camera: Camera) -> Text {
-  stop = camera.stops.max_by(stop => stop.circle) else panic("a lens has a stop")
-  straight = Setting { stop, tilt: 0, swing: 0, focus: camera.focal_length }
-  if coverage.covers(camera, straight) { return "" }
+fn small_circle_note(camera: Camera) -> Text? {
+  circle_note(camera, "Straight and at infinity", 0, 0, camera.focal_length)
+}
 
-  needed = coverage.circle_needed(camera, straight).to_fixed(1)
-  "Straight and at infinity, this film needs a {needed} mm image circle, "
-    + "and the lens has {length_text(stop.circle)}.\n"
+// A lens that's large enough still can't cover the film if the camera can't be set for it.
+fn limits_note(camera: Camera) -> Text? {
+  how = "With the lens as straight and the bellows as long as they go"
+  circle_note(
+    camera,
+    how,
+    camera.tilt.nearest_zero(),
+    camera.swing.nearest_zero(),
+    camera.focus.high,
+  )
 }
 
 fn summary(scene: Scene, readings: [Reading]) -> Text {
@@ -129,7 +145,8 @@ fn summary(scene: Scene, readings: [Reading]) -> Text {
   advice = if soft == 0 {
     ""
   } else {
-    "No setting makes all the points in the frame sharp.\n" + small_circle_note(scene.camera)
+    "No setting makes all the points in the frame sharp.\n"
+      + (small_circle_note(scene.camera) else "")
   }
 
   "{counts} Sharp means a blur of at most {length_text(scene.limit)}.\n{advice}"
@@ -208,11 +225,15 @@ pub fn solved(scene: Scene, solution: Solution) -> Text {
 }
 
 pub fn unsolved(scene: Scene, reason: NoSetting) -> Text {
-  note = small_circle_note(scene.camera)
   match reason {
-    :film_not_covered =>
+    :film_not_covered => {
+      note = small_circle_note(scene.camera)
+        else limits_note(scene.camera)
+        else panic("no setting covers the film")
       "No setting: a corner of the film is always outside the image circle.\n{note}"
+    }
     :nothing_in_frame => {
+      note = small_circle_note(scene.camera) else ""
       points: List<List<Text>> = scene.points.map(point => [point.name, "out of frame"])
       "No setting: no point is in the frame once the camera is focused.\n{note}\n"
         + unicode.format_table(points, [])
