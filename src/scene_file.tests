@@ -31,6 +31,11 @@ test "comments, spacing, CR LF and a byte-order mark make no difference" {
   expect parse("\u{feff}# Tuesday: the barn\n\n  {lines}{door}") == parse(field_camera_lines + door)
 }
 
+test "a comment that ends with a lone CR doesn't take the next point with it" {
+  points = "point door: 3 m ahead  # measured twice\rpoint gate: 1 m ahead\n"
+  expect parse(field_camera_lines + points).points.map(point => point.name) == ["door", "gate"]
+}
+
 test "a name may have a number sign" {
   expect parse(field_camera_lines + "point post #2: 3 m ahead").points[0].name == "post #2"
 }
