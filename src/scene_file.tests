@@ -89,6 +89,34 @@ test "a scene reads back the same, in any units and order" (seed: Int) {
   expect parse(file.lines.join("\n")) == file.scene
 }
 
+// These are all the line breaks that Unicode requires an editor to show.
+const line_breaks: List<Text> = [
+  "\n",
+  "\r\n",
+  "\r",
+  "\u{b}",
+  "\u{c}",
+  "\u{85}",
+  "\u{2028}",
+  "\u{2029}",
+]
+
+test "a comment ends with its line, and lines are counted, whatever breaks them" (seed: Int) {
+  var rng = random.new(seed)
+  file = drawn_file(edit rng)
+  var text = "", count = 0
+  for line in file.lines {
+    ways: List<List<Text>> = [[line], [line + " # checked"], ["# next: a line", line]]
+    for commented in ways[rng.below(ways.size)] {
+      text.add(commented + line_breaks[rng.below(line_breaks.size)])
+      count += 1
+    }
+  }
+
+  expect parse(text) == file.scene
+  expect mistake_in(text + "oops")?.line == count + 1
+}
+
 // Returns the line with a slip of each kind that it has room for. None of them has one clear
 // meaning.
 fn slips(line: Str) -> List<Text> {
