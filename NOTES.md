@@ -55,3 +55,4 @@ There are none.
 - The named films are 84 by 56, 120 by 96, 170 by 120 and 245 by 195 mm, which is what a holder leaves
   bare.
 - A number has at most six decimal places, and an f-number two. Two points can't share a name.
+- A line ends at LF, CR LF, a lone CR or any of Unicode's other line breaks.

@@ -232,7 +232,15 @@ spec fn is_obeyed(line: Str, scene: Scene) -> Bool {
   }
 }
 
-fn lines_of(text: Str) -> List<Str> { text.trim_prefix("\u{feff}").lines() }
+// A line ends wherever an editor may show a break, or a comment could hide the line after it.
+fn lines_of(text: Str) -> List<Text> {
+  var plain: Text = text.trim_prefix("\u{feff}")
+  for line_break in ["\r\n", "\r", "\u{b}", "\u{c}", "\u{85}", "\u{2028}", "\u{2029}"] {
+    plain = plain.replace(line_break, "\n")
+  }
+
+  plain.lines().map(line => Text(line))
+}
 
 pub fn parse(text: Str) -> Scene {
   // No line is skipped, overridden or replaced by a default. If one can't be obeyed, this fails.
