@@ -2,7 +2,17 @@
 
 ## Open questions about the spec
 
-There are none.
+- **Should an image circle that shrinks at a narrower stop be refused?** It's probably a slip, but
+  each figure is taken as given. With `210 mm, 160 mm at f/8`, f/5.6 is offered with corners that need
+  181 mm. A plain figure is trusted wide open too, though data sheets mostly give it for f/22.
+- **May a point that's out of frame make the picture soft?** It can decide which other points at the
+  edge are kept. In one scene, a peak that's left out leads to two soft points at f/64, and without it
+  one of the two is sharp at f/5.6 and the other is lost. The alternative is to solve again without
+  the points that were left out, which loses more of them.
+- **Should a soft scene keep every movement that helps?** A movement is left out of it by the same
+  rule as for a sharp one. With focus marks 5 mm apart, that has given 0.176 mm where a tilt gives
+  0.152. The alternative is the least blur, however little a movement saves.
+- **Should marks finer than any camera's be refused?** They're accepted, and can take minutes.
 
 ## Rules that must always hold
 
@@ -27,12 +37,14 @@ There are none.
 - A point that's out of frame is listed, and its blur doesn't count.
 - Settings are chosen from the marks themselves, and not rounded to them.
 - If no setting covers the film, the points aren't listed, and the report says what image circle the
-  film needs.
+  film needs. That's with a straight lens at infinity, or if the lens has that much, with the lens as
+  straight and the bellows as long as the camera allows.
 - Blur is rounded up to whole microns. Settings with the same blur go to the wider stop, then to the
   smaller movements, and then to tilting down and swinging right.
 - A tilt or a swing is left at zero if the same stop still works without it, and the largest blur
-  grows by no more than missing the focus by half a mark would add. One that gains a stop is kept,
-  even if all that it does is land the image between two focus marks.
+  grows by no more than missing the focus by half a mark would add, at the best setting's bellows
+  length. One that gains a stop is kept, even if all that it does is land the image between two focus
+  marks.
 - The frame narrows as the bellows grows. If some setting has every point in frame and sharp, such a
   setting is offered, even at a narrower stop than losing a point would allow.
 - Otherwise the points that count start as those in frame when each is focused on with a straight

@@ -48,22 +48,23 @@ It prints:
 The points after "Decided by", entered by themselves, get these same settings. They're the ones to
 measure again, or to give up for a wider aperture. One may be there not for its blur, but because the
 focus has to keep it in frame. If no stop makes every point in the frame sharp, you get the setting
-whose largest blur is least, and the soft points are listed.
+whose largest blur is least, and the soft points are listed. Either way, a tilt or a swing is left out
+if it saves no more blur than missing the focus by half a mark would add.
 
 The frame narrows as the bellows grows, so the focus decides whether a point at the edge is in the
 picture. You never lose one when some setting keeps it and the others there, with everything in the
 frame sharp, even if that takes a narrower stop. The blur of a point that's out of frame doesn't
-count. But when several points at the edge compete and can't all be had, one that's left out may
-still have a say in the setting, and may then be named after "Decided by". If you can do without it,
-take it out of the scene.
+count. But when the points near the edge can't all be in frame and sharp, one that's left out may
+still have a say in which of them are kept, even at the cost of a soft picture. It may then be named
+after "Decided by". If you can do without it, take it out of the scene.
 
 It exits with 0 if every point is sharp, 1 if one is soft or out of frame or there's no setting, 2 if
 the scene can't be read, and 3 if the output can't be written.
 
 ## The scene file
 
-Lines may come in any order, and `#` starts a comment. A length needs its unit: mm, cm, m, km, in or
-ft. Angles are in degrees.
+Lines may come in any order, and `#` starts a comment, except in a point's name. A length needs its
+unit: mm, cm, m, km, in or ft. Angles are in degrees.
 
 | Line | What it gives |
 |-|-|
@@ -91,8 +92,8 @@ failure and the falloff toward the corners.
 
 With marks 0.1° apart or more, most scenes take a few milliseconds, and the slowest of 1,600 random
 ones took 4 seconds. 100,000 points take about a second. Thousands that run past the edges of the
-frame, with some of them soft, have taken up to 11. Marks far finer than any camera's, such as
-0.000001°, can use up the machine's time or memory.
+frame, with some of them soft, have taken up to 11. Marks finer than any camera's are slower: a
+hard scene took 7 seconds at 0.01°, and 90 seconds and 650 MB at 0.0001°. Nothing limits that.
 
 ## What's proved, and what's only tested
 
@@ -128,9 +129,9 @@ that no estimate is too gloomy. That's only tested, on lenses of 20 to 1200 mm w
 Proved, about reading and printing:
 
 - A scene that's accepted has what each of its lines gives. No line but a comment or a blank one is
-  skipped, overridden or replaced by a default, no point is made up, and no two share a name. Telling
-  a comment, splitting a line and reading the words after its colon are only tested, and so is that a
-  good scene is accepted.
+  skipped, overridden or replaced by a default, no point is made up, and no two share a name. Finding
+  where a line ends, telling a comment, splitting a line and reading the words after its colon are only
+  tested, and so is that a good scene is accepted.
 - The rows for the aperture, tilt, swing and focus have the solution's own numbers, and each movement
   has the word for its sign. Each point has one row, with its name, its verdict and its blur, or else
   a side of the frame that it's really past, unless it isn't in front of the lens. Turning a number
@@ -155,4 +156,5 @@ films either way up, shifts and pitch:
 - That the deciding points include the blurriest, have none to spare, and are in frame if they can be.
 - That a scene reads back the same in any units and order, and that a slip in a line, such as a
   garbled, doubled or missing word, is reported at that line.
-- The defaults for lines that are left out, the table of stops, and the wording when there's no setting.
+- The defaults for lines that are left out, the table of stops, and the wording when there's no
+  setting, with the image circle that it says the film needs.
