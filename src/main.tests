@@ -453,3 +453,55 @@ test "an oak far outside the picture neither costs the rock nor decides" with sc
     expect run_command("", input: input) == CommandResult { exit_code: 1, stdout }
   })
 }
+
+// A lens with 28 mm of rise, whose image circle is on line 3.
+fn tower_scene(circle: Str) -> Text {
+  """
+    lens: 150 mm
+    apertures: f/5.6 to f/64
+    image circle: {circle}
+    film: 120 mm by 96 mm
+    tilt: -10 to 10 by 1
+    swing: none
+    bellows: 140 mm to 200 mm by 0.5 mm
+    shift: 28 mm up
+    point tower: 20000 mm ahead, 6000 mm up
+    """
+}
+
+test "an image circle that shrinks on stopping down is refused" with scenarios {
+  circle = each(
+    "210 mm at f/5.6, 180 mm at f/22",
+    "160 mm at f/8, 210 mm",
+    "210 mm, 180 mm at f/5.6",
+    "180 mm at f/5.6, 210 mm at f/22, 200 mm at f/90",
+    "210 mm at f/90, 200 mm at f/128",
+  )
+
+  with_tool(() => {
+    expect run_command("", input: tower_scene(circle))
+      == refusal("line 3: the image circle can't be smaller at a narrower stop")
+  })
+}
+
+test "an image circle's figures may be equal, and in any order" with scenarios {
+  input = tower_scene("210 mm at f/45, 180 mm at f/5.6, 210 mm at f/22")
+  stdout = """
+    Aperture    f/5.6 (the widest stop with a known image circle)
+    Tilt        3°, lens pointing up
+    Swing       none
+    Focus       149 mm from lens to film, 1 mm less than at infinity
+    Exposure    -0.02 stops for the bellows, or 0.99 times as long
+    Coverage    the corners need 178.2 mm of the 180 mm image circle
+    Decided by  tower
+
+    tower  sharp  0.009 mm
+
+    1 sharp, 0 soft, 0 out of frame. Sharp means a blur of at most 0.102 mm.
+
+    """
+
+  with_tool(() => {
+    expect run_command("", input: input) == CommandResult { exit_code: 0, stdout }
+  })
+}
