@@ -255,6 +255,15 @@ pub fn parse(text: Str) -> Scene {
 
   claim if succeeds { result.points.size > 0 and have_own_names(result.points) }
 
+  // Stopping down never makes the image circle smaller.
+  claim if succeeds {
+    every wider in result.camera.stops {
+      every narrower in result.camera.stops {
+        if wider.f_number <= narrower.f_number { wider.circle <= narrower.circle }
+      }
+    }
+  }
+
   var draft = Draft {}
   lines = lines_of(text)
   for index, line in lines {

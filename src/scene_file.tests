@@ -71,6 +71,30 @@ test "a scene needs a point, and a stop whose circle is known" {
     == "the image circle is only given for stops that the lens lacks"
 }
 
+test "a circle is refused just when its figures, from the widest stop on, ever fall" (seed: Int) {
+  var rng = random.new(seed)
+
+  // The lens has f/5.6 to f/64, so it lacks three of these. Two of the diameters are the same.
+  stops = ["", " at f/2", " at f/5.6", " at f/10", " at f/22", " at f/90"]
+  diameters = [(1778, "7 in"), (1778, "177.8 mm"), (1779, "177.9 mm"), (2100, "21 cm")]
+  var figures = List<Text>(), sizes = List<Int>()
+  for stop in stops {
+    if stop != " at f/22" and rng.chance(0.6) { continue }
+    (size, words) = diameters[rng.below(diameters.size)]
+    sizes.push(size)
+    figures.push(words + stop)
+  }
+
+  rng.shuffle(edit figures)
+  mistake = mistake_in(field_camera_lines.replace("230 mm", figures.join(", ")) + door)
+  if sizes.is_sorted() {
+    expect mistake is none
+  } else {
+    expect mistake
+      == Mistake { line: 3, message: "the image circle can't be smaller at a narrower stop" }
+  }
+}
+
 test "a damaged file is read or refused, without a panic" (position: u16, new_byte: u8?) {
   var input = copy (field_camera_lines + door + "pitch: 5 up\nshift: 1 cm up").bytes
   index = Int(position) % input.size
