@@ -2,9 +2,6 @@
 
 ## Open questions about the spec
 
-- **Should an image circle that shrinks at a narrower stop be refused?** It's probably a slip, but
-  each figure is taken as given. With `210 mm, 160 mm at f/8`, f/5.6 is offered with corners that need
-  181 mm. A plain figure is trusted wide open too, though data sheets mostly give it for f/22.
 - **May a point that's out of frame make the picture soft?** It can decide which other points at the
   edge are kept. In one scene, a peak that's left out leads to two soft points at f/64, and without it
   one of the two is sharp at f/5.6 and the other is lost. The alternative is to solve again without
@@ -28,6 +25,7 @@
 7. The points after "Decided by", entered by themselves, give me the very same settings.
 8. I never lose a point from the picture when some setting keeps it and the others there, with
    everything in the frame sharp.
+9. In a scene that's accepted, stopping down never makes the image circle smaller.
 
 ## Other rules
 
@@ -63,6 +61,9 @@
 - A point that's too close to focus on is soft, and still counts, so it can make the others soft too.
 - Marks are multiples of their spacing, from 0° or from a bellows length of 0. A limit that's between
   two marks is moved inward.
+- A scene is refused at its `image circle` line if any figure is smaller than one for a wider stop,
+  in whatever order they're written, and even if the lens lacks those stops. Equal figures are fine.
+- A plain figure counts as the one for the widest stop of all, so it's trusted wide open too.
 - A stop's engraved number is taken as exact, so f/11 is 11 and not 11.3.
 - The named films are 84 by 56, 120 by 96, 170 by 120 and 245 by 195 mm, which is what a holder leaves
   bare.

@@ -70,7 +70,7 @@ unit: mm, cm, m, km, in or ft. Angles are in degrees.
 |-|-|
 | `lens: 150 mm` | The focal length. |
 | `apertures: f/5.6 to f/64` | The lens's widest and narrowest stops, with whole stops between. Add `in halves` or `in thirds` for a finer scale. |
-| `image circle: 180 mm at f/5.6, 210 mm at f/22` | Its diameter at infinity. Each figure is used from its stop down, and no stop wider than all of them is offered. A plain `210 mm` is trusted at every stop, but data sheets mostly give it for f/22. |
+| `image circle: 180 mm at f/5.6, 210 mm at f/22` | Its diameter at infinity. Each figure is used from its stop down, and no stop wider than all of them is offered. A figure that's smaller than one for a wider stop, or than a plain one, is refused. A plain `210 mm` is trusted at every stop, but data sheets mostly give it for f/22. |
 | `film: 4x5 landscape` | 6x9, 4x5, 5x7 or 8x10, with `landscape` or `portrait`. Or the picture's width and height, as in `120 mm by 96 mm`. |
 | `tilt: -20 to 20 by 1` | The lens's limits and the spacing of the marks, or `none`. Positive points the lens down. |
 | `swing: -15 to 15 by 1` | The same. Positive points the lens to the right. |
@@ -132,6 +132,8 @@ Proved, about reading and printing:
   skipped, overridden or replaced by a default, no point is made up, and no two share a name. Finding
   where a line ends, telling a comment, splitting a line and reading the words after its colon are only
   tested, and so is that a good scene is accepted.
+- In a scene that's accepted, the image circle at each stop is at least as large as at any wider one.
+  Refusing a smaller figure that none of the lens's stops would use is only tested.
 - The rows for the aperture, tilt, swing and focus have the solution's own numbers, and each movement
   has the word for its sign. Each point has one row, with its name, its verdict and its blur, or else
   a side of the frame that it's really past, unless it isn't in front of the lens. Turning a number

@@ -44,6 +44,13 @@ pub fn f_numbers(widest: FNumber, narrowest: FNumber, division: Division) -> Lis
   numbers
 }
 
+// Says whether any figure is smaller than one for a wider stop, which no data sheet has.
+pub fn is_shrinking(circles: [Circle]) -> Bool {
+  circles.any(wider => circles.any(narrower => {
+    narrower.diameter < wider.diameter and (wider.from else 0) <= (narrower.from else 0)
+  }))
+}
+
 // A circle grows as the lens is stopped down, so a figure is safe to use at narrower stops than its
 // own, and never at wider ones. Returns none if every figure is for a narrower stop.
 pub fn circle_at(circles: [Circle], f_number: FNumber) -> Length? {
@@ -53,9 +60,25 @@ pub fn circle_at(circles: [Circle], f_number: FNumber) -> Length? {
     }
   }
 
+  claim if result is some(diameter) and not is_shrinking(circles) {
+    every circle in circles {
+      if (circle.from else 0) <= f_number { circle.diameter <= diameter }
+    }
+  }
+
   usable = circles.filter(circle => (circle.from else 0) <= f_number)
   nearest = try usable.max_by(circle => circle.from else 0)
   nearest.diameter
+}
+
+pub spec fn never_shrinks(lens: [Stop]) -> Bool {
+  opaque
+
+  every wider in lens {
+    every narrower in lens {
+      if wider.f_number <= narrower.f_number { wider.circle <= narrower.circle }
+    }
+  }
 }
 
 // Leaves out a stop whose circle isn't known, since nothing shows that it covers the film.
@@ -67,6 +90,8 @@ pub fn stops(numbers: [FNumber], circles: [Circle]) -> List<Stop> {
   claim every number in numbers {
     if circle_at(circles, number) is some(circle) { result.has(Stop { f_number: number, circle }) }
   }
+
+  claim is_shrinking(circles) or never_shrinks(result)
 
   numbers.filter_map(f_number => Stop { f_number, circle: try circle_at(circles, f_number) })
 }

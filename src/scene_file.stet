@@ -136,7 +136,16 @@ fn parse_shift(text: Str) -> Offset? {
 
 fn Draft.camera(self) -> Camera {
   focal_length = @required(:lens, phrases.positive_length)
-  stops = apertures.stops(@required(:stops, phrases.f_numbers), @required(:circle, phrases.circles))
+  f_numbers = @required(:stops, phrases.f_numbers)
+  circles = @required(:circle, phrases.circles)
+  if apertures.is_shrinking(circles) {
+    fail Mistake {
+      line: @entries.get(:circle)?.line,
+      message: "the image circle can't be smaller at a narrower stop",
+    }
+  }
+
+  stops = apertures.stops(f_numbers, circles)
   if stops.is_empty() {
     fail Mistake {
       line: none,
@@ -184,6 +193,7 @@ spec fn agrees(scene: Scene, key: Key, value: Str) -> Bool {
 }
 
 fn Draft.scene(self) -> Scene {
+  claim if succeeds { apertures.never_shrinks(result.camera.stops) }
   claim if succeeds {
     result.points == @points and result.points.size > 0 and result.camera.stops.size > 0
   }
@@ -256,13 +266,7 @@ pub fn parse(text: Str) -> Scene {
   claim if succeeds { result.points.size > 0 and have_own_names(result.points) }
 
   // Stopping down never makes the image circle smaller.
-  claim if succeeds {
-    every wider in result.camera.stops {
-      every narrower in result.camera.stops {
-        if wider.f_number <= narrower.f_number { wider.circle <= narrower.circle }
-      }
-    }
-  }
+  claim if succeeds { apertures.never_shrinks(result.camera.stops) }
 
   var draft = Draft {}
   lines = lines_of(text)

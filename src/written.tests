@@ -77,11 +77,12 @@ fn measured(edit rng: random.Rng, distance: Length) -> Length {
   Length.units(distance.units / grain * grain)
 }
 
-// Writes out a coarse camera's scene. It gets a lens whose stops are a range, since a file can't
-// give any others.
+// Writes out a coarse camera's scene. It gets a lens whose stops are a range and whose circle
+// doesn't shrink, since a file can't give any other.
 pub fn write_out(edit rng: random.Rng, take drawn: Scene) -> Written {
   var scene = drawn
-  (small, large) = (scene.camera.stops[0].circle, scene.camera.stops[1].circle)
+  (first, second) = (scene.camera.stops[0].circle, scene.camera.stops[1].circle)
+  (small, large) = (min(first, second), max(first, second))
   widest = one_of<FNumber>(edit rng, [5.6, 6.8, 8])
   narrowest = one_of<FNumber>(edit rng, [22, 64, 128])
   division = one_of(edit rng, Division.all)
