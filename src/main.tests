@@ -505,3 +505,79 @@ test "an image circle's figures may be equal, and in any order" with scenarios {
     expect run_command("", input: input) == CommandResult { exit_code: 0, stdout }
   })
 }
+
+// A 4x5 camera's lines, without its movements and bellows.
+const lens_and_film = """
+  lens: 150 mm
+  apertures: f/5.6 to f/64
+  image circle: 180 mm at f/5.6, 210 mm at f/22
+  film: 120 mm by 96 mm
+
+  """
+
+test "a deciding point whose name has a comma is in quotes" with scenarios {
+  input = lens_and_film + """
+    tilt: -10 to 10 by 1
+    swing: none
+    bellows: 140 mm to 200 mm by 0.5 mm
+    point barn, left corner: 2000 mm ahead, 500 mm left
+    point gate: 3000 mm ahead
+    point barn: 4000 mm ahead, 1000 mm left
+    """
+
+  stdout = """
+    Aperture    f/45
+    Tilt        none
+    Swing       none
+    Focus       159 mm from lens to film, 9 mm more than at infinity
+    Exposure    +0.17 stops for the bellows, or 1.12 times as long
+    Coverage    the corners need 145.0 mm of the 210 mm image circle
+    Decided by  "barn, left corner", barn
+
+    barn, left corner  sharp  0.092 mm
+    gate               sharp  0.069 mm
+    barn               sharp  0.094 mm
+
+    3 sharp, 0 soft, 0 out of frame. Sharp means a blur of at most 0.102 mm.
+
+    """
+
+  with_tool(() => {
+    expect run_command("", input: input) == CommandResult { exit_code: 0, stdout }
+  })
+}
+
+test "a deciding point's own quotes are doubled only if its name is in quotes" with scenarios {
+  input = lens_and_film + """
+    tilt: -10 to 10 by 1
+    swing: none
+    bellows: 140 mm to 200 mm by 0.5 mm
+    pitch: 30 down
+    point 12" rule: 770 mm ahead, 600 mm down
+    point "Old" jug: 1100 mm ahead, 540 mm down, 100 mm right
+    point fork, left: 1000 mm ahead, 590 mm down, 100 mm left
+    point cup, 3" tall: 1400 mm ahead, 600 mm down, 200 mm left
+    """
+
+  stdout = """
+    Aperture    f/16
+    Tilt        9°, lens pointing down
+    Swing       none
+    Focus       174 mm from lens to film, 24 mm more than at infinity
+    Exposure    +0.43 stops for the bellows, or 1.35 times as long
+    Coverage    the corners need 174.8 mm of the 180 mm image circle
+    Decided by  12" rule, \"\"\"Old"" jug", "cup, 3"" tall"
+
+    12" rule      sharp  0.089 mm
+    "Old" jug     sharp  0.087 mm
+    fork, left    sharp  0.034 mm
+    cup, 3" tall  sharp  0.089 mm
+
+    4 sharp, 0 soft, 0 out of frame. Sharp means a blur of at most 0.102 mm.
+
+    """
+
+  with_tool(() => {
+    expect run_command("", input: input) == CommandResult { exit_code: 0, stdout }
+  })
+}
