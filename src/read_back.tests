@@ -17,6 +17,37 @@ pub fn row(report: Str, label: Str) -> Str {
   words
 }
 
+// Reads the name that the words begin with, and returns it and the rest.
+fn first_name(words: Str) -> (Text, Str) {
+  var rest = words.trim().strip_prefix("\"") else {
+    end = words.find_or_end(',')
+    return (Text(words[..end]), words[end..])
+  }
+
+  var name = ""
+  loop {
+    (piece, some(after)) = rest.cut('"') else panic("a quote is closed")
+    name.add(piece)
+    rest = after.strip_prefix("\"") else return (name, after)
+    name.add("\"")
+  }
+}
+
+// Returns the rows in the list of points that "Decided by" names. They all have to be sharp.
+pub fn deciding_rows(report: Str) -> List<Int> {
+  [settings, table, _] = report.split_text("\n\n") else panic("a report has three parts")
+  listed = table.lines().map(line => line.cut_text("  sharp  ").0.trim())
+  var words = settings.cut_text("\nDecided by  ").1 else panic("the report has the row")
+  var rows = List<Int>()
+  loop {
+    (name, rest) = first_name(words)
+    expect listed.count(each => each == name) == 1
+    rows.push(listed.find_where(each => each == name) else panic("it was just counted"))
+    if rest.is_empty() { return rows }
+    words = rest.strip_prefix(", ") else panic("a comma follows a name")
+  }
+}
+
 fn number<T: Decimal>(text: Str) -> T { T.read(text) else panic("{text} isn't a number") }
 
 fn word(text: Str, index: Int) -> Str { text.words().list()[index] }

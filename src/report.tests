@@ -1,4 +1,6 @@
+import random
 import ./fixtures { field_camera, field_camera_lines, setting }
+import ./read_back
 import ./scene_file
 
 fn report_on(points: Str) -> Text {
@@ -55,6 +57,25 @@ test "a point that's out of frame says where it is" {
 
 test "a name can't send control codes to the terminal" {
   expect not report_on("point a\u{1b}[2J: 3 m ahead").contains("\u{1b}")
+}
+
+const name_pieces: List<Text> = ["a", "b", ",", "\"", "a, b", "\", \""]
+
+test "the deciding points can be told from the report, whatever their names" (seed: Int) {
+  var rng = random.new(seed)
+  drawn = List.filled_by(8, _ => {
+    List.filled_by(rng.between(1, 3), _ => name_pieces[rng.below(name_pieces.size)]).join("")
+  })
+
+  lines = Set.of(drawn).keys().map(name => "point {name}: 3 m ahead")
+  scene = scene_file.parse(field_camera_lines + lines.join("\n"))
+  var rows = List<Int>()
+  for row in 0..lines.size {
+    if row == 0 or rng.chance(0.5) { rows.push(row) }
+  }
+
+  solution = Solution { ..solver.solve(scene), deciders: rows.map(row => scene.points[row]) }
+  expect read_back.deciding_rows(solved(scene, solution)) == rows
 }
 
 test "a lens that only covers its film up close says so, when that leaves a point soft" {
