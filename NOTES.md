@@ -26,6 +26,7 @@
 8. I never lose a point from the picture when some setting keeps it and the others there, with
    everything in the frame sharp.
 9. In a scene that's accepted, stopping down never makes the image circle smaller.
+10. I can always tell from the "Decided by" line exactly which of my points it names.
 
 ## Other rules
 

@@ -51,6 +51,10 @@ focus has to keep it in frame. If no stop makes every point in the frame sharp, 
 whose largest blur is least, and the soft points are listed. Either way, a tilt or a swing is left out
 if it saves no more blur than missing the focus by half a mark would add.
 
+After "Decided by", a name that holds a comma or begins with a double quote is put in double quotes,
+and each one inside it is doubled, as in `"barn, left corner", 12" rule, "cup, 3"" tall"`. The list of
+points adds no quotes.
+
 The frame narrows as the bellows grows, so the focus decides whether a point at the edge is in the
 picture. You never lose one when some setting keeps it and the others there, with everything in the
 frame sharp, even if that takes a narrower stop. The blur of a point that's out of frame doesn't
@@ -156,6 +160,7 @@ films either way up, shifts and pitch:
   blur, and that a tie goes to the smaller movements. Those are compared with trying every setting,
   and so are the search and the rule that no point is lost.
 - That the deciding points include the blurriest, have none to spare, and are in frame if they can be.
+- That the names after "Decided by" read back as just those points, whatever they're called.
 - That a scene reads back the same in any units and order, and that a slip in a line, such as a
   garbled, doubled or missing word, is reported at that line.
 - The defaults for lines that are left out, the table of stops, and the wording when there's no

@@ -178,7 +178,14 @@ fn setting_rows(scene: Scene, solution: Solution) -> List<List<Text>> {
   ]
 }
 
-fn names(points: [Point]) -> Text { points.map(point => point.name).join(", ") }
+fn quoted(name: Str) -> Text { "\"" + name.replace("\"", "\"\"") + "\"" }
+
+// A name goes in quotes if it could be taken for two, or for one that's in quotes.
+fn name_text(name: Str) -> Text {
+  if name.has(',') or name.starts_with("\"") { quoted(name) } else { name }
+}
+
+fn names(points: [Point]) -> Text { points.map(point => name_text(point.name)).join(", ") }
 
 // Says whether the cell has these words, and then at most a note in parentheses.
 spec fn is_stated(cell: [u8], words: [u8]) -> Bool {
