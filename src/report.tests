@@ -59,6 +59,21 @@ test "a name can't send control codes to the terminal" {
   expect not report_on("point a\u{1b}[2J: 3 m ahead").contains("\u{1b}")
 }
 
+test "a direction mark can't hide the quote that a deciding point's name begins with" {
+  points = "point \u{200e}\"a: 2 m ahead\npoint a, b: 3 m ahead\npoint b\": 4 m ahead"
+  expect read_back.row(report_on(points), "Decided by") == `"""a", b"`
+}
+
+test "a deciding point whose name prints like another's has its place in the list" {
+  (first, second, words) = each(
+    ("barn\u{200e}", "barn", `"barn" (point 2)`),
+    ("barn\u{1}", "barn\u{2}", "\"barn\u{fffd}\" (point 2)"),
+  )
+
+  points = "point {first}: 3 m behind\npoint {second}: 3 m ahead"
+  expect read_back.row(report_on(points), "Decided by") == words
+}
+
 const name_pieces: List<Text> = ["a", "b", ",", "\"", "a, b", "\", \""]
 
 test "the deciding points can be told from the report, whatever their names" (seed: Int) {
