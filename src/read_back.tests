@@ -21,7 +21,8 @@ pub fn row(report: Str, label: Str) -> Str {
 fn first_name(words: Str) -> (Text, Str) {
   var rest = words.trim().strip_prefix("\"") else {
     end = words.find_or_end(',')
-    return (Text(words[..end]), words[end..])
+    expect not words[..end].is_blank()
+    return (Text(words[..end].trim()), words[end..])
   }
 
   var name = ""
@@ -41,10 +42,18 @@ pub fn deciding_rows(report: Str) -> List<Int> {
   var rows = List<Int>()
   loop {
     (name, rest) = first_name(words)
-    expect listed.count(each => each == name) == 1
-    rows.push(listed.find_where(each => each == name) else panic("it was just counted"))
-    if rest.is_empty() { return rows }
-    words = rest.strip_prefix(", ") else panic("a comma follows a name")
+    (note, more) = rest.cut_text(", ")
+    alike = listed.count(each => each == name)
+    if note.strip_prefix(" (point ") is some(place) {
+      index = (place.trim_suffix(")").to_int() else panic("a place is a number")) - 1
+      expect alike > 1 and listed[index] == name
+      rows.push(index)
+    } else {
+      expect note == "" and alike == 1
+      rows.push(listed.find_where(each => each == name) else panic("it was just counted"))
+    }
+
+    words = more else return rows
   }
 }
 

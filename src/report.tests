@@ -74,7 +74,9 @@ test "a deciding point whose name prints like another's has its place in the lis
   expect read_back.row(report_on(points), "Decided by") == words
 }
 
-const name_pieces: List<Text> = ["a", "b", ",", "\"", "a, b", "\", \""]
+const marks_of_a_list: List<Text> = [",", "\"", "a, b", "\", \"", "\"a\" (point 1)"]
+const unprinted: List<Text> = ["\u{200e}", "\u{61c}", "\u{200f} \u{200f}", "\u{1}", "\u{202e}"]
+const name_pieces: List<Text> = marks_of_a_list + unprinted + ["a", "b", "\u{fffd}"]
 
 test "the deciding points can be told from the report, whatever their names" (seed: Int) {
   var rng = random.new(seed)
