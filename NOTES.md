@@ -2,6 +2,10 @@
 
 ## Open questions about the spec
 
+- **Should two names that print the same be refused?** Names can differ only in characters that the
+  report can't show, such as a pasted direction mark. They're accepted, and to keep rule 10, "Decided
+  by" quotes such a name and adds its place in the list. Names that only look alike, such as a Latin
+  and a Cyrillic "a", are printed as they are.
 - **May a point that's out of frame make the picture soft?** It can decide which other points at the
   edge are kept. In one scene, a peak that's left out leads to two soft points at f/64, and without it
   one of the two is sharp at f/5.6 and the other is lost. The alternative is to solve again without

@@ -53,7 +53,9 @@ if it saves no more blur than missing the focus by half a mark would add.
 
 After "Decided by", a name that holds a comma or begins with a double quote is put in double quotes,
 and each one inside it is doubled, as in `"barn, left corner", 12" rule, "cup, 3"" tall"`. The list of
-points adds no quotes.
+points adds no quotes. The report leaves out direction marks and shows a control character as �, and
+the quotes go by what's printed. A name that then looks blank is `""`, and one that prints the same as
+another point's has its place in the list, as in `"barn" (point 2)`.
 
 The frame narrows as the bellows grows, so the focus decides whether a point at the edge is in the
 picture. You never lose one when some setting keeps it and the others there, with everything in the

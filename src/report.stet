@@ -164,7 +164,7 @@ fn setting_rows(scene: Scene, solution: Solution) -> List<List<Text>> {
     and result[3][1].starts_with("{length_text(chosen.focus)} from lens to film, ")
   claim result[4] == ["Exposure", exposure_text(scene.camera, chosen)]
   claim result[5] == ["Coverage", coverage_text(scene.camera, chosen)]
-  claim result[6] == ["Decided by", names(solution.deciders)]
+  claim result[6] == ["Decided by", names(scene, solution.deciders)]
 
   (camera, setting) = (scene.camera, solution.setting)
   [
@@ -174,18 +174,30 @@ fn setting_rows(scene: Scene, solution: Solution) -> List<List<Text>> {
     ["Focus", focus_text(camera, setting)],
     ["Exposure", exposure_text(camera, setting)],
     ["Coverage", coverage_text(camera, setting)],
-    ["Decided by", names(solution.deciders)],
+    ["Decided by", names(scene, solution.deciders)],
   ]
 }
 
 fn quoted(name: Str) -> Text { "\"" + name.replace("\"", "\"\"") + "\"" }
 
-// A name goes in quotes if it could be taken for two, or for one that's in quotes.
-fn name_text(name: Str) -> Text {
-  if name.has(',') or name.starts_with("\"") { quoted(name) } else { name }
+// Returns what can be seen of a name in a table, which leaves out or replaces some characters.
+fn as_printed(name: Str) -> Text { unicode.format_table([[name]], []).trim() }
+
+// Words one of the scene's points for a list, so that it can't be taken for any other, or for two.
+fn name_text(scene: Scene, point: Point) -> Text {
+  printed = as_printed(point.name)
+  if scene.points.count(other => as_printed(other.name) == printed) > 1 {
+    index = scene.points.find(point) else panic("the point is the scene's")
+    return "{quoted(printed)} (point {index + 1})"
+  }
+
+  needs_quotes = printed.has(',') or printed.starts_with("\"") or printed.is_empty()
+  if needs_quotes { quoted(printed) } else { point.name }
 }
 
-fn names(points: [Point]) -> Text { points.map(point => name_text(point.name)).join(", ") }
+fn names(scene: Scene, points: [Point]) -> Text {
+  points.map(point => name_text(scene, point)).join(", ")
+}
 
 // Says whether the cell has these words, and then at most a note in parentheses.
 spec fn is_stated(cell: [u8], words: [u8]) -> Bool {
