@@ -581,3 +581,38 @@ test "a deciding point's own quotes are doubled only if its name is in quotes" w
     expect run_command("", input: input) == CommandResult { exit_code: 0, stdout }
   })
 }
+
+fn uncovered(note: Str) -> CommandResult {
+  CommandResult {
+    exit_code: 1,
+    stdout: "No setting: a corner of the film is always outside the image circle.\n"
+      + "With the lens as straight and the bellows as long as they go, {note}.\n",
+  }
+}
+
+fn gate_scene(tilt: Str, swing: Str, bellows: Str) -> Text {
+  lens_and_film + "tilt: {tilt}\nswing: {swing}\nbellows: {bellows}\npoint gate: 3000 mm ahead\n"
+}
+
+test "no circle is asked for when a corner is 90° or more from the axis" with scenarios {
+  input = each(
+    gate_scene("80 to 85 by 1", "none", "140 mm to 200 mm by 0.5 mm"),
+    gate_scene("45 to 50 by 1", "none", "40 mm to 48 mm by 0.5 mm"),    // exactly 90°
+    gate_scene("none", "-50 to -45 by 1", "40 mm to 60 mm by 0.5 mm"),  // exactly 90°
+  )
+
+  with_tool(() => {
+    expect run_command("", input: input) == uncovered("no image circle could cover this film")
+  })
+}
+
+test "a corner that's short of 90° gets its figure, however large" with scenarios {
+  with_tool(() => {
+    expect run_command("", input: gate_scene("40 to 85 by 1", "none", "140 mm to 200 mm by 0.5 mm"))
+      == uncovered("this film needs a 431.2 mm image circle, and the lens has 210 mm")
+    expect run_command(
+      "",
+      input: gate_scene("45 to 50 by 1", "none", "4 cm to 48.001 mm by 0.001 mm"),
+    ) == uncovered("this film needs a 38437706.5 mm image circle, and the lens has 210 mm")
+  })
+}
