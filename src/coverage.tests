@@ -1,4 +1,5 @@
 import ./fixtures { field_camera, setting, whole }
+import ./units { Length }
 
 test "a straight lens at infinity needs the film's diagonal" {
   expect circle_needed(field_camera(), setting(22, 0, 0, 150)).is_near(153.675, 0.001)
@@ -33,6 +34,41 @@ test "no circle reaches a corner that's behind the lens's plane" {
 
   shifted = Camera { ..field_camera(), film: Film { width: 120, height: 96, rise: 22, shift: -38 } }
   expect circle_needed(shifted, setting(22, 24, 25, 80)) == F64.infinity()
+}
+
+type Microns = Int where 10_000 <= it <= 250_000
+
+// The corner is x to the right and y up, and the film is z behind the lens. They're at a right
+// angle to the axis when x sin(swing) + z cos(swing) = y tan(tilt), which each of these solves
+// exactly.
+test "no circle reaches a corner at just 90°, and one does if the film is any further back" (
+  unit: Microns,
+  width: Microns,
+  height: Microns,
+) {
+  (tilt, swing, x, y, z) = each(
+    (45, 0, 1, 1, 1),
+    (0, 45, -1, 0, 1),
+    (60, 30, 0, 1, 2),
+    (30, 30, 0, 3, 2),
+    (45, 60, 0, 1, 2),
+    (75, 30, 4, 1, 2),
+    (75, -30, -4, 1, 2),
+  )
+
+  // The film lies on the near side of that corner, and may be mirrored either way.
+  (across, upward) = (each(-1, 1), each(-1, 1))
+  film = Film {
+    width: Length.units(width * 1000),
+    height: Length.units(height * 1000),
+    rise: Length.units((y * unit * 1000 - height * 500) * upward),
+    shift: Length.units((x * unit * 1000 + width * 500 * swing.sign()) * across),
+  }
+
+  camera = Camera { ..field_camera(), film }
+  square = setting(22, whole(tilt * upward), whole(swing * across), Length.units(z * unit * 1000))
+  expect circle_needed(camera, square) == F64.infinity()
+  expect circle_needed(camera, Setting { ..square, focus: square.focus + 0.000001 }).is_finite()
 }
 
 type Degrees = Int where -25 <= it <= 25

@@ -1,8 +1,10 @@
 // These tests run the real main on a simulated machine.
 import random
 import server/scenarios { CommandResult, run_command, write_file }
-import ./fixtures { Rig, edge_scene, field_camera_lines }
+import ./fixtures { Rig, edge_scene, field_camera_lines, marks }
 import ./read_back
+import ./scale { Scale }
+import ./units { Angle }
 import ./written { Written, write_out }
 
 const meadow: [u8] = embed "../examples/meadow.scene"
@@ -128,6 +130,27 @@ test "a film that's never covered is told the circle it needs" (seed: Int) with 
     // The lens is often longer than the bellows, or can't be straightened.
     var scene = edge_scene(edit rng, rig)
     scene.camera.focal_length *= rng.between(1, 3)
+    write_out(edit rng, scene)
+  })
+
+  with_tool(() => for file in files { check_run(file) })
+}
+
+// Returns a scale of one mark, up to 85° either way.
+fn stuck_movement(edit rng: random.Rng) -> Scale<Angle> {
+  angle = Angle.units(rng.between(-8500, 8500) * 10_000)
+  marks<Angle>(angle, angle, 0.01)
+}
+
+test "a lens that's stuck at any angle is told the circle it needs, or that none would do" (
+  seed: Int,
+) with scenarios {
+  var rng = random.new(seed)
+  rig = each(Rig.all)
+  files = List.filled_by(5, _ => {
+    var scene = edge_scene(edit rng, rig)
+    scene.camera.tilt = stuck_movement(edit rng)
+    scene.camera.swing = stuck_movement(edit rng)
     write_out(edit rng, scene)
   })
 

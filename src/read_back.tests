@@ -97,25 +97,30 @@ fn check_focus_and_exposure(scene: Scene, setting: Setting, report: Str) {
   expect float(exposure, 6).is_near(focus * focus / focal_length / focal_length, 0.00501)
 }
 
-fn circle_needed(scene: Scene, setting: Setting) -> F64 {
+// Returns the largest angle between a corner of the film and the lens's axis.
+fn widest_angle(scene: Scene, setting: Setting) -> F64 {
   film = scene.camera.film
   (tilt, swing) = (F64(setting.tilt).to_radians(), F64(setting.swing).to_radians())
 
   // The lens points down and to the right, so its axis meets the film above and to the left.
   backward = vec3(-tilt.cos() * swing.sin(), tilt.sin(), -tilt.cos() * swing.cos())
-  var needed = 0.0
+  var widest = 0.0
   for (across, upward) in [(-0.5, -0.5), (-0.5, 0.5), (0.5, -0.5), (0.5, 0.5)] {
     corner = vec3(
       across * F64(film.width) - F64(film.shift),
       upward * F64(film.height) - F64(film.rise),
       -F64(setting.focus),
     )
-    angle = (corner.dot(backward) / corner.length()).acos()
-    expect angle < 90.0.to_radians()
-    needed = max(needed, 2.0 * F64(scene.camera.focal_length) * angle.tan())
+    widest = max(widest, (corner.dot(backward) / corner.length()).acos())
   }
 
-  needed
+  widest
+}
+
+fn circle_needed(scene: Scene, setting: Setting) -> F64 {
+  angle = widest_angle(scene, setting)
+  expect angle < 90.0.to_radians()
+  2.0 * F64(scene.camera.focal_length) * angle.tan()
 }
 
 fn check_coverage(scene: Scene, setting: Setting, report: Str) {
@@ -125,11 +130,12 @@ fn check_coverage(scene: Scene, setting: Setting, report: Str) {
 }
 
 // Checks that a report of a film that's never covered gives a circle that's more than the lens has,
-// and is what the film needs with the camera set as the report says.
+// and is what the film needs with the camera set as the report says. If a corner is then 90° or
+// more from the axis, it has to say that no circle would do.
 pub fn check_circle_needed(scene: Scene, report: Str) {
   camera = scene.camera
   [_, note] = report.lines() else panic("the report has a reason and a note")
-  (when, some(words)) = note.cut_text(", this film needs a ") else panic("the note has a figure")
+  (when, some(words)) = note.cut_text(", ") else panic("the note says how the camera is set")
   stop = camera.stops.max_by(each => each.circle) else panic("a lens has a stop")
   setting = if when == "Straight and at infinity" {
     Setting { stop, tilt: 0, swing: 0, focus: camera.focal_length }
@@ -139,9 +145,14 @@ pub fn check_circle_needed(scene: Scene, report: Str) {
     Setting { stop, tilt, swing, focus: camera.focus.high }
   }
 
+  if widest_angle(scene, setting) >= 90.0.to_radians() {
+    expect words == "no image circle could cover this film."
+    return
+  }
+
   needed = circle_needed(scene, setting)
-  expect needed > F64(stop.circle)
-  expect float(words, 0).is_near(needed, 0.0501) and float(words, 8) == F64(stop.circle)
+  expect needed > F64(stop.circle) and words.starts_with("this film needs a ")
+  expect float(words, 4).is_near(needed, 0.0501) and float(words, 12) == F64(stop.circle)
 }
 
 // Returns where the point is, along the pitched camera's own axes.
