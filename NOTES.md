@@ -41,7 +41,8 @@
 - Settings are chosen from the marks themselves, and not rounded to them.
 - If no setting covers the film, the points aren't listed, and the report says what image circle the
   film needs. That's with a straight lens at infinity, or if the lens has that much, with the lens as
-  straight and the bellows as long as the camera allows.
+  straight and the bellows as long as the camera allows. If a corner is then 90° or more from the
+  lens's axis, it says that no image circle could cover the film.
 - Blur is rounded up to whole microns. Settings with the same blur go to the wider stop, then to the
   smaller movements, and then to tilting down and swinging right.
 - A tilt or a swing is left at zero if the same stop still works without it, and the largest blur

@@ -166,4 +166,4 @@ films either way up, shifts and pitch:
 - That a scene reads back the same in any units and order, and that a slip in a line, such as a
   garbled, doubled or missing word, is reported at that line.
 - The defaults for lines that are left out, the table of stops, and the wording when there's no
-  setting, with the image circle that it says the film needs.
+  setting, with the image circle that it says the film needs, or that none would do.

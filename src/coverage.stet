@@ -15,12 +15,17 @@ pub fn corners(film: Film) -> [Vec2<F64>; 4] {
   [vec2(left, bottom), vec2(right, bottom), vec2(left, top), vec2(right, top)]
 }
 
-// Returns the diameter of the smallest image circle that reaches the corner, in millimeters.
+// At a right angle, the terms of a dot product cancel. Rounding leaves less than this share of
+// them.
+const rounding_share = 1e-14
+
+// Returns the diameter of the smallest image circle that reaches the corner, in millimeters. It's
+// infinite if the corner is 90° or more from the lens's axis.
 fn circle_to_reach(camera: Camera, setting: Setting, corner: Vec2<F64>) -> F64 {
   axis = optics.lens_axis(setting.tilt, setting.swing)
   ray = Vec3.of(corner, F64(setting.focus))
   along = axis.dot(ray)
-  if along <= 0.0 { return F64.infinity() }
+  if along <= rounding_share * axis.abs().dot(ray.abs()) { return F64.infinity() }
   2.0 * F64(camera.focal_length) * axis.cross(ray).length() / along
 }
 

@@ -115,8 +115,11 @@ fn circle_note(camera: Camera, how: Str, tilt: Angle, swing: Angle, focus: Lengt
   setting = Setting { stop, tilt, swing, focus }
   if coverage.covers(camera, setting) { return none }
 
-  needed = coverage.circle_needed(camera, setting).to_fixed(1)
-  "{how}, this film needs a {needed} mm image circle, and the lens has {length_text(stop.circle)}.\n"
+  needed = coverage.circle_needed(camera, setting)
+  if not needed.is_finite() { return "{how}, no image circle could cover this film.\n" }
+
+  "{how}, this film needs a {needed.to_fixed(1)} mm image circle, "
+    + "and the lens has {length_text(stop.circle)}.\n"
 }
 
 // A lens that's too small for its film can only cover it with the bellows racked out, and nothing
