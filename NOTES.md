@@ -6,14 +6,6 @@
   report can't show, such as a pasted direction mark. They're accepted, and to keep rule 10, "Decided
   by" quotes such a name and adds its place in the list. Names that only look alike, such as a Latin
   and a Cyrillic "a", are printed as they are.
-- **May a point that's out of frame make the picture soft?** It can decide which other points at the
-  edge are kept. In one scene, a peak that's left out leads to two soft points at f/64, and without it
-  one of the two is sharp at f/5.6 and the other is lost. The alternative is to solve again without
-  the points that were left out, which loses more of them.
-- **Should a soft scene keep every movement that helps?** A movement is left out of it by the same
-  rule as for a sharp one. With focus marks 5 mm apart, that has given 0.176 mm where a tilt gives
-  0.152. The alternative is the least blur, however little a movement saves.
-- **Should marks finer than any camera's be refused?** They're accepted, and can take minutes.
 
 ## Rules that must always hold
 
@@ -48,7 +40,7 @@
 - A tilt or a swing is left at zero if the same stop still works without it, and the largest blur
   grows by no more than missing the focus by half a mark would add, at the best setting's bellows
   length. One that gains a stop is kept, even if all that it does is land the image between two focus
-  marks.
+  marks. A soft scene leaves out a movement by the same rule as a sharp one.
 - The frame narrows as the bellows grows. If some setting has every point in frame and sharp, such a
   setting is offered, even at a narrower stop than losing a point would allow.
 - Otherwise the points that count start as those in frame when each is focused on with a straight
@@ -59,6 +51,8 @@
   points in frame compete as usual, on the stop, the blur and needless movements.
 - Last, if the points in the picture, entered by themselves, get a setting that has them all sharp
   and brings none of the others into frame, that's the setting offered.
+- A point that's out of frame may still have a say in which points at the edge are kept, even at the
+  cost of a soft picture.
 - The report says that no point is in the frame only if no setting has one or more in frame, all of
   them sharp.
 - The deciding points are in the scene's order, and include the blurriest one. No other could be left
@@ -66,7 +60,7 @@
   of frame is named only if the points in frame, all together, don't lead to the setting.
 - A point that's too close to focus on is soft, and still counts, so it can make the others soft too.
 - Marks are multiples of their spacing, from 0° or from a bellows length of 0. A limit that's between
-  two marks is moved inward.
+  two marks is moved inward. Very fine marks are accepted, though they can be slow.
 - A scene is refused at its `image circle` line if any figure is smaller than one for a wider stop,
   in whatever order they're written, and even if the lens lacks those stops. Equal figures are fine.
 - A plain figure counts as the one for the widest stop of all, so it's trusted wide open too.
