@@ -2,10 +2,7 @@
 
 ## Open questions about the spec
 
-- **Should two names that print the same be refused?** Names can differ only in characters that the
-  report can't show, such as a pasted direction mark. They're accepted, and to keep rule 10, "Decided
-  by" quotes such a name and adds its place in the list. Names that only look alike, such as a Latin
-  and a Cyrillic "a", are printed as they are.
+None.
 
 ## Rules that must always hold
 
@@ -16,15 +13,45 @@
    not just at some ideal ones that I can't set.
 4. With any setting, every point that I entered is listed once, as sharp, soft or out of frame.
 5. I'm never stopped down further than the points in my picture need, and never told that they must
-   be soft when some setting makes them all sharp.
+   be soft when some setting makes them all sharp. This speaks of the required points and the
+   optional ones that are kept.
 6. A mistake in my scene is reported, and never guessed at.
-7. The points after "Decided by", entered by themselves, give me the very same settings.
+7. The points after "Decided by", entered by themselves as required points, give me the very same
+   settings.
 8. I never lose a point from the picture when some setting keeps it and the others there, with
-   everything in the frame sharp.
+   everything in the frame sharp. This too speaks of the required points and the kept ones.
 9. In a scene that's accepted, stopping down never makes the image circle smaller.
 10. I can always tell from the "Decided by" line exactly which of my points it names.
+11. An optional point never costs a required one its sharpness or its place in the frame.
+12. Optional points never stop me down past my limit. That's the `optional limit`, or the stop that
+    the required points get alone if that's narrower.
+13. When all my required points are in frame, I never lose an optional point that some setting within
+    my limit has sharp along with them and those kept before it.
 
 ## Other rules
+
+### Optional points
+
+- The setting starts as the one that the required points get by themselves. Each optional point, in
+  the order written, is then tried with those kept so far and the required points in that first
+  picture. It's kept if some setting has them all in frame and sharp, the setting that they'd get by
+  themselves leaves no other required point in frame and soft, and its stop is within the limit. That
+  then becomes the setting. A point that isn't kept has no say.
+- An optional point's row ends with `optional`, or with `optional, needs f/32` if only the limit kept
+  it out. That stop is for it and those kept before it, and takes no account of any kept later.
+- The "Optional" row counts the optional points that are sharp at the final setting, kept or not.
+- "Decided by" comes from the points that gave the final setting. Those are all the required points
+  if no optional one is kept, and otherwise the kept ones and the required ones in the first picture.
+- The exit code, and "No setting makes all the points in the frame sharp" with any note after it, go
+  by the required points alone.
+- If the required points get no setting, the report lists no optional point. If there are any, it says
+  "no required point is in the frame" in place of "no point is in the frame".
+- A scene needs a required point, and may have any number of optional ones. The `optional limit`
+  needn't be one of the lens's stops, and changes nothing in a scene with no optional point.
+
+### Any scene
+
+Where these rules choose a setting, they speak of points that are entered as required.
 
 - The widest workable stop comes before the least blur: the setting has the least blur at the widest
   stop that can make every point in its frame sharp. If no stop can, it has the least at any stop.
@@ -67,5 +94,9 @@
 - A stop's engraved number is taken as exact, so f/11 is 11 and not 11.3.
 - The named films are 84 by 56, 120 by 96, 170 by 120 and 245 by 195 mm, which is what a holder leaves
   bare.
-- A number has at most six decimal places, and an f-number two. Two points can't share a name.
+- A number has at most six decimal places, and an f-number two. Two points can't share a name,
+  whether they're required or optional.
+- Two names that only print the same are accepted, and "Decided by" adds their places in the whole
+  list of points. Names that only look alike, such as a Latin and a Cyrillic "a", are printed as they
+  are.
 - A line ends at LF, CR LF, a lone CR or any of Unicode's other line breaks.
