@@ -7,7 +7,7 @@ import ./framing { NoSetting }
 import ./optics { Sight }
 import ./scale { Scale }
 import ./scene { Point, Scene }
-import ./solver { Reading, Solution, Verdict }
+import ./solver { Reading, Solution }
 import ./units { Angle, Length, angle_text, length_text, millimeters }
 
 fn aperture_text(camera: Camera, setting: Setting) -> Text {
