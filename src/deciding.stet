@@ -8,21 +8,21 @@ import ./framing
 import ./optics { Lens }
 import ./scene { Point, Scene }
 
-// Says whether the scene would get this setting, if these were its only points.
+// Says whether the scene would get this setting, if these were its only points, all required.
 pub fn leads_to(scene: Scene, points: [Point], setting: Setting) -> Bool {
   found = framing.frame(scene.camera, scene.sights(points), scene.limit) catch _ { return false }
   found == setting
 }
 
-fn in_scene_order(scene: Scene, indexes: [Int]) -> List<Point> {
-  indexes.sorted().map(index => scene.points[index])
+fn in_order(points: [Point], indexes: [Int]) -> List<Point> {
+  indexes.sorted().map(index => points[index])
 }
 
 // Returns the indexes of the points that are in frame, blurriest first, and of the others.
-fn by_blur(scene: Scene, setting: Setting) -> (List<Int>, List<Int>) {
+fn by_blur(scene: Scene, points: [Point], setting: Setting) -> (List<Int>, List<Int>) {
   lens = Lens.at(scene.camera, setting)
   var inside = List<(Int, F64)>(), outside = List<Int>()
-  for index, point in scene.points {
+  for index, point in points {
     if scene.sight(point) is some(sight)
         and optics.is_in_frame(scene.camera.film, setting.focus, sight) {
       inside.push((index, lens.blur(sight)))
@@ -34,17 +34,17 @@ fn by_blur(scene: Scene, setting: Setting) -> (List<Int>, List<Int>) {
   (inside.sorted_by(((_, blur)) => -blur).map(((index, _)) => index), outside)
 }
 
-// Returns points that lead to the setting by themselves, in the scene's order. They include the
-// blurriest, and leaving out any other would change the setting. They're all in frame, unless the
-// points in frame don't lead to the setting.
-pub fn deciding_points(scene: Scene, setting: Setting) -> List<Point> {
-  claim if leads_to(scene, scene.points, setting) { leads_to(scene, result, setting) }
+// Of the points that gave the setting, returns some that lead to it by themselves, in the same
+// order. They include the blurriest, and leaving out any other would change the setting. They're
+// all in frame, unless the points in frame don't lead to the setting.
+pub fn deciding_points(scene: Scene, given: [Point], setting: Setting) -> List<Point> {
+  claim if leads_to(scene, given, setting) { leads_to(scene, result, setting) }
 
-  (inside, outside) = by_blur(scene, setting)
-  var kept = inside, named = in_scene_order(scene, inside)
+  (inside, outside) = by_blur(scene, given, setting)
+  var kept = inside, named = in_order(given, inside)
   if outside.is_empty() or not leads_to(scene, named, setting) {
     kept = inside + outside
-    named = scene.points
+    named = given
   }
 
   // Dropping long runs first, and the sharpest points first, keeps the searches few.
@@ -55,7 +55,7 @@ pub fn deciding_points(scene: Scene, setting: Setting) -> List<Point> {
     while end > 1 {
       start = max(end - run, 1)
       fewer = kept[..start] + kept[end..]
-      points = in_scene_order(scene, fewer)
+      points = in_order(given, fewer)
       if leads_to(scene, points, setting) {
         kept = fewer
         named = points

@@ -16,7 +16,7 @@ test "the nearest and the farthest point decide, and those between them don't" {
   distances = List.filled_by(500, index => 5000.0 + 100.0 * F64(index)) + [4000.0, 1e6]
   scene = scene_of(field_camera(), distances.map(ahead => vec3(0.0, 0.0, ahead)))
   chosen = setting_for(scene, scene.points) else panic("the circle is wide")
-  deciding = deciding_points(scene, chosen)
+  deciding = deciding_points(scene, scene.points, chosen)
   expect deciding.size == 2 and deciding.any(point => point.ahead == 4000)
   expect deciding.any(point => point.ahead > 30_000)
 }
@@ -27,7 +27,7 @@ test "the deciding points give the same setting and blur, and none is to spare" 
   scene =
     scene_of(camera, fixtures.positions(edit rng, camera) + fixtures.positions(edit rng, camera))
   chosen = setting_for(scene, scene.points) else return
-  deciding = deciding_points(scene, chosen)
+  deciding = deciding_points(scene, scene.points, chosen)
 
   expect deciding.all(point => scene.points.has(point))
   expect setting_for(scene, deciding) == chosen

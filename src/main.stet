@@ -24,11 +24,14 @@ table Exit      | code: u8 {
 }
 
 fn answer(scene: Scene) -> (Text, Exit) {
-  // The report is of this scene's solution, and the exit code is 0 just when every point is sharp.
+  // The report is of this scene's solution, and the exit code is 0 just when every required point
+  // is sharp.
   claim if solver.solve(scene) returns solution {
-    result.0 == report.solved(scene, solution)
-      and result.1.code
-        == if solution.readings.all(reading => reading.verdict is :sharp(_)) { 0 } else { 1 }
+    is_met = every reading in solution.readings {
+      reading.point.is_optional or reading.verdict is :sharp(_)
+    }
+
+    result.0 == report.solved(scene, solution) and result.1.code == if is_met { 0 } else { 1 }
   }
 
   claim if solver.solve(scene) fails reason {
@@ -39,7 +42,8 @@ fn answer(scene: Scene) -> (Text, Exit) {
     return (report.unsolved(scene, reason), :not_all_sharp)
   }
 
-  is_all_sharp = solution.readings.all(reading => reading.verdict is :sharp(_))
+  is_all_sharp =
+    solution.readings.all(reading => reading.point.is_optional or reading.verdict is :sharp(_))
   (report.solved(scene, solution), if is_all_sharp { :all_sharp } else { :not_all_sharp })
 }
 

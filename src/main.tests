@@ -639,3 +639,54 @@ test "a corner that's short of 90° gets its figure, however large" with scenari
     ) == uncovered("this film needs a 38437706.5 mm image circle, and the lens has 210 mm")
   })
 }
+
+// A camera with no movements, for the scenes that have optional points.
+const rigid_lines = """
+  lens: 150 mm
+  apertures: f/5.6 to f/64
+  image circle: 230 mm
+  film: 120 mm by 96 mm
+  tilt: none
+  swing: none
+  bellows: 140 mm to 200 mm by 0.5 mm
+
+  """
+
+test "a scene with only optional points is refused" with scenarios {
+  with_tool(() => {
+    expect run_command("", input: rigid_lines + "optional point gate: 4000 mm ahead\n")
+      == refusal("at least one point has to be required")
+  })
+}
+
+test "if the required points get no setting, the report is theirs alone" with scenarios {
+  (gate, oak) =
+    ("optional point gate: 4000 mm ahead\n", "point oak: 12000 mm ahead, 9000 mm right\n")
+  small_lens = rigid_lines.replace("230", "60") + "point barn: 12 m ahead\n"
+  with_tool(() => {
+    expect run_command("", input: rigid_lines + gate + oak) == CommandResult {
+      exit_code: 1,
+      stdout: "No setting: no required point is in the frame once the camera is focused.\n\n"
+        + "oak  out of frame\n",
+    }
+
+    expect run_command("", input: small_lens + gate) == run_command("", input: small_lens)
+  })
+}
+
+test "an optional point that's soft or out of frame is counted, and that's all" with scenarios {
+  // This lens only covers its film up close, which the report says if a required point is soft.
+  input = rigid_lines.replace("230", "120") + """
+    point rose: 60 cm ahead
+    optional point hill: 1 km ahead
+    optional point gate: 4 m behind
+    """
+
+  with_tool(() => {
+    ran = run_command("", input: input)
+    expect ran.exit_code == 0
+    expect ran.stdout.ends_with(
+      "\n1 sharp, 1 soft, 1 out of frame. Sharp means a blur of at most 0.102 mm.\n"
+    )
+  })
+}

@@ -145,11 +145,13 @@ fn summary(scene: Scene, readings: [Reading]) -> Text {
   soft = readings.count(reading => reading.verdict is :soft(_))
   outside = readings.count(reading => reading.verdict is :out_of_frame)
   counts = "{sharp} sharp, {soft} soft, {outside} out of frame."
-  advice = if soft == 0 {
-    ""
-  } else {
+  is_required_soft =
+    readings.any(reading => not reading.point.is_optional and reading.verdict is :soft(_))
+  advice = if is_required_soft {
     "No setting makes all the points in the frame sharp.\n"
       + (small_circle_note(scene.camera) else "")
+  } else {
+    ""
   }
 
   "{counts} Sharp means a blur of at most {length_text(scene.limit)}.\n{advice}"
@@ -256,8 +258,9 @@ pub fn unsolved(scene: Scene, reason: NoSetting) -> Text {
     }
     :nothing_in_frame => {
       note = small_circle_note(scene.camera) else ""
-      points: List<List<Text>> = scene.points.map(point => [point.name, "out of frame"])
-      "No setting: no point is in the frame once the camera is focused.\n{note}\n"
+      points: List<List<Text>> = scene.required().map(point => [point.name, "out of frame"])
+      kind = if scene.has_optional() { "required point" } else { "point" }
+      "No setting: no {kind} is in the frame once the camera is focused.\n{note}\n"
         + unicode.format_table(points, [])
     }
   }

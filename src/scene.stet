@@ -5,7 +5,7 @@ import ./optics { Sight }
 import ./units { Angle, Length, radians }
 
 // A point is measured from the center of the lens, along the level and the plumb line.
-pub data Point { name: Text, right: Length, up: Length, ahead: Length }
+pub data Point { name: Text, right: Length, up: Length, ahead: Length, is_optional: Bool = false }
 
 pub data Scene {
   camera: Camera,
@@ -13,6 +13,10 @@ pub data Scene {
   limit: Length,  // the largest blur that's sharp
   points: List<Point>,
 }
+
+pub fn Scene.required(self) -> List<Point> { @points.filter(point => not point.is_optional) }
+
+pub fn Scene.has_optional(self) -> Bool { @points.any(point => point.is_optional) }
 
 // Returns none if the point isn't in front of the camera.
 pub fn Scene.sight(self, point: Point) -> Sight? {

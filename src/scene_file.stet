@@ -35,7 +35,7 @@ spec fn have_own_names(points: [Point]) -> Bool {
   }
 }
 
-fn Draft.add_point(edit self, line: Int, name: Str, value: Str) {
+fn Draft.add_point(edit self, line: Int, name: Str, value: Str, is_optional: Bool) {
   if @names.has(name) {
     fail Mistake { line, message: "there's already a point named {name}" }
   }
@@ -44,7 +44,7 @@ fn Draft.add_point(edit self, line: Int, name: Str, value: Str) {
     else fail Mistake { line, message: "a point takes {point_form}" }
 
   @names.add(name)
-  @points.push(Point { name, right, up, ahead })
+  @points.push(Point { name, right, up, ahead, is_optional })
 }
 
 // A line's key and value, without its comment and spare spaces.
@@ -58,12 +58,14 @@ fn fields_of(line: Str) -> Fields? {
 fn is_ignored(line: Str) -> Bool { line.is_blank() or line.trim().starts_with("#") }
 
 spec fn is_point(line: Str) -> Bool {
-  fields_of(line) is some(fields) and fields.title.starts_with("point ")
+  fields_of(line) is some(fields)
+    and (fields.title.starts_with("point ") or fields.title.starts_with("optional point "))
 }
 
-spec fn has_point(points: [Point], name: Str, value: Str) -> Bool {
+spec fn has_point(points: [Point], name: Str, value: Str, is_optional: Bool) -> Bool {
   any point in points {
     point.name == name
+      and point.is_optional == is_optional
       and phrases.offset(value) is some(place)
       and (place.right, place.up, place.ahead) == (point.right, point.up, point.ahead)
   }
@@ -72,7 +74,11 @@ spec fn has_point(points: [Point], name: Str, value: Str) -> Bool {
 spec fn Draft.has_line(self, line: Str) -> Bool {
   fields = fields_of(line) else return false
   if fields.title.strip_prefix("point ") is some(name) {
-    return has_point(@points, name, fields.value)
+    return has_point(@points, name, fields.value, is_optional: false)
+  }
+
+  if fields.title.strip_prefix("optional point ") is some(name) {
+    return has_point(@points, name, fields.value, is_optional: true)
   }
 
   any key: Key {
@@ -97,11 +103,20 @@ fn Draft.add_line(edit self, line: Int, text: Str) {
   Fields { title, value } = fields_of(text)
     else fail Mistake { line, message: "expected a key, a colon and a value" }
 
-  if title.strip_prefix("point ") is some(name) { return @add_point(line, name, value) }
+  if title.strip_prefix("point ") is some(name) {
+    return @add_point(line, name, value, is_optional: false)
+  }
+
+  if title.strip_prefix("optional point ") is some(name) {
+    return @add_point(line, name, value, is_optional: true)
+  }
 
   key = Key.all.first_where(key => key.title == title) else {
     titles = Key.all.map(key => key.title).join(", ")
-    fail Mistake { line, message: "the key has to be {titles}, or point and a name" }
+    fail Mistake {
+      line,
+      message: "the key has to be {titles}, optional point and a name, or point and a name",
+    }
   }
 
   if @entries.get(key) is some(earlier) {
@@ -194,6 +209,7 @@ spec fn agrees(scene: Scene, key: Key, value: Str) -> Bool {
 
 fn Draft.scene(self) -> Scene {
   claim if succeeds { apertures.never_shrinks(result.camera.stops) }
+  claim if succeeds { result.points.any(point => not point.is_optional) }
   claim if succeeds {
     result.points == @points and result.points.size > 0 and result.camera.stops.size > 0
   }
@@ -227,6 +243,10 @@ fn Draft.scene(self) -> Scene {
     }
   }
 
+  if @points.all(point => point.is_optional) {
+    fail Mistake { line: none, message: "at least one point has to be required" }
+  }
+
   Scene { camera, pitch, limit, points: @points }
 }
 
@@ -234,7 +254,11 @@ fn Draft.scene(self) -> Scene {
 spec fn is_obeyed(line: Str, scene: Scene) -> Bool {
   fields = fields_of(line) else return false
   if fields.title.strip_prefix("point ") is some(name) {
-    return has_point(scene.points, name, fields.value)
+    return has_point(scene.points, name, fields.value, is_optional: false)
+  }
+
+  if fields.title.strip_prefix("optional point ") is some(name) {
+    return has_point(scene.points, name, fields.value, is_optional: true)
   }
 
   any key: Key {
@@ -264,6 +288,7 @@ pub fn parse(text: Str) -> Scene {
   }
 
   claim if succeeds { result.points.size > 0 and have_own_names(result.points) }
+  claim if succeeds { result.points.any(point => not point.is_optional) }
 
   // Stopping down never makes the image circle smaller.
   claim if succeeds { apertures.never_shrinks(result.camera.stops) }

@@ -40,6 +40,19 @@ test "a name may have a number sign" {
   expect parse(field_camera_lines + "point post #2: 3 m ahead").points[0].name == "post #2"
 }
 
+test "a point is optional just when its line begins with the word" {
+  points = "optional  point twig: 60 cm ahead\npoint optional point twig: 1 m ahead\n"
+  expect parse(field_camera_lines + points).points == [
+    Point { name: "twig", right: 0, up: 0, ahead: 600, is_optional: true },
+    Point { name: "optional point twig", right: 0, up: 0, ahead: 1000 },
+  ]
+}
+
+test "no point can have the name of an optional one before it" {
+  expect mistake_in(field_camera_lines + "optional " + door + each("", "optional ") + door)
+    == Mistake { line: 9, message: "there's already a point named front door" }
+}
+
 test "a bad line is named" {
   (line, message) = each(
     ("lens 90 mm", "expected a key, a colon and a value"),
@@ -47,6 +60,10 @@ test "a bad line is named" {
     ("tlit: 5", "the key has to be lens, apertures,"),
     ("point: 3 m ahead", "the key has to be"),
     ("point gate: 3 ahead", "a point takes distances"),
+    ("optional point: 3 m ahead", "the key has to be"),
+    ("optional gate: 3 m ahead", "the key has to be"),
+    ("optional point gate: 3 ahead", "a point takes distances"),
+    ("optional point front door: 4 m ahead", "there's already a point named front door"),
     ("point front  door: 4 m ahead", "there's already a point named front door"),
     ("blur limit: 0 mm", "blur limit takes a length above 0"),
     ("shift: 5 mm ahead", "shift takes"),

@@ -102,7 +102,8 @@ pub fn solve(scene: Scene) -> Solution {
     every rival: Setting { not (works(scene, rival) and shows_a_point(scene, rival)) }
   }
 
-  sights = scene.sights(scene.points)
+  required = scene.required()
+  sights = scene.sights(required)
   proof verdicts_go_by_sights(scene, sights)
   setting = framing.frame(scene.camera, sights, scene.limit)
   prove every rival: Setting {
@@ -112,5 +113,5 @@ pub fn solve(scene: Scene) -> Solution {
   }
 
   readings = scene.points.map(point => Reading { point, verdict: judge(scene, setting, point) })
-  Solution { setting, readings, deciders: deciding.deciding_points(scene, setting) }
+  Solution { setting, readings, deciders: deciding.deciding_points(scene, required, setting) }
 }
