@@ -198,6 +198,25 @@ pub fn edge_scene(edit rng: random.Rng, rig: Rig) -> Scene {
   Scene { camera, pitch, limit: Length.units(rng.between(60, 200) * 1000), points }
 }
 
+// Returns a scene like `edge_scene`'s with more points inside the frame, at other depths, where
+// about half of them all are optional.
+pub fn optional_scene(edit rng: random.Rng, rig: Rig) -> Scene {
+  var scene = edge_scene(edit rng, rig)
+  for _ in 0..rng.between(0, 4) {
+    ray = ray_to_edge(edit rng, scene.camera).mix(ray_to_edge(edit rng, scene.camera), 0.5)
+    at = position_for(scene.camera, ray, drawn(edit rng, (1e-6, 1.0 / 1200.0)))
+    scene.points.push(point_at("p{scene.points.size}", leveled(at, scene.pitch)))
+  }
+
+  rng.shuffle(edit scene.points)
+  required = rng.below(scene.points.size)
+  for index, edit point in scene.points {
+    point.is_optional = index != required and rng.chance(0.6)
+  }
+
+  scene
+}
+
 pub fn every_mark<T: Decimal>(scale: Scale<T>) -> List<T> {
   var all = List<T>()
   for units in scale.low.units..=scale.high.units by scale.step.units { all.push(T.units(units)) }

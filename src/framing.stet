@@ -51,7 +51,7 @@ fn best_keeping(
 }
 
 // Returns a setting that has every point in frame and sharp, if there is one.
-fn perfect(camera: Camera, sights: [Sight], limit: Length) -> Setting? {
+pub fn perfect(camera: Camera, sights: [Sight], limit: Length) -> Setting? {
   best_keeping(camera, sights, sights, limit, needs_sharp: true)
 }
 

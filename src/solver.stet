@@ -7,14 +7,20 @@ import ./deciding
 import ./edges { shown_at, shows_all }
 import ./framing
 import ./optics { Lens, Sight }
+import ./optional { Choice, Fate }
 import ./rivals
 import ./scene { Point, Scene }
 import ./units { Length }
 import ./verdicts { Verdict, judge }
 
-pub data Reading { point: Point, verdict: Verdict }
+pub data Reading { point: Point, verdict: Verdict, fate: Fate }
 
-pub data Solution { setting: Setting, readings: List<Reading>, deciders: List<Point> }
+pub data Solution {
+  setting: Setting,
+  first: Setting,  // the one that the required points get by themselves
+  readings: List<Reading>,
+  deciders: List<Point>,
+}
 
 spec fn is_shown(scene: Scene, setting: Setting, point: Point) -> Bool {
   judge(scene, setting, point) is not :out_of_frame
@@ -105,13 +111,19 @@ pub fn solve(scene: Scene) -> Solution {
   required = scene.required()
   sights = scene.sights(required)
   proof verdicts_go_by_sights(scene, sights)
-  setting = framing.frame(scene.camera, sights, scene.limit)
+  first = framing.frame(scene.camera, sights, scene.limit)
   prove every rival: Setting {
-    if bounds_hold(scene) and not works(scene, setting) { not sharpens(scene, rival, setting) }
+    if bounds_hold(scene) and not works(scene, first) { not sharpens(scene, rival, first) }
   } by {
-    soft_only_if_forced(scene, sights, setting, rival)
+    soft_only_if_forced(scene, sights, first, rival)
   }
 
-  readings = scene.points.map(point => Reading { point, verdict: judge(scene, setting, point) })
-  Solution { setting, readings, deciders: deciding.deciding_points(scene, required, setting) }
+  Choice { setting, fates } = optional.choose(scene, first)
+  readings = List.filled_by(scene.points.size, index => {
+    point = scene.points[index]
+    Reading { point, verdict: judge(scene, setting, point), fate: fates[index] }
+  })
+
+  given = if fates.has(:kept) { optional.together(scene, first, fates) } else { required }
+  Solution { setting, first, readings, deciders: deciding.deciding_points(scene, given, setting) }
 }

@@ -1,0 +1,139 @@
+import random
+import ./camera { Camera }
+import ./fixtures { Rig, field_camera, marks, optional_scene, points_in_frame, setting }
+import ./solver { Solution }
+import ./units { Angle, Length }
+
+fn point(name: Str, right: Length, up: Length, ahead: Length) -> Point {
+  Point { name, right, up, ahead }
+}
+
+fn optional(take place: Point) -> Point { Point { ..place, is_optional: true } }
+
+fn rigid_scene(points: List<Point>) -> Scene {
+  camera = Camera { ..field_camera(), tilt: marks<Angle>(0, 0, 1), swing: marks<Angle>(0, 0, 1) }
+  Scene { camera, pitch: 0, limit: 0.102, points }
+}
+
+fn fates(solution: Solution) -> List<Fate> { solution.readings.map(reading => reading.fate) }
+
+test "of two points that can't both be had, the first is kept" {
+  (hill, rose) = (optional(point("hill", 0, 0, 500_000)), optional(point("rose", 200, 0, 2400)))
+  (first, second) = each((hill, rose), (rose, hill))
+  solution = solver.solve(rigid_scene([first, point("gate", 0, 0, 4000), second]))
+  expect fates(solution) == [:kept, :required, :given_up]
+}
+
+test "a point that no setting can show is given up, and the next is tried" {
+  lost = optional(each(point("behind", 0, 0, -3000), point("aside", 3000, 0, 3000)))
+  scene = rigid_scene([point("gate", 0, 0, 4000), lost, optional(point("cart", 0, 0, 3800))])
+  expect fates(solver.solve(scene)) == [:required, :given_up, :kept]
+}
+
+test "a point is given up if its setting would bring a required one into frame, soft" {
+  // The twig leaves the frame beyond 154 mm. The gate gets 156 mm, and 153 mm with the hill.
+  (gate, twig) = (point("gate", 0, 0, 4000), point("twig", 0, 187, 600))
+  hill = optional(point("hill", 0, 0, 500_000))
+  expect solver.solve(rigid_scene([gate, hill])).setting == setting(45, 0, 0, 153)
+
+  solution = solver.solve(rigid_scene([gate, twig, hill]))
+  expect solution.setting == setting(5.6, 0, 0, 156)
+  expect fates(solution) == [:required, :required, :given_up]
+}
+
+// Returns what the photographer gets by entering only these points, all as required.
+fn entered(scene: Scene, points: [Point]) -> Solution? {
+  as_required = points.map(point => Point { ..point, is_optional: false })
+  some(solver.solve(Scene { ..scene, points: as_required })) catch _ { none }
+}
+
+// Tries every setting, for those that have these points all in frame and sharp.
+fn sharp_settings(scene: Scene, points: [Point]) -> List<Setting> {
+  showing = fixtures.every_mark(scene.camera.focus)
+    .filter(focus => points_in_frame(Scene { ..scene, points }, focus).size == points.size)
+  showing.flat_map(focus => {
+    camera = Camera { ..scene.camera, focus: scene.camera.focus.part(focus, focus) }
+    fixtures.try_every_setting(camera, scene.sights(points))
+      .filter(trial => trial.microns <= F64(scene.limit.units / 1000))
+      .map(trial => trial.setting)
+  })
+}
+
+// What the ticket's words give, and how many points failed its second test.
+data Expected { solution: Solution, fates: List<Fate>, harmful: Int }
+
+// The slow model: reruns the scene a point at a time, as the photographer used to.
+fn by_hand(scene: Scene) -> Expected? {
+  required = scene.points.filter(point => not point.is_optional)
+  var expected = Expected { solution: try entered(scene, required), fates: [], harmful: 0 }
+  var had = points_in_frame(Scene { ..scene, points: required }, expected.solution.setting.focus)
+  for point in scene.points {
+    if required.has(point) {
+      expected.fates.push(:required)
+      continue
+    }
+
+    wanted = scene.points.filter(other => other == point or had.has(other))
+    if sharp_settings(scene, wanted).is_empty() {
+      expected.fates.push(:given_up)
+      continue
+    }
+
+    theirs = entered(scene, wanted) else panic("a setting has them all sharp")
+    others = required.filter(other => not wanted.has(other))
+    if others.any(other => judge(scene, theirs.setting, other) is :soft(_)) {
+      expected.fates.push(:given_up)
+      expected.harmful += 1
+    } else {
+      expected.fates.push(:kept)
+      expected.solution = theirs
+      had = wanted
+    }
+  }
+
+  expected
+}
+
+test "it keeps the points that rerunning the scene by hand would" (seed: Int) {
+  var rng = random.new(seed)
+  rig = each(Rig.all)
+  for _ in 0..5 {
+    scene = optional_scene(edit rng, rig)
+    found = some(solver.solve(scene)) catch _ { none }
+    modeled = by_hand(scene)
+    expect (found is none) == (modeled is none)
+
+    (some(solution), some(expected)) = (found, modeled) else continue
+    expect solution.setting == expected.solution.setting and fates(solution) == expected.fates
+    expect solution.deciders.map(point => Point { ..point, is_optional: false })
+      == expected.solution.deciders
+  }
+}
+
+test "an optional point never costs a required one its sharpness or its place" (seed: Int) {
+  var rng = random.new(seed)
+  rig = each(Rig.all)
+  for _ in 0..20 {
+    scene = optional_scene(edit rng, rig)
+    alone = entered(scene, scene.required()) else continue
+    readings = solver.solve(scene).readings.filter(reading => not reading.point.is_optional)
+    for index, reading in readings {
+      expect (alone.readings[index].verdict, reading.verdict) is (:sharp(_), :sharp(_))
+        | (:soft(_), :soft(_))
+        | (:out_of_frame, :out_of_frame)
+    }
+  }
+}
+
+// The tests above skip what doesn't apply, so they'd pass on scenes where nothing could be kept.
+test "the drawn scenes have points that are kept, and points that fail each test" {
+  var rng = random.new(1)
+  modeled = List
+    .filled_by(400, index => optional_scene(edit rng, Rig.all[index % Rig.all.size]))
+    .filter_map(scene => by_hand(scene))
+  all_fates = modeled.flat_map(expected => expected.fates)
+  expect all_fates.count(fate => fate is :kept) >= 100
+  expect all_fates.count(fate => fate is :given_up) >= 100
+  expect modeled.sum(expected => expected.harmful) >= 5
+  expect modeled.count(expected => expected.fates.count(fate => fate is :kept) > 1) >= 50
+}
