@@ -214,6 +214,9 @@ pub fn optional_scene(edit rng: random.Rng, rig: Rig) -> Scene {
     point.is_optional = index != required and rng.chance(0.6)
   }
 
+  // The coarse camera has 8, 22 and 45, and lacks the others.
+  limits: List<FNumber> = [4, 8, 21.99, 22, 32, 45, 256]
+  if rng.chance(0.7) { scene.optional_limit = rng.choice(limits) }
   scene
 }
 

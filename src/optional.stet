@@ -2,15 +2,18 @@
 //
 // They're tried in the order written, each with the points that are already in the picture. Nothing
 // is ever taken out of it, so a point can't cost one that matters more.
+import ./apertures { FNumber }
 import ./camera { Setting }
 import ./framing
 import ./scene { Point, Scene }
 import ./verdicts { judge }
 
+// A point that isn't kept has no say, though it may turn out sharp.
 pub type Fate =
   | required
   | kept
-  | given_up  // It has no say, though it may turn out sharp.
+  | needs(FNumber)  // It would have been kept, but this stop is past the limit.
+  | given_up
 
 // A setting, and the fate of each of the scene's points.
 pub data Choice { setting: Setting, fates: List<Fate> }
@@ -22,7 +25,7 @@ pub fn together(scene: Scene, first: Setting, fates: [Fate]) -> List<Point> {
     counts = match fates[index] {
       :required => judge(scene, first, point) is not :out_of_frame
       :kept => true
-      :given_up => false
+      :needs(_) | :given_up => false
     }
 
     if counts { points.push(point) }
@@ -44,6 +47,12 @@ fn harmless_setting(scene: Scene, points: [Point]) -> Setting? {
   if is_harmful { none } else { setting }
 }
 
+// The stop that the required points get is always within the limit.
+fn is_within_limit(scene: Scene, first: Setting, f_number: FNumber) -> Bool {
+  limit = scene.optional_limit else return true
+  f_number <= max(limit, first.stop.f_number)
+}
+
 // Starts from `first`, which is the setting that the required points get by themselves.
 pub fn choose(scene: Scene, first: Setting) -> Choice {
   var setting = first
@@ -53,7 +62,8 @@ pub fn choose(scene: Scene, first: Setting) -> Choice {
 
     fates[index] = :kept
     match harmless_setting(scene, together(scene, first, fates)) {
-      some(found) => setting = found
+      some(found) if is_within_limit(scene, first, found.stop.f_number) => setting = found
+      some(found) => fates[index] = :needs(found.stop.f_number)
       none => fates[index] = :given_up
     }
   }

@@ -41,6 +41,12 @@ test "a point is given up if its setting would bring a required one into frame, 
   expect fates(solution) == [:required, :required, :given_up]
 }
 
+test "a point is kept at the limit, and says what it needs just past it" {
+  scene = rigid_scene([point("gate", 0, 0, 4000), optional(point("hill", 0, 0, 500_000))])
+  expect fates(solver.solve(Scene { ..scene, optional_limit: 45 })) == [:required, :kept]
+  expect fates(solver.solve(Scene { ..scene, optional_limit: 44.99 })) == [:required, :needs(45)]
+}
+
 // Returns what the photographer gets by entering only these points, all as required.
 fn entered(scene: Scene, points: [Point]) -> Solution? {
   as_required = points.map(point => Point { ..point, is_optional: false })
@@ -66,6 +72,7 @@ data Expected { solution: Solution, fates: List<Fate>, harmful: Int }
 fn by_hand(scene: Scene) -> Expected? {
   required = scene.points.filter(point => not point.is_optional)
   var expected = Expected { solution: try entered(scene, required), fates: [], harmful: 0 }
+  first_stop = expected.solution.setting.stop.f_number
   var had = points_in_frame(Scene { ..scene, points: required }, expected.solution.setting.focus)
   for point in scene.points {
     if required.has(point) {
@@ -80,10 +87,13 @@ fn by_hand(scene: Scene) -> Expected? {
     }
 
     theirs = entered(scene, wanted) else panic("a setting has them all sharp")
+    stop = theirs.setting.stop.f_number
     others = required.filter(other => not wanted.has(other))
     if others.any(other => judge(scene, theirs.setting, other) is :soft(_)) {
       expected.fates.push(:given_up)
       expected.harmful += 1
+    } else if scene.optional_limit is some(limit) and stop > limit and stop > first_stop {
+      expected.fates.push(:needs(stop))
     } else {
       expected.fates.push(:kept)
       expected.solution = theirs
@@ -125,15 +135,46 @@ test "an optional point never costs a required one its sharpness or its place" (
   }
 }
 
+test "optional points never stop the lens down past the limit" (seed: Int) {
+  var rng = random.new(seed)
+  rig = each(Rig.all)
+  for _ in 0..20 {
+    scene = optional_scene(edit rng, rig)
+    limit = scene.optional_limit else continue
+    alone = entered(scene, scene.required()) else continue
+    expect solver.solve(scene).setting.stop.f_number <= max(limit, alone.setting.stop.f_number)
+  }
+}
+
+test "with every required point in frame, no point is lost that could be had" (seed: Int) {
+  var rng = random.new(seed)
+  rig = each(Rig.all)
+  for _ in 0..10 {
+    scene = optional_scene(edit rng, rig)
+    Solution { first, readings, .. } = solver.solve(scene) catch _ { continue }
+    var had = scene.required()
+    if had.any(point => judge(scene, first, point) is :out_of_frame) { continue }
+
+    limit = max(scene.optional_limit else 1000, first.stop.f_number)
+    for reading in readings.filter(reading => reading.point.is_optional) {
+      possible = sharp_settings(scene, had + [reading.point])
+      if possible.any(rival => rival.stop.f_number <= limit) { expect reading.verdict is :sharp(_) }
+
+      if reading.fate is :kept { had.push(reading.point) }
+    }
+  }
+}
+
 // The tests above skip what doesn't apply, so they'd pass on scenes where nothing could be kept.
 test "the drawn scenes have points that are kept, and points that fail each test" {
   var rng = random.new(1)
   modeled = List
-    .filled_by(400, index => optional_scene(edit rng, Rig.all[index % Rig.all.size]))
+    .filled_by(1000, index => optional_scene(edit rng, Rig.all[index % Rig.all.size]))
     .filter_map(scene => by_hand(scene))
   all_fates = modeled.flat_map(expected => expected.fates)
   expect all_fates.count(fate => fate is :kept) >= 100
   expect all_fates.count(fate => fate is :given_up) >= 100
+  expect all_fates.count(fate => fate is :needs(_)) >= 50
   expect modeled.sum(expected => expected.harmful) >= 5
   expect modeled.count(expected => expected.fates.count(fate => fate is :kept) > 1) >= 50
 }

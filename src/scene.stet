@@ -1,5 +1,6 @@
 // What the photographer has measured.
 import vectors { Vec3, vec3 }
+import ./apertures { FNumber }
 import ./camera { Camera }
 import ./optics { Sight }
 import ./units { Angle, Length, radians }
@@ -12,6 +13,7 @@ pub data Scene {
   pitch: Angle,   // how far the whole camera points below the level
   limit: Length,  // the largest blur that's sharp
   points: List<Point>,
+  optional_limit: FNumber? = none,  // the narrowest stop to accept for an optional point's sake
 }
 
 pub fn Scene.required(self) -> List<Point> { @points.filter(point => not point.is_optional) }

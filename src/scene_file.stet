@@ -5,17 +5,18 @@ import ./phrases { Offset }
 import ./scene { Point, Scene }
 import ./units { Length }
 
-table Key | title: Str     | form: Str {
-  lens    | "lens"         | "a focal length above 0, as in 150 mm"
-  stops   | "apertures"    | "the widest stop and the narrowest, as in f/5.6 to f/64"
-  circle  | "image circle" | "a diameter, as in 210 mm, or 180 mm at f/5.6, 210 mm at f/22"
-  film    | "film"         | "6x9, 4x5, 5x7 or 8x10 with landscape or portrait, or 120 mm by 96 mm"
-  tilt    | "tilt"         | "none, or limits under 90° and the marks between them, as in -20 to 20 by 1"
-  swing   | "swing"        | "none, or limits under 90° and the marks between them, as in -20 to 20 by 1"
-  bellows | "bellows"      | "limits and the marks between them, as in 80 mm to 320 mm by 0.5 mm"
-  limit   | "blur limit"   | "a length above 0, as in 0.1 mm"
-  pitch   | "pitch"        | "up to 90° and a direction, as in 30 down or 10 up"
-  shift   | "shift"        | "how far the lens is moved across the film, as in 10 mm up, 5 mm left"
+table Key        | title: Str       | form: Str {
+  lens           | "lens"           | "a focal length above 0, as in 150 mm"
+  stops          | "apertures"      | "the widest stop and the narrowest, as in f/5.6 to f/64"
+  circle         | "image circle"   | "a diameter, as in 210 mm, or 180 mm at f/5.6, 210 mm at f/22"
+  film           | "film"           | "6x9, 4x5, 5x7 or 8x10 with landscape or portrait, or 120 mm by 96 mm"
+  tilt           | "tilt"           | "none, or limits under 90° and the marks between them, as in -20 to 20 by 1"
+  swing          | "swing"          | "none, or limits under 90° and the marks between them, as in -20 to 20 by 1"
+  bellows        | "bellows"        | "limits and the marks between them, as in 80 mm to 320 mm by 0.5 mm"
+  limit          | "blur limit"     | "a length above 0, as in 0.1 mm"
+  pitch          | "pitch"          | "up to 90° and a direction, as in 30 down or 10 up"
+  shift          | "shift"          | "how far the lens is moved across the film, as in 10 mm up, 5 mm left"
+  optional_limit | "optional limit" | "the narrowest stop to accept for an optional point, as in f/22"
 }
 
 const point_form = "distances from the lens, as in 3 m ahead, 1.4 m down, 50 cm left"
@@ -204,6 +205,8 @@ spec fn agrees(scene: Scene, key: Key, value: Str) -> Bool {
     :pitch => phrases.pitch(value) == scene.pitch
     :shift => phrases.offset(value)
       == Offset { right: camera.film.shift, up: camera.film.rise, ahead: 0 }
+    :optional_limit =>
+      scene.optional_limit is some(stop) and apertures.parse_f_number(value) == stop
   }
 }
 
@@ -219,7 +222,7 @@ fn Draft.scene(self) -> Scene {
       if @entries.get(key) is some(entry) {
         agrees(result, key, entry.value)
       } else {
-        key is :limit | :pitch | :shift
+        key is :limit | :pitch | :shift | :optional_limit
       }
     }
   }
@@ -236,6 +239,7 @@ fn Draft.scene(self) -> Scene {
   camera = @camera()
   pitch = @optional(:pitch, phrases.pitch) else 0
   limit = @optional(:limit, phrases.positive_length) else usual_limit(camera.film)
+  optional_limit = @optional(:optional_limit, apertures.parse_f_number)
   if @points.is_empty() {
     fail Mistake {
       line: none,
@@ -247,7 +251,7 @@ fn Draft.scene(self) -> Scene {
     fail Mistake { line: none, message: "at least one point has to be required" }
   }
 
-  Scene { camera, pitch, limit, points: @points }
+  Scene { camera, pitch, limit, points: @points, optional_limit }
 }
 
 // Says whether the line is a point or a key in its right form, and the scene has what it gives.

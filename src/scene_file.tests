@@ -48,6 +48,12 @@ test "a point is optional just when its line begins with the word" {
   ]
 }
 
+test "the optional limit needn't be one of the lens's stops, or have a point to apply to" {
+  (words, hundredths) = each(("f/22", 2200), ("f/10.5", 1050), ("f/1", 100), ("256", 25_600))
+  expect parse(field_camera_lines + door + "optional limit: {words}").optional_limit?.units
+    == hundredths
+}
+
 test "no point can have the name of an optional one before it" {
   expect mistake_in(field_camera_lines + "optional " + door + each("", "optional ") + door)
     == Mistake { line: 9, message: "there's already a point named front door" }
@@ -68,6 +74,9 @@ test "a bad line is named" {
     ("blur limit: 0 mm", "blur limit takes a length above 0"),
     ("shift: 5 mm ahead", "shift takes"),
     ("pitch:", "pitch takes"),
+    ("optional limit:", "optional limit takes the narrowest stop"),
+    ("optional limit: f/0", "optional limit takes"),
+    ("optional limit: f/22.125", "optional limit takes"),
   )
 
   mistake = mistake_in(field_camera_lines + door + line) else panic("it was accepted")
