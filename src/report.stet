@@ -102,10 +102,16 @@ fn whereabouts(scene: Scene, setting: Setting, point: Point) -> Whereabouts {
 
 fn point_row(scene: Scene, setting: Setting, reading: Reading) -> List<Text> {
   name = reading.point.name
-  match reading.verdict {
+  cells: List<Text> = match reading.verdict {
     :sharp(microns) => [name, "sharp", blur_text(microns)]
     :soft(microns) => [name, "soft", blur_text(microns)]
     :out_of_frame => [name, "out of frame", whereabouts(scene, setting, reading.point).words]
+  }
+
+  match reading.fate {
+    :required => cells
+    :needs(f_number) => cells + ["optional, needs " + f_number_text(f_number)]
+    :kept | :given_up => cells + ["optional"]
   }
 }
 
@@ -157,9 +163,18 @@ fn summary(scene: Scene, readings: [Reading]) -> Text {
   "{counts} Sharp means a blur of at most {length_text(scene.limit)}.\n{advice}"
 }
 
+fn optional_text(solution: Solution) -> Text {
+  sharp =
+    solution.readings.count(reading => reading.point.is_optional and reading.verdict is :sharp(_))
+  total = solution.readings.count(reading => reading.point.is_optional)
+  stop = f_number_text(solution.first.stop.f_number)
+  "{sharp} of {total} sharp, and the required points alone get {stop}"
+}
+
 fn setting_rows(scene: Scene, solution: Solution) -> List<List<Text>> {
   spec chosen = solution.setting
-  claim result.size == 7 and every row in result { row.size == 2 }
+  claim result.size == if scene.has_optional() { 8 } else { 7 }
+  claim every row in result { row.size == 2 }
 
   // Each number is the solution's, beside its own label, with the word for its direction.
   claim result[0][0] == "Aperture" and is_stated(result[0][1], f_number_text(chosen.stop.f_number))
@@ -170,9 +185,10 @@ fn setting_rows(scene: Scene, solution: Solution) -> List<List<Text>> {
   claim result[4] == ["Exposure", exposure_text(scene.camera, chosen)]
   claim result[5] == ["Coverage", coverage_text(scene.camera, chosen)]
   claim result[6] == ["Decided by", names(scene, solution.deciders)]
+  claim if scene.has_optional() { result[7] == ["Optional", optional_text(solution)] }
 
   (camera, setting) = (scene.camera, solution.setting)
-  [
+  var rows: List<List<Text>> = [
     ["Aperture", aperture_text(camera, setting)],
     ["Tilt", movement_text(camera.tilt, setting.tilt, "up", "down")],
     ["Swing", movement_text(camera.swing, setting.swing, "left", "right")],
@@ -181,6 +197,9 @@ fn setting_rows(scene: Scene, solution: Solution) -> List<List<Text>> {
     ["Coverage", coverage_text(camera, setting)],
     ["Decided by", names(scene, solution.deciders)],
   ]
+
+  if scene.has_optional() { rows.push(["Optional", optional_text(solution)]) }
+  rows
 }
 
 fn quoted(name: Str) -> Text { "\"" + name.replace("\"", "\"\"") + "\"" }
@@ -221,14 +240,24 @@ fn point_rows(scene: Scene, solution: Solution) -> List<List<Text>> {
   // Each point has one row, in order, with its name, its verdict and its own blur.
   claim result.size == solution.readings.size
   claim every index, reading in solution.readings {
-    result[index] == match reading.verdict {
-      :sharp(microns) => [reading.point.name, "sharp", blur_text(microns)]
-      :soft(microns) => [reading.point.name, "soft", blur_text(microns)]
-      :out_of_frame => [
-        reading.point.name,
-        "out of frame",
-        whereabouts(scene, solution.setting, reading.point).words,
-      ]
+    result[index].size >= 3
+      and result[index][..3] == match reading.verdict {
+        :sharp(microns) => [reading.point.name, "sharp", blur_text(microns)]
+        :soft(microns) => [reading.point.name, "soft", blur_text(microns)]
+        :out_of_frame => [
+          reading.point.name,
+          "out of frame",
+          whereabouts(scene, solution.setting, reading.point).words,
+        ]
+      }
+  }
+
+  // Only an optional point's row has more, with the stop that it needs if the limit kept it out.
+  claim every index, reading in solution.readings {
+    result[index].size == (if reading.fate is :required { 3 } else { 4 }) and match reading.fate {
+      :required => true
+      :needs(f_number) => result[index][3] == "optional, needs " + f_number_text(f_number)
+      :kept | :given_up => result[index][3] == "optional"
     }
   }
 

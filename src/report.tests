@@ -74,6 +74,11 @@ test "a deciding point whose name prints like another's has its place in the lis
   expect read_back.row(report_on(points), "Decided by") == words
 }
 
+test "an optional point counts in telling names apart, though it has no say" {
+  points = "optional point barn\u{200e}: 3 m behind\npoint barn: 3 m ahead"
+  expect read_back.row(report_on(points), "Decided by") == `"barn" (point 2)`
+}
+
 const marks_of_a_list: List<Text> = [",", "\"", "a, b", "\", \"", "\"a\" (point 1)"]
 const unprinted: List<Text> = ["\u{200e}", "\u{61c}", "\u{200f} \u{200f}", "\u{1}", "\u{202e}"]
 const name_pieces: List<Text> = marks_of_a_list + unprinted + ["a", "b", "\u{fffd}"]
