@@ -1,7 +1,7 @@
 // These tests run the real main on a simulated machine.
 import random
 import server/scenarios { CommandResult, run_command, write_file }
-import ./fixtures { Rig, edge_scene, field_camera_lines, marks }
+import ./fixtures { Rig, edge_scene, field_camera_lines, marks, optional_scene }
 import ./read_back
 import ./scale { Scale }
 import ./units { Angle }
@@ -104,11 +104,20 @@ fn check_run(file: Written) {
 
   // The points that it names get the same settings by themselves.
   named = read_back.row(ran.stdout, "Decided by").split_text(", ")
-  fewer = file.lines.filter(line => {
+  fewer = file.lines.map(line => line.replace("optional point ", "point ")).filter(line => {
     line.cut(':').0.strip_prefix("point ").map(name => named.has(name)) else true
   })
 
   expect run_command("", input: fewer.join("\n")).stdout.lines()[..6] == ran.stdout.lines()[..6]
+
+  // The required points do get the stop that it says they get alone.
+  if file.scene.has_optional() {
+    required = file.lines.filter(line => not line.starts_with("optional "))
+    alone = run_command("", input: required.join("\n"))
+    stop = read_back.row(alone.stdout, "Aperture").cut(' ').0
+    expect read_back.row(ran.stdout, "Optional").ends_with(" the required points alone get {stop}")
+    expect ran.exit_code == alone.exit_code
+  }
 }
 
 test "a camera that's set by the report's words does all that the report says" (seed: Int)
@@ -117,6 +126,18 @@ test "a camera that's set by the report's words does all that the report says" (
   rig = each(Rig.all)
   files = List.filled_by(5, _ => {
     scene = edge_scene(edit rng, rig)
+    write_out(edit rng, scene)
+  })
+
+  with_tool(() => for file in files { check_run(file) })
+}
+
+test "the report on a scene with optional points is true of the camera too" (seed: Int)
+    with scenarios {
+  var rng = random.new(seed)
+  rig = each(Rig.all)
+  files = List.filled_by(5, _ => {
+    scene = optional_scene(edit rng, rig)
     write_out(edit rng, scene)
   })
 

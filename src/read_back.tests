@@ -163,8 +163,14 @@ fn from_camera(scene: Scene, point: Point) -> Vec3<F64> {
 }
 
 fn check_point(scene: Scene, setting: Setting, point: Point, line: Str) {
-  [name, verdict, detail] = cells(line) else panic("a point's row has three cells")
-  expect name == point.name
+  found = cells(line)
+  [name, verdict, detail, ..] = found else panic("a point's row has three cells")
+  expect name == point.name and found.size == if point.is_optional { 4 } else { 3 }
+  if point.is_optional and found[3] != "optional" {
+    stop = found[3].strip_prefix("optional, needs f/") else panic("it says what it needs")
+    limit = scene.optional_limit else panic("only a limit can keep it out")
+    expect number<FNumber>(stop) > max(limit, setting.stop.f_number) and verdict != "sharp"
+  }
 
   (at, film, focus) = (from_camera(scene, point), scene.camera.film, F64(setting.focus))
   if detail == "not in front of the lens" {
@@ -219,6 +225,17 @@ pub fn check_report(scene: Scene, report: Str, exit_code: Int) {
     "{sharp} sharp, {soft} soft, {lines.size - sharp - soft} out of frame. "
   )
   expect float(summary, 15) == F64(scene.limit)
-  expect summary.contains("No setting makes all the points in the frame sharp.") == (soft > 0)
-  expect exit_code == if sharp == lines.size { 0 } else { 1 }
+
+  required = lines.filter(line => not line.contains("  optional"))
+  expect summary.contains("No setting makes all the points in the frame sharp.")
+    == required.any(line => line.contains("  soft  "))
+  expect exit_code == if required.all(line => line.contains("  sharp  ")) { 0 } else { 1 }
+
+  optional = lines.filter(line => line.contains("  optional"))
+  if optional.is_empty() {
+    expect not report.contains("Optional")
+  } else {
+    had = optional.count(line => line.contains("  sharp  "))
+    expect row(report, "Optional").starts_with("{had} of {optional.size} sharp, ")
+  }
 }

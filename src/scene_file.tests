@@ -1,5 +1,5 @@
 import random
-import ./fixtures { Rig, edge_scene, field_camera, field_camera_lines }
+import ./fixtures { Rig, edge_scene, field_camera, field_camera_lines, optional_scene }
 import ./written { Written, write_out }
 
 const door = "point front door: 3 m ahead, 1 m left\n"
@@ -129,7 +129,8 @@ test "a damaged file is read or refused, without a panic" (position: u16, new_by
 }
 
 fn drawn_file(edit rng: random.Rng) -> Written {
-  scene = edge_scene(edit rng, Rig.all[rng.below(Rig.all.size)])
+  rig = Rig.all[rng.below(Rig.all.size)]
+  scene = if rng.chance(0.5) { edge_scene(edit rng, rig) } else { optional_scene(edit rng, rig) }
   write_out(edit rng, scene)
 }
 

@@ -109,6 +109,11 @@ pub fn write_out(edit rng: random.Rng, take drawn: Scene) -> Written {
     ]),
   ]
 
+  if scene.optional_limit is some(stop) {
+    lines.push("optional limit: {one_of(edit rng, ["f/", ""])}{stop}")
+  }
+
+  camera_lines = lines.size
   for edit point in scene.points {
     point = Point {
       ..point,
@@ -122,11 +127,12 @@ pub fn write_out(edit rng: random.Rng, take drawn: Scene) -> Written {
       (point.up, "down", "up"),
       (point.right, "left", "right"),
     ])
-    lines.push("point {point.name}: {place}")
+    kind = if point.is_optional { "optional point" } else { "point" }
+    lines.push("{kind} {point.name}: {place}")
   }
 
   // The points keep their order, and the camera's lines go anywhere among them.
-  for remaining in reverse 1..=10 {
+  for remaining in reverse 1..=camera_lines {
     line = lines.remove(remaining - 1)
     lines.insert(rng.between(remaining - 1, lines.size), line)
   }
