@@ -108,7 +108,8 @@ pub fn solve(scene: Scene) -> Solution {
     every rival: Setting { not (works(scene, rival) and shows_a_point(scene, rival)) }
   }
 
-  required = scene.required()
+  // Most scenes have no optional point, and needn't have theirs copied.
+  required: [Point] = if scene.has_optional() { scene.required() } else { scene.points }
   sights = scene.sights(required)
   proof verdicts_go_by_sights(scene, sights)
   first = framing.frame(scene.camera, sights, scene.limit)
@@ -124,6 +125,6 @@ pub fn solve(scene: Scene) -> Solution {
     Reading { point, verdict: judge(scene, setting, point), fate: fates[index] }
   })
 
-  given = if fates.has(:kept) { optional.together(scene, first, fates) } else { required }
+  given: [Point] = if fates.has(:kept) { optional.together(scene, first, fates) } else { required }
   Solution { setting, first, readings, deciders: deciding.deciding_points(scene, given, setting) }
 }
