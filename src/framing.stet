@@ -188,6 +188,9 @@ fn for_picture_alone(camera: Camera, sights: [Sight], limit: Length, chosen: Set
 pub fn frame(camera: Camera, sights: [Sight], limit: Length) -> Setting {
   claim if succeeds { camera.allows(result) and coverage.covers(camera, result) }
   claim if succeeds { shown_at(camera.film, result.focus, sights).size > 0 }
+  claim if sights.size > 0 and perfect(camera, sights, limit) is some(best) {
+    succeeds and result == best
+  }
 
   // If a flawless setting keeps the points in the picture, it has no others and no wider stop, and
   // they're all sharp.

@@ -2,11 +2,18 @@
 //
 // They're tried in the order written, each with the points that are already in the picture. Nothing
 // is ever taken out of it, so a point can't cost one that matters more.
+part proofs/optional
+
 import ./apertures { FNumber }
 import ./camera { Setting }
+import ./coverage
+import ./deciding
+import ./edges { shows_all }
 import ./framing
+import ./optics { Sight }
+import ./rivals
 import ./scene { Point, Scene }
-import ./verdicts { judge }
+import ./verdicts { bounds_hold, is_sharp_for, is_shown, judge }
 
 // A point that isn't kept has no say, though it may turn out sharp.
 pub type Fate =
@@ -15,17 +22,33 @@ pub type Fate =
   | needs(FNumber)  // It would have been kept, but this stop is past the limit.
   | given_up
 
-// A setting, and the fate of each of the scene's points.
-pub data Choice { setting: Setting, fates: List<Fate> }
+pub data Choice {
+  setting: Setting,
+  fates: List<Fate>,    // one for each of the scene's points
+  given: List<Point>?,  // the points that gave the setting, if an optional one is kept
+}
 
-// Returns the kept points and the required ones that `first` has in frame, in the scene's order.
-pub fn together(scene: Scene, first: Setting, fates: [Fate]) -> List<Point> {
+// Given the fates of the scene's first few points, returns the next one with those that were kept
+// and the required ones that `first` has in frame. They're in the scene's order.
+fn together(scene: Scene, first: Setting, fates: [Fate]) -> List<Point> {
+  claim are_had(result, scene, first, fates + [:kept])
+
   var points = List<Point>()
   for index, point in scene.points {
-    counts = match fates[index] {
-      :required => judge(scene, first, point) is not :out_of_frame
-      :kept => true
-      :needs(_) | :given_up => false
+    invariant every done in 0..index {
+      if is_had(scene, first, fates + [:kept], done) { points.has(scene.points[done]) }
+    }
+
+    invariant every had in points {
+      any done in 0..index {
+        scene.points[done] == had and is_had(scene, first, fates + [:kept], done)
+      }
+    }
+
+    counts = if point.is_optional {
+      index == fates.size or fates.get(index) == :kept
+    } else {
+      judge(scene, first, point) is not :out_of_frame
     }
 
     if counts { points.push(point) }
@@ -37,8 +60,26 @@ pub fn together(scene: Scene, first: Setting, fates: [Fate]) -> List<Point> {
 // Returns the setting that these points get by themselves, if it has them all in frame and sharp,
 // and leaves no other required point in frame and soft.
 fn harmless_setting(scene: Scene, points: [Point]) -> Setting? {
+  proved require points.size > 0, every point in points { scene.points.has(point) }
+
+  claim if result is some(setting) { deciding.leads_to(scene, points, setting) }
+  claim if result is some(setting) {
+    is_sharp_for(scene, points, setting) and is_harmless(scene, setting)
+  }
+
+  claim every rival: Setting {
+    if bounds_hold(scene) and is_sharp_for(scene, points, rival) {
+      if result is some(setting) {
+        setting.stop.f_number <= rival.stop.f_number
+      } else {
+        any point in scene.points { not point.is_optional and not points.has(point) }
+      }
+    }
+  }
+
   // A point that's behind the camera has no sight, so the search would never hear of it.
   sights = scene.sights(points)
+  proof sharp_goes_by_sights(scene, points, sights)
   if sights.size < points.size { return none }
 
   setting = try framing.perfect(scene.camera, sights, scene.limit)
@@ -48,25 +89,53 @@ fn harmless_setting(scene: Scene, points: [Point]) -> Setting? {
 }
 
 // The stop that the required points get is always within the limit.
-fn is_within_limit(scene: Scene, first: Setting, f_number: FNumber) -> Bool {
+pub fn is_within_limit(scene: Scene, first: Setting, f_number: FNumber) -> Bool {
   limit = scene.optional_limit else return true
   f_number <= max(limit, first.stop.f_number)
 }
 
 // Starts from `first`, which is the setting that the required points get by themselves.
 pub fn choose(scene: Scene, first: Setting) -> Choice {
-  var setting = first
-  var fates = scene.points.map(point => if point.is_optional { Fate.given_up } else { :required })
-  for index, point in scene.points {
-    if not point.is_optional { continue }
-
-    fates[index] = :kept
-    match harmless_setting(scene, together(scene, first, fates)) {
-      some(found) if is_within_limit(scene, first, found.stop.f_number) => setting = found
-      some(found) => fates[index] = :needs(found.stop.f_number)
-      none => fates[index] = :given_up
-    }
+  claim result.fates.size == scene.points.size
+    and is_sound(scene, first, result.fates, result.setting)
+  claim loses_none(scene, first, result.fates)
+  claim if result.given is some(points) {
+    deciding.leads_to(scene, points, result.setting)
+  } else {
+    result.setting == first
   }
 
-  Choice { setting, fates }
+  var setting = first, fates = List<Fate>(), given: List<Point>? = none
+  for index, point in scene.points {
+    invariant fates.size == index and is_sound(scene, first, fates, setting)
+    invariant loses_none(scene, first, fates)
+    invariant if given is some(points) {
+      deciding.leads_to(scene, points, setting)
+    } else {
+      setting == first
+    }
+
+    spec before = setting
+    var fate = Fate.required
+    if point.is_optional {
+      wanted = together(scene, first, fates)
+      proof had_are_served(wanted, scene, first, fates + [:kept])
+      prove is_had(scene, first, fates + [:kept], index)
+      match harmless_setting(scene, wanted) {
+        some(found) if is_within_limit(scene, first, found.stop.f_number) => {
+          fate = :kept
+          setting = found
+          given = wanted
+        }
+        some(found) => fate = :needs(found.stop.f_number)
+        none => fate = :given_up
+      }
+    }
+
+    proof stays_sound(scene, first, fates, before, fate, setting)
+    proof still_loses_none(scene, first, fates, fate)
+    fates.push(fate)
+  }
+
+  Choice { setting, fates, given }
 }

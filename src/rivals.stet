@@ -201,3 +201,20 @@ pub proof fn flawless_is_rival(camera: Camera, setting: Setting, sights: [Sight]
     is_rival_if_bounds_hold(camera, setting, sights, shown_at(camera.film, setting.focus, sights))
   }
 }
+
+pub proof fn bounds_hold_for_fewer(camera: Camera, sights: [Sight], fewer: [Sight]) {
+  require every sight in fewer { is_among(sight, sights) }
+
+  claim if bounds_always_hold(camera, sights) { bounds_always_hold(camera, fewer) }
+
+  showable = fewer.filter(sight => can_show(camera, sight))
+  prove every setting: Setting {
+    if bounds_always_hold(camera, sights)
+        and camera.allows(setting)
+        and coverage.covers(camera, setting) {
+      bounds_hold(camera, setting, showable)
+    }
+  } by {
+    is_rival_if_bounds_hold(camera, setting, sights, showable)
+  }
+}
