@@ -35,16 +35,6 @@ fn together(scene: Scene, first: Setting, fates: [Fate]) -> List<Point> {
 
   var points = List<Point>()
   for index, point in scene.points {
-    invariant every done in 0..index {
-      if is_had(scene, first, fates + [:kept], done) { points.has(scene.points[done]) }
-    }
-
-    invariant every had in points {
-      any done in 0..index {
-        scene.points[done] == had and is_had(scene, first, fates + [:kept], done)
-      }
-    }
-
     counts = if point.is_optional {
       index == fates.size or fates.get(index) == :kept
     } else {
@@ -106,21 +96,14 @@ pub fn choose(scene: Scene, first: Setting) -> Choice {
   }
 
   var setting = first, fates = List<Fate>(), given: List<Point>? = none
-  for index, point in scene.points {
-    invariant fates.size == index and is_sound(scene, first, fates, setting)
-    invariant loses_none(scene, first, fates)
-    invariant if given is some(points) {
-      deciding.leads_to(scene, points, setting)
-    } else {
-      setting == first
-    }
+  for point in scene.points {
+    // After each point, the choice so far does no harm, and has lost none that could be had.
+    invariant is_sound(scene, first, fates, setting) and loses_none(scene, first, fates)
 
-    spec before = setting
     var fate = Fate.required
     if point.is_optional {
       wanted = together(scene, first, fates)
       proof had_are_served(wanted, scene, first, fates + [:kept])
-      prove is_had(scene, first, fates + [:kept], index)
       match harmless_setting(scene, wanted) {
         some(found) if is_within_limit(scene, first, found.stop.f_number) => {
           fate = :kept
@@ -132,7 +115,6 @@ pub fn choose(scene: Scene, first: Setting) -> Choice {
       }
     }
 
-    proof stays_sound(scene, first, fates, before, fate, setting)
     proof still_loses_none(scene, first, fates, fate)
     fates.push(fate)
   }

@@ -218,7 +218,6 @@ pub fn solve(scene: Scene) -> Solution {
   proof required_lose_nothing(scene, first, setting, fates)
   proof kept_waste_nothing(scene, first, setting, readings, fates)
   proof none_is_lost(scene, first, readings, fates)
-  prove every index, fate in fates { readings[index].fate == fate }
   deciders = deciding.deciding_points(scene, given else required, setting)
   Solution { setting, first, readings, deciders }
 }

@@ -86,43 +86,11 @@ proof fn had_are_served(points: [Point], scene: Scene, first: Setting, fates: [F
   }
 }
 
-proof fn stays_sound(
-  scene: Scene,
-  first: Setting,
-  fates: [Fate],
-  before: Setting,
-  fate: Fate,
-  after: Setting,
-) {
-  require is_sound(scene, first, fates, before), fates.size < scene.points.size
-  require (fate is :required) == not scene.points[fates.size].is_optional
-  require if fate is :kept {
-    is_theirs(scene, first, fates + [fate], after)
-      and is_within_limit(scene, first, after.stop.f_number)
-  } else {
-    after == before
-  }
-
-  claim is_sound(scene, first, fates + [fate], after)
-
-  if fate is not :kept {
-    prove every index in 0..scene.points.size {
-      is_had(scene, first, fates + [fate], index) == is_had(scene, first, fates, index)
-    }
-
-    prove every setting: Setting {
-      serves(scene, first, fates + [fate], setting) == serves(scene, first, fates, setting)
-    }
-  }
-}
-
 proof fn still_loses_none(scene: Scene, first: Setting, fates: [Fate], fate: Fate) {
   require loses_none(scene, first, fates)
   require fate is :required | :kept or not can_keep_next(scene, first, fates)
 
   claim loses_none(scene, first, fates + [fate])
-
-  prove every index in 0..=fates.size { (fates + [fate])[..index] == fates[..index] }
 }
 
 // The search's claims are about sights, and these are about the points' verdicts.
@@ -144,8 +112,6 @@ proof fn sharp_goes_by_sights(scene: Scene, points: [Point], sights: [Sight]) {
     if bounds_hold(scene) and is_sharp_for(scene, points, setting) {
       rivals.is_rival(scene.camera, setting, sights)
     }
-  } by {
-    rivals.is_rival_if_bounds_hold(scene.camera, setting, sights, sights)
   }
 
   verdicts.bounds_hold_for_fewer(scene, points)

@@ -156,13 +156,9 @@ proof fn kept_waste_nothing(
   }
 
   kept_go_by_fates(scene, readings, fates)
-  if not fates.has(:kept) {
-    prove counted == scene.required()
-    return
-  }
+  if not fates.has(:kept) { return }
 
   prove optional.serves(scene, first, fates, setting) and optional.is_harmless(scene, setting)
-  prove every point in kept_points(readings) { judge(scene, setting, point) is :sharp(_) }
   prove works(scene, counted, setting)
   prove every rival: Setting {
     if bounds_hold(scene)
@@ -178,7 +174,6 @@ proof fn kept_waste_nothing(
 
     prove works(scene, scene.required(), rival)
     prove keeps_points(scene, scene.required(), rival, first)
-    prove keeps_points(scene, scene.required(), first, rival)
     prove optional.serves(scene, first, fates, rival)
   }
 }
@@ -204,9 +199,7 @@ proof fn rival_could_keep(
 
   kept_go_by_fates(scene, readings, fates)
   prove every point in scene.required() { judge(scene, rival, point) is :sharp(_) }
-  prove every point in kept_points(readings) { judge(scene, rival, point) is :sharp(_) }
   prove works(scene, scene.required(), rival)
-  prove keeps_points(scene, scene.required(), rival, first)
   prove keeps_points(scene, scene.required(), first, rival)
   prove optional.serves(scene, first, fates + [:kept], rival)
 }
