@@ -32,22 +32,17 @@ None.
 
 ### Optional points
 
-- The setting starts as the one that the required points get by themselves. Each optional point, in
-  the order written, is then tried with those kept so far and the required points in that first
-  picture. It's kept if some setting has them all in frame and sharp, the setting that they'd get by
-  themselves leaves no other required point in frame and soft, and its stop is within the limit. That
-  then becomes the setting. A point that isn't kept has no say.
-- An optional point's row ends with `optional`, or with `optional, needs f/32` if only the limit kept
-  it out. That stop is for it and those kept before it, and takes no account of any kept later.
+- The stop in `optional, needs f/32` is for that point and those kept before it, and takes no account
+  of any kept later.
 - The "Optional" row counts the optional points that are sharp at the final setting, kept or not.
 - "Decided by" comes from the points that gave the final setting. Those are all the required points
   if no optional one is kept, and otherwise the kept ones and the required ones in the first picture.
-- The exit code, and "No setting makes all the points in the frame sharp" with any note after it, go
-  by the required points alone.
+- "No setting makes all the points in the frame sharp", and any note after it, appear only if a
+  required point is soft.
 - If the required points get no setting, the report lists no optional point. If there are any, it says
   "no required point is in the frame" in place of "no point is in the frame".
-- A scene needs a required point, and may have any number of optional ones. The `optional limit`
-  needn't be one of the lens's stops, and changes nothing in a scene with no optional point.
+- The `optional limit` is read like a stop in the `apertures` line, so its `f/` may be left out. It
+  changes nothing in a scene with no optional point.
 
 ### Any scene
 

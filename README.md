@@ -62,10 +62,53 @@ picture. You never lose one when some setting keeps it and the others there, wit
 frame sharp, even if that takes a narrower stop. The blur of a point that's out of frame doesn't
 count. But when the points near the edge can't all be in frame and sharp, one that's left out may
 still have a say in which of them are kept, even at the cost of a soft picture. It may then be named
-after "Decided by". If you can do without it, take it out of the scene.
+after "Decided by". If you can do without it, make it optional.
 
-It exits with 0 if every point is sharp, 1 if one is soft or out of frame or there's no setting, 2 if
-the scene can't be read, and 3 if the output can't be written.
+It exits with 0 if every required point is sharp, 1 if one is soft or out of frame or there's no
+setting, 2 if the scene can't be read, and 3 if the output can't be written.
+
+## Points that you can do without
+
+One point that can't be sharp spoils them all, unless it's marked as optional. The others are
+*required*, and what's said above about choosing a setting is about them.
+
+    optional limit: f/22
+    point flowers: 3 m ahead, 1.4 m down, 0.4 m left
+    point ridge: 3 km ahead, 150 m up
+    optional point branch: 4.5 m ahead, 0.3 m up, 1 m left
+    optional point twig: 60 cm ahead, 5 cm down
+    optional point post: 5 m ahead, 0.5 m down, 0.5 m right
+
+The setting starts as the one that the required points get by themselves. The optional ones are then
+tried in the order written, so put first what matters most. Each is tried with those kept so far and
+the required points that are in that first picture, and is kept if all of these hold:
+
+1. Some setting has them all in frame and sharp.
+2. The setting that they'd get by themselves leaves no other required point in frame and soft.
+3. That setting's stop is within your limit. If the required points alone get a narrower stop, that's
+   the limit instead.
+
+That then becomes the setting. A point that isn't kept has no say, and none is kept when a required
+point is soft. With the meadow's camera and `swing: none`, those points get f/16, and the report ends:
+
+    Decided by  flowers, ridge, post
+    Optional    1 of 3 sharp, and the required points alone get f/5.6
+
+    flowers  sharp  0.054 mm
+    ridge    sharp  0.086 mm
+    branch   soft   0.266 mm  optional, needs f/32
+    twig     soft   2.226 mm  optional
+    post     sharp  0.081 mm  optional
+
+    3 sharp, 2 soft, 0 out of frame. Sharp means a blur of at most 0.102 mm.
+
+A point that failed only the third test says what stop it needs. "Decided by" may name optional points,
+and those named get the same settings by themselves if you enter them all as required.
+
+Each optional point takes a search of its own. A thousand take about a second on marks of 1° and
+0.5 mm, and about 2 on marks of 0.1° and 0.1 mm, where the slowest of 100 random scenes took 8.
+Nothing caps their number, but each search is over all the points that are kept or required. So a
+thousand beside 100,000 required points took 45 seconds, and 10,000 that were all kept took 55.
 
 ## The scene file
 
@@ -82,6 +125,8 @@ unit: mm, cm, m, km, in or ft. Angles are in degrees.
 | `swing: -15 to 15 by 1` | The same. Positive points the lens to the right. |
 | `bellows: 80 mm to 320 mm by 0.5 mm` | The limits of the distance from lens to film, and the spacing of the marks. |
 | `point NAME: 3 m ahead, 1.4 m down` | A point, from the center of the lens: `ahead` or `behind` along the level, `up` or `down`, and `left` or `right`. For the horizon, use a few km. |
+| `optional point NAME: 60 cm ahead` | A point that you can do without, measured in the same way. At least one point has to be required. |
+| `optional limit: f/22` | Optional. The narrowest stop that you'll accept for an optional point's sake. It needn't be one of the lens's stops. Without it, any stop will do. |
 | `pitch: 10 down` | Optional. How far the whole camera points `down` or `up`. |
 | `shift: 10 mm up, 5 mm left` | Optional. The rise, fall or shift of the lens that you've composed with. |
 | `blur limit: 0.1 mm` | Optional. The largest blur that's sharp. The default is the film's diagonal over 1500. |
@@ -113,39 +158,50 @@ Proved, for every scene that gets a setting:
 - It passed the check of all four corners against the image circle, which the search runs on each
   setting before it accepts it. A stop's circle never comes from a figure for a narrower stop.
 - Every point gets one verdict, in order, worked out at that very setting. A point is sharp only if
-  it's in the frame and its blur is within the limit. At least one point is in frame.
+  it's in the frame and its blur is within the limit. At least one required point is in
+  frame.
 - The focus marks that are taken to keep a point in frame are just those at which its verdict has it
   there, even on the very edge. The one panic that relies on this can't be reached.
-- A scene with only the deciding points gets the same aperture, tilt, swing and focus.
+- The deciding points, as a scene's only points and all required, get the same aperture, tilt, swing
+  and focus.
+- A required point that's sharp at the required points' own setting is still sharp, one that's in frame
+  there is still in frame, and none is brought into frame soft. If no optional point is kept, that's the
+  setting offered. One that's kept is sharp.
+- The stop is no narrower than your optional limit, or than the required points' own if that's narrower.
 
 Proved against every setting that the camera allows and that covers the film, on one assumption. The
 search skips blocks of settings by estimating the best that any of them could do, and the proofs assume
 that no estimate is too gloomy. That's only tested, on lenses of 20 to 1200 mm with any movement.
+Here "points" are the required ones and the kept ones, unless it says otherwise.
 
 - If some setting keeps the points in your picture, with everything in its frame sharp, then yours are
   sharp too, it has no point that you've lost, and its stop is no wider than yours.
-- Points outside your picture change nothing, if the ones in it would by themselves get a setting that
-  has them all sharp and shows none of those others.
+- An optional point is kept if some setting within your limit has it in frame and sharp, along with all
+  the required points and those kept before it.
+- In the required points' own setting, those outside the picture change nothing, if the ones in it would
+  by themselves get a setting that has them all sharp and shows none of those others.
 - If a point is called soft, no setting has the points in your picture all in frame and sharp.
 - It says that the film can't be covered only if no setting covers it. It says that no point is in the
-  frame only if no setting has one or more there, all of them sharp.
+  frame only if no setting has one or more required points there, all of them sharp.
 - Each single search, for a fixed set of points, finds the least blur at the widest workable stop, or
   the least at any stop if none is workable. That's before needless movements are left out.
 
 Proved, about reading and printing:
 
 - A scene that's accepted has what each of its lines gives. No line but a comment or a blank one is
-  skipped, overridden or replaced by a default, no point is made up, and no two share a name. Finding
-  where a line ends, telling a comment, splitting a line and reading the words after its colon are only
-  tested, and so is that a good scene is accepted.
+  skipped, overridden or replaced by a default, no point is made up, and no two share a name. A point is
+  optional just if its line says so, and at least one is required. Finding where a line ends, telling a
+  comment, splitting a line and reading the words after its colon are only tested, and so is that a good
+  scene is accepted.
 - In a scene that's accepted, the image circle at each stop is at least as large as at any wider one.
   Refusing a smaller figure that none of the lens's stops would use is only tested.
 - The rows for the aperture, tilt, swing and focus have the solution's own numbers, and each movement
   has the word for its sign. Each point has one row, with its name, its verdict and its blur, or else
-  a side of the frame that it's really past, unless it isn't in front of the lens. Turning a number
-  into digits and lining up the columns are only tested.
+  a side of the frame that it's really past, unless it isn't in front of the lens. Just the
+  optional points' rows are marked as optional. Turning a number into digits and lining up the columns
+  are only tested.
 - Help aside, all that's printed is one report, for the scene that was read. The exit code is then 0
-  if every point is sharp, and otherwise 1, or 3 if the report can't be written. A scene that's
+  if every required point is sharp, and otherwise 1, or 3 if the report can't be written. A scene that's
   refused for a mistake gets a complaint and exit code 2, and no report.
 
 The proofs are about runs that finish. None says that the program always does, or that it never
@@ -161,6 +217,9 @@ films either way up, shifts and pitch:
 - That the setting with the most points is the one offered, that leaving out a movement costs little
   blur, and that a tie goes to the smaller movements. Those are compared with trying every setting,
   and so are the search and the rule that no point is lost.
+- That just the optional points that pass the three tests are kept, even with a required point out of
+  frame, and the stop that one is said to need. Those are compared with rerunning the scene a point at
+  a time. The "Optional" row is read back with the rest of the report.
 - That the deciding points include the blurriest, have none to spare, and are in frame if they can be.
 - That the names after "Decided by" read back as just those points, whatever they're called.
 - That a scene reads back the same in any units and order, and that a slip in a line, such as a
