@@ -7,7 +7,8 @@ None.
 ## Rules that must always hold
 
 1. I can set what I'm told to: tilt, swing and focus are on my camera's marks and within its limits,
-   and the aperture is one of my lens's stops.
+   and the aperture is one of my lens's stops. With a `focus scale` line, the focus marks are the
+   ruler's.
 2. No corner of my film is outside the lens's image circle.
 3. A point that's called sharp is in the frame and within the blur limit at the printed settings, and
    not just at some ideal ones that I can't set.
@@ -27,8 +28,21 @@ None.
     the required points get alone if that's narrower.
 13. When all my required points are in frame, I never lose an optional point that some setting within
     my limit has sharp along with them and those kept before it.
+14. The "Scale" and "Focus" rows always speak of the same position of the lens.
+15. A scene without a `focus scale` line gets the report and exit code that it got before there was
+    such a line.
 
 ## Other rules
+
+### The focus scale
+
+- The ruler's marks are multiples of the `bellows` line's spacing, counted from the ruler's own 0. The
+  reading at infinity needn't be on one. So the line can change the setting, the blurs and the exit
+  code, and "Focus" needn't be a multiple of the spacing.
+- The "Focus" row says "the camera's limit" at the ruler's first and last marks within the limits.
+- If none of the ruler's marks is within the limits, the scene is refused at its `bellows` line.
+- If the ruler's 0 or one of its readings is too large to hold as a length, which is about 9 million
+  km, the scene is refused at its `focus scale` line.
 
 ### Optional points
 
@@ -81,8 +95,9 @@ Where these rules choose a setting, they speak of points that are entered as req
   out without changing the setting, so where two would decide equally, one is named. One that's out
   of frame is named only if the points in frame, all together, don't lead to the setting.
 - A point that's too close to focus on is soft, and still counts, so it can make the others soft too.
-- Marks are multiples of their spacing, from 0° or from a bellows length of 0. A limit that's between
-  two marks is moved inward. Very fine marks are accepted, though they can be slow.
+- Marks are multiples of their spacing, from 0° or, with no `focus scale` line, from a bellows length
+  of 0. A limit that's between two marks is moved inward. Very fine marks are accepted, though they can
+  be slow.
 - A scene is refused at its `image circle` line if any figure is smaller than one for a wider stop,
   in whatever order they're written, and even if the lens lacks those stops. Equal figures are fine.
 - A plain figure counts as the one for the widest stop of all, so it's trusted wide open too.
