@@ -1,30 +1,40 @@
-// The marks on one of a camera's scales: every multiple of `step` from `low` to `high`.
+// The marks on one of a camera's scales, which are `step` apart from `low` to `high`.
 pub type Scale<T: Decimal> { pub readonly low: T, pub readonly high: T, pub readonly step: T }
   claim @step.units > 0 and @low.units <= @high.units
-  claim @low.units % @step.units == 0 and @high.units % @step.units == 0
+  claim are_in_step(@low, @high, @step)
 
-// Returns the marks within a movement's limits, or none if there are none. A limit needn't be on a
-// mark.
-pub fn Scale.between<T: Decimal>(low: T, high: T, step: T) -> Scale<T>? {
+// Says whether the two are a whole number of steps apart.
+fn are_in_step<T: Decimal>(first: T, second: T, step: T) -> Bool {
+  first.units.floor_mod(step.units) == second.units.floor_mod(step.units)
+}
+
+// Returns the marks within a movement's limits, or none if there are none. They're counted from
+// `zero`, which may be outside the limits. A limit needn't be on a mark.
+pub fn Scale.between<T: Decimal>(low: T, high: T, step: T, zero: T = T.units(0)) -> Scale<T>? {
   require step.units > 0
 
   claim every value: T {
-    is_mark = low <= value <= high and value.units % step.units == 0
+    is_mark = low <= value <= high and (value.units - zero.units) % step.units == 0
     is_mark == (result is some(scale) and scale.has(value))
   }
 
-  first = low.units.ceil_div(step.units)
-  last = high.units.floor_div(step.units)
+  offset = zero.units.floor_mod(step.units)
+  first = (low.units - offset).ceil_div(step.units)
+  last = (high.units - offset).floor_div(step.units)
   if first > last { return none }
-  Scale { low: T.units(first * step.units), high: T.units(last * step.units), step }
+  Scale {
+    low: T.units(offset + first * step.units),
+    high: T.units(offset + last * step.units),
+    step,
+  }
 }
 
 pub fn Scale.has<T: Decimal>(self, value: T) -> Bool {
-  @low <= value <= @high and value.units % @step.units == 0
+  @low <= value <= @high and are_in_step(value, @low, @step)
 }
 
 pub spec fn Scale.is_part_of<T: Decimal>(self, whole: Scale<T>) -> Bool {
-  @step == whole.step and whole.low <= @low and @high <= whole.high
+  @step == whole.step and whole.has(@low) and @high <= whole.high
 }
 
 pub fn Scale.is_one_mark<T: Decimal>(self) -> Bool { @low == @high }
@@ -61,7 +71,10 @@ pub fn Scale.halves<T: Decimal>(self) -> (Scale<T>, Scale<T>) {
 pub fn Scale.nearest_zero<T: Decimal>(self) -> T {
   claim @has(result)
 
-  T.units(0).clamp(@low, @high)
+  if @low.units >= 0 { return @low }
+  if @high.units <= 0 { return @high }
+  above = @low.units.floor_mod(@step.units)
+  T.units(if above <= @step.units / 2 { above } else { above - @step.units })
 }
 
 spec fn is_rising<T: Decimal>(test: fn(T) -> Bool) -> Bool {

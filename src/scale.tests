@@ -1,4 +1,5 @@
-import ./units { Angle }
+import ./fixtures { every_mark }
+import ./units { Angle, Length }
 
 fn degrees(low: Angle, high: Angle, step: Angle) -> Scale<Angle> {
   Scale.between(low, high, step) else panic("the test's scale has marks")
@@ -31,4 +32,33 @@ test "narrowing keeps the marks that are neither too low nor too high" {
   (low, high) = (Angle.units(each(-4..5) * 700_000), Angle.units(each(-4..5) * 700_000))
   expect degrees(-2, 2, 1).narrowed(mark => mark < low, mark => mark > high)
     == Scale.between<Angle>(max(low, -2), min(high, 2), 1)
+}
+
+test "marks are counted from the scale's own zero, on both sides of it" {
+  zero = each<Length>(-0.8, 0.2, 131.2, 500.2)
+  expect Scale.between<Length>(130, 133, 1, zero).map(scale => every_mark(scale))
+    == [130.2, 131.2, 132.2]
+  expect Scale.between<Length>(130.1, 130.3, 1, zero)?.low == 130.2
+  expect Scale.between<Length>(130.3, 131.1, 1, zero) is none
+}
+
+test "a scale with any zero has the marks that counting from there reaches" {
+  (low, high, step, zero) = (each(-5..3), each(-2..6), each(1..5), each(-7, -1, 0, 2, 9))
+  counted = List
+    .filled_by(41, index => Length.units(zero + (index - 20) * step))
+    .filter(mark => low <= mark.units <= high)
+  found =
+    Scale.between(Length.units(low), Length.units(high), Length.units(step), Length.units(zero))
+  expect (found.map(each => every_mark(each)) else []) == counted
+
+  scale = found else return
+  for units in -8..8 {
+    expect scale.has(Length.units(units)) == counted.has(Length.units(units))
+  }
+
+  expect scale.nearest_zero() == counted.min_by(mark => (mark.abs(), -mark))
+  if not scale.is_one_mark() {
+    (lower, upper) = scale.halves()
+    expect every_mark(lower) + every_mark(upper) == counted
+  }
 }
