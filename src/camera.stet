@@ -16,7 +16,8 @@ pub data Camera {
   film: Film,
   tilt: Scale<Angle>,
   swing: Scale<Angle>,
-  focus: Scale<Length>,
+  focus: Scale<Length>,                 // the marks, as lengths from the lens to the film
+  reading_at_infinity: Length? = none,  // on the ruler that has those marks, if it's known
 }
 
 pub data Setting {

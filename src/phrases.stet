@@ -26,11 +26,17 @@ pub fn angle_scale(text: Str) -> Scale<Angle>? {
   Scale.between(try units.parse_angle(low), try units.parse_angle(high), step)
 }
 
-// "80 mm to 320 mm by 0.5 mm"
-pub fn length_scale(text: Str) -> Scale<Length>? {
-  (range, step) = try around(text, " by ")
+// "80 mm to 320 mm by 0.5 mm". The marks are counted from `zero`.
+pub fn length_scale(text: Str, zero: Length = 0) -> Scale<Length>? {
+  (range, spacing) = try around(text, " by ")
   (low, high) = try around(range, " to ")
-  Scale.between(try positive_length(low), try positive_length(high), try positive_length(step))
+  step = try positive_length(spacing)
+  Scale.between(try positive_length(low), try positive_length(high), step, zero)
+}
+
+// "23 mm at infinity". The length may be 0 or negative.
+pub fn reading_at_infinity(text: Str) -> Length? {
+  units.parse_length(try text.strip_suffix(" at infinity"))
 }
 
 // "f/5.6 to f/64", and then perhaps "in halves" or "in thirds".

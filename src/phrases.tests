@@ -13,6 +13,15 @@ test "the bellows' limits and marks" {
   expect length_scale(each("80 to 320 by 1", "0 mm to 1 m by 1 mm", "1 m to 2 m by -1 mm")) is none
 }
 
+test "the focus scale's reading is any length, with the words for where it's taken" {
+  expect reading_at_infinity("8.5 cm at infinity") == 85
+  expect reading_at_infinity("0mm at infinity") == 0
+  expect reading_at_infinity("-0.25 in at infinity") == -6.35
+  expect reading_at_infinity(
+    each("23 mm", "23 at infinity", "at infinity", "23 mm at 3 m", "23 mmat infinity")
+  ) is none
+}
+
 test "a lens's stops" {
   expect f_numbers("f/6.8 to f/16") == [6.8, 8, 11, 16]
   expect f_numbers("8 to 11 in thirds") == [8, 9, 10, 11]

@@ -2,6 +2,7 @@
 import ./apertures
 import ./camera { Camera, Film }
 import ./phrases { Offset }
+import ./scale { Scale }
 import ./scene { Point, Scene }
 import ./units { Length }
 
@@ -13,6 +14,7 @@ table Key        | title: Str       | form: Str {
   tilt           | "tilt"           | "none, or limits under 90° and the marks between them, as in -20 to 20 by 1"
   swing          | "swing"          | "none, or limits under 90° and the marks between them, as in -20 to 20 by 1"
   bellows        | "bellows"        | "limits and the marks between them, as in 80 mm to 320 mm by 0.5 mm"
+  focus_scale    | "focus scale"    | "what it reads at infinity, as in 23 mm at infinity"
   limit          | "blur limit"     | "a length above 0, as in 0.1 mm"
   pitch          | "pitch"          | "up to 90° and a direction, as in 30 down or 10 up"
   shift          | "shift"          | "how far the lens is moved across the film, as in 10 mm up, 5 mm left"
@@ -150,6 +152,25 @@ fn parse_shift(text: Str) -> Offset? {
   if offset.ahead == 0 { offset } else { none }
 }
 
+// Returns the length from lens to film at which the focus scale reads 0, unless that's too large to
+// hold. With no reading, the marks are counted from the film.
+fn ruler_zero(focal_length: Length, reading_at_infinity: Length?) -> Length? {
+  focal_length.checked_sub(reading_at_infinity else focal_length)
+}
+
+// The bellows line gives the limits and the spacing, and the focus scale says where the marks fall.
+fn Draft.focus_marks(self, focal_length: Length, reading_at_infinity: Length?) -> Scale<Length> {
+  too_large = Mistake {
+    line: @entries.get(:focus_scale)?.line,
+    message: "the focus scale's readings are too large",
+  }
+
+  zero = ruler_zero(focal_length, reading_at_infinity) else fail too_large
+  marks = @required(:bellows, text => phrases.length_scale(text, zero))
+  if marks.high.checked_sub(zero) is none { fail too_large }
+  marks
+}
+
 fn Draft.camera(self) -> Camera {
   focal_length = @required(:lens, phrases.positive_length)
   f_numbers = @required(:stops, phrases.f_numbers)
@@ -170,13 +191,15 @@ fn Draft.camera(self) -> Camera {
   }
 
   shift = @optional(:shift, parse_shift) else Offset { right: 0, up: 0, ahead: 0 }
+  reading_at_infinity = @optional(:focus_scale, phrases.reading_at_infinity)
   Camera {
     focal_length,
     stops,
     film: Film { ..@required(:film, phrases.film), rise: shift.up, shift: shift.right },
     tilt: @required(:tilt, phrases.angle_scale),
     swing: @required(:swing, phrases.angle_scale),
-    focus: @required(:bellows, phrases.length_scale),
+    focus: @focus_marks(focal_length, reading_at_infinity),
+    reading_at_infinity,
   }
 }
 
@@ -200,7 +223,10 @@ spec fn agrees(scene: Scene, key: Key, value: Str) -> Bool {
       and (film.width, film.height) == (camera.film.width, camera.film.height)
     :tilt => phrases.angle_scale(value) == camera.tilt
     :swing => phrases.angle_scale(value) == camera.swing
-    :bellows => phrases.length_scale(value) == camera.focus
+    :bellows => ruler_zero(camera.focal_length, camera.reading_at_infinity) is some(zero)
+      and phrases.length_scale(value, zero) == camera.focus
+    :focus_scale =>
+      camera.reading_at_infinity is some(reading) and phrases.reading_at_infinity(value) == reading
     :limit => phrases.positive_length(value) == scene.limit
     :pitch => phrases.pitch(value) == scene.pitch
     :shift => phrases.offset(value)
@@ -222,7 +248,7 @@ fn Draft.scene(self) -> Scene {
       if @entries.get(key) is some(entry) {
         agrees(result, key, entry.value)
       } else {
-        key is :limit | :pitch | :shift | :optional_limit
+        key is :focus_scale | :limit | :pitch | :shift | :optional_limit
       }
     }
   }

@@ -54,6 +54,30 @@ test "the optional limit needn't be one of the lens's stops, or have a point to 
     == hundredths
 }
 
+test "the focus marks are counted from the ruler's 0, and the limits from the film" {
+  (lens, reading, low, high) = each<(Str, Str, Length, Length)>(
+    ("150 mm", "23 mm", 80, 320),
+    ("150 mm", "23.2 mm", 80.3, 319.8),
+    ("150 mm", "-0.1 mm", 80.1, 319.6),
+    ("150 mm", "1000.2 mm", 80.3, 319.8),
+    ("6 in", "0 mm", 80.4, 319.9),
+    ("6 in", "2.4 mm", 80, 320),
+  )
+
+  lines = field_camera_lines.replace("150 mm", lens) + "focus scale: {reading} at infinity\n"
+  focus = parse(lines + door).camera.focus
+  expect (focus.low, focus.high, focus.step) == (low, high, 0.5)
+}
+
+test "the bellows' limits need one of the ruler's marks between them, and no other" {
+  lines = field_camera_lines.replace("80 mm to 320 mm", "150.1 mm to 150.4 mm") + door
+  expect parse(lines + "focus scale: 23.2 mm at infinity").camera.focus.low == 150.3
+  expect mistake_in(lines + each("", "focus scale: 23 mm at infinity"))?.line == 7
+
+  fixed = field_camera_lines.replace("80 mm to 320 mm", "150 mm to 150 mm") + door
+  expect mistake_in(fixed + "focus scale: 23.2 mm at infinity")?.line == 7
+}
+
 test "no point can have the name of an optional one before it" {
   expect mistake_in(field_camera_lines + "optional " + door + each("", "optional ") + door)
     == Mistake { line: 9, message: "there's already a point named front door" }
@@ -74,6 +98,9 @@ test "a bad line is named" {
     ("blur limit: 0 mm", "blur limit takes a length above 0"),
     ("shift: 5 mm ahead", "shift takes"),
     ("pitch:", "pitch takes"),
+    ("focus scale: 23 mm", "focus scale takes what it reads at infinity"),
+    ("focus scale: 9223372.0368 km at infinity", "the focus scale's readings are too large"),
+    ("focus scale: -9223372.0368 km at infinity", "the focus scale's readings are too large"),
     ("optional limit:", "optional limit takes the narrowest stop"),
     ("optional limit: f/0", "optional limit takes"),
     ("optional limit: f/22.125", "optional limit takes"),
