@@ -927,3 +927,206 @@ test "a limit changes nothing in a scene with no optional point" with scenarios 
     expect run_command("meadow.scene") == CommandResult { exit_code: 1, stdout: meadow_report }
   })
 }
+
+// The camera for the scenes that have a focus scale.
+const bed_lines = """
+  lens: 150 mm
+  apertures: f/5.6 to f/64
+  image circle: 180 mm at f/5.6, 210 mm at f/22
+  film: 4x5 landscape
+  tilt: -20 to 20 by 1
+  swing: none
+  bellows: 130 mm to 220 mm by 0.5 mm
+
+  """
+
+test "the scale's reading is directly under the focus" with scenarios {
+  input = bed_lines + """
+    focus scale: 23 mm at infinity
+    pitch: 10 down
+    point flowers: 3 m ahead, 1.4 m down, 0.4 m left
+    point ridge: 3 km ahead, 150 m up
+    """
+
+  stdout = """
+    Aperture    f/5.6 (the widest stop with a known image circle)
+    Tilt        5°, lens pointing down
+    Swing       none
+    Focus       154 mm from lens to film, 4 mm more than at infinity
+    Scale       27 mm
+    Exposure    +0.08 stops for the bellows, or 1.05 times as long
+    Coverage    the corners need 172.4 mm of the 180 mm image circle
+    Decided by  flowers, ridge
+
+    flowers  sharp  0.040 mm
+    ridge    sharp  0.062 mm
+
+    2 sharp, 0 soft, 0 out of frame. Sharp means a blur of at most 0.102 mm.
+
+    """
+
+  with_tool(() => {
+    expect run_command("", input: input) == CommandResult { exit_code: 0, stdout }
+  })
+}
+
+test "a reading below 0 has a minus sign" with scenarios {
+  input = "focus scale: -5 mm at infinity  # with the recessed board\n"
+    + bed_lines
+    + "point tower: 20 m ahead\n"
+
+  stdout = """
+    Aperture    f/5.6 (the widest stop with a known image circle)
+    Tilt        none
+    Swing       none
+    Focus       151 mm from lens to film, 1 mm more than at infinity
+    Scale       -4 mm
+    Exposure    +0.02 stops for the bellows, or 1.01 times as long
+    Coverage    the corners need 152.7 mm of the 180 mm image circle
+    Decided by  tower
+
+    tower  sharp  0.025 mm
+
+    1 sharp, 0 soft, 0 out of frame. Sharp means a blur of at most 0.102 mm.
+
+    """
+
+  with_tool(() => {
+    expect run_command("", input: input) == CommandResult { exit_code: 0, stdout }
+  })
+}
+
+test "the scale may read 0 at infinity" with scenarios {
+  input = bed_lines + """
+    focus scale: 0 mm at infinity
+    point ridge: 3 km ahead
+    """
+
+  stdout = """
+    Aperture    f/5.6 (the widest stop with a known image circle)
+    Tilt        none
+    Swing       none
+    Focus       150 mm from lens to film, the same as at infinity
+    Scale       0 mm
+    Exposure    +0.00 stops for the bellows, or 1.00 times as long
+    Coverage    the corners need 153.7 mm of the 180 mm image circle
+    Decided by  ridge
+
+    ridge  sharp  0.008 mm
+
+    1 sharp, 0 soft, 0 out of frame. Sharp means a blur of at most 0.102 mm.
+
+    """
+
+  with_tool(() => {
+    expect run_command("", input: input) == CommandResult { exit_code: 0, stdout }
+  })
+}
+
+test "the scale's row has no note about the camera's limit" with scenarios {
+  input = bed_lines.replace("-20 to 20 by 1", "none") + """
+    point coin: 30 cm ahead
+    focus scale: 8.5 cm at infinity
+    """
+
+  stdout = """
+    Aperture    f/64
+    Tilt        none
+    Swing       none
+    Focus       220 mm from lens to film, 70 mm more than at infinity (the camera's limit)
+    Scale       155 mm
+    Exposure    +1.11 stops for the bellows, or 2.15 times as long
+    Coverage    the corners need 104.8 mm of the 210 mm image circle
+    Decided by  coin
+
+    coin  soft  0.638 mm
+
+    0 sharp, 1 soft, 0 out of frame. Sharp means a blur of at most 0.102 mm.
+    No setting makes all the points in the frame sharp.
+
+    """
+
+  with_tool(() => {
+    expect run_command("", input: input) == CommandResult { exit_code: 1, stdout }
+  })
+}
+
+test "with optional points, the reading is for the final setting" with scenarios {
+  input = bed_lines + """
+    focus scale: 40 mm at infinity
+    pitch: 10 down
+    point flowers: 3 m ahead, 1.4 m down, 0.4 m left
+    point ridge: 3 km ahead, 150 m up
+    optional point post: 5 m ahead, 0.5 m down, 0.5 m right
+    """
+
+  stdout = """
+    Aperture    f/16
+    Tilt        5°, lens pointing down
+    Swing       none
+    Focus       155 mm from lens to film, 5 mm more than at infinity
+    Scale       45 mm
+    Exposure    +0.09 stops for the bellows, or 1.07 times as long
+    Coverage    the corners need 171.3 mm of the 180 mm image circle
+    Decided by  flowers, ridge, post
+    Optional    1 of 1 sharp, and the required points alone get f/5.6
+
+    flowers  sharp  0.054 mm
+    ridge    sharp  0.086 mm
+    post     sharp  0.081 mm  optional
+
+    3 sharp, 0 soft, 0 out of frame. Sharp means a blur of at most 0.102 mm.
+
+    """
+
+  with_tool(() => {
+    expect run_command("", input: input) == CommandResult { exit_code: 0, stdout }
+  })
+}
+
+test "a report with no setting has no reading" with scenarios {
+  input = bed_lines + """
+    focus scale: 23 mm at infinity
+    point oak: 12 m ahead, 9 m right
+    """
+
+  stdout = """
+    No setting: no point is in the frame once the camera is focused.
+
+    oak  out of frame
+
+    """
+
+  with_tool(() => {
+    expect run_command("", input: input) == CommandResult { exit_code: 1, stdout }
+  })
+}
+
+test "a focus scale without its last words, or a second one, is refused" with scenarios {
+  (scale, tower) = ("focus scale: 23 mm at infinity\n", "point tower: 20 m ahead\n")
+  with_tool(() => {
+    expect run_command("", input: bed_lines + "focus scale: 23 mm\n" + tower)
+      == refusal("line 8: focus scale takes what it reads at infinity, as in 23 mm at infinity")
+    expect run_command("", input: bed_lines + scale + tower + "focus scale: 25 mm at infinity\n")
+      == refusal("line 10: focus scale was already given on line 8")
+  })
+}
+
+test "the reading is on a mark even when infinity isn't, up to the last one" with scenarios {
+  // The tower's image is at 151.13 mm, which the ruler has at 24.43. The coin's is out of reach.
+  (ahead, focus, reading) = each(
+    ("20 m", "151.2 mm from lens to film, 1.2 mm more than at infinity", "24.5 mm"),
+    (
+      "30 cm",
+      "219.7 mm from lens to film, 69.7 mm more than at infinity (the camera's limit)",
+      "93 mm",
+    ),
+  )
+
+  input = bed_lines.replace("-20 to 20 by 1", "none")
+    + "focus scale: 23.3 mm at infinity\npoint a: {ahead} ahead\n"
+  with_tool(() => {
+    expect run_command("", input: input).stdout
+      .contains("\nFocus       {focus}\nScale       {reading}\n")
+  })
+}

@@ -38,6 +38,12 @@ fn focus_text(camera: Camera, setting: Setting) -> Text {
   "{length_text(setting.focus)} from lens to film, {comparison} at infinity{note}"
 }
 
+// The reading grows by just as much as the bellows does.
+fn scale_text(camera: Camera, setting: Setting) -> Text? {
+  extension = setting.focus - camera.focal_length
+  length_text((try camera.reading_at_infinity) + extension)
+}
+
 fn exposure_text(camera: Camera, setting: Setting) -> Text {
   factor = optics.bellows_factor(camera.focal_length, setting.focus)
   stops = factor.log2().round_to(2)
@@ -173,7 +179,8 @@ fn optional_text(solution: Solution) -> Text {
 
 fn setting_rows(scene: Scene, solution: Solution) -> List<List<Text>> {
   spec chosen = solution.setting
-  claim result.size == if scene.has_optional() { 8 } else { 7 }
+  spec past_focus = if scene.camera.reading_at_infinity is none { 4 } else { 5 }
+  claim result.size == past_focus + if scene.has_optional() { 4 } else { 3 }
   claim every row in result { row.size == 2 }
 
   // Each number is the solution's, beside its own label, with the word for its direction.
@@ -182,10 +189,12 @@ fn setting_rows(scene: Scene, solution: Solution) -> List<List<Text>> {
   claim result[2][0] == "Swing" and states_movement(result[2][1], chosen.swing, "left", "right")
   claim result[3][0] == "Focus"
     and result[3][1].starts_with("{length_text(chosen.focus)} from lens to film, ")
-  claim result[4] == ["Exposure", exposure_text(scene.camera, chosen)]
-  claim result[5] == ["Coverage", coverage_text(scene.camera, chosen)]
-  claim result[6] == ["Decided by", names(scene, solution.deciders)]
-  claim if scene.has_optional() { result[7] == ["Optional", optional_text(solution)] }
+  claim result[past_focus] == ["Exposure", exposure_text(scene.camera, chosen)]
+  claim result[past_focus + 1] == ["Coverage", coverage_text(scene.camera, chosen)]
+  claim result[past_focus + 2] == ["Decided by", names(scene, solution.deciders)]
+  claim if scene.has_optional() {
+    result[past_focus + 3] == ["Optional", optional_text(solution)]
+  }
 
   (camera, setting) = (scene.camera, solution.setting)
   var rows: List<List<Text>> = [
@@ -198,6 +207,7 @@ fn setting_rows(scene: Scene, solution: Solution) -> List<List<Text>> {
     ["Decided by", names(scene, solution.deciders)],
   ]
 
+  if scale_text(camera, setting) is some(reading) { rows.insert(4, ["Scale", reading]) }
   if scene.has_optional() { rows.push(["Optional", optional_text(solution)]) }
   rows
 }

@@ -32,6 +32,19 @@ test "the focus is also given from infinity" {
     == "320 mm from lens to film, 170 mm more than at infinity (the camera's limit)"
 }
 
+test "the scale's reading has no trailing zeros, and a minus sign only below 0" {
+  (at_infinity, focus, words) = each<(Length, Length, Str)>(
+    (23, 154, "27 mm"),
+    (95.5, 154.5, "100 mm"),
+    (-4, 154, "0 mm"),
+    (0, 149.5, "-0.5 mm"),
+    (-25.4, 152.4, "-23 mm"),
+  )
+
+  camera = Camera { ..field_camera(), reading_at_infinity: at_infinity }
+  expect scale_text(camera, setting(8, 0, 0, focus)) == words
+}
+
 test "the exposure is given in stops and as a factor" {
   (focus, stops, factor) = each(
     (300, "+2.00", "4.00"),
