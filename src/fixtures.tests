@@ -57,6 +57,7 @@ fn length(millimeters: F64) -> Length {
 }
 
 // A camera with few enough marks to try them all. Its circle is often what stops the lens turning.
+// Half the time, its focus marks are a ruler's, and aren't multiples of their spacing.
 pub fn coarse_camera(edit rng: random.Rng, rig: Rig) -> Camera {
   circles = [
     Circle { diameter: whole(rng.between(130, 220)), from: none },
@@ -72,7 +73,15 @@ pub fn coarse_camera(edit rng: random.Rng, rig: Rig) -> Camera {
     focus: marks<Length>(146, whole(rng.between(150, 175)), 1),
   }
 
-  if rig is :normal { normal } else { refitted(edit rng, normal, rig) }
+  camera = if rig is :normal { normal } else { refitted(edit rng, normal, rig) }
+  if rng.chance(0.5) { camera } else { Camera { ..camera, focus: slid(edit rng, camera.focus) } }
+}
+
+// Moves all the marks along by less than their spacing.
+fn slid(edit rng: random.Rng, scale: Scale<Length>) -> Scale<Length> {
+  gap = Length.units(scale.step.units * rng.between(1, 99) / 100)
+  Scale.between(scale.low + gap, scale.high + gap, scale.step, zero: scale.low + gap)
+    else panic("it has as many marks as before")
 }
 
 // Gives a normal camera another film and lens, with its circles and bellows in proportion.

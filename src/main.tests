@@ -108,7 +108,8 @@ fn check_run(file: Written) {
     line.cut(':').0.strip_prefix("point ").map(name => named.has(name)) else true
   })
 
-  expect run_command("", input: fewer.join("\n")).stdout.lines()[..6] == ran.stdout.lines()[..6]
+  expect run_command("", input: fewer.join("\n")).stdout.cut_text("Decided by").0
+    == ran.stdout.cut_text("Decided by").0
 
   // The required points do get the stop that it says they get alone.
   if file.scene.has_optional() {
@@ -1128,5 +1129,22 @@ test "the reading is on a mark even when infinity isn't, up to the last one" wit
   with_tool(() => {
     expect run_command("", input: input).stdout
       .contains("\nFocus       {focus}\nScale       {reading}\n")
+  })
+}
+
+test "a ruler whose marks are multiples of their spacing adds its row, and that's all" (seed: Int)
+    with scenarios {
+  var rng = random.new(seed)
+  var scene = optional_scene(edit rng, each(Rig.all))
+  focus = scene.camera.focus
+  scene.camera.focus = marks(focus.low, focus.high, focus.step)
+  plain = write_out(edit rng, scene).lines.filter(line => not line.starts_with("focus scale"))
+  reading = scene.camera.focal_length - focus.step * rng.between(0, 300)
+  ruled = plain + ["focus scale: {reading} mm at infinity"]
+  with_tool(() => {
+    ran = run_command("", input: ruled.join("\n"))
+    others = ran.stdout.split('\n').filter(line => not line.starts_with("Scale  ")).join("\n")
+    expect ran.stderr == ""
+    expect run_command("", input: plain.join("\n")) == CommandResult { ..ran, stdout: others }
   })
 }

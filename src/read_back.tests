@@ -97,6 +97,20 @@ fn check_focus_and_exposure(scene: Scene, setting: Setting, report: Str) {
   expect float(exposure, 6).is_near(focus * focus / focal_length / focal_length, 0.00501)
 }
 
+// A lens that's focused by the ruler has to be on a mark, and where the "Focus" row says.
+fn check_scale(scene: Scene, setting: Setting, report: Str) {
+  under_focus = cells(report.lines()[4])
+  at_infinity = scene.camera.reading_at_infinity else {
+    expect under_focus[0] == "Exposure" and not report.contains("Scale")
+    return
+  }
+
+  ["Scale", words] = under_focus else panic("the reading is directly under the focus")
+  reading = number<Length>(words.strip_suffix(" mm") else panic("it's in millimeters"))
+  expect scene.camera.focal_length + reading - at_infinity == setting.focus
+  expect reading.units % scene.camera.focus.step.units == 0
+}
+
 // Returns the largest angle between a corner of the film and the lens's axis.
 fn widest_angle(scene: Scene, setting: Setting) -> F64 {
   film = scene.camera.film
@@ -213,6 +227,7 @@ pub fn check_report(scene: Scene, report: Str, exit_code: Int) {
   setting = printed_setting(scene, report)
   expect scene.camera.allows(setting)
   check_focus_and_exposure(scene, setting, report)
+  check_scale(scene, setting, report)
   check_coverage(scene, setting, report)
 
   [_, table, summary] = report.split_text("\n\n") else panic("a report has three parts")

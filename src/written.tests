@@ -78,7 +78,8 @@ fn measured(edit rng: random.Rng, distance: Length) -> Length {
 }
 
 // Writes out a coarse camera's scene. It gets a lens whose stops are a range and whose circle
-// doesn't shrink, since a file can't give any other.
+// doesn't shrink, since a file can't give any other. It gets a focus scale if its marks need one,
+// and sometimes if they don't.
 pub fn write_out(edit rng: random.Rng, take drawn: Scene) -> Written {
   var scene = drawn
   (first, second) = (scene.camera.stops[0].circle, scene.camera.stops[1].circle)
@@ -88,6 +89,13 @@ pub fn write_out(edit rng: random.Rng, take drawn: Scene) -> Written {
   division = one_of(edit rng, Division.all)
   scene.camera.stops = apertures.f_numbers(widest, narrowest, division)
     .map(f_number => Stop { f_number, circle: if f_number < 22 { small } else { large } })
+
+  focus = scene.camera.focus
+  if focus.low.units % focus.step.units != 0 or rng.chance(0.3) {
+    // The ruler's 0 is before the bellows' travel, within it or past it.
+    zero = focus.low + focus.step * one_of(edit rng, [rng.between(0, 20), rng.between(-300, 300)])
+    scene.camera.reading_at_infinity = scene.camera.focal_length - zero
+  }
 
   camera = copy scene.camera
   (shortest, longest) = limits(edit rng, camera.focus)
@@ -108,6 +116,10 @@ pub fn write_out(edit rng: random.Rng, take drawn: Scene) -> Written {
       (camera.film.shift, "left", "right"),
     ]),
   ]
+
+  if camera.reading_at_infinity is some(reading) {
+    lines.push("focus scale: {length_words(edit rng, reading)} at infinity")
+  }
 
   if scene.optional_limit is some(stop) {
     lines.push("optional limit: {one_of(edit rng, ["f/", ""])}{stop}")
