@@ -34,6 +34,16 @@ pub fn Camera.allows(self, setting: Setting) -> Bool {
     and @focus.has(setting.focus)
 }
 
+// Says whether I can set every mark: its angle, or its reading on my ruler, is a multiple of the
+// spacing. With no ruler, the reading is the length from lens to film.
+pub spec fn Camera.has_true_marks(self) -> Bool {
+  at_infinity = @reading_at_infinity else @focal_length
+  @tilt.is_counted_from(0) and @swing.is_counted_from(0) and every focus: Length {
+    reading = at_infinity.units + focus.units - @focal_length.units
+    if @focus.has(focus) { reading % @focus.step.units == 0 }
+  }
+}
+
 // Says whether this is the other camera, perhaps with fewer stops or marks.
 pub spec fn Camera.is_part_of(self, whole: Camera) -> Bool {
   @focal_length == whole.focal_length

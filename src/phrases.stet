@@ -18,6 +18,8 @@ fn around(text: Str, word: Str) -> (Str, Str)? {
 
 // "-20 to 20 by 0.5", or "none" for a movement that the camera doesn't have.
 pub fn angle_scale(text: Str) -> Scale<Angle>? {
+  claim if result is some(scale) { scale.is_counted_from(0) }
+
   if text == "none" { return Scale.between<Angle>(0, 0, 1) }
   (range, spacing) = try around(text, " by ")
   (low, high) = try around(range, " to ")
@@ -28,6 +30,8 @@ pub fn angle_scale(text: Str) -> Scale<Angle>? {
 
 // "80 mm to 320 mm by 0.5 mm". The marks are counted from `zero`.
 pub fn length_scale(text: Str, zero: Length = 0) -> Scale<Length>? {
+  claim if result is some(scale) { scale.is_counted_from(zero.units) }
+
   (range, spacing) = try around(text, " by ")
   (low, high) = try around(range, " to ")
   step = try positive_length(spacing)

@@ -189,6 +189,12 @@ fn setting_rows(scene: Scene, solution: Solution) -> List<List<Text>> {
   claim result[2][0] == "Swing" and states_movement(result[2][1], chosen.swing, "left", "right")
   claim result[3][0] == "Focus"
     and result[3][1].starts_with("{length_text(chosen.focus)} from lens to film, ")
+
+  // The reading is as far from infinity's as the focus is from the focal length.
+  claim if scene.camera.reading_at_infinity is some(at_infinity) {
+    result[4] == ["Scale", length_text(at_infinity + (chosen.focus - scene.camera.focal_length))]
+  }
+
   claim result[past_focus] == ["Exposure", exposure_text(scene.camera, chosen)]
   claim result[past_focus + 1] == ["Coverage", coverage_text(scene.camera, chosen)]
   claim result[past_focus + 2] == ["Decided by", names(scene, solution.deciders)]

@@ -8,6 +8,15 @@ fn are_in_step<T: Decimal>(first: T, second: T, step: T) -> Bool {
   first.units.floor_mod(step.units) == second.units.floor_mod(step.units)
 }
 
+proof fn in_step_if_divisible(first: Int, second: Int, step: Int) {
+  require step > 0
+
+  claim (first.floor_mod(step) == second.floor_mod(step)) == ((first - second) % step == 0)
+
+  steps = first.floor_div(step) - second.floor_div(step)
+  prove first - second == steps * step + first.floor_mod(step) - second.floor_mod(step)
+}
+
 // Returns the marks within a movement's limits, or none if there are none. They're counted from
 // `zero`, which may be outside the limits. A limit needn't be on a mark.
 pub fn Scale.between<T: Decimal>(low: T, high: T, step: T, zero: T = T.units(0)) -> Scale<T>? {
@@ -18,10 +27,26 @@ pub fn Scale.between<T: Decimal>(low: T, high: T, step: T, zero: T = T.units(0))
     is_mark == (result is some(scale) and scale.has(value))
   }
 
+  claim if result is some(scale) { scale.step == step }
+
+  prove every value: T {
+    are_in_step(value, zero, step) == ((value.units - zero.units) % step.units == 0)
+  } by {
+    in_step_if_divisible(value.units, zero.units, step.units)
+  }
+
   offset = zero.units.floor_mod(step.units)
   first = (low.units - offset).ceil_div(step.units)
   last = (high.units - offset).floor_div(step.units)
+  prove every value: T {
+    if low <= value <= high and (value.units - zero.units) % step.units == 0 {
+      index = (value.units - offset).floor_div(step.units)
+      value.units == offset + index * step.units and first <= index <= last
+    }
+  }
+
   if first > last { return none }
+  prove (offset + first * step.units).floor_mod(step.units) == offset
   Scale {
     low: T.units(offset + first * step.units),
     high: T.units(offset + last * step.units),
@@ -33,6 +58,13 @@ pub fn Scale.has<T: Decimal>(self, value: T) -> Bool {
   @low <= value <= @high and are_in_step(value, @low, @step)
 }
 
+// Says whether each mark is a whole number of steps from `zero`, which is in T's units.
+pub spec fn Scale.is_counted_from<T: Decimal>(self, zero: Int) -> Bool {
+  every mark: T {
+    if @has(mark) { (mark.units - zero) % @step.units == 0 }
+  }
+}
+
 pub spec fn Scale.is_part_of<T: Decimal>(self, whole: Scale<T>) -> Bool {
   @step == whole.step and whole.has(@low) and @high <= whole.high
 }
@@ -41,7 +73,7 @@ pub fn Scale.is_one_mark<T: Decimal>(self) -> Bool { @low == @high }
 
 // Returns the marks from `low` to `high`, which are marks of this scale.
 pub fn Scale.part<T: Decimal>(self, low: T, high: T) -> Scale<T> {
-  require @has(low), @has(high), low <= high
+  proved require @has(low), @has(high), low <= high
 
   Scale { low, high, step: @step }
 }

@@ -65,6 +65,10 @@ spec fn is_point(line: Str) -> Bool {
     and (fields.title.starts_with("point ") or fields.title.starts_with("optional point "))
 }
 
+spec fn is_focus_scale(line: Str) -> Bool {
+  fields_of(line) is some(fields) and fields.title == "focus scale"
+}
+
 spec fn has_point(points: [Point], name: Str, value: Str, is_optional: Bool) -> Bool {
   any point in points {
     point.name == name
@@ -101,6 +105,7 @@ fn Draft.add_line(edit self, line: Int, text: Str) {
     @points.size == old @points.size + if is_point(text) { 1 } else { 0 }
   }
 
+  claim if @entries.has(:focus_scale) { (old @entries).has(:focus_scale) or is_focus_scale(text) }
   claim if fails mistake { mistake.line == line }
 
   Fields { title, value } = fields_of(text)
@@ -238,6 +243,11 @@ spec fn agrees(scene: Scene, key: Key, value: Str) -> Bool {
 
 fn Draft.scene(self) -> Scene {
   claim if succeeds { apertures.never_shrinks(result.camera.stops) }
+  claim if succeeds { result.camera.has_true_marks() }
+  claim if succeeds {
+    (result.camera.reading_at_infinity is not none) == @entries.has(:focus_scale)
+  }
+
   claim if succeeds { result.points.any(point => not point.is_optional) }
   claim if succeeds {
     result.points == @points and result.points.size > 0 and result.camera.stops.size > 0
@@ -323,12 +333,21 @@ pub fn parse(text: Str) -> Scene {
   // Stopping down never makes the image circle smaller.
   claim if succeeds { apertures.never_shrinks(result.camera.stops) }
 
+  // No mark falls between two of the camera's own, and a ruler is never made up.
+  claim if succeeds { result.camera.has_true_marks() }
+  claim if succeeds and result.camera.reading_at_infinity is not none {
+    any line in lines_of(text) { not is_ignored(line) and is_focus_scale(line) }
+  }
+
   var draft = Draft {}
   lines = lines_of(text)
   for index, line in lines {
     invariant every done in lines[..index] { is_ignored(done) or draft.has_line(done) }
     invariant draft.points.size
       == lines[..index].count(done => not is_ignored(done) and is_point(done))
+    invariant if draft.entries.has(:focus_scale) {
+      any done in lines[..index] { not is_ignored(done) and is_focus_scale(done) }
+    }
 
     if not is_ignored(line) { draft.add_line(index + 1, line) }
   }
