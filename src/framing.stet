@@ -134,6 +134,7 @@ fn compromise(camera: Camera, sights: [Sight], limit: Length) -> Setting {
   })
 
   loop {
+    // A round only changes the points' roles.
     invariant is_cast_of(cast, camera, sights)
 
     // The last round's setting has the held points in frame, so holding them never costs the film.
@@ -145,7 +146,6 @@ fn compromise(camera: Camera, sights: [Sight], limit: Length) -> Setting {
     })
 
     if next_cast == cast { return setting }
-    prove keeps_held(camera, setting, next_cast)
     cast = next_cast
   }
 }

@@ -115,7 +115,6 @@ pub fn choose(scene: Scene, first: Setting) -> Choice {
       }
     }
 
-    proof still_loses_none(scene, first, fates, fate)
     fates.push(fate)
   }
 

@@ -8,15 +8,6 @@ fn are_in_step<T: Decimal>(first: T, second: T, step: T) -> Bool {
   first.units.floor_mod(step.units) == second.units.floor_mod(step.units)
 }
 
-proof fn in_step_if_divisible(first: Int, second: Int, step: Int) {
-  require step > 0
-
-  claim (first.floor_mod(step) == second.floor_mod(step)) == ((first - second) % step == 0)
-
-  steps = first.floor_div(step) - second.floor_div(step)
-  prove first - second == steps * step + first.floor_mod(step) - second.floor_mod(step)
-}
-
 // Returns the marks within a movement's limits, or none if there are none. They're counted from
 // `zero`, which may be outside the limits. A limit needn't be on a mark.
 pub fn Scale.between<T: Decimal>(low: T, high: T, step: T, zero: T = T.units(0)) -> Scale<T>? {
@@ -31,8 +22,6 @@ pub fn Scale.between<T: Decimal>(low: T, high: T, step: T, zero: T = T.units(0))
 
   prove every value: T {
     are_in_step(value, zero, step) == ((value.units - zero.units) % step.units == 0)
-  } by {
-    in_step_if_divisible(value.units, zero.units, step.units)
   }
 
   offset = zero.units.floor_mod(step.units)

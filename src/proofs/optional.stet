@@ -86,13 +86,6 @@ proof fn had_are_served(points: [Point], scene: Scene, first: Setting, fates: [F
   }
 }
 
-proof fn still_loses_none(scene: Scene, first: Setting, fates: [Fate], fate: Fate) {
-  require loses_none(scene, first, fates)
-  require fate is :required | :kept or not can_keep_next(scene, first, fates)
-
-  claim loses_none(scene, first, fates + [fate])
-}
-
 // The search's claims are about sights, and these are about the points' verdicts.
 proof fn sharp_goes_by_sights(scene: Scene, points: [Point], sights: [Sight]) {
   require identical(sights, scene.sights(points)), every point in points { scene.points.has(point) }

@@ -199,7 +199,6 @@ proof fn rival_could_keep(
 
   kept_go_by_fates(scene, readings, fates)
   prove every point in scene.required() { judge(scene, rival, point) is :sharp(_) }
-  prove works(scene, scene.required(), rival)
   prove keeps_points(scene, scene.required(), first, rival)
   prove optional.serves(scene, first, fates + [:kept], rival)
 }
