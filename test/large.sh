@@ -28,3 +28,11 @@ grep -q '^Swing       none$' out
 grep -q '^Focus       151.2[0-9]* mm ' out
 grep -q '^100000 sharp, 0 soft, 0 out of frame' out
 [ "$(grep -c '^p[0-9]* *sharp ' out)" = 100000 ]
+
+# This ruler's marks are 0.004 mm short of those above, and the answer has to be on one of them.
+echo 'focus scale: -3.996 mm at infinity' >> floor.scene
+"$PROGRAM" floor.scene > out
+grep -q '^Tilt        7.3°, lens pointing down$' out
+grep -q '^Focus       151.226 mm ' out
+grep -q '^Scale       -2.77 mm$' out
+grep -q '^100000 sharp, 0 soft, 0 out of frame' out
