@@ -67,6 +67,25 @@ after "Decided by". If you can do without it, make it optional.
 It exits with 0 if every required point is sharp, 1 if one is soft or out of frame or there's no
 setting, 2 if the scene can't be read, and 3 if the output can't be written.
 
+## The focus scale
+
+If you focus by the ruler on the camera's bed, say what it reads at infinity:
+
+    focus scale: 23 mm at infinity
+
+The report then has the reading to set, which for the meadow is:
+
+    Focus       154 mm from lens to film, 4 mm more than at infinity
+    Scale       27 mm
+
+To find the figure, set the tilt and swing to zero, open the lens wide, focus on something a few km
+away, and read the ruler. The lens is then one focal length from the film. If the pointer is between
+two marks, estimate the fraction and don't round it. Each lens and board has its own figure.
+
+The marks are counted from the ruler's 0, at the spacing in the `bellows` line, and the reading is
+always on one. So adding the line can change the setting. With `23.2 mm at infinity`, 154 mm would be
+between two marks, and the meadow gets 154.3 mm, which reads 27.5 mm, with 1° of swing.
+
 ## Points that you can do without
 
 One point that can't be sharp spoils them all, unless it's marked as optional. The others are
@@ -124,6 +143,7 @@ unit: mm, cm, m, km, in or ft. Angles are in degrees.
 | `tilt: -20 to 20 by 1` | The lens's limits and the spacing of the marks, or `none`. Positive points the lens down. |
 | `swing: -15 to 15 by 1` | The same. Positive points the lens to the right. |
 | `bellows: 80 mm to 320 mm by 0.5 mm` | The limits of the distance from lens to film, and the spacing of the marks. |
+| `focus scale: 23 mm at infinity` | Optional. What the ruler on the bed reads when the lens is one focal length from the film, which may be 0 or negative. To find it, focus a straight lens on something a few km away, and read the ruler. The `bellows` limits are still from lens to film. |
 | `point NAME: 3 m ahead, 1.4 m down` | A point, from the center of the lens: `ahead` or `behind` along the level, `up` or `down`, and `left` or `right`. For the horizon, use a few km. |
 | `optional point NAME: 60 cm ahead` | A point that you can do without, measured in the same way. At least one point has to be required. |
 | `optional limit: f/22` | Optional. The narrowest stop that you'll accept for an optional point's sake. It needn't be one of the lens's stops. Without it, any stop will do. |
@@ -195,6 +215,10 @@ Proved, about reading and printing:
   scene is accepted.
 - In a scene that's accepted, the image circle at each stop is at least as large as at any wider one.
   Refusing a smaller figure that none of the lens's stops would use is only tested.
+- In a scene that's accepted, each tilt and swing mark is a multiple of its spacing. So is each focus
+  mark's reading on your ruler, or with no `focus scale` line, its length from lens to film.
+- There's a "Scale" row under "Focus" just if the scene has a `focus scale` line. Its reading is as far
+  from the one at infinity as the focus is from the focal length, and in the same direction.
 - The rows for the aperture, tilt, swing and focus have the solution's own numbers, and each movement
   has the word for its sign. Each point has one row, with its name, its verdict and its blur, or else
   a side of the frame that it's really past, unless it isn't in front of the lens. Just the
@@ -208,7 +232,7 @@ The proofs are about runs that finish. None says that the program always does, o
 panics: arithmetic is checked for overflow as it runs.
 
 Only tested, mostly on drawn scenes with normal, wide, long and close-up lenses, any of the named
-films either way up, shifts and pitch:
+films either way up, shifts, pitch and rulers with any 0:
 
 - The optics. Defocus is compared with traced rays and the hinge rule, and coverage with the corners'
   angles. Framing, diffraction and exposure have worked examples.
@@ -220,6 +244,8 @@ films either way up, shifts and pitch:
 - That just the optional points that pass the three tests are kept, even with a required point out of
   frame, and the stop that one is said to need. Those are compared with rerunning the scene a point at
   a time. The "Optional" row is read back with the rest of the report.
+- That a focus scale whose marks are where they'd be without it adds its row and changes nothing else,
+  and that a scene without one gets the report that it always did.
 - That the deciding points include the blurriest, have none to spare, and are in frame if they can be.
 - That the names after "Decided by" read back as just those points, whatever they're called.
 - That a scene reads back the same in any units and order, and that a slip in a line, such as a
