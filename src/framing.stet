@@ -146,6 +146,9 @@ fn compromise(camera: Camera, sights: [Sight], limit: Length) -> Setting {
     })
 
     if next_cast == cast { return setting }
+
+    // This setting shows that the next round has one to find.
+    prove keeps_held(camera, setting, next_cast)
     cast = next_cast
   }
 }
