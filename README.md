@@ -175,36 +175,36 @@ Proved, for every scene that gets a setting:
 
 - Its tilt, swing and focus are on the camera's marks and within its limits, and its aperture is one
   of the camera's stops.
-- It passed the check of all four corners against the image circle, which the search runs on each
-  setting before it accepts it. A stop's circle never comes from a figure for a narrower stop.
+- It covers the film. That's checked on all four corners before any setting is accepted. A stop's
+  image circle never comes from a figure for a narrower stop.
 - Every point gets one verdict, in order, worked out at that very setting. A point is sharp only if
-  it's in the frame and its blur is within the limit. At least one required point is in
-  frame.
-- The focus marks that are taken to keep a point in frame are just those at which its verdict has it
-  there, even on the very edge. The one panic that relies on this can't be reached.
+  it's in the frame and its blur is within the limit. At least one required point is in frame.
+- The search and the verdicts agree on whether a point is in frame, even on the very edge.
 - The deciding points, as a scene's only points and all required, get the same aperture, tilt, swing
   and focus.
-- A required point that's sharp at the required points' own setting is still sharp, one that's in frame
-  there is still in frame, and none is brought into frame soft. If no optional point is kept, that's the
-  setting offered. One that's kept is sharp.
+- Optional points never make a required one soft, push it out of frame, or bring it into frame soft.
+  One that's kept is sharp. If none is kept, you get the setting that the required points get alone.
 - The stop is no narrower than your optional limit, or than the required points' own if that's narrower.
 
-Proved against every setting that the camera allows and that covers the film, on one assumption. The
-search skips blocks of settings by estimating the best that any of them could do, and the proofs assume
-that no estimate is too gloomy. That's only tested, on lenses of 20 to 1200 mm with any movement.
-Here "points" are the required ones and the kept ones, unless it says otherwise.
+The next rules compare your setting with every other that the camera allows and that covers the film.
+They're proved on one assumption. The search skips blocks of settings by estimating the best that any
+of them could do, and the proofs assume that it never underrates a block. That's only tested, on lenses
+of 20 to 1200 mm with any movement. Here "points" are the required ones and the kept optional ones,
+unless it says otherwise.
 
-- If some setting keeps the points in your picture, with everything in its frame sharp, then yours are
-  sharp too, it has no point that you've lost, and its stop is no wider than yours.
+- No stop or point is wasted. If another setting has all the points in your picture, with everything
+  in its frame sharp, then yours are sharp too, and it has no more points and no wider stop.
 - An optional point is kept if some setting within your limit has it in frame and sharp, along with all
   the required points and those kept before it.
-- In the required points' own setting, those outside the picture change nothing, if the ones in it would
-  by themselves get a setting that has them all sharp and shows none of those others.
+- Required points that are out of frame have no say, if the other required ones would by themselves
+  get a setting that has them all in frame and sharp, and still leaves those out.
 - If a point is called soft, no setting has the points in your picture all in frame and sharp.
 - It says that the film can't be covered only if no setting covers it. It says that no point is in the
   frame only if no setting has one or more required points there, all of them sharp.
-- Each single search, for a fixed set of points, finds the least blur at the widest workable stop, or
-  the least at any stop if none is workable. That's before needless movements are left out.
+- The search finds the least blur at the widest workable stop, or at any stop if none is workable.
+  That's proved of one search, for a fixed set of points. Your setting is picked from several searches,
+  to leave out needless movements. That its blur is then close to the least is only tested, and so is
+  the choice of stop for a soft picture.
 
 Proved, about reading and printing:
 
@@ -219,11 +219,12 @@ Proved, about reading and printing:
   mark's reading on your ruler, or with no `focus scale` line, its length from lens to film.
 - There's a "Scale" row under "Focus" just if the scene has a `focus scale` line. Its reading is as far
   from the one at infinity as the focus is from the focal length, and in the same direction.
-- The rows for the aperture, tilt, swing and focus have the solution's own numbers, and each movement
-  has the word for its sign. Each point has one row, with its name, its verdict and its blur, or else
-  a side of the frame that it's really past, unless it isn't in front of the lens. Just the
-  optional points' rows are marked as optional. Turning a number into digits and lining up the columns
-  are only tested.
+- The report gives the chosen stop, the tilt and swing with their directions, and the length from lens
+  to film. The rest of the "Focus" row, as in "4 mm more than at infinity", is only tested. So are the
+  "Exposure" and "Coverage" rows, turning a number into digits and lining up the columns.
+- Each point has one row, with its name, its verdict and its blur. One that's out of frame has a side
+  that it's really past in place of the blur, unless it isn't in front of the lens. Just the optional
+  points' rows are marked as optional.
 - Help aside, all that's printed is one report, for the scene that was read. The exit code is then 0
   if every required point is sharp, and otherwise 1, or 3 if the report can't be written. A scene that's
   refused for a mistake gets a complaint and exit code 2, and no report.
