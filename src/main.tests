@@ -1148,3 +1148,50 @@ test "a ruler whose marks are multiples of their spacing adds its row, and that'
     expect run_command("", input: plain.join("\n")) == CommandResult { ..ran, stdout: others }
   })
 }
+
+test "a film that's never covered is reported, though no point is in frame" with scenarios {
+  input = lens_and_film + """
+    tilt: -20 to 20 by 1
+    swing: -15 to 15 by 1
+    bellows: 80 mm to 100 mm by 0.5 mm
+    point a: 3 m ahead, 5 m left
+
+    """
+
+  with_tool(() => {
+    expect run_command("", input: input) == CommandResult {
+      exit_code: 1,
+      stdout: """
+        No setting: a corner of the film is always outside the image circle.
+        With the lens as straight and the bellows as long as they go, this film needs a 230.5 mm image circle, and the lens has 210 mm.
+
+        """,
+    }
+  })
+}
+
+test "a film that's never covered gets the two lines, and no list of points" with scenarios {
+  input = """
+    lens: 150 mm
+    apertures: f/5.6 to f/64
+    image circle: 50 mm
+    film: 4x5 landscape
+    tilt: -20 to 20 by 1
+    swing: -15 to 15 by 1
+    bellows: 80 mm to 320 mm by 5 mm
+    point a: 3 m ahead, 5 m left
+    optional point b: 3 m ahead
+
+    """
+
+  with_tool(() => {
+    expect run_command("", input: input) == CommandResult {
+      exit_code: 1,
+      stdout: """
+        No setting: a corner of the film is always outside the image circle.
+        Straight and at infinity, this film needs a 153.7 mm image circle, and the lens has 50 mm.
+
+        """,
+    }
+  })
+}
