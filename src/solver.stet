@@ -169,6 +169,9 @@ pub fn solve(scene: Scene) -> Solution {
     is_soft_only_if_forced(scene, scene.required() + kept_points(result.readings), result.setting)
   }
 
+  // If no setting covers the film, I'm told that, whatever my points are.
+  claim if not rivals.can_cover(scene.camera) { fails :film_not_covered }
+
   // Each reason for giving no setting is true.
   claim if fails :film_not_covered and bounds_hold(scene) { not rivals.can_cover(scene.camera) }
   claim if fails :nothing_in_frame and bounds_hold(scene) {

@@ -130,3 +130,20 @@ test "each kind of drawn scene has sharp, soft and lost points, and turns the le
   expect solutions.count(solution => solution.setting.tilt != 0) >= 20
   expect solutions.count(solution => solution.setting.swing != 0) >= 20
 }
+
+fn refusal(scene: Scene) -> framing.NoSetting? {
+  _ = solve(scene) catch reason { return reason }
+  none
+}
+
+test "I'm told that the film can't be covered just if no setting covers it" (seed: Int) {
+  var rng = random.new(seed)
+  rig = each(Rig.all)
+  for _ in 0..10 {
+    // A longer lens throws a narrower cone, so many of these can't cover the film.
+    var scene = edge_scene(edit rng, rig)
+    scene.camera.focal_length *= rng.between(1, 2)
+    is_hopeless = fixtures.try_every_setting(scene.camera, []).is_empty()
+    expect (refusal(scene) == :film_not_covered) == is_hopeless
+  }
+}
