@@ -30,7 +30,8 @@ None.
     my limit has sharp along with them and those kept before it.
 14. The "Scale" and "Focus" rows always speak of the same position of the lens.
 15. A scene without a `focus scale` line gets the report and exit code that it got before there was
-    such a line.
+    such a line, unless a rule below says otherwise.
+16. If no setting covers the film, I'm told that, whatever my points are.
 
 ## Other rules
 

@@ -16,6 +16,7 @@ import ./rivals {
   all_sharp, bounds_always_hold, can_cover, is_as_wide, is_best_for_shown, is_flawless, is_rival,
   is_sharp_rival,
 }
+import ./search
 import ./units { Length }
 
 pub type NoSetting = film_not_covered | nothing_in_frame
@@ -188,6 +189,16 @@ fn for_picture_alone(camera: Camera, sights: [Sight], limit: Length, chosen: Set
   if shown_alone.size > shown.size { chosen } else { alone }
 }
 
+// Says why there's no setting. Aiming the camera again is no use if the film can't be covered.
+fn refusal(camera: Camera, sights: ProofOnly<[Sight]>) -> NoSetting {
+  claim if result is :nothing_in_frame { can_cover(camera) }
+  claim if result is :film_not_covered and bounds_always_hold(camera, sights) {
+    not can_cover(camera)
+  }
+
+  if search.finds_cover(camera) { :nothing_in_frame } else { :film_not_covered }
+}
+
 pub fn frame(camera: Camera, sights: [Sight], limit: Length) -> Setting {
   claim if succeeds { camera.allows(result) and coverage.covers(camera, result) }
   claim if succeeds { shown_at(camera.film, result.focus, sights).size > 0 }
@@ -221,6 +232,7 @@ pub fn frame(camera: Camera, sights: [Sight], limit: Length) -> Setting {
     is_flawless(camera, result, sights, limit) or is_best_for_shown(camera, result, sights, limit)
   }
 
+  claim if fails :nothing_in_frame { can_cover(camera) }
   claim if fails :nothing_in_frame and bounds_always_hold(camera, sights) {
     every rival: Setting {
       if is_flawless(camera, rival, sights, limit) {
@@ -240,7 +252,7 @@ pub fn frame(camera: Camera, sights: [Sight], limit: Length) -> Setting {
     rivals.flawless_is_rival(camera, rival, sights, limit)
   }
 
-  if sights.is_empty() { fail NoSetting.nothing_in_frame }
+  if sights.is_empty() { fail refusal(camera, proof_only(sights)) }
   if perfect(camera, sights, limit) is some(setting) {
     proof all_are_shown(camera.film, setting.focus, sights)
     return setting
@@ -249,7 +261,7 @@ pub fn frame(camera: Camera, sights: [Sight], limit: Length) -> Setting {
   settled = compromise(camera, sights, limit) catch :nothing_in_frame {
     // Any mark shows all of no points.
     prove camera.focus.has(camera.focus.low) and shows_all(camera.film, camera.focus.low, [])
-    rescued = fuller(camera, sights, limit, shown: []) else fail NoSetting.nothing_in_frame
+    rescued = fuller(camera, sights, limit, shown: []) else fail refusal(camera, proof_only(sights))
     return for_picture_alone(camera, sights, limit, rescued)
   }
 

@@ -9,7 +9,7 @@ import ./coverage
 import ./frontier { Frontier }
 import ./optics { Sight }
 import ./rank { Rank, rank_setting }
-import ./region { Region }
+import ./region { Bounds, Region }
 import ./rivals { Standing, all_sharp, is_rival, standing_of }
 import ./scale { Scale }
 import ./units { Length }
@@ -97,6 +97,32 @@ pub fn best_setting(
   }
 
   best.map(((_, setting)) => setting)
+}
+
+fn covers_within(camera: Camera, region: Region) -> Bool {
+  proved require region.is_within(camera)
+
+  claim if result { rivals.can_cover(camera) }
+  claim every rival: Setting {
+    if region.has(rival) and is_rival(camera, rival, []) { result }
+  }
+
+  if not Bounds.of(camera.focal_length, region).may_cover(camera.film, region.stop) { return false }
+  if region.only_setting() is some(setting) { return coverage.covers(camera, setting) }
+
+  // A longer bellows is likelier to cover the film.
+  [low, high] = region.halves()
+  covers_within(camera, high) or covers_within(camera, low)
+}
+
+// Says whether any setting covers the film.
+pub fn finds_cover(camera: Camera) -> Bool {
+  claim if result { rivals.can_cover(camera) }
+  claim every rival: Setting {
+    if is_rival(camera, rival, []) { result }
+  }
+
+  camera.stops.any(stop => covers_within(camera, Region.whole(camera, stop)))
 }
 
 // Some of a camera's focus marks, and the points that count at them.

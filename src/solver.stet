@@ -90,6 +90,7 @@ fn first_setting(scene: Scene, required: [Point]) -> Setting {
   claim if succeeds { shows_a_point(scene, required, result) }
   claim if succeeds and bounds_hold(scene) { wastes_nothing(scene, required, result) }
   claim if succeeds and bounds_hold(scene) { is_soft_only_if_forced(scene, required, result) }
+  claim if fails :nothing_in_frame { rivals.can_cover(scene.camera) }
   claim if fails :film_not_covered and bounds_hold(scene) { not rivals.can_cover(scene.camera) }
   claim if fails :nothing_in_frame and bounds_hold(scene) {
     every rival: Setting {
