@@ -1195,3 +1195,65 @@ test "a film that's never covered gets the two lines, and no list of points" wit
     }
   })
 }
+
+test "the corner of a painting that just fills the film is in the frame" with scenarios {
+  input = lens_and_film + """
+    tilt: -20 to 20 by 1
+    swing: -15 to 15 by 1
+    bellows: 140 mm to 200 mm by 0.5 mm
+    point corner: 1950 mm ahead, 720 mm right, 576 mm up
+
+    """
+
+  with_tool(() => {
+    expect run_command("", input: input) == CommandResult {
+      stdout: """
+        Aperture    f/5.6 (the widest stop with a known image circle)
+        Tilt        none
+        Swing       none
+        Focus       162.5 mm from lens to film, 12.5 mm more than at infinity
+        Exposure    +0.23 stops for the bellows, or 1.17 times as long
+        Coverage    the corners need 141.9 mm of the 180 mm image circle
+        Decided by  corner
+
+        corner  sharp  0.009 mm
+
+        1 sharp, 0 soft, 0 out of frame. Sharp means a blur of at most 0.102 mm.
+
+        """,
+    }
+  })
+}
+
+test "a point on the frame's edge is in it, and one that's a micron past is out" with scenarios {
+  input = lens_and_film + """
+    tilt: none
+    swing: none
+    bellows: 157 mm to 157 mm by 1 mm
+    point on: 1570 mm ahead, 600 mm right
+    point past: 1570 mm ahead, 600.01 mm left
+
+    """
+
+  with_tool(() => {
+    expect run_command("", input: input) == CommandResult {
+      exit_code: 1,
+      stdout: """
+        Aperture    f/64
+        Tilt        none
+        Swing       none
+        Focus       157 mm from lens to film, 7 mm more than at infinity (the camera's limit)
+        Exposure    +0.13 stops for the bellows, or 1.10 times as long
+        Coverage    the corners need 146.8 mm of the 210 mm image circle
+        Decided by  on
+
+        on    soft          0.154 mm
+        past  out of frame  to the left
+
+        0 sharp, 1 soft, 1 out of frame. Sharp means a blur of at most 0.102 mm.
+        No setting makes all the points in the frame sharp.
+
+        """,
+    }
+  })
+}
