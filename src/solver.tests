@@ -147,3 +147,23 @@ test "I'm told that the film can't be covered just if no setting covers it" (see
     expect (refusal(scene) == :film_not_covered) == is_hopeless
   }
 }
+
+// A point that's `times` as far ahead as the film is behind is imaged at just 1 / `times` of its
+// size, so where it falls is known exactly, with no floats.
+test "the frame includes its edges and corners, and nothing a micron past them" (seed: Int) {
+  var rng = random.new(seed)
+  camera = edge_scene(edit rng, each(Rig.all)).camera
+  (across, upward) = each((-1, 0), (1, 0), (0, -1), (0, 1), (-1, -1), (-1, 1), (1, -1), (1, 1))
+  past: Length = each(0, 0.001)
+  for focus in fixtures.every_mark(camera.focus) {
+    times = rng.between(1, 1000)
+    right = (camera.film.shift + (camera.film.width.div(2, :floor) + past) * across) * times
+    up = (camera.film.rise + (camera.film.height.div(2, :floor) + past) * upward) * times
+    level_scene = Scene { ..scene_of([point("p", right, up, focus * times)]), camera }
+    downward = Scene { ..level_scene, pitch: 90, points: [point("p", right, -focus * times, up)] }
+    for scene in [level_scene, downward] {
+      verdict = judge(scene, setting(22, 0, 0, focus), scene.points[0])
+      expect (verdict is :out_of_frame) == (past > 0)
+    }
+  }
+}
