@@ -32,6 +32,8 @@ None.
 15. A scene without a `focus scale` line gets the report and exit code that it got before there was
     such a line, unless a rule below says otherwise.
 16. If no setting covers the film, I'm told that, whatever my points are.
+17. The edge is in the frame, on all four sides and with any shift. An image that's 0.001 mm or more
+    past it is out.
 
 ## Other rules
 
@@ -67,6 +69,7 @@ Where these rules choose a setting, they speak of points that are entered as req
   stop that can make every point in its frame sharp. If no stop can, it has the least at any stop.
 - Unless the scene gives a blur limit, it's the film's diagonal over 1500, or 0.102 mm on 4x5.
 - A point that's out of frame is listed, and its blur doesn't count.
+- The frame ends 0.0005 mm past the picture's edge.
 - Settings are chosen from the marks themselves, and not rounded to them.
 - If no setting covers the film, the points aren't listed, and the report says what image circle the
   film needs. That's with a straight lens at infinity, or if the lens has that much, with the lens as

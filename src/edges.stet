@@ -16,8 +16,8 @@ fn is_past(place: F64, slope: F64, reach: F64, is_outbound: Bool) -> Bool {
 // if `is_outbound` is false, whether it's outside in a direction that a longer one wouldn't.
 fn is_past_edge(film: Film, focus: Length, sight: Sight, is_outbound: Bool) -> Bool {
   place = optics.place_in_picture(film, focus, sight)
-  is_past(place.x, sight.ray.x, millimeters(film.width) / 2.0, is_outbound)
-    or is_past(place.y, sight.ray.y, millimeters(film.height) / 2.0, is_outbound)
+  is_past(place.x, sight.ray.x, optics.reach(film.width), is_outbound)
+    or is_past(place.y, sight.ray.y, optics.reach(film.height), is_outbound)
 }
 
 pub spec fn shows_all(film: Film, focus: Length, sights: [Sight]) -> Bool {
@@ -100,8 +100,8 @@ proof fn moves_steadily(film: Film, sight: Sight, shorter: Length, longer: Lengt
   // Each rounding on the way from a mark to a place in the picture keeps the order.
   units.rounding_keeps_order(shorter.units, longer.units)
   (less, more) = (millimeters(shorter), millimeters(longer))
-  moves_along_axis(sight.ray.x, less, more, millimeters(film.shift), millimeters(film.width) / 2.0)
-  moves_along_axis(sight.ray.y, less, more, millimeters(film.rise), millimeters(film.height) / 2.0)
+  moves_along_axis(sight.ray.x, less, more, millimeters(film.shift), optics.reach(film.width))
+  moves_along_axis(sight.ray.y, less, more, millimeters(film.rise), optics.reach(film.height))
 }
 
 proof fn moves_along_axis(slope: F64, less: F64, more: F64, offset: F64, reach: F64) {

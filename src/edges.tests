@@ -13,8 +13,9 @@ test "holding keeps just the marks that have the points in frame" (seed: Int) {
   }
 }
 
-// Returns points that are on an edge of the frame at one of the marks, or as near as floats get.
-fn on_an_edge(edit rng: random.Rng, camera: Camera) -> List<Sight> {
+// Returns points that are `past` an edge of the frame at one of the marks, or as near as floats
+// get.
+fn on_an_edge(edit rng: random.Rng, camera: Camera, past: F64) -> List<Sight> {
   Film { width, height, rise, shift } = camera.film
   focus = F64(rng.choice(every_mark(camera.focus)) else panic("a scale has a mark"))
   side = if rng.chance(0.5) { 0.5 } else { -0.5 }
@@ -22,7 +23,11 @@ fn on_an_edge(edit rng: random.Rng, camera: Camera) -> List<Sight> {
   [-2.0, -1.0, 0.0, 1.0, 2.0]
     .map(nudge => {
       ahead = focus * (1.0 + nudge * F64.epsilon())
-      sight(x * F64(width) + F64(shift), y * F64(height) + F64(rise), ahead)
+      sight(
+        x * (F64(width) + 2.0 * past) + F64(shift),
+        y * (F64(height) + 2.0 * past) + F64(rise),
+        ahead,
+      )
     })
     .list()
 }
@@ -31,7 +36,8 @@ test "the marks agree with the verdict for points on the very edge" (seed: Int) 
   var rng = random.new(seed)
   var camera = coarse_camera(edit rng, each(Rig.all))
   camera.film.rise += camera.film.height * each(0, 1)
-  (firsts, seconds) = (on_an_edge(edit rng, camera), on_an_edge(edit rng, camera))
+  past = each(0.0, optics.edge_margin)
+  (firsts, seconds) = (on_an_edge(edit rng, camera, past), on_an_edge(edit rng, camera, past))
   for index, first in firsts {
     pair = [first, seconds[index]]
     expect (holding(camera, pair).map(held => every_mark(held.focus)) else [])

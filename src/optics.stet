@@ -98,9 +98,15 @@ pub fn place_in_picture(film: Film, focus: Length, sight: Sight) -> Vec2<F64> {
   sight.ray.xy().scale(millimeters(focus)) - vec2(millimeters(film.shift), millimeters(film.rise))
 }
 
+// The edge is in the frame, however the floats round, and a micron past it is out.
+pub const edge_margin = 0.0005
+
+// Returns how far from its center a point may fall, across a picture of this width or height.
+pub fn reach(side: Length) -> F64 { millimeters(side) / 2.0 + edge_margin }
+
 pub fn is_in_frame(film: Film, focus: Length, sight: Sight) -> Bool {
   place = place_in_picture(film, focus, sight)
-  place.x.abs() <= millimeters(film.width) / 2.0 and place.y.abs() <= millimeters(film.height) / 2.0
+  place.x.abs() <= reach(film.width) and place.y.abs() <= reach(film.height)
 }
 
 // Returns what the exposure has to be multiplied by, for the length of the bellows.

@@ -206,11 +206,14 @@ fn check_point(scene: Scene, setting: Setting, point: Point, line: Str) {
       else => panic("{detail} isn't a direction")
     }
 
-    expect toward >= 1.0 - 1e-9 and toward >= furthest - 1e-9
+    expect toward > 1.0 + 1e-9 and toward >= furthest - 1e-9
     return
   }
 
-  expect furthest <= 1.0 + 1e-9
+  // It's less than a micron past any edge.
+  expect rightward.abs() < 1.0 + 0.002 / F64(film.width)
+  expect upward.abs() < 1.0 + 0.002 / F64(film.height)
+
   focal_length = F64(scene.camera.focal_length)
   opening = focal_length / F64(setting.stop.f_number)
   (tilt, swing) = (F64(setting.tilt).to_radians(), F64(setting.swing).to_radians())

@@ -71,8 +71,8 @@ fn edge_passed(film: Film, focus: Length, sight: Sight) -> Whereabouts {
   // It never names an edge that the point is inside, or the opposite one.
   claim if not optics.is_in_frame(film, focus, sight) {
     at = optics.place_in_picture(film, focus, sight)
-    is_aside = not (at.x.abs() <= millimeters(film.width) / 2.0)
-    is_beyond = not (at.y.abs() <= millimeters(film.height) / 2.0)
+    is_aside = not (at.x.abs() <= optics.reach(film.width))
+    is_beyond = not (at.y.abs() <= optics.reach(film.height))
     match result {
       :left => is_aside and at.x < 0.0
       :right => is_aside and not (at.x < 0.0)
@@ -84,8 +84,9 @@ fn edge_passed(film: Film, focus: Length, sight: Sight) -> Whereabouts {
 
   place = optics.place_in_picture(film, focus, sight)
   (width, height) = (millimeters(film.width), millimeters(film.height))
-  is_sideways = place.y.abs() <= height / 2.0
-    or (not (place.x.abs() <= width / 2.0) and place.x.abs() / width > place.y.abs() / height)
+  is_sideways = place.y.abs() <= optics.reach(film.height)
+    or (not (place.x.abs() <= optics.reach(film.width))
+      and place.x.abs() / width > place.y.abs() / height)
   if is_sideways {
     if place.x < 0.0 { :left } else { :right }
   } else {
