@@ -1257,3 +1257,69 @@ test "a point on the frame's edge is in it, and one that's a micron past is out"
     }
   })
 }
+
+test "points that are in the frame but soft get a setting" with scenarios {
+  input = lens_and_film + """
+    tilt: -20 to 20 by 1
+    swing: -15 to 15 by 1
+    bellows: 80 mm to 320 mm by 5 mm
+    point a: 1 m ahead, 26 cm up
+    point b: 50 cm ahead, 13 cm down
+
+    """
+
+  with_tool(() => {
+    expect run_command("", input: input) == CommandResult {
+      exit_code: 1,
+      stdout: """
+        Aperture    f/64
+        Tilt        14°, lens pointing down
+        Swing       none
+        Focus       180 mm from lens to film, 30 mm more than at infinity
+        Exposure    +0.53 stops for the bellows, or 1.44 times as long
+        Coverage    the corners need 199.2 mm of the 210 mm image circle
+        Decided by  a, b
+
+        a  soft  0.238 mm
+        b  soft  0.309 mm
+
+        0 sharp, 2 soft, 0 out of frame. Sharp means a blur of at most 0.102 mm.
+        No setting makes all the points in the frame sharp.
+
+        """,
+    }
+  })
+}
+
+test "a soft point isn't lost to a turn of the lens that would sharpen it out of frame"
+    with scenarios {
+  input = lens_and_film + """
+    tilt: -20 to 20 by 1
+    swing: -15 to 15 by 1
+    bellows: 140 mm to 200 mm by 2 mm
+    blur limit: 0.01 mm
+    point post: 4 m ahead, 1.5 m right
+
+    """
+
+  with_tool(() => {
+    expect run_command("", input: input) == CommandResult {
+      exit_code: 1,
+      stdout: """
+        Aperture    f/5.6 (the widest stop with a known image circle)
+        Tilt        none
+        Swing       none
+        Focus       156 mm from lens to film, 6 mm more than at infinity
+        Exposure    +0.11 stops for the bellows, or 1.08 times as long
+        Coverage    the corners need 147.8 mm of the 180 mm image circle
+        Decided by  post
+
+        post  soft  0.028 mm
+
+        0 sharp, 1 soft, 0 out of frame. Sharp means a blur of at most 0.01 mm.
+        No setting makes all the points in the frame sharp.
+
+        """,
+    }
+  })
+}
