@@ -268,6 +268,19 @@ pub fn points_in_frame(scene: Scene, focus: Length) -> List<Point> {
   })
 }
 
+// Returns where a straight lens images the point, or the nearer end of the bellows.
+pub fn exact_focus(camera: Camera, seen: Sight) -> Length {
+  (ahead, focal_length) = (1.0 / seen.nearness, F64(camera.focal_length))
+  if ahead <= focal_length { return camera.focus.high }
+  image = ahead * focal_length / (ahead - focal_length)
+  length(image.clamp(F64(camera.focus.low), F64(camera.focus.high)))
+}
+
+// Returns the focus marks at which some setting covers the film.
+pub fn covering_marks(camera: Camera) -> List<Length> {
+  Set.of(try_every_setting(camera, []).map(trial => trial.setting.focus)).keys()
+}
+
 // The slow model of "fuller": every setting that has these points in frame and at least one more,
 // with all the points in its frame sharp.
 pub fn fuller_settings(scene: Scene, had: [Point]) -> List<Trial> {

@@ -58,7 +58,7 @@ pub fn perfect(camera: Camera, sights: [Sight], limit: Length) -> Setting? {
 
 // Says whether the point is on the ground glass with the lens straight, and focused as near to it
 // as the bellows allows.
-fn is_seen_when_focused(camera: Camera, sight: Sight) -> Bool {
+pub fn is_seen_when_focused(camera: Camera, sight: Sight) -> Bool {
   claim if result { can_show(camera, sight) }
 
   convergence = 1.0 / F64(camera.focal_length) - sight.nearness

@@ -78,6 +78,17 @@ spec fn is_soft_only_if_forced(scene: Scene, points: [Point], setting: Setting) 
     or every rival: Setting { not sharpens(scene, points, rival, setting) }
 }
 
+// Says whether one of the points is in frame once I focus on it, and the rival shows it too.
+spec fn shows_a_focused_point(scene: Scene, points: [Point], rival: Setting) -> Bool {
+  opaque
+
+  scene.camera.allows(rival) and coverage.covers(scene.camera, rival) and any point in points {
+    is_shown(scene, rival, point)
+      and scene.sight(point) is some(sight)
+      and framing.is_seen_when_focused(scene.camera, sight)
+  }
+}
+
 // Returns the setting that the required points get by themselves.
 fn first_setting(scene: Scene, required: [Point]) -> Setting {
   proved require every point in required { scene.points.has(point) }
@@ -179,6 +190,11 @@ pub fn solve(scene: Scene) -> Solution {
     every rival: Setting {
       not (works(scene, scene.required(), rival) and shows_a_point(scene, scene.required(), rival))
     }
+  }
+
+  // I'm never sent to aim again for a point that's there once I focus on it, however soft it is.
+  claim if fails :nothing_in_frame and bounds_hold(scene) {
+    every rival: Setting { not shows_a_focused_point(scene, scene.required(), rival) }
   }
 
   // The first setting is the required points' own, and it stands unless a point is kept.

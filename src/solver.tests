@@ -167,3 +167,21 @@ test "the frame includes its edges and corners, and nothing a micron past them" 
     }
   }
 }
+
+test "a point that's there once I focus on it gets a setting, if any shows it" (seed: Int) {
+  var rng = random.new(seed)
+  rig = each(Rig.all)
+  for _ in 0..10 {
+    // With the smaller limit, no point can be sharp.
+    var scene = edge_scene(edit rng, rig)
+    if rng.chance(0.7) { scene.limit = 0.001 }
+    if refusal(scene) != :nothing_in_frame { continue }
+
+    covering = fixtures.covering_marks(scene.camera)
+    for seen in scene.sights(scene.points) {
+      film = scene.camera.film
+      expect not optics.is_in_frame(film, fixtures.exact_focus(scene.camera, seen), seen)
+        or not covering.any(focus => optics.is_in_frame(film, focus, seen))
+    }
+  }
+}
