@@ -34,6 +34,8 @@ None.
 16. If no setting covers the film, I'm told that, whatever my points are.
 17. The edge is in the frame, on all four sides and with any shift. An image that's 0.001 mm or more
     past it is out.
+18. I'm never told that no point is in the frame when one is there once I focus on it, and a setting
+    that covers the film shows it. This speaks of the required points.
 
 ## Other rules
 
@@ -84,8 +86,9 @@ Where these rules choose a setting, they speak of points that are entered as req
 - The frame narrows as the bellows grows. If some setting has every point in frame and sharp, such a
   setting is offered, even at a narrower stop than losing a point would allow.
 - Otherwise the points that count start as those in frame when each is focused on with a straight
-  lens. One that the setting leaves out of frame stops counting. One that it brings into frame counts
-  from then on, and the focus has to keep it there.
+  lens, at the first mark that reaches its image, or else with the bellows right out. One that the
+  setting leaves out of frame stops counting. One that it brings into frame counts from then on, and
+  the focus has to keep it there.
 - That setting gives way to a fuller one, even at a narrower stop: one that has in frame every point
   that it has and at least one more, with all of them sharp. Of the fuller ones, those with the most
   points in frame compete as usual, on the stop, the blur and needless movements.
@@ -93,8 +96,14 @@ Where these rules choose a setting, they speak of points that are entered as req
   and brings none of the others into frame, that's the setting offered.
 - A point that's out of frame may still have a say in which points at the edge are kept, even at the
   cost of a soft picture.
-- The report says that no point is in the frame only if no setting has one or more in frame, all of
-  them sharp.
+- If all that leaves the frame empty, one point is held in it, however soft. Of those that are in frame
+  when focused on, and that a setting that covers the film shows, it's the one that stays in frame to
+  the longest bellows. A tie goes to the farthest, then the leftmost in the picture, and then the
+  lowest. Any that its setting brings into frame are held too, and the setting is the best for them all.
+- For that rule and rule 18, a point is in frame when focused on if a straight lens has it there at its
+  exact focus, or at the first mark that reaches it. A focus past the marks is taken as the nearest one.
+- The report says that no point is in the frame only if there's none to hold, and no setting has one or
+  more in frame, all of them sharp.
 - The deciding points are in the scene's order, and include the blurriest one. No other could be left
   out without changing the setting, so where two would decide equally, one is named. One that's out
   of frame is named only if the points in frame, all together, don't lead to the setting.

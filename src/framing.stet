@@ -4,6 +4,7 @@
 // decide the focus. This finds a setting that was chosen for just the points that it has in frame.
 // The search never gains by pushing a point out, since it's judged on a fixed set of them. That
 // setting then gives way to any fuller one, which shows those points and more, all of them sharp.
+// If the rounds lose every point and there's no such setting, they start again with one point held.
 part proofs/framing
 
 import ./camera { Camera, Film, Setting }
@@ -13,9 +14,10 @@ import ./fullest
 import ./movements
 import ./optics { Sight }
 import ./rivals {
-  all_sharp, bounds_always_hold, can_cover, is_as_wide, is_best_for_shown, is_flawless, is_rival,
-  is_sharp_rival,
+  all_sharp, bounds_always_hold, can_cover, can_offer, is_as_wide, is_best_for_shown, is_flawless,
+  is_rival, is_sharp_rival,
 }
+import ./scale { Scale }
 import ./search
 import ./units { Length }
 
@@ -56,14 +58,22 @@ pub fn perfect(camera: Camera, sights: [Sight], limit: Length) -> Setting? {
   best_keeping(camera, sights, sights, limit, needs_sharp: true)
 }
 
-// Says whether the point is on the ground glass with the lens straight, and focused as near to it
-// as the bellows allows.
-pub fn is_seen_when_focused(camera: Camera, sight: Sight) -> Bool {
+// Says whether the point is on the ground glass with the lens straight, at the first mark that
+// reaches its image, or else with the bellows right out.
+fn is_seen_at_its_mark(camera: Camera, sight: Sight) -> Bool {
   claim if result { can_show(camera, sight) }
 
   convergence = 1.0 / F64(camera.focal_length) - sight.nearness
   reaching = camera.focus.narrowed(focus => F64(focus) * convergence < 1.0, _ => false)
   optics.is_in_frame(camera.film, reaching?.low else camera.focus.high, sight)
+}
+
+// The same, but a point also counts if it's there at its exact focus, which may be between marks.
+pub fn is_seen_when_focused(camera: Camera, sight: Sight) -> Bool {
+  convergence = 1.0 / F64(camera.focal_length) - sight.nearness
+  image = if convergence > 0.0 { Length.from_float(1.0 / convergence, :half_even) } else { none }
+  focus = min(max(image else camera.focus.high, camera.focus.low), camera.focus.high)
+  optics.is_in_frame(camera.film, focus, sight) or is_seen_at_its_mark(camera, sight)
 }
 
 // A point only moves down this list, so the rounds below come to an end.
@@ -94,6 +104,7 @@ fn best_for_cast(
     is_best_for_shown(camera, result, sights, limit)
   }
 
+  claim if fails :nothing_in_frame { not holds_a_point(cast) }
   claim if fails :film_not_covered and bounds_always_hold(camera, sights) {
     not can_keep_held(camera, cast)
   }
@@ -125,23 +136,32 @@ fn best_for_cast(
   setting
 }
 
-fn compromise(camera: Camera, sights: [Sight], limit: Length) -> Setting {
+// Changes the points' roles, round by round, until those that count are just those in frame.
+fn settle(
+  camera: Camera,
+  first_cast: [(Sight, Role)],
+  limit: Length,
+  sights: ProofOnly<[Sight]>,
+) -> Setting {
+  proved require is_cast_of(first_cast, camera, sights)
+
   claim if succeeds { camera.allows(result) and coverage.covers(camera, result) }
   claim if succeeds { is_best_for_shown(camera, result, sights, limit) }
-  claim if fails :film_not_covered and bounds_always_hold(camera, sights) { not can_cover(camera) }
+  claim if fails :nothing_in_frame { not holds_a_point(first_cast) }
+  claim if fails :film_not_covered and bounds_always_hold(camera, sights) {
+    not can_keep_held(camera, first_cast)
+  }
 
-  var cast = sights.map(sight => {
-    (sight, if is_seen_when_focused(camera, sight) { Role.on_trial } else { Role.left_out })
-  })
-
+  var cast = copy first_cast
   loop {
     // A round only changes the points' roles.
     invariant is_cast_of(cast, camera, sights)
+    invariant if holds_a_point(first_cast) { holds_a_point(cast) }
 
     // The last round's setting has the held points in frame, so holding them never costs the film.
-    invariant if can_cover(camera) { can_keep_held(camera, cast) }
+    invariant if can_keep_held(camera, first_cast) { can_keep_held(camera, cast) }
 
-    setting = best_for_cast(camera, cast, limit, proof_only(sights))
+    setting = best_for_cast(camera, cast, limit, sights)
     next_cast = cast.map(((sight, role)) => {
       (sight, next_role(role, optics.is_in_frame(camera.film, setting.focus, sight)))
     })
@@ -152,6 +172,18 @@ fn compromise(camera: Camera, sights: [Sight], limit: Length) -> Setting {
     prove keeps_held(camera, setting, next_cast)
     cast = next_cast
   }
+}
+
+fn compromise(camera: Camera, sights: [Sight], limit: Length) -> Setting {
+  claim if succeeds { camera.allows(result) and coverage.covers(camera, result) }
+  claim if succeeds { is_best_for_shown(camera, result, sights, limit) }
+  claim if fails :film_not_covered and bounds_always_hold(camera, sights) { not can_cover(camera) }
+
+  cast = sights.map(sight => {
+    (sight, if is_seen_at_its_mark(camera, sight) { Role.on_trial } else { Role.left_out })
+  })
+
+  settle(camera, cast, limit, proof_only(sights))
 }
 
 // Of the settings that have more in frame than the points that are `shown`, and all of it sharp,
@@ -189,14 +221,64 @@ fn for_picture_alone(camera: Camera, sights: [Sight], limit: Length, chosen: Set
   if shown_alone.size > shown.size { chosen } else { alone }
 }
 
-// Says why there's no setting. Aiming the camera again is no use if the film can't be covered.
-fn refusal(camera: Camera, sights: ProofOnly<[Sight]>) -> NoSetting {
-  claim if result is :nothing_in_frame { can_cover(camera) }
-  claim if result is :film_not_covered and bounds_always_hold(camera, sights) {
-    not can_cover(camera)
+// Of the points that are in frame when they're focused on, and that a setting that covers the film
+// shows, returns the index of the one that stays in frame to the longest bellows.
+fn point_to_hold(camera: Camera, sights: [Sight]) -> Int? {
+  claim if result is some(index) {
+    0 <= index < sights.size and can_offer(camera, sights[index])
   }
 
-  if search.finds_cover(camera) { :nothing_in_frame } else { :film_not_covered }
+  claim if result is none and bounds_always_hold(camera, sights) {
+    every sight in sights {
+      not (is_seen_when_focused(camera, sight) and can_offer(camera, sight))
+    }
+  }
+
+  var candidates = List<(Int, Scale<Length>)>()
+  for index, sight in sights {
+    if is_seen_when_focused(camera, sight) and holding(camera, [sight]) is some(showing) {
+      candidates.push((index, showing.focus))
+    }
+  }
+
+  // A tie goes by where the points are, so that their order can't change the answer.
+  candidates.sort_by(((index, marks)) => {
+    (-marks.high, sights[index].nearness, sights[index].ray.x, sights[index].ray.y)
+  })
+
+  // Each point's marks are mostly among those before, so one search can rule out thousands.
+  var held = copy camera, uncovered: Scale<Length>? = none
+  for (index, marks) in candidates {
+    if uncovered is some(tried) and tried.has(marks.low) and tried.has(marks.high) { continue }
+    held.focus = marks
+    if search.finds_cover(held) { return index }
+    uncovered = marks
+  }
+
+  none
+}
+
+// Holds one point in frame, however soft that leaves it, and any others that come in with it.
+fn last_resort(camera: Camera, sights: [Sight], limit: Length) -> Setting {
+  claim if succeeds { camera.allows(result) and coverage.covers(camera, result) }
+  claim if succeeds { is_best_for_shown(camera, result, sights, limit) }
+  claim if fails :film_not_covered and bounds_always_hold(camera, sights) { not can_cover(camera) }
+  claim if fails :nothing_in_frame { can_cover(camera) }
+  claim if fails :nothing_in_frame and bounds_always_hold(camera, sights) {
+    every sight in sights {
+      not (is_seen_when_focused(camera, sight) and can_offer(camera, sight))
+    }
+  }
+
+  // Aiming the camera again is no use if the film can't be covered.
+  if not search.finds_cover(camera) { fail NoSetting.film_not_covered }
+
+  held = point_to_hold(camera, sights) else fail NoSetting.nothing_in_frame
+  cast = List.filled_by(sights.size, index => {
+    (sights[index], if index == held { Role.held } else { Role.left_out })
+  })
+
+  settle(camera, cast, limit, proof_only(sights))
 }
 
 pub fn frame(camera: Camera, sights: [Sight], limit: Length) -> Setting {
@@ -234,6 +316,12 @@ pub fn frame(camera: Camera, sights: [Sight], limit: Length) -> Setting {
 
   claim if fails :nothing_in_frame { can_cover(camera) }
   claim if fails :nothing_in_frame and bounds_always_hold(camera, sights) {
+    every sight in sights {
+      not (is_seen_when_focused(camera, sight) and can_offer(camera, sight))
+    }
+  }
+
+  claim if fails :nothing_in_frame and bounds_always_hold(camera, sights) {
     every rival: Setting {
       if is_flawless(camera, rival, sights, limit) {
         shown_at(camera.film, rival.focus, sights).size == 0
@@ -252,7 +340,7 @@ pub fn frame(camera: Camera, sights: [Sight], limit: Length) -> Setting {
     rivals.flawless_is_rival(camera, rival, sights, limit)
   }
 
-  if sights.is_empty() { fail refusal(camera, proof_only(sights)) }
+  if sights.is_empty() { return last_resort(camera, sights, limit) }
   if perfect(camera, sights, limit) is some(setting) {
     proof all_are_shown(camera.film, setting.focus, sights)
     return setting
@@ -261,7 +349,7 @@ pub fn frame(camera: Camera, sights: [Sight], limit: Length) -> Setting {
   settled = compromise(camera, sights, limit) catch :nothing_in_frame {
     // Any mark shows all of no points.
     prove camera.focus.has(camera.focus.low) and shows_all(camera.film, camera.focus.low, [])
-    rescued = fuller(camera, sights, limit, shown: []) else fail refusal(camera, proof_only(sights))
+    rescued = fuller(camera, sights, limit, shown: []) else last_resort(camera, sights, limit)
     return for_picture_alone(camera, sights, limit, rescued)
   }
 

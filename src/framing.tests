@@ -42,6 +42,19 @@ test "a point that's in frame only when it's ignored is held in frame" {
   expect frame(rigid_camera(), points, 0.1) == setting(64, 0, 0, 160)
 }
 
+test "a soft point is held if it's in frame at its exact focus, and not if focusing loses it" {
+  // Their images are at 176.5 mm. The first leaves the frame at 177.8 mm, and the second at 171.4.
+  camera = Camera { ..rigid_camera(), focus: marks<Length>(80, 320, 5) }
+  expect frame(camera, [sight(0.0, 270.0, 1000.0)], 0.01).focus == 175
+  expect frame(camera, [sight(0.0, 280.0, 1000.0)], 0.01) fails :nothing_in_frame
+}
+
+test "a soft point isn't held if the film is only covered once it has left the frame" {
+  // This circle covers the film from 192.1 mm, and the point leaves the frame beyond 184.6.
+  camera = Camera { ..rigid_camera(), stops: field_camera(circle: 120).stops }
+  expect frame(camera, [sight(0.0, 260.0, 1000.0)], 0.01) fails :nothing_in_frame
+}
+
 test "it says why there's no setting" {
   expect frame(field_camera(), [], 0.1) fails :nothing_in_frame
   expect frame(field_camera(), [sight(900.0, 0.0, 1000.0)], 0.1) fails :nothing_in_frame
@@ -92,6 +105,61 @@ fn tie_break(scene: Scene, tried: Setting) -> (Angle, F64) {
   (tried.tilt.abs() + tried.swing.abs(), blurs.max() else panic("it has a point in frame"))
 }
 
+// The slow model of the point that's held when every other way leaves the frame empty.
+fn point_held_by_hand(scene: Scene) -> Sight? {
+  (camera, film) = (scene.camera, scene.camera.film)
+  (all_marks, covering) = (fixtures.every_mark(camera.focus), fixtures.covering_marks(camera))
+  candidates = scene.sights(scene.points).filter(seen => {
+    exact = fixtures.exact_focus(camera, seen)
+    next_mark = all_marks.first_where(mark => mark >= exact) else panic("it's within the limits")
+    [exact, next_mark].any(focus => optics.is_in_frame(film, focus, seen))
+      and covering.any(focus => optics.is_in_frame(film, focus, seen))
+  })
+
+  candidates.min_by(seen => {
+    last = all_marks.last_where(mark => optics.is_in_frame(film, mark, seen))
+      else panic("a setting shows it")
+    (-last, seen.nearness, seen.ray.x, seen.ray.y)
+  })
+}
+
+// The setting has to show that point, and have about the least blur of any that shows all it does.
+fn check_last_resort(scene: Scene, offered: Setting?) {
+  held = point_held_by_hand(scene)
+  expect (offered is none) == (held is none)
+
+  (some(chosen), some(point)) = (offered, held) else return
+  shown = scene.sights(points_in_frame(scene, chosen.focus))
+  expect shown.has(point)
+
+  trials = try_every_setting(scene.camera, shown).filter(trial => {
+    shown.all(seen => optics.is_in_frame(scene.camera.film, trial.setting.focus, seen))
+  })
+
+  picture = Scene { ..scene, points: points_in_frame(scene, chosen.focus) }
+  best = trials.min_by(trial => {
+    (trial.microns, trial.setting.stop.f_number, tie_break(picture, trial.setting))
+  }) else panic("the offered setting is one")
+
+  own = trials.first_where(trial => trial.setting == chosen) else panic("it isn't allowed")
+  expect chosen.stop == best.setting.stop
+  expect own.microns <= best.microns + fixtures.half_mark_blur(scene.camera, best.setting)
+}
+
+test "when no point can be sharp, one is held rather than leave the frame empty" (seed: Int) {
+  var rng = random.new(seed)
+  rig = each(Rig.all)
+  for _ in 0..10 {
+    scene = Scene { ..fixtures.edge_scene(edit rng, rig), limit: 0.001 }
+    points = scene.sights(scene.points)
+    if first_choice(scene.camera, points, scene.limit) is not none { continue }
+
+    offered = some(frame(scene.camera, points, scene.limit)) catch _ { none }
+    check_last_resort(scene, offered)
+    expect offered == (some(frame(scene.camera, points.reversed(), scene.limit)) catch _ { none })
+  }
+}
+
 test "the first choice gives way only to the best of the fullest settings" (seed: Int) {
   var rng = random.new(seed)
   rig = each(Rig.all)
@@ -103,8 +171,12 @@ test "the first choice gives way only to the best of the fullest settings" (seed
     fuller_ones = fixtures.fuller_settings(scene, had)
     offered = some(frame(scene.camera, points, scene.limit)) catch _ { none }
     if fuller_ones.is_empty() {
-      expect offered
-        == first.map(kept => for_picture_alone(scene.camera, points, scene.limit, kept))
+      if first is some(kept) {
+        expect offered == for_picture_alone(scene.camera, points, scene.limit, kept)
+      } else {
+        check_last_resort(scene, offered)
+      }
+
       continue
     }
 

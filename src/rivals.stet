@@ -140,6 +140,17 @@ pub spec fn can_cover(camera: Camera) -> Bool {
   any setting: Setting { camera.allows(setting) and coverage.covers(camera, setting) }
 }
 
+// Says whether some setting covers the film, and has the point in frame.
+pub spec fn can_offer(camera: Camera, sight: Sight) -> Bool {
+  opaque
+
+  any setting: Setting {
+    camera.allows(setting)
+      and coverage.covers(camera, setting)
+      and optics.is_in_frame(camera.film, setting.focus, sight)
+  }
+}
+
 // The same assumption as `is_rival` makes, for every setting that covers the film.
 pub spec fn bounds_always_hold(camera: Camera, sights: [Sight]) -> Bool {
   opaque

@@ -109,6 +109,10 @@ fn first_setting(scene: Scene, required: [Point]) -> Setting {
     }
   }
 
+  claim if fails :nothing_in_frame and bounds_hold(scene) {
+    every rival: Setting { not shows_a_focused_point(scene, required, rival) }
+  }
+
   sights = scene.sights(required)
   proof verdicts.bounds_hold_for_fewer(scene, required)
   proof verdicts_go_by_sights(scene, required, sights)

@@ -20,6 +20,10 @@ spec fn can_keep_held(camera: Camera, cast: [(Sight, Role)]) -> Bool {
   any setting: Setting { keeps_held(camera, setting, cast) }
 }
 
+spec fn holds_a_point(cast: [(Sight, Role)]) -> Bool {
+  any (_, role) in cast { role is :held }
+}
+
 spec fn counts_just_shown(film: Film, focus: Length, cast: [(Sight, Role)]) -> Bool {
   every (sight, role) in cast {
     (role is not :left_out) == optics.is_in_frame(film, focus, sight)
