@@ -1323,3 +1323,46 @@ test "a soft point isn't lost to a turn of the lens that would sharpen it out of
     }
   })
 }
+
+test "a small subject is soft at the stop that suits it best" with scenarios {
+  input = """
+    lens: 300 mm
+    apertures: f/5.6 to f/64 in thirds
+    image circle: 450 mm
+    film: 4x5 landscape
+    tilt: -40 to 40 by 0.1
+    swing: none
+    bellows: 80 mm to 700 mm by 0.1 mm
+    shift: 30 mm up
+    blur limit: 0.03 mm
+    point p0: 1521 mm ahead, 4 mm left, 8 mm up
+    point p1: 1522 mm ahead, 4 mm right, 14 mm up
+    point p2: 1500 mm ahead, 1 mm right, 10 mm up
+    point p3: 1524 mm ahead, 1 mm right, 14 mm up
+
+    """
+
+  with_tool(() => {
+    expect run_command("", input: input) == CommandResult {
+      exit_code: 1,
+      stdout: """
+        Aperture    f/16
+        Tilt        4.5°, lens pointing down
+        Swing       none
+        Focus       376 mm from lens to film, 76 mm more than at infinity
+        Exposure    +0.65 stops for the bellows, or 1.57 times as long
+        Coverage    the corners need 200.0 mm of the 450 mm image circle
+        Decided by  p0, p2, p3
+
+        p0  soft  0.043 mm
+        p1  soft  0.040 mm
+        p2  soft  0.044 mm
+        p3  soft  0.044 mm
+
+        0 sharp, 4 soft, 0 out of frame. Sharp means a blur of at most 0.03 mm.
+        No setting makes all the points in the frame sharp.
+
+        """,
+    }
+  })
+}
