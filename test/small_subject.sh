@@ -22,7 +22,10 @@ END
 solve() {
   code=0
   timeout 10 "$PROGRAM" "$1" > out || code=$?
-  [ "$code" -le 1 ] && grep -q '^Aperture ' out || { echo "exit code $code for:"; head -n 20 "$1"; exit 1; }
+  if [ "$code" -gt 1 ] || ! grep -q '^Aperture ' out; then
+    echo "$1: exit code $code"
+    exit 1
+  fi
 }
 
 # No swing helps these four, so the report is the same as for a camera that has none.
@@ -31,3 +34,11 @@ solve rigid.scene
 mv out expected
 solve four.scene
 cmp out expected
+
+for points in 2 4 12 1000; do
+  for seed in $(seq 1 20); do
+    scene=$points-points-seed-$seed.scene
+    awk -v seed="$seed" -v required="$points" -v optional=0 -f "$(dirname "$0")/subject.awk" > "$scene"
+    solve "$scene"
+  done
+done
