@@ -36,6 +36,7 @@ None.
     past it is out.
 18. I'm never told that no point is in the frame when one is there once I focus on it, and a setting
     that covers the film shows it. This speaks of the required points.
+19. A faster answer is the same answer.
 
 ## Other rules
 

@@ -83,7 +83,21 @@ fn Frontier.promise(self, region: Region) -> Ranked? {
     blur = max(blur, bounds.least_blur(sight))
   }
 
-  Ranked { rank: Rank.of(region, blur, @limit), region }
+  far = @troublesome.max_by(sight => bounds.middle_convergence(sight)) else panic("it has a point")
+  near = @troublesome.min_by(sight => bounds.middle_convergence(sight)) else panic("it has a point")
+  pair_blur = bounds.least_blur_of_pair(far, near)
+  prove every rival: Setting {
+    if region.has(rival) and is_rival(@camera, rival, @sights) {
+      optics.microns(pair_blur) <= largest_blur(@camera, rival, @sights)
+    }
+  } by {
+    spec lens = Lens.at(@camera, rival)
+    spec worse = if pair_blur <= lens.blur(far) { far } else { near }
+    prove pair_blur <= lens.blur(worse)
+    optics.microns_keep_order(pair_blur, lens.blur(worse))
+  }
+
+  Ranked { rank: Rank.of(region, max(blur, pair_blur), @limit), region }
 }
 
 pub fn Frontier.add(edit self, region: Region) {

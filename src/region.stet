@@ -146,6 +146,11 @@ fn Bounds.along_axis(self, x: Span, y: Span) -> Span {
   @tilt.cosine.times(level).plus(@tilt.sine.times(y).scale(-1.0))
 }
 
+// Turning the lens by an angle changes the stretch by at most that angle times the ray's length.
+fn Bounds.least_stretch(self, sight: Sight) -> F64 {
+  max(optics.stretch(@middle_axis, sight.ray) - @axis_spread * sight.ray.length(), 1.0)
+}
+
 // No setting in the region blurs the point less than this.
 pub fn Bounds.least_blur(self, sight: Sight) -> F64 {
   claim result >= 0.0
@@ -154,10 +159,30 @@ pub fn Bounds.least_blur(self, sight: Sight) -> F64 {
   convergence = along.scale(1.0 / @focal_length).plus(Span.exactly(-sight.nearness))
   ratio = @focus.times(convergence)  // It's 1 if the point is in focus.
   miss = max(max(ratio.low - 1.0, 1.0 - ratio.high) - ratio_slack, 0.0)
+  defocus = @opening * @least_stretch(sight) * miss
+  optics.combined(defocus, optics.diffraction(@opening, @focus.low)) * (1.0 - slack)
+}
 
-  // Turning the lens by an angle changes the stretch by at most that angle times the ray's length.
-  stretch = optics.stretch(@middle_axis, sight.ray) - @axis_spread * sight.ray.length()
-  defocus = @opening * max(stretch, 1.0) * miss
+// Returns 1 over how far behind the lens the point's image is, for the axis in the region's middle.
+pub fn Bounds.middle_convergence(self, sight: Sight) -> F64 {
+  @middle_axis.dot(sight.ray) / @focal_length - sight.nearness
+}
+
+// No setting in the region blurs both points less than this, since the film can't be at both of
+// their images. That says most if `far` is the one whose image is nearer to the lens.
+//
+// Turning the lens moves the images of a small subject almost as one. So this rules out wide
+// regions, in which some setting would focus on either point by itself.
+pub fn Bounds.least_blur_of_pair(self, far: Sight, near: Sight) -> F64 {
+  claim result >= 0.0
+
+  apart = far.ray - near.ray
+  along = @tilt.cosine.times(@swing.sine.scale(apart.x)).plus(@tilt.sine.scale(-apart.y))
+  gap = along.low / @focal_length - (far.nearness - near.nearness)  // between their convergences
+
+  // Their misses add up to at least this, and are best shared so that the two blurs are equal.
+  misses = max(@focus.low * gap - 2.0 * ratio_slack, 0.0)
+  defocus = @opening * misses / (1.0 / @least_stretch(far) + 1.0 / @least_stretch(near))
   optics.combined(defocus, optics.diffraction(@opening, @focus.low)) * (1.0 - slack)
 }
 

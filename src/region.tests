@@ -10,6 +10,12 @@ fn around<T: Decimal>(edit rng: random.Rng, mark: Int) -> Scale<T> {
   marks<T>(whole(low), whole(mark + rng.between(0, reach)), whole(1))
 }
 
+fn check_pair(bounds: Bounds, lens: Lens, first: Sight, second: Sight) {
+  larger = max(lens.blur(first), lens.blur(second))
+  expect bounds.least_blur_of_pair(first, second) <= larger
+  expect bounds.least_blur_of_pair(second, first) <= larger
+}
+
 test "no setting in a region beats its bounds" (seed: Int) {
   var rng = random.new(seed)
   for _ in 0..200 {
@@ -34,6 +40,9 @@ test "no setting in a region beats its bounds" (seed: Int) {
     point = sight(rng.normal() * ahead / 2.0, rng.normal() * ahead / 2.0, ahead)
     bounds = Bounds.of(camera.focal_length, region)
     expect bounds.least_blur(point) <= Lens.at(camera, chosen).blur(point)
+    other =
+      sight(rng.normal() * ahead / 2.0, rng.normal() * ahead / 2.0, ahead * (0.5 + rng.float()))
+    check_pair(bounds, Lens.at(camera, chosen), point, other)
     expect bounds.may_cover(camera.film, chosen.stop) or not coverage.covers(camera, chosen)
   }
 }
@@ -52,6 +61,16 @@ test "the bounds of one setting are tight" {
   expect region.only_setting() == chosen
   expect bounds.least_blur(point).is_near(Lens.at(field_camera(), chosen).blur(point), 1e-6)
   expect not bounds.may_cover(field_camera().film, chosen.stop)
+}
+
+test "a pair's bound is tight for a small subject, however far the lens may turn" {
+  // Their images are 2 mm either side of 300 mm.
+  (far, near) = (sight(0.0, 0.0, 302.027), sight(0.0, 0.0, 298.026))
+  camera = Camera { ..field_camera(), focus: marks<Length>(300, 320, 0.5) }
+  chosen = setting(5.6, 0, 0, 300)
+  bounds = Bounds.of(150, Region.whole(camera, chosen.stop))
+  expect bounds.least_blur(near) < 0.02
+  expect bounds.least_blur_of_pair(far, near).is_near(Lens.at(camera, chosen).blur(near), 0.002)
 }
 
 test "halving again and again reaches each setting once" {
@@ -120,6 +139,14 @@ test "the bounds hold for any lens, film and movement, with nothing to spare" (s
     for miss in [0.0, 1e-12, 1e-6, 1e-3, 1.0] {
       point = Sight { ray, nearness: max(in_focus + miss * rng.normal() / lens.focus, 1e-12) }
       expect bounds.least_blur(point) <= lens.blur(point)
+
+      // A pair's bound is nearest to being wrong when the film is between two equal blurs.
+      spread = [0.0, 1e-6, 1e-2, 0.5][rng.below(4)]
+      other_ray = ray + vec3(rng.normal(), rng.normal(), 0.0).scale(spread)
+      other_miss = (1.0 / lens.focus - lens.convergence(point)) * optics.stretch(lens.axis, ray)
+        / optics.stretch(lens.axis, other_ray)
+      nearness = lens.axis.dot(other_ray) / lens.focal_length - 1.0 / lens.focus - other_miss
+      check_pair(bounds, lens, point, Sight { ray: other_ray, nearness: max(nearness, 1e-12) })
     }
   }
 }

@@ -26,8 +26,12 @@ pub spec fn bounds_hold(camera: Camera, setting: Setting, sights: [Sight]) -> Bo
     if region.is_within(camera)
         and region.has(setting)
         and Bounds.of(camera.focal_length, region) returns bounds {
+      lens = Lens.at(camera, setting)
       bounds.may_cover(camera.film, region.stop) and every sight in sights {
-        bounds.least_blur(sight) <= Lens.at(camera, setting).blur(sight)
+        bounds.least_blur(sight) <= lens.blur(sight) and every other in sights {
+          pair_blur = bounds.least_blur_of_pair(sight, other)
+          pair_blur <= lens.blur(sight) or pair_blur <= lens.blur(other)
+        }
       }
     }
   }

@@ -1,4 +1,5 @@
 import random
+import vectors { vec3 }
 import ./fixtures { Rig, coarse_camera, field_camera, marks, setting, sight, try_every_setting }
 import ./units { Angle }
 
@@ -70,4 +71,22 @@ test "cutting the focus marks into views doesn't change the best setting" (seed:
   expected = best_setting(camera, sights, 0.1)
     .map(best => Found { setting: best, microns: fixtures.largest_blur(camera, best, sights) })
   expect best_among(camera, views, 0.1, needs_sharp: false) == expected
+}
+
+// Here it's the bounds on pairs of points that rule out most settings.
+test "for a small subject, it finds the very setting that trying them all does" (seed: Int) {
+  var rng = random.new(seed)
+  camera = coarse_camera(edit rng, each(Rig.all))
+  middle = fixtures.sights(edit rng, camera)[0]
+  (width, depth) = (0.03 * rng.float().powi(2), 0.02 * rng.float() / F64(camera.focus.low))
+  points = List.filled_by(rng.between(2, 8), _ => Sight {
+    ray: middle.ray + vec3(rng.normal(), rng.normal(), 0.0).scale(width),
+    nearness: middle.nearness + rng.float() * depth,
+  })
+
+  limit = Length.units(rng.between(20, 200) * 1000)
+  expected = try_every_setting(camera, points)
+    .map(trial => trial.setting)
+    .min_by(tried => rank_setting(camera, tried, points, limit).0)
+  expect best_setting(camera, points, limit) == expected
 }
