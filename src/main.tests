@@ -1366,3 +1366,41 @@ test "a small subject is soft at the stop that suits it best" with scenarios {
     }
   })
 }
+
+test "optional points just behind a required one are kept, at a narrower stop" with scenarios {
+  input = """
+    lens: 150 mm
+    apertures: f/5.6 to f/64 in thirds
+    image circle: 210 mm
+    film: 4x5 landscape
+    tilt: -20 to 20 by 0.1
+    swing: -15 to 15 by 0.1
+    bellows: 80 mm to 320 mm by 0.1 mm
+    point near: 300 mm ahead
+    optional point p1: 302.5 mm ahead
+    optional point p2: 305 mm ahead
+
+    """
+
+  with_tool(() => {
+    expect run_command("", input: input) == CommandResult {
+      stdout: """
+        Aperture    f/13
+        Tilt        none
+        Swing       none
+        Focus       297.6 mm from lens to film, 147.6 mm more than at infinity
+        Exposure    +1.98 stops for the bellows, or 3.94 times as long
+        Coverage    the corners need 77.5 mm of the 210 mm image circle
+        Decided by  near, p2
+        Optional    2 of 2 sharp, and the required points alone get f/5.6
+
+        near  sharp  0.099 mm
+        p1    sharp  0.035 mm  optional
+        p2    sharp  0.102 mm  optional
+
+        3 sharp, 0 soft, 0 out of frame. Sharp means a blur of at most 0.102 mm.
+
+        """,
+    }
+  })
+}
