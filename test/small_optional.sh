@@ -39,3 +39,13 @@ head -n 7 out > expected
 sed 's/^optional //' line.scene > required.scene
 solve required.scene
 head -n 7 out | cmp - expected
+
+for seed in $(seq 1 20); do
+  scene=seed-$seed.scene
+  awk -v seed="$seed" -v required=1 -v optional=1000 -f "$(dirname "$0")/subject.awk" > "$scene"
+
+  # Some have points that are past the limit, and some a required point that's out of frame.
+  if [ $((seed % 3)) = 0 ]; then echo 'optional limit: f/11' >> "$scene"; fi
+  if [ $((seed % 4)) = 0 ]; then echo 'point lamp: 1 m ahead, 70 cm right' >> "$scene"; fi
+  solve "$scene"
+done
