@@ -163,7 +163,7 @@ pub fn point_at(name: Str, at: Vec3<F64>) -> Point {
 }
 
 // Returns a place as it's measured along the level, given where a pitched camera sees it.
-fn leveled(seen: Vec3<F64>, pitch: Angle) -> Vec3<F64> {
+pub fn leveled(seen: Vec3<F64>, pitch: Angle) -> Vec3<F64> {
   (sine, cosine) = (F64(pitch).to_radians().sin(), F64(pitch).to_radians().cos())
   vec3(seen.x, seen.y * cosine - seen.z * sine, seen.z * cosine + seen.y * sine)
 }

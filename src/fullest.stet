@@ -97,7 +97,7 @@ fn views_of_seen(
 }
 
 // Says whether some setting within `focus` makes these points sharp.
-fn can_be_sharp(camera: Camera, focus: Scale<Length>, sights: [Sight], limit: Length) -> Bool {
+pub fn can_be_sharp(camera: Camera, focus: Scale<Length>, sights: [Sight], limit: Length) -> Bool {
   proved require focus.is_part_of(camera.focus)
 
   claim if result { has_sharp_setting(camera, focus, sights, limit) }

@@ -1,18 +1,22 @@
 // Settles which of the optional points are kept.
 //
 // They're tried in the order written, each with the points that are already in the picture. Nothing
-// is ever taken out of it, so a point can't cost one that matters more.
+// is ever taken out of it, so a point can't cost one that matters more. Most points are sharp at
+// the setting so far, and need no search of their own.
 part proofs/optional
 
 import ./apertures { FNumber }
-import ./camera { Setting }
+import ./camera { Camera, Setting }
 import ./coverage
 import ./deciding
-import ./edges { shows_all }
+import ./edges { holding, shows_all }
 import ./framing
+import ./fullest
 import ./optics { Sight }
 import ./rivals
+import ./scale { Scale }
 import ./scene { Point, Scene }
+import ./units { Length }
 import ./verdicts { bounds_hold, is_sharp_for, is_shown, judge }
 
 // A point that isn't kept has no say, though it may turn out sharp.
@@ -28,8 +32,9 @@ pub data Choice {
   given: List<Point>?,  // the points that gave the setting, if an optional one is kept
 }
 
-// Given the fates of the scene's first few points, returns the next one with those that were kept
-// and the required ones that `first` has in frame. They're in the scene's order.
+// Given the fates of the scene's first few points, returns the next one, if there is one, with
+// those that were kept and the required ones that `first` has in frame. They're in the scene's
+// order.
 fn together(scene: Scene, first: Setting, fates: [Fate]) -> List<Point> {
   claim are_had(result, scene, first, fates + [:kept])
 
@@ -78,6 +83,40 @@ fn harmless_setting(scene: Scene, points: [Point]) -> Setting? {
   if is_harmful { none } else { setting }
 }
 
+// Returns the focus marks, on either side of `first`'s, from where a required point that it leaves
+// out would first come into frame. Only a setting at one of those can be harmful.
+fn risky_marks(scene: Scene, first: Setting) -> List<Scale<Length>> {
+  claim every marks in result { marks.is_part_of(scene.camera.focus) }
+
+  focus = scene.camera.focus
+  lost = scene.required().filter(point => judge(scene, first, point) is :out_of_frame)
+  runs = scene.sights(lost).filter_map(sight => holding(scene.camera, [sight])?.focus)
+  var risky = List<Scale<Length>>()
+  if runs.filter(run => run.high < first.focus).max_by(run => run.high) is some(shorter) {
+    risky.push(focus.part(focus.low, shorter.high))
+  }
+
+  if runs.filter(run => run.low > first.focus).min_by(run => run.low) is some(longer) {
+    risky.push(focus.part(longer.low, focus.high))
+  }
+
+  risky
+}
+
+// Says whether some setting makes the points sharp, at this stop and one of these focus marks.
+fn is_sharp_at_any(
+  scene: Scene,
+  points: [Point],
+  f_number: FNumber,
+  marks: [Scale<Length>],
+) -> Bool {
+  proved require every focus in marks { focus.is_part_of(scene.camera.focus) }
+
+  stops = scene.camera.stops.filter(stop => stop.f_number == f_number)
+  camera = Camera { ..scene.camera, stops }
+  marks.any(focus => fullest.can_be_sharp(camera, focus, scene.sights(points), scene.limit))
+}
+
 // The stop that the required points get is always within the limit.
 pub fn is_within_limit(scene: Scene, first: Setting, f_number: FNumber) -> Bool {
   limit = scene.optional_limit else return true
@@ -95,20 +134,25 @@ pub fn choose(scene: Scene, first: Setting) -> Choice {
     result.setting == first
   }
 
-  var setting = first, fates = List<Fate>(), given: List<Point>? = none
+  risky = if scene.has_optional() { risky_marks(scene, first) } else { [] }
+  var setting = first, fates = List<Fate>(), is_safe = false
   for point in scene.points {
     // After each point, the choice so far does no harm, and has lost none that could be had.
     invariant is_sound(scene, first, fates, setting) and loses_none(scene, first, fates)
+    invariant if is_safe { fates.has(:kept) }
 
     var fate = Fate.required
-    if point.is_optional {
+    if point.is_optional and is_safe and judge(scene, setting, point) is :sharp(_) {
+      // A search would find this same stop, at which no setting can do any harm.
+      fate = :kept
+    } else if point.is_optional {
       wanted = together(scene, first, fates)
       proof had_are_served(wanted, scene, first, fates + [:kept])
       match harmless_setting(scene, wanted) {
         some(found) if is_within_limit(scene, first, found.stop.f_number) => {
           fate = :kept
           setting = found
-          given = wanted
+          is_safe = not is_sharp_at_any(scene, wanted, found.stop.f_number, risky)
         }
         some(found) => fate = :needs(found.stop.f_number)
         none => fate = :given_up
@@ -118,5 +162,12 @@ pub fn choose(scene: Scene, first: Setting) -> Choice {
     fates.push(fate)
   }
 
-  Choice { setting, fates, given }
+  if not fates.has(:kept) { return Choice { setting, fates, given: none } }
+
+  // The points that were kept without a search have their say in the setting too.
+  given = together(scene, first, fates)
+  proof had_are_served(given, scene, first, fates)
+  best = harmless_setting(scene, given) else panic("the kept points have a harmless setting")
+  if best.stop.f_number > setting.stop.f_number { panic("they have it at the same stop") }
+  Choice { setting: best, fates, given }
 }

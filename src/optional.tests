@@ -1,4 +1,6 @@
+import arrays
 import random
+import vectors { vec3 }
 import ./camera { Camera }
 import ./fixtures { Rig, field_camera, marks, optional_scene, points_in_frame, setting }
 import ./solver { Solution }
@@ -39,6 +41,24 @@ test "a point is given up if its setting would bring a required one into frame, 
   solution = solver.solve(rigid_scene([gate, twig, hill]))
   expect solution.setting == setting(5.6, 0, 0, 156)
   expect fates(solution) == [:required, :required, :given_up]
+}
+
+test "a point that's already sharp is given up too, if its own setting would do harm" {
+  // The twig leaves the frame beyond 154.8 mm. The gate and the cart get 155 mm, where the post is
+  // sharp, but with the post they'd get 154.5 mm.
+  (gate, twig) = (point("gate", 0, 0, 4000), point("twig", 0, 186, 600))
+  (cart, post) = (optional(point("cart", 0, 0, 6100)), optional(point("post", 0, 0, 6500)))
+  solution = solver.solve(rigid_scene([gate, twig, cart, post]))
+  expect fates(solution) == [:required, :required, :kept, :given_up]
+  expect solution.readings[3].verdict is :sharp(_)
+}
+
+test "a point that's kept without a search still has its say in the setting" {
+  (gate, cart) = (point("gate", 0, 0, 4000), optional(point("cart", 0, 0, 6100)))
+  post = optional(point("post", 0, 0, 6500))
+  before = solver.solve(rigid_scene([gate, cart])).setting
+  expect before == setting(16, 0, 0, 155) and judge(rigid_scene([]), before, post) is :sharp(_)
+  expect solver.solve(rigid_scene([gate, cart, post])).setting == setting(16, 0, 0, 154.5)
 }
 
 test "a point is kept at the limit, and says what it needs just past it" {
@@ -117,6 +137,50 @@ test "it keeps the points that rerunning the scene by hand would" (seed: Int) {
     expect solution.setting == expected.solution.setting and fates(solution) == expected.fates
     expect solution.deciders.map(point => Point { ..point, is_optional: false })
       == expected.solution.deciders
+  }
+}
+
+// Returns the fates that come of a search for each point, with none taken to be safe.
+fn fates_by_search(scene: Scene, first: Setting) -> List<Fate> {
+  var searched = List<Fate>()
+  for point in scene.points {
+    found = if point.is_optional {
+      harmless_setting(scene, together(scene, first, searched))
+    } else {
+      none
+    }
+
+    searched.push(match found?.stop.f_number {
+      some(stop) => if is_within_limit(scene, first, stop) { :kept } else { :needs(stop) }
+      none => if point.is_optional { :given_up } else { :required }
+    })
+  }
+
+  searched
+}
+
+test "many points close together get the fates that a search for each would" (seed: Int) {
+  var rng = random.new(seed)
+  rig = each(Rig.all)
+  for _ in 0..5 {
+    var scene = optional_scene(edit rng, rig)
+    for index in 0..20 {
+      near = scene.points[rng.below(scene.points.size)]
+      percent = rng.between(94, 106)
+      [right, up, ahead] =
+        arrays.map([near.right, near.up, near.ahead], length => (length * percent).div(100, :floor))
+      scene.points.push(optional(point("near {index}", right, up, ahead)))
+    }
+
+    // A twig that's much too close comes into frame at a slightly shorter bellows.
+    alone = entered(scene, scene.required()) else continue
+    film = scene.camera.film
+    focus = alone.setting.focus - scene.camera.focus.step * rng.between(1, 3)
+    edge = vec3(F64(film.shift) + F64(film.width) / 2.0, F64(film.rise), F64(focus))
+    scene.points.push(fixtures.point_at("twig", fixtures.leveled(edge, scene.pitch)))
+
+    solution = solver.solve(scene) catch _ { continue }
+    expect fates(solution) == fates_by_search(scene, solution.first)
   }
 }
 
