@@ -29,6 +29,7 @@ pub type Frontier {
   // Only a few points ever matter, so the bounds use just those that have been the blurriest.
   troublesome: List<Sight>,
   queue: Heap<Ranked>,
+  popped: Int = 0,
 }
   claim every sight in @troublesome { is_among(sight, @sights) }
   claim is_heap(@queue.items(), is_better)
@@ -128,7 +129,22 @@ pub fn Frontier.pop(edit self) -> Ranked? {
   }
 
   proof ranks_are_ordered(@queue.items())
-  @queue.pop(is_better)
+  taken = try @queue.pop(is_better)
+
+  // Without this, thousands of regions would be halved down to single marks for want of a point
+  // that rules them out. With more points it's done less often, so it costs a small share of the
+  // search.
+  @popped += 1
+  if @popped % (32 + @sights.size / 8) == 0 { @heed_blurriest(taken.region.middle()) }
+
+  taken
+}
+
+// Has later bounds take into account the point that this setting blurs the most.
+fn Frontier.heed_blurriest(edit self, setting: Setting) {
+  lens = Lens.at(@camera, setting)
+  worst = @sights.max_by(sight => lens.blur(sight)) else panic("there's a point to focus on")
+  @troublesome.push_unique(worst)
 }
 
 // Ranks a setting, and has later bounds take its blurriest point into account.

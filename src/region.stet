@@ -55,6 +55,15 @@ pub fn Region.only_setting(self) -> Setting? {
   Setting { stop: @stop, tilt: @tilt.low, swing: @swing.low, focus: @focus.low }
 }
 
+// Returns the setting halfway along each scale, which may be between two marks.
+pub fn Region.middle(self) -> Setting {
+  Setting { stop: @stop, tilt: halfway(@tilt), swing: halfway(@swing), focus: halfway(@focus) }
+}
+
+fn halfway<T: Decimal>(scale: Scale<T>) -> T {
+  T.units(scale.low.units + (scale.high.units - scale.low.units) / 2)
+}
+
 // Splits the scale that leaves the blur least certain. In a normal lens's view, a radian of tilt
 // moves an image about a third as far as doubling the bellows does.
 pub fn Region.halves(self) -> [Region; 2] {
@@ -127,8 +136,7 @@ pub type Bounds {
 
 pub fn Bounds.of(focal_length: Length, region: Region) -> Bounds {
   Region { stop, tilt, swing, focus } = region
-  middle_tilt = (tilt.low + tilt.high).div(2, :floor)
-  middle_swing = (swing.low + swing.high).div(2, :floor)
+  (middle_tilt, middle_swing) = (halfway(tilt), halfway(swing))
   Bounds {
     focal_length: F64(focal_length),
     opening: F64(focal_length) / F64(stop.f_number),
