@@ -72,7 +72,7 @@ Where these rules choose a setting, they speak of points that are entered as req
   stop that can make every point in its frame sharp. If no stop can, it has the least at any stop.
 - Unless the scene gives a blur limit, it's the film's diagonal over 1500, or 0.102 mm on 4x5.
 - A point that's out of frame is listed, and its blur doesn't count.
-- The frame ends 0.0005 mm past the picture's edge.
+- The frame ends 0.00001 mm past the picture's edge.
 - Settings are chosen from the marks themselves, and not rounded to them.
 - If no setting covers the film, the points aren't listed, and the report says what image circle the
   film needs. That's with a straight lens at infinity, or if the lens has that much, with the lens as

@@ -98,8 +98,9 @@ pub fn place_in_picture(film: Film, focus: Length, sight: Sight) -> Vec2<F64> {
   sight.ray.xy().scale(millimeters(focus)) - vec2(millimeters(film.shift), millimeters(film.rise))
 }
 
-// The edge is in the frame, however the floats round, and a micron past it is out.
-pub const edge_margin = 0.0005
+// This keeps the edge in the frame, however the floats round. It's far less than any focus mark
+// moves an image, so that it seldom sways a scene that has no point on the edge.
+pub const edge_margin = 0.00001
 
 // Returns how far from its center a point may fall, across a picture of this width or height.
 pub fn reach(side: Length) -> F64 { millimeters(side) / 2.0 + edge_margin }
