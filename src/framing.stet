@@ -221,6 +221,42 @@ fn for_picture_alone(camera: Camera, sights: [Sight], limit: Length, chosen: Set
   if shown_alone.size > shown.size { chosen } else { alone }
 }
 
+// Returns the index of each point that's in frame when it's focused on, with the marks that show
+// it. Those that stay in frame to the longest bellows come first.
+fn focused_points(camera: Camera, sights: [Sight]) -> List<(Int, Scale<Length>)> {
+  claim every (index, marks) in result {
+    0 <= index < sights.size and are_marks_of(marks, camera, sights[index])
+  }
+
+  claim every index, sight in sights {
+    if is_seen_when_focused(camera, sight) and can_show(camera, sight) {
+      any (listed, _) in result { listed == index }
+    }
+  }
+
+  var points = List<(Int, Scale<Length>)>()
+  for index, sight in sights {
+    invariant every (listed, marks) in points {
+      0 <= listed < sights.size and are_marks_of(marks, camera, sights[listed])
+    }
+
+    invariant every earlier in 0..index {
+      if is_seen_when_focused(camera, sights[earlier]) and can_show(camera, sights[earlier]) {
+        any (listed, _) in points { listed == earlier }
+      }
+    }
+
+    if is_seen_when_focused(camera, sight) and holding(camera, [sight]) is some(held) {
+      points.push((index, held.focus))
+    }
+  }
+
+  // A tie goes by where the points are, so that their order can't change the answer.
+  points.sorted_by(((index, marks)) => {
+    (-marks.high, sights[index].nearness, sights[index].ray.x, sights[index].ray.y)
+  })
+}
+
 // Of the points that are in frame when they're focused on, and that a setting that covers the film
 // shows, returns the index of the one that stays in frame to the longest bellows.
 fn point_to_hold(camera: Camera, sights: [Sight]) -> Int? {
@@ -234,23 +270,21 @@ fn point_to_hold(camera: Camera, sights: [Sight]) -> Int? {
     }
   }
 
-  var candidates = List<(Int, Scale<Length>)>()
-  for index, sight in sights {
-    if is_seen_when_focused(camera, sight) and holding(camera, [sight]) is some(showing) {
-      candidates.push((index, showing.focus))
-    }
-  }
-
-  // A tie goes by where the points are, so that their order can't change the answer.
-  candidates.sort_by(((index, marks)) => {
-    (-marks.high, sights[index].nearness, sights[index].ray.x, sights[index].ray.y)
-  })
+  candidates = focused_points(camera, sights)
 
   // Each point's marks are mostly among those before, so one search can rule out thousands.
   var held = copy camera, uncovered: Scale<Length>? = none
-  for (index, marks) in candidates {
+  for place, (index, marks) in candidates {
+    invariant held == Camera { ..camera, focus: held.focus }
+    invariant if uncovered is some(tried) {
+      tried.is_part_of(camera.focus) and never_covers(camera, tried, sights)
+    }
+
+    invariant every (_, earlier) in candidates[..place] { never_covers(camera, earlier, sights) }
+
     if uncovered is some(tried) and tried.has(marks.low) and tried.has(marks.high) { continue }
     held.focus = marks
+    proof covers_in_part(held, camera, sights)
     if search.finds_cover(held) { return index }
     uncovered = marks
   }
