@@ -72,6 +72,16 @@ fn harmless_setting(scene: Scene, points: [Point]) -> Setting? {
     }
   }
 
+  claim every rival: Setting {
+    if bounds_hold(scene) and is_sharp_for(scene, points, rival) and result is none {
+      any harmful: Setting {
+        is_sharp_for(scene, points, harmful)
+          and harmful.stop.f_number <= rival.stop.f_number
+          and not is_harmless(scene, harmful)
+      }
+    }
+  }
+
   // A point that's behind the camera has no sight, so the search would never hear of it.
   sights = scene.sights(points)
   proof sharp_goes_by_sights(scene, points, sights)
@@ -87,19 +97,34 @@ fn harmless_setting(scene: Scene, points: [Point]) -> Setting? {
 // out would first come into frame. Only a setting at one of those can be harmful.
 fn risky_marks(scene: Scene, first: Setting) -> List<Scale<Length>> {
   claim every marks in result { marks.is_part_of(scene.camera.focus) }
+  claim has_every_risk(result, scene, first)
 
   focus = scene.camera.focus
-  lost = scene.required().filter(point => judge(scene, first, point) is :out_of_frame)
-  runs = scene.sights(lost).filter_map(sight => holding(scene.camera, [sight])?.focus)
+  var shorter: Length? = none, longer: Length? = none
+  for index, point in scene.points {
+    invariant focus.has(shorter else focus.low) and focus.has(longer else focus.low)
+    invariant every earlier in scene.points[..index] {
+      every setting: Setting {
+        if brings_in(scene, first, setting, earlier) {
+          (shorter is some(mark) and setting.focus <= mark)
+            or (longer is some(mark) and setting.focus >= mark)
+        }
+      }
+    }
+
+    if point.is_optional or judge(scene, first, point) is not :out_of_frame { continue }
+    sight = scene.sight(point) else continue
+    run = holding(scene.camera, [sight])?.focus else continue
+    if run.high < first.focus {
+      shorter = max(shorter else run.high, run.high)
+    } else {
+      longer = min(longer else run.low, run.low)
+    }
+  }
+
   var risky = List<Scale<Length>>()
-  if runs.filter(run => run.high < first.focus).max_by(run => run.high) is some(shorter) {
-    risky.push(focus.part(focus.low, shorter.high))
-  }
-
-  if runs.filter(run => run.low > first.focus).min_by(run => run.low) is some(longer) {
-    risky.push(focus.part(longer.low, focus.high))
-  }
-
+  if shorter is some(mark) { risky.push(focus.part(focus.low, mark)) }
+  if longer is some(mark) { risky.push(focus.part(mark, focus.high)) }
   risky
 }
 
@@ -111,10 +136,22 @@ fn is_sharp_at_any(
   marks: [Scale<Length>],
 ) -> Bool {
   proved require every focus in marks { focus.is_part_of(scene.camera.focus) }
+  proved require every point in points { scene.points.has(point) }
+
+  claim every rival: Setting {
+    if bounds_hold(scene)
+        and is_sharp_for(scene, points, rival)
+        and rival.stop.f_number == f_number {
+      result or every focus in marks { not focus.has(rival.focus) }
+    }
+  }
 
   stops = scene.camera.stops.filter(stop => stop.f_number == f_number)
   camera = Camera { ..scene.camera, stops }
-  marks.any(focus => fullest.can_be_sharp(camera, focus, scene.sights(points), scene.limit))
+  sights = scene.sights(points)
+  proof sharp_goes_by_sights(scene, points, sights)
+  proof rivals.same_in_part(camera, scene.camera, sights, scene.limit)
+  marks.any(focus => fullest.can_be_sharp(camera, focus, sights, scene.limit))
 }
 
 // The stop that the required points get is always within the limit.
@@ -135,11 +172,14 @@ pub fn choose(scene: Scene, first: Setting) -> Choice {
   }
 
   risky = if scene.has_optional() { risky_marks(scene, first) } else { [] }
-  var setting = first, fates = List<Fate>(), is_safe = false
+  var setting = first, fates = List<Fate>(), given: List<Point>? = none
+  var is_safe = false  // whether a point that's sharp at `setting` can be kept without a search
   for point in scene.points {
     // After each point, the choice so far does no harm, and has lost none that could be had.
     invariant is_sound(scene, first, fates, setting) and loses_none(scene, first, fates)
-    invariant if is_safe { fates.has(:kept) }
+    invariant if is_safe {
+      fates.has(:kept) and none_harms(scene, first, fates, setting)
+    }
 
     var fate = Fate.required
     if point.is_optional and is_safe and judge(scene, setting, point) is :sharp(_) {
@@ -152,7 +192,9 @@ pub fn choose(scene: Scene, first: Setting) -> Choice {
         some(found) if is_within_limit(scene, first, found.stop.f_number) => {
           fate = :kept
           setting = found
+          given = wanted
           is_safe = not is_sharp_at_any(scene, wanted, found.stop.f_number, risky)
+          prove if is_safe { none_harms(scene, first, fates + [:kept], found) }
         }
         some(found) => fate = :needs(found.stop.f_number)
         none => fate = :given_up
@@ -162,12 +204,19 @@ pub fn choose(scene: Scene, first: Setting) -> Choice {
     fates.push(fate)
   }
 
-  if not fates.has(:kept) { return Choice { setting, fates, given: none } }
+  if not is_safe { return Choice { setting, fates, given } }
 
-  // The points that were kept without a search have their say in the setting too.
-  given = together(scene, first, fates)
-  proof had_are_served(given, scene, first, fates)
-  best = harmless_setting(scene, given) else panic("the kept points have a harmless setting")
-  if best.stop.f_number > setting.stop.f_number { panic("they have it at the same stop") }
-  Choice { setting: best, fates, given }
+  // Any points that were kept since the last search have their say in the setting too.
+  all_had = together(scene, first, fates)
+  proof had_are_served(all_had, scene, first, fates)
+  best = harmless_setting(scene, all_had)
+
+  // So neither panic is reached, as long as the bounds hold.
+  prove if bounds_hold(scene) {
+    best is some(found) and found.stop.f_number <= setting.stop.f_number
+  }
+
+  final = best else panic("no setting at this stop does any harm")
+  if final.stop.f_number > setting.stop.f_number { panic("the setting so far has them all sharp") }
+  Choice { setting: final, fates, given: all_had }
 }

@@ -126,3 +126,36 @@ proof fn sharp_at(scene: Scene, points: [Point], setting: Setting) {
     any point in points { scene.sight(point) is some(seen) and identical(seen, sight) }
   }
 }
+
+spec fn brings_in(scene: Scene, first: Setting, setting: Setting, point: Point) -> Bool {
+  scene.camera.allows(setting)
+    and not point.is_optional
+    and is_shown(scene, setting, point)
+    and not is_shown(scene, first, point)
+}
+
+// Says whether these marks include all that show a required point that `first` leaves out.
+spec fn has_every_risk(risky: [Scale<Length>], scene: Scene, first: Setting) -> Bool {
+  opaque
+
+  every setting: Setting {
+    every point in scene.points {
+      if brings_in(scene, first, setting, point) {
+        any marks in risky { marks.has(setting.focus) }
+      }
+    }
+  }
+}
+
+// Says whether every setting that serves the points, at this one's stop or a wider, is harmless.
+spec fn none_harms(scene: Scene, first: Setting, fates: [Fate], setting: Setting) -> Bool {
+  opaque
+
+  every rival: Setting {
+    if bounds_hold(scene)
+        and serves(scene, first, fates, rival)
+        and rival.stop.f_number <= setting.stop.f_number {
+      is_harmless(scene, rival)
+    }
+  }
+}
