@@ -156,7 +156,6 @@ fn settle(
   loop {
     // A round only changes the points' roles.
     invariant is_cast_of(cast, camera, sights)
-    invariant if holds_a_point(first_cast) { holds_a_point(cast) }
 
     // The last round's setting has the held points in frame, so holding them never costs the film.
     invariant if can_keep_held(camera, first_cast) { can_keep_held(camera, cast) }
@@ -240,12 +239,6 @@ fn focused_points(camera: Camera, sights: [Sight]) -> List<(Int, Scale<Length>)>
       0 <= listed < sights.size and are_marks_of(marks, camera, sights[listed])
     }
 
-    invariant every earlier in 0..index {
-      if is_seen_when_focused(camera, sights[earlier]) and can_show(camera, sights[earlier]) {
-        any (listed, _) in points { listed == earlier }
-      }
-    }
-
     if is_seen_when_focused(camera, sight) and holding(camera, [sight]) is some(held) {
       points.push((index, held.focus))
     }
@@ -275,7 +268,6 @@ fn point_to_hold(camera: Camera, sights: [Sight]) -> Int? {
   // Each point's marks are mostly among those before, so one search can rule out thousands.
   var held = copy camera, uncovered: Scale<Length>? = none
   for place, (index, marks) in candidates {
-    invariant held == Camera { ..camera, focus: held.focus }
     invariant if uncovered is some(tried) {
       tried.is_part_of(camera.focus) and never_covers(camera, tried, sights)
     }

@@ -194,6 +194,8 @@ pub fn choose(scene: Scene, first: Setting) -> Choice {
           setting = found
           given = wanted
           is_safe = not is_sharp_at_any(scene, wanted, found.stop.f_number, risky)
+
+          // More points only rule out more settings, so this holds until the next search.
           prove if is_safe { none_harms(scene, first, fates + [:kept], found) }
         }
         some(found) => fate = :needs(found.stop.f_number)

@@ -52,15 +52,6 @@ proof fn keeping_points_loses_none(film: Film, sights: [Sight]) {
           or shown_at(film, first, sights).size < shown_at(film, second, sights).size
       }
     }
-  } by {
-    same_or_more(film, sights, first, second)
-  }
-}
-
-proof fn same_or_more(film: Film, sights: [Sight], first: Length, second: Length) {
-  claim if shows_all(film, second, shown_at(film, first, sights)) {
-    identical(shown_at(film, first, sights), shown_at(film, second, sights))
-      or shown_at(film, first, sights).size < shown_at(film, second, sights).size
   }
 }
 
