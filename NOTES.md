@@ -30,7 +30,7 @@ None.
     my limit has sharp along with them and those kept before it.
 14. The "Scale" and "Focus" rows always speak of the same position of the lens.
 15. A scene without a `focus scale` line gets the report and exit code that it got before there was
-    such a line, unless a rule below says otherwise.
+    such a line, unless rule 16, 17 or 18 changes it.
 16. If no setting covers the film, I'm told that, whatever my points are.
 17. The edge is in the frame, on all four sides and with any shift. An image that's 0.001 mm or more
     past it is out.
@@ -59,6 +59,8 @@ None.
   if no optional one is kept, and otherwise the kept ones and the required ones in the first picture.
 - "No setting makes all the points in the frame sharp", and any note after it, appear only if a
   required point is soft.
+- While a required point is out of frame, an optional one may be given up though another setting would
+  keep it and do no harm.
 - If the required points get no setting, the report lists no optional point. If there are any, it says
   "no required point is in the frame" in place of "no point is in the frame".
 - The `optional limit` is read like a stop in the `apertures` line, so its `f/` may be left out. It
@@ -108,10 +110,10 @@ Where these rules choose a setting, they speak of points that are entered as req
 - The deciding points are in the scene's order, and include the blurriest one. No other could be left
   out without changing the setting, so where two would decide equally, one is named. One that's out
   of frame is named only if the points in frame, all together, don't lead to the setting.
-- A point that's too close to focus on is soft, and still counts, so it can make the others soft too.
+- A point that's too close to focus on is soft, and still counts, so it can make the others soft too,
+  or push one out of frame.
 - Marks are multiples of their spacing, from 0° or, with no `focus scale` line, from a bellows length
-  of 0. A limit that's between two marks is moved inward. Very fine marks are accepted, though they can
-  be slow.
+  of 0. A limit that's between two marks is moved inward. Very fine marks are accepted.
 - A scene is refused at its `image circle` line if any figure is smaller than one for a wider stop,
   in whatever order they're written, and even if the lens lacks those stops. Equal figures are fine.
 - A plain figure counts as the one for the widest stop of all, so it's trusted wide open too.
@@ -122,5 +124,6 @@ Where these rules choose a setting, they speak of points that are entered as req
   whether they're required or optional.
 - Two names that only print the same are accepted, and "Decided by" adds their places in the whole
   list of points. Names that only look alike, such as a Latin and a Cyrillic "a", are printed as they
-  are.
+  are. So are names that differ invisibly, as by a zero-width space.
+- A `#` before a point's colon is part of its name.
 - A line ends at LF, CR LF, a lone CR or any of Unicode's other line breaks.

@@ -64,8 +64,14 @@ count. But when the points near the edge can't all be in frame and sharp, one th
 still have a say in which of them are kept, even at the cost of a soft picture. It may then be named
 after "Decided by". If you can do without it, make it optional.
 
+A point that's exactly on the edge is in the frame. If a required point is there when you focus on it
+with a straight lens, and a setting that covers the film shows it, you get a setting, however soft.
+Where the sharpest settings would all leave the frame empty, it holds the one of those points that stays
+in frame to the longest bellows, and is the best for all that it then shows. If no setting covers the
+film, you're told just that, wherever your points are.
+
 It exits with 0 if every required point is sharp, 1 if one is soft or out of frame or there's no
-setting, 2 if the scene can't be read, and 3 if the output can't be written.
+setting, 2 if the scene can't be read, and 3 if the report can't be written.
 
 ## The focus scale
 
@@ -124,10 +130,13 @@ point is soft. With the meadow's camera and `swing: none`, those points get f/16
 A point that failed only the third test says what stop it needs. "Decided by" may name optional points,
 and those named get the same settings by themselves if you enter them all as required.
 
-Each optional point takes a search of its own. A thousand take about a second on marks of 1° and
-0.5 mm, and about 2 on marks of 0.1° and 0.1 mm, where the slowest of 100 random scenes took 8.
-Nothing caps their number, but each search is over all the points that are kept or required. So a
-thousand beside 100,000 required points took 45 seconds, and 10,000 that were all kept took 55.
+An optional point that's sharp at the setting so far usually takes no search, and any other takes one of
+its own. Of 540 drawn scenes with a thousand, most of them small subjects on marks of 0.1°, half took
+under a tenth of a second. The slowest took 8 seconds. It had a required point a hair outside the frame,
+which makes every point take a search, and without one the slowest took 4. Nothing caps their number, but
+each search is over all the points that are kept or required. So a thousand beside 100,000 required
+points took 27 seconds when half of them couldn't be kept. 100,000 that were nearly all sharp already
+took under 2.
 
 ## The scene file
 
@@ -161,10 +170,10 @@ A point's blur combines its defocus with the Airy disk of green light, as the ro
 The exposure factor is the bellows length over the focal length, squared. It leaves out reciprocity
 failure and the falloff toward the corners.
 
-With marks 0.1° apart or more, most scenes take a few milliseconds, and the slowest of 1,600 random
-ones took 4 seconds. 100,000 points take about a second. Thousands that run past the edges of the
-frame, with some of them soft, have taken up to 11. Marks finer than any camera's are slower: a
-hard scene took 7 seconds at 0.01°, and 90 seconds and 650 MB at 0.0001°. Nothing limits that.
+With marks 0.1° apart or more, most scenes take a few milliseconds. The slowest of 5,800 drawn ones,
+mostly small subjects of 1 to 1,000 points, took 0.4 seconds. 100,000 points take about a second, and so
+did the slowest of 100 scenes with 5,000 that run past the edges of the frame. On marks as fine as
+0.0001°, the slowest of 100 took 0.2 seconds. Nothing limits the time, so another scene may be slower.
 
 ## What's proved, and what's only tested
 
@@ -186,6 +195,11 @@ Proved, for every scene that gets a setting:
   One that's kept is sharp. If none is kept, you get the setting that the required points get alone.
 - The stop is no narrower than your optional limit, or than the required points' own if that's narrower.
 
+Those last two are checked on every run that keeps an optional point. On the assumption below, it's
+proved that the final setting passes.
+
+It's also proved that if no setting covers the film, that's the reason given, whatever the points are.
+
 The next rules compare your setting with every other that the camera allows and that covers the film.
 They're proved on one assumption. The search skips blocks of settings by estimating the best that any
 of them could do, and the proofs assume that it never underrates a block. That's only tested, on lenses
@@ -200,7 +214,8 @@ unless it says otherwise.
   get a setting that has them all in frame and sharp, and still leaves those out.
 - If a point is called soft, no setting has the points in your picture all in frame and sharp.
 - It says that the film can't be covered only if no setting covers it. It says that no point is in the
-  frame only if no setting has one or more required points there, all of them sharp.
+  frame only if no setting has one or more required points there, all of them sharp, and none shows a
+  required point that's in frame when it's focused on. Telling which points those are is only tested.
 - The search finds the least blur at the widest workable stop, or at any stop if none is workable.
   That's proved of one search, for a fixed set of points. Your setting is picked from several searches,
   to leave out needless movements. That its blur is then close to the least is only tested, and so is
@@ -236,17 +251,19 @@ Only tested, mostly on drawn scenes with normal, wide, long and close-up lenses,
 films either way up, shifts, pitch and rulers with any 0:
 
 - The optics. Defocus is compared with traced rays and the hinge rule, and coverage with the corners'
-  angles. Framing, diffraction and exposure have worked examples.
+  angles. The frame is tried with points exactly on each edge and corner, and 0.001 mm past.
+  Diffraction and exposure have worked examples.
 - The whole command. A model camera is set from the report's words, and checked against each number,
   direction and verdict in the report, the counts and the exit code.
 - That the setting with the most points is the one offered, that leaving out a movement costs little
   blur, and that a tie goes to the smaller movements. Those are compared with trying every setting,
-  and so are the search and the rule that no point is lost.
+  and so are the search, the rule that no point is lost, and which point is held in a frame that would
+  be empty.
 - That just the optional points that pass the three tests are kept, even with a required point out of
   frame, and the stop that one is said to need. Those are compared with rerunning the scene a point at
-  a time. The "Optional" row is read back with the rest of the report.
-- That a focus scale whose marks are where they'd be without it adds its row and changes nothing else,
-  and that a scene without one gets the report that it always did.
+  a time, and with a search for every point. The "Optional" row is read back with the rest of the report.
+- That a focus scale whose marks are where they'd be without it adds its row and changes nothing else.
+- That drawn small subjects take under 10 seconds, with or without a thousand optional points.
 - That the deciding points include the blurriest, have none to spare, and are in frame if they can be.
 - That the names after "Decided by" read back as just those points, whatever they're called.
 - That a scene reads back the same in any units and order, and that a slip in a line, such as a
