@@ -55,6 +55,13 @@ test "a soft point isn't held if the film is only covered once it has left the f
   expect frame(camera, [sight(0.0, 260.0, 1000.0)], 0.01) fails :nothing_in_frame
 }
 
+test "a point on the edge counts from the start, if its image is just on a mark" {
+  // The first is imaged on the edge at 124.5 mm, and the second is best focused at 125 mm.
+  camera = Camera { ..rigid_camera(), focal_length: 120 }
+  points = [sight(1600.0, 596.0, 3320.0), sight(155.0, 520.0, 3030.0)]
+  expect frame(camera, points, 0.03) == setting(16, 0, 0, 124.5)
+}
+
 test "it says why there's no setting" {
   expect frame(field_camera(), [], 0.1) fails :nothing_in_frame
   expect frame(field_camera(), [sight(900.0, 0.0, 1000.0)], 0.1) fails :nothing_in_frame
