@@ -261,7 +261,8 @@ films either way up, shifts, pitch and rulers with any 0:
   be empty.
 - That just the optional points that pass the three tests are kept, even with a required point out of
   frame, and the stop that one is said to need. Those are compared with rerunning the scene a point at
-  a time, and with a search for every point. The "Optional" row is read back with the rest of the report.
+  a time, and with a search for every point. The "Optional" row is read back with the rest of the
+  report.
 - That a focus scale whose marks are where they'd be without it adds its row and changes nothing else.
 - That drawn small subjects take under 10 seconds, with or without a thousand optional points.
 - That the deciding points include the blurriest, have none to spare, and are in frame if they can be.

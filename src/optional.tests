@@ -1,4 +1,3 @@
-import arrays
 import random
 import vectors { vec3 }
 import ./camera { Camera }
@@ -167,8 +166,9 @@ test "many points close together get the fates that a search for each would" (se
     for index in 0..20 {
       near = scene.points[rng.below(scene.points.size)]
       percent = rng.between(94, 106)
-      [right, up, ahead] =
-        arrays.map([near.right, near.up, near.ahead], length => (length * percent).div(100, :floor))
+      [right, up, ahead] = [near.right, near.up, near.ahead].map(
+        length => (length * percent).div(100, :floor)
+      ) else panic("there are three")
       scene.points.push(optional(point("near {index}", right, up, ahead)))
     }
 
