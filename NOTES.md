@@ -8,8 +8,9 @@ None.
 
 1. I can set what I'm told to: tilt, swing and focus are on my camera's marks and within its limits,
    and the aperture is one of my lens's stops. With a `focus scale` line, the focus marks are the
-   ruler's.
-2. No corner of my film is outside the lens's image circle.
+   ruler's, and the "Scale" and "Focus" rows speak of the same position of the lens.
+2. No corner of my film is outside the lens's image circle. If no setting covers the film, I'm told
+   that, whatever my points are.
 3. A point that's called sharp is in the frame and within the blur limit at the printed settings, and
    not just at some ideal ones that I can't set.
 4. With any setting, every point that I entered is listed once, as sharp, soft or out of frame.
@@ -17,113 +18,120 @@ None.
    be soft when some setting makes them all sharp. This speaks of the required points and the
    optional ones that are kept.
 6. A mistake in my scene is reported, and never guessed at.
-7. The points after "Decided by", entered by themselves as required points, give me the very same
-   settings.
+7. I can always tell from the "Decided by" line exactly which of my points it names. Entered by
+   themselves as required points, they give me the very same settings.
 8. I never lose a point from the picture when some setting keeps it and the others there, with
-   everything in the frame sharp. This too speaks of the required points and the kept ones.
-9. In a scene that's accepted, stopping down never makes the image circle smaller.
-10. I can always tell from the "Decided by" line exactly which of my points it names.
-11. An optional point never costs a required one its sharpness or its place in the frame.
-12. Optional points never stop me down past my limit. That's the `optional limit`, or the stop that
+   everything in the frame sharp, even if that takes a narrower stop. This too speaks of the required
+   points and the kept ones.
+9. Stopping down never makes the image circle smaller. A scene is refused at its `image circle` line if
+   any figure is smaller than one for a wider stop, in whatever order they're written, and even if the
+   lens lacks those stops. Equal figures are fine, and a plain one counts as the widest stop's of all.
+10. An optional point never costs a required one its sharpness or its place in the frame.
+11. Optional points never stop me down past my limit. That's the `optional limit`, or the stop that
     the required points get alone if that's narrower.
-13. When all my required points are in frame, I never lose an optional point that some setting within
+12. When all my required points are in frame, I never lose an optional point that some setting within
     my limit has sharp along with them and those kept before it.
-14. The "Scale" and "Focus" rows always speak of the same position of the lens.
-15. A scene without a `focus scale` line gets the report and exit code that it got before there was
-    such a line, unless rule 16, 17 or 18 changes it.
-16. If no setting covers the film, I'm told that, whatever my points are.
-17. The edge is in the frame, on all four sides and with any shift. An image that's 0.001 mm or more
-    past it is out.
-18. I'm never told that no point is in the frame when one is there once I focus on it, and a setting
-    that covers the film shows it. This speaks of the required points.
-19. A faster answer is the same answer.
+13. The edge is in the frame, on all four sides and with any shift. The frame ends 0.00001 mm past it,
+    so an image that's 0.001 mm or more past it is always out.
+14. I'm never told that no point is in the frame when a setting has one or more there, all of them
+    sharp, or shows one that's in frame when I focus on it. This speaks of the required points, and of
+    settings that cover the film. A point is in frame when focused on if a straight lens has it there at
+    its exact focus, or at the first mark that reaches it. A focus past the marks is taken as the
+    nearest one.
+15. A shortcut never changes the answer. Skipping blocks of settings, ruling out runs of focus marks
+    and keeping an optional point without a search all give what trying everything would.
 
 ## Other rules
 
-### The focus scale
+### Choosing the setting
 
-- The ruler's marks are multiples of the `bellows` line's spacing, counted from the ruler's own 0. The
-  reading at infinity needn't be on one. So the line can change the setting, the blurs and the exit
-  code, and "Focus" needn't be a multiple of the spacing.
-- The "Focus" row says "the camera's limit" at the ruler's first and last marks within the limits.
-- If none of the ruler's marks is within the limits, the scene is refused at its `bellows` line.
-- If the ruler's 0 or one of its readings is too large to hold as a length, which is about 9 million
-  km, the scene is refused at its `focus scale` line.
+These speak of points that are entered as required.
 
-### Optional points
-
-- The stop in `optional, needs f/32` is for that point and those kept before it, and takes no account
-  of any kept later.
-- The "Optional" row counts the optional points that are sharp at the final setting, kept or not.
-- "Decided by" comes from the points that gave the final setting. Those are all the required points
-  if no optional one is kept, and otherwise the kept ones and the required ones in the first picture.
-- "No setting makes all the points in the frame sharp", and any note after it, appear only if a
-  required point is soft.
-- While a required point is out of frame, an optional one may be given up though another setting would
-  keep it and do no harm.
-- If the required points get no setting, the report lists no optional point. If there are any, it says
-  "no required point is in the frame" in place of "no point is in the frame".
-- The `optional limit` is read like a stop in the `apertures` line, so its `f/` may be left out. It
-  changes nothing in a scene with no optional point.
-
-### Any scene
-
-Where these rules choose a setting, they speak of points that are entered as required.
-
-- The widest workable stop comes before the least blur: the setting has the least blur at the widest
-  stop that can make every point in its frame sharp. If no stop can, it has the least at any stop.
-- Unless the scene gives a blur limit, it's the film's diagonal over 1500, or 0.102 mm on 4x5.
-- A point that's out of frame is listed, and its blur doesn't count.
-- The frame ends 0.00001 mm past the picture's edge.
 - Settings are chosen from the marks themselves, and not rounded to them.
-- If no setting covers the film, the points aren't listed, and the report says what image circle the
-  film needs. That's with a straight lens at infinity, or if the lens has that much, with the lens as
-  straight and the bellows as long as the camera allows. If a corner is then 90° or more from the
-  lens's axis, it says that no image circle could cover the film.
+- The widest workable stop comes before the least blur: the setting has the least blur at the widest
+  stop that can make every point in its frame sharp. The blur of a point that's out of frame doesn't
+  count.
 - Blur is rounded up to whole microns. Settings with the same blur go to the wider stop, then to the
   smaller movements, and then to tilting down and swinging right.
 - A tilt or a swing is left at zero if the same stop still works without it, and the largest blur
   grows by no more than missing the focus by half a mark would add, at the best setting's bellows
   length. One that gains a stop is kept, even if all that it does is land the image between two focus
   marks. A soft scene leaves out a movement by the same rule as a sharp one.
-- The frame narrows as the bellows grows. If some setting has every point in frame and sharp, such a
-  setting is offered, even at a narrower stop than losing a point would allow.
-- Otherwise the points that count start as those in frame when each is focused on with a straight
-  lens, at the first mark that reaches its image, or else with the bellows right out. One that the
-  setting leaves out of frame stops counting. One that it brings into frame counts from then on, and
-  the focus has to keep it there.
+- A point that's too close to focus on is soft, and still counts, so it can make the others soft too,
+  or push one out of frame.
+
+### Which points are in the picture
+
+The frame narrows as the bellows grows. If no setting has all the required points in frame and sharp,
+these rules apply in order.
+
+- The points that count start as those in frame when each is focused on with a straight lens, at the
+  first mark that reaches its image, or else with the bellows right out. One that the setting leaves out
+  of frame stops counting. One that it brings into frame counts from then on, and the focus has to keep
+  it there.
 - That setting gives way to a fuller one, even at a narrower stop: one that has in frame every point
   that it has and at least one more, with all of them sharp. Of the fuller ones, those with the most
   points in frame compete as usual, on the stop, the blur and needless movements.
-- Last, if the points in the picture, entered by themselves, get a setting that has them all sharp
-  and brings none of the others into frame, that's the setting offered.
-- A point that's out of frame may still have a say in which points at the edge are kept, even at the
-  cost of a soft picture.
 - If all that leaves the frame empty, one point is held in it, however soft. Of those that are in frame
   when focused on, and that a setting that covers the film shows, it's the one that stays in frame to
   the longest bellows. A tie goes to the farthest, then the leftmost in the picture, and then the
   lowest. Any that its setting brings into frame are held too, and the setting is the best for them all.
-- For that rule and rule 18, a point is in frame when focused on if a straight lens has it there at its
-  exact focus, or at the first mark that reaches it. A focus past the marks is taken as the nearest one.
-- The report says that no point is in the frame only if there's none to hold, and no setting has one or
-  more in frame, all of them sharp.
+- Last, if the points in the picture, entered by themselves, get a setting that has them all sharp
+  and brings none of the others into frame, that's the setting offered.
+
+So a point that's out of frame may still have a say in which points at the edge are kept, even at the
+cost of a soft picture.
+
+### Optional points
+
+- The stop in `optional, needs f/32` is for that point and those kept before it, and takes no account
+  of any kept later.
+- The "Optional" row counts the optional points that are sharp at the final setting, kept or not.
+- While a required point is out of frame, an optional one may be given up though another setting would
+  keep it and do no harm.
+- The `optional limit` is read like a stop in the `apertures` line, so its `f/` may be left out. It
+  changes nothing in a scene with no optional point.
+
+### "Decided by"
+
+- It comes from the points that gave the final setting. Those are all the required points if no
+  optional one is kept, and otherwise the kept ones and the required ones in the first picture.
 - The deciding points are in the scene's order, and include the blurriest one. No other could be left
   out without changing the setting, so where two would decide equally, one is named. One that's out
   of frame is named only if the points in frame, all together, don't lead to the setting.
-- A point that's too close to focus on is soft, and still counts, so it can make the others soft too,
-  or push one out of frame.
-- Marks are multiples of their spacing, from 0° or, with no `focus scale` line, from a bellows length
-  of 0. A limit that's between two marks is moved inward. Very fine marks are accepted.
-- A scene is refused at its `image circle` line if any figure is smaller than one for a wider stop,
-  in whatever order they're written, and even if the lens lacks those stops. Equal figures are fine.
-- A plain figure counts as the one for the widest stop of all, so it's trusted wide open too.
+- Two names that only print the same are accepted, and it adds their places in the whole list of
+  points. Names that only look alike, such as a Latin and a Cyrillic "a", are printed as they are. So
+  are names that differ invisibly, as by a zero-width space.
+
+### The rest of the report
+
+- "No setting makes all the points in the frame sharp", and any note after it, appear only if a
+  required point is soft.
+- If no setting covers the film, the points aren't listed, and the report says what image circle the
+  film needs. That's with a straight lens at infinity, or if the lens has that much, with the lens as
+  straight and the bellows as long as the camera allows. If a corner is then 90° or more from the
+  lens's axis, it says that no image circle could cover the film.
+- If the required points get no setting, the report lists no optional point. If there are any, it says
+  "no required point is in the frame" in place of "no point is in the frame".
+
+### Marks and the focus scale
+
+- Marks are multiples of their spacing, counted from 0°, and from the ruler's own 0 or, with no `focus
+  scale` line, from a bellows length of 0. A limit that's between two marks is moved inward. Very fine
+  marks are accepted.
+- The ruler's reading at infinity needn't be on a mark. So the line can change the setting, the blurs
+  and the exit code, and "Focus" needn't be a multiple of the spacing.
+- The "Focus" row says "the camera's limit" at the ruler's first and last marks within the limits.
+- If none of the ruler's marks is within the limits, the scene is refused at its `bellows` line.
+- If the ruler's 0 or one of its readings is too large to hold as a length, which is about 9 million
+  km, the scene is refused at its `focus scale` line.
+
+### Reading a scene
+
 - A stop's engraved number is taken as exact, so f/11 is 11 and not 11.3.
 - The named films are 84 by 56, 120 by 96, 170 by 120 and 245 by 195 mm, which is what a holder leaves
   bare.
-- A number has at most six decimal places, and an f-number two. Two points can't share a name,
-  whether they're required or optional.
-- Two names that only print the same are accepted, and "Decided by" adds their places in the whole
-  list of points. Names that only look alike, such as a Latin and a Cyrillic "a", are printed as they
-  are. So are names that differ invisibly, as by a zero-width space.
+- A number has at most six decimal places, and an f-number two.
+- Two points can't share a name, whether they're required or optional.
 - A `#` before a point's colon is part of its name.
 - A line ends at LF, CR LF, a lone CR or any of Unicode's other line breaks.
