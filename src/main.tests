@@ -31,6 +31,21 @@ const meadow_report = """
 
 fn with_tool(steps: fn()) { scenarios.run(main, autostart: false, files: [], steps) }
 
+// Gives the scene to the command, and compares all that it prints.
+fn expect_report(input: Str, stdout: Str, exit_code: Int) {
+  with_tool(() => {
+    expect run_command("", input: input) == CommandResult { exit_code, stdout }
+  })
+}
+
+fn refusal(message: Str) -> CommandResult {
+  CommandResult { exit_code: 2, stderr: "tilt-focus: {message}\n" }
+}
+
+fn expect_refusal(input: Str, message: Str) {
+  with_tool(() => { expect run_command("", input: input) == refusal(message) })
+}
+
 test "the README's example" with scenarios {
   with_tool(() => {
     write_file("meadow.scene", meadow)
@@ -73,19 +88,18 @@ test "soft points exit with 1" with scenarios {
 }
 
 test "no setting is offered for a lens that can't cover, or for an empty frame" with scenarios {
-  with_tool(() => {
-    expect run_command("", input: field_camera_lines.replace("230", "60") + "point a: 3 m ahead")
-      == CommandResult {
-        exit_code: 1,
-        stdout: "No setting: a corner of the film is always outside the image circle.\n"
-          + "Straight and at infinity, this film needs a 153.7 mm image circle, and the lens has 60 mm.\n",
-      }
+  expect_report(
+    field_camera_lines.replace("230", "60") + "point a: 3 m ahead",
+    "No setting: a corner of the film is always outside the image circle.\n"
+      + "Straight and at infinity, this film needs a 153.7 mm image circle, and the lens has 60 mm.\n",
+    exit_code: 1,
+  )
 
-    expect run_command("", input: field_camera_lines + "point a: 3 m behind") == CommandResult {
-      exit_code: 1,
-      stdout: "No setting: no point is in the frame once the camera is focused.\n\na  out of frame\n",
-    }
-  })
+  expect_report(
+    field_camera_lines + "point a: 3 m behind",
+    "No setting: no point is in the frame once the camera is focused.\n\na  out of frame\n",
+    exit_code: 1,
+  )
 }
 
 fn check_run(file: Written) {
@@ -179,10 +193,6 @@ test "a lens that's stuck at any angle is told the circle it needs, or that none
   with_tool(() => for file in files { check_run(file) })
 }
 
-fn refusal(message: Str) -> CommandResult {
-  CommandResult { exit_code: 2, stderr: "tilt-focus: {message}\n" }
-}
-
 test "input that can't be read exits with 2" with scenarios {
   with_tool(() => {
     write_file("binary", [u8(0xff)])
@@ -229,9 +239,7 @@ test "a rock that costs four stops to keep in frame is named as deciding" with s
 
     """
 
-  with_tool(() => {
-    expect run_command("", input: input) == CommandResult { exit_code: 0, stdout }
-  })
+  expect_report(input, stdout, exit_code: 0)
 }
 
 test "a stone on the edge is named beside the blurriest point" with scenarios {
@@ -268,9 +276,7 @@ test "a stone on the edge is named beside the blurriest point" with scenarios {
 
     """
 
-  with_tool(() => {
-    expect run_command("", input: input) == CommandResult { exit_code: 0, stdout }
-  })
+  expect_report(input, stdout, exit_code: 0)
 }
 
 test "the deciding points of a soft scene get a setting by themselves" with scenarios {
@@ -303,9 +309,7 @@ test "the deciding points of a soft scene get a setting by themselves" with scen
 
     """
 
-  with_tool(() => {
-    expect run_command("", input: input) == CommandResult { exit_code: 1, stdout }
-  })
+  expect_report(input, stdout, exit_code: 1)
 }
 
 test "of two points in the same place, one is named as deciding" with scenarios {
@@ -349,9 +353,7 @@ test "a lamp far outside the picture doesn't cost the fork that's in it" with sc
 
     """
 
-  with_tool(() => {
-    expect run_command("", input: input) == CommandResult { exit_code: 1, stdout }
-  })
+  expect_report(input, stdout, exit_code: 1)
 }
 
 test "an oak far outside the picture doesn't cost the peak on its edge" with scenarios {
@@ -385,9 +387,7 @@ test "an oak far outside the picture doesn't cost the peak on its edge" with sce
 
     """
 
-  with_tool(() => {
-    expect run_command("", input: input) == CommandResult { exit_code: 1, stdout }
-  })
+  expect_report(input, stdout, exit_code: 1)
 }
 
 test "the frame isn't called empty when a narrow stop has the peak in it" with scenarios {
@@ -419,9 +419,7 @@ test "the frame isn't called empty when a narrow stop has the peak in it" with s
 
     """
 
-  with_tool(() => {
-    expect run_command("", input: input) == CommandResult { exit_code: 1, stdout }
-  })
+  expect_report(input, stdout, exit_code: 1)
 }
 
 test "a point on the edge is left out when it can't be sharp with the rest" with scenarios {
@@ -453,9 +451,7 @@ test "a point on the edge is left out when it can't be sharp with the rest" with
 
     """
 
-  with_tool(() => {
-    expect run_command("", input: input) == CommandResult { exit_code: 1, stdout }
-  })
+  expect_report(input, stdout, exit_code: 1)
 }
 
 test "an oak far outside the picture neither costs the rock nor decides" with scenarios {
@@ -494,9 +490,7 @@ test "an oak far outside the picture neither costs the rock nor decides" with sc
 
     """
 
-  with_tool(() => {
-    expect run_command("", input: input) == CommandResult { exit_code: 1, stdout }
-  })
+  expect_report(input, stdout, exit_code: 1)
 }
 
 // A lens with 28 mm of rise, whose image circle is on line 3.
@@ -523,10 +517,10 @@ test "an image circle that shrinks on stopping down is refused" with scenarios {
     "210 mm at f/90, 200 mm at f/128",
   )
 
-  with_tool(() => {
-    expect run_command("", input: tower_scene(circle))
-      == refusal("line 3: the image circle can't be smaller at a narrower stop")
-  })
+  expect_refusal(
+    tower_scene(circle),
+    "line 3: the image circle can't be smaller at a narrower stop",
+  )
 }
 
 test "an image circle's figures may be equal, and in any order" with scenarios {
@@ -546,9 +540,7 @@ test "an image circle's figures may be equal, and in any order" with scenarios {
 
     """
 
-  with_tool(() => {
-    expect run_command("", input: input) == CommandResult { exit_code: 0, stdout }
-  })
+  expect_report(input, stdout, exit_code: 0)
 }
 
 // A 4x5 camera's lines, without its movements and bellows.
@@ -587,9 +579,7 @@ test "a deciding point whose name has a comma is in quotes" with scenarios {
 
     """
 
-  with_tool(() => {
-    expect run_command("", input: input) == CommandResult { exit_code: 0, stdout }
-  })
+  expect_report(input, stdout, exit_code: 0)
 }
 
 test "a deciding point's own quotes are doubled only if its name is in quotes" with scenarios {
@@ -622,17 +612,13 @@ test "a deciding point's own quotes are doubled only if its name is in quotes" w
 
     """
 
-  with_tool(() => {
-    expect run_command("", input: input) == CommandResult { exit_code: 0, stdout }
-  })
+  expect_report(input, stdout, exit_code: 0)
 }
 
-fn uncovered(note: Str) -> CommandResult {
-  CommandResult {
-    exit_code: 1,
-    stdout: "No setting: a corner of the film is always outside the image circle.\n"
-      + "With the lens as straight and the bellows as long as they go, {note}.\n",
-  }
+fn expect_uncovered(input: Str, note: Str) {
+  stdout = "No setting: a corner of the film is always outside the image circle.\n"
+    + "With the lens as straight and the bellows as long as they go, {note}.\n"
+  expect_report(input, stdout, exit_code: 1)
 }
 
 fn gate_scene(tilt: Str, swing: Str, bellows: Str) -> Text {
@@ -646,20 +632,17 @@ test "no circle is asked for when a corner is 90° or more from the axis" with s
     gate_scene("none", "-50 to -45 by 1", "40 mm to 60 mm by 0.5 mm"),  // exactly 90°
   )
 
-  with_tool(() => {
-    expect run_command("", input: input) == uncovered("no image circle could cover this film")
-  })
+  expect_uncovered(input, "no image circle could cover this film")
 }
 
 test "a corner that's short of 90° gets its figure, however large" with scenarios {
-  with_tool(() => {
-    expect run_command("", input: gate_scene("40 to 85 by 1", "none", "140 mm to 200 mm by 0.5 mm"))
-      == uncovered("this film needs a 431.2 mm image circle, and the lens has 210 mm")
-    expect run_command(
-      "",
-      input: gate_scene("45 to 50 by 1", "none", "4 cm to 48.001 mm by 0.001 mm"),
-    ) == uncovered("this film needs a 38437706.5 mm image circle, and the lens has 210 mm")
-  })
+  (tilt, bellows, needed) = each(
+    ("40 to 85 by 1", "140 mm to 200 mm by 0.5 mm", "431.2 mm"),
+    ("45 to 50 by 1", "4 cm to 48.001 mm by 0.001 mm", "38437706.5 mm"),
+  )
+
+  input = gate_scene(tilt, "none", bellows)
+  expect_uncovered(input, "this film needs a {needed} image circle, and the lens has 210 mm")
 }
 
 // A camera with no movements, for the scenes that have optional points.
@@ -675,10 +658,8 @@ const rigid_lines = """
   """
 
 test "a scene with only optional points is refused" with scenarios {
-  with_tool(() => {
-    expect run_command("", input: rigid_lines + "optional point gate: 4000 mm ahead\n")
-      == refusal("at least one point has to be required")
-  })
+  input = rigid_lines + "optional point gate: 4000 mm ahead\n"
+  expect_refusal(input, "at least one point has to be required")
 }
 
 test "if the required points get no setting, the report is theirs alone" with scenarios {
@@ -750,9 +731,7 @@ test "a twig that can't be sharp leaves the meadow as it was" with scenarios {
 
     """
 
-  with_tool(() => {
-    expect run_command("", input: input) == CommandResult { exit_code: 0, stdout }
-  })
+  expect_report(input, stdout, exit_code: 0)
 }
 
 test "a branch that's past the limit says what it needs, and a later post is kept" with scenarios {
@@ -789,9 +768,7 @@ test "a branch that's past the limit says what it needs, and a later post is kep
 
     """
 
-  with_tool(() => {
-    expect run_command("", input: input) == CommandResult { exit_code: 0, stdout }
-  })
+  expect_report(input, stdout, exit_code: 0)
 }
 
 test "the hill is kept before the rose, at any stop if there's no limit" with scenarios {
@@ -819,9 +796,7 @@ test "the hill is kept before the rose, at any stop if there's no limit" with sc
 
     """
 
-  with_tool(() => {
-    expect run_command("", input: input) == CommandResult { exit_code: 0, stdout }
-  })
+  expect_report(input, stdout, exit_code: 0)
 }
 
 test "the required points' own stop is the limit, if it's narrower" with scenarios {
@@ -852,9 +827,7 @@ test "the required points' own stop is the limit, if it's narrower" with scenari
 
     """
 
-  with_tool(() => {
-    expect run_command("", input: input) == CommandResult { exit_code: 0, stdout }
-  })
+  expect_report(input, stdout, exit_code: 0)
 }
 
 test "no optional point is kept when a required one is soft, though one may be sharp"
@@ -886,9 +859,7 @@ test "no optional point is kept when a required one is soft, though one may be s
 
     """
 
-  with_tool(() => {
-    expect run_command("", input: input) == CommandResult { exit_code: 1, stdout }
-  })
+  expect_report(input, stdout, exit_code: 1)
 }
 
 test "a required point that's out of frame doesn't keep a peak from being tried" with scenarios {
@@ -917,9 +888,7 @@ test "a required point that's out of frame doesn't keep a peak from being tried"
 
     """
 
-  with_tool(() => {
-    expect run_command("", input: input) == CommandResult { exit_code: 1, stdout }
-  })
+  expect_report(input, stdout, exit_code: 1)
 }
 
 test "a limit changes nothing in a scene with no optional point" with scenarios {
@@ -966,9 +935,7 @@ test "the scale's reading is directly under the focus" with scenarios {
 
     """
 
-  with_tool(() => {
-    expect run_command("", input: input) == CommandResult { exit_code: 0, stdout }
-  })
+  expect_report(input, stdout, exit_code: 0)
 }
 
 test "a reading below 0 has a minus sign" with scenarios {
@@ -992,9 +959,7 @@ test "a reading below 0 has a minus sign" with scenarios {
 
     """
 
-  with_tool(() => {
-    expect run_command("", input: input) == CommandResult { exit_code: 0, stdout }
-  })
+  expect_report(input, stdout, exit_code: 0)
 }
 
 test "the scale may read 0 at infinity" with scenarios {
@@ -1019,9 +984,7 @@ test "the scale may read 0 at infinity" with scenarios {
 
     """
 
-  with_tool(() => {
-    expect run_command("", input: input) == CommandResult { exit_code: 0, stdout }
-  })
+  expect_report(input, stdout, exit_code: 0)
 }
 
 test "the scale's row has no note about the camera's limit" with scenarios {
@@ -1047,9 +1010,7 @@ test "the scale's row has no note about the camera's limit" with scenarios {
 
     """
 
-  with_tool(() => {
-    expect run_command("", input: input) == CommandResult { exit_code: 1, stdout }
-  })
+  expect_report(input, stdout, exit_code: 1)
 }
 
 test "with optional points, the reading is for the final setting" with scenarios {
@@ -1080,9 +1041,7 @@ test "with optional points, the reading is for the final setting" with scenarios
 
     """
 
-  with_tool(() => {
-    expect run_command("", input: input) == CommandResult { exit_code: 0, stdout }
-  })
+  expect_report(input, stdout, exit_code: 0)
 }
 
 test "a report with no setting has no reading" with scenarios {
@@ -1098,19 +1057,20 @@ test "a report with no setting has no reading" with scenarios {
 
     """
 
-  with_tool(() => {
-    expect run_command("", input: input) == CommandResult { exit_code: 1, stdout }
-  })
+  expect_report(input, stdout, exit_code: 1)
 }
 
 test "a focus scale without its last words, or a second one, is refused" with scenarios {
   (scale, tower) = ("focus scale: 23 mm at infinity\n", "point tower: 20 m ahead\n")
-  with_tool(() => {
-    expect run_command("", input: bed_lines + "focus scale: 23 mm\n" + tower)
-      == refusal("line 8: focus scale takes what it reads at infinity, as in 23 mm at infinity")
-    expect run_command("", input: bed_lines + scale + tower + "focus scale: 25 mm at infinity\n")
-      == refusal("line 10: focus scale was already given on line 8")
-  })
+  expect_refusal(
+    bed_lines + "focus scale: 23 mm\n" + tower,
+    "line 8: focus scale takes what it reads at infinity, as in 23 mm at infinity",
+  )
+
+  expect_refusal(
+    bed_lines + scale + tower + "focus scale: 25 mm at infinity\n",
+    "line 10: focus scale was already given on line 8",
+  )
 }
 
 test "the reading is on a mark even when infinity isn't, up to the last one" with scenarios {
@@ -1158,16 +1118,13 @@ test "a film that's never covered is reported, though no point is in frame" with
 
     """
 
-  with_tool(() => {
-    expect run_command("", input: input) == CommandResult {
-      exit_code: 1,
-      stdout: """
-        No setting: a corner of the film is always outside the image circle.
-        With the lens as straight and the bellows as long as they go, this film needs a 230.5 mm image circle, and the lens has 210 mm.
+  stdout = """
+    No setting: a corner of the film is always outside the image circle.
+    With the lens as straight and the bellows as long as they go, this film needs a 230.5 mm image circle, and the lens has 210 mm.
 
-        """,
-    }
-  })
+    """
+
+  expect_report(input, stdout, exit_code: 1)
 }
 
 test "a film that's never covered gets the two lines, and no list of points" with scenarios {
@@ -1184,16 +1141,13 @@ test "a film that's never covered gets the two lines, and no list of points" wit
 
     """
 
-  with_tool(() => {
-    expect run_command("", input: input) == CommandResult {
-      exit_code: 1,
-      stdout: """
-        No setting: a corner of the film is always outside the image circle.
-        Straight and at infinity, this film needs a 153.7 mm image circle, and the lens has 50 mm.
+  stdout = """
+    No setting: a corner of the film is always outside the image circle.
+    Straight and at infinity, this film needs a 153.7 mm image circle, and the lens has 50 mm.
 
-        """,
-    }
-  })
+    """
+
+  expect_report(input, stdout, exit_code: 1)
 }
 
 test "the corner of a painting that just fills the film is in the frame" with scenarios {
@@ -1205,24 +1159,22 @@ test "the corner of a painting that just fills the film is in the frame" with sc
 
     """
 
-  with_tool(() => {
-    expect run_command("", input: input) == CommandResult {
-      stdout: """
-        Aperture    f/5.6 (the widest stop with a known image circle)
-        Tilt        none
-        Swing       none
-        Focus       162.5 mm from lens to film, 12.5 mm more than at infinity
-        Exposure    +0.23 stops for the bellows, or 1.17 times as long
-        Coverage    the corners need 141.9 mm of the 180 mm image circle
-        Decided by  corner
+  stdout = """
+    Aperture    f/5.6 (the widest stop with a known image circle)
+    Tilt        none
+    Swing       none
+    Focus       162.5 mm from lens to film, 12.5 mm more than at infinity
+    Exposure    +0.23 stops for the bellows, or 1.17 times as long
+    Coverage    the corners need 141.9 mm of the 180 mm image circle
+    Decided by  corner
 
-        corner  sharp  0.009 mm
+    corner  sharp  0.009 mm
 
-        1 sharp, 0 soft, 0 out of frame. Sharp means a blur of at most 0.102 mm.
+    1 sharp, 0 soft, 0 out of frame. Sharp means a blur of at most 0.102 mm.
 
-        """,
-    }
-  })
+    """
+
+  expect_report(input, stdout, exit_code: 0)
 }
 
 test "a point on the frame's edge is in it, and one that's a micron past is out" with scenarios {
@@ -1235,27 +1187,24 @@ test "a point on the frame's edge is in it, and one that's a micron past is out"
 
     """
 
-  with_tool(() => {
-    expect run_command("", input: input) == CommandResult {
-      exit_code: 1,
-      stdout: """
-        Aperture    f/64
-        Tilt        none
-        Swing       none
-        Focus       157 mm from lens to film, 7 mm more than at infinity (the camera's limit)
-        Exposure    +0.13 stops for the bellows, or 1.10 times as long
-        Coverage    the corners need 146.8 mm of the 210 mm image circle
-        Decided by  on
+  stdout = """
+    Aperture    f/64
+    Tilt        none
+    Swing       none
+    Focus       157 mm from lens to film, 7 mm more than at infinity (the camera's limit)
+    Exposure    +0.13 stops for the bellows, or 1.10 times as long
+    Coverage    the corners need 146.8 mm of the 210 mm image circle
+    Decided by  on
 
-        on    soft          0.154 mm
-        past  out of frame  to the left
+    on    soft          0.154 mm
+    past  out of frame  to the left
 
-        0 sharp, 1 soft, 1 out of frame. Sharp means a blur of at most 0.102 mm.
-        No setting makes all the points in the frame sharp.
+    0 sharp, 1 soft, 1 out of frame. Sharp means a blur of at most 0.102 mm.
+    No setting makes all the points in the frame sharp.
 
-        """,
-    }
-  })
+    """
+
+  expect_report(input, stdout, exit_code: 1)
 }
 
 test "points that are in the frame but soft get a setting" with scenarios {
@@ -1268,27 +1217,24 @@ test "points that are in the frame but soft get a setting" with scenarios {
 
     """
 
-  with_tool(() => {
-    expect run_command("", input: input) == CommandResult {
-      exit_code: 1,
-      stdout: """
-        Aperture    f/64
-        Tilt        14°, lens pointing down
-        Swing       none
-        Focus       180 mm from lens to film, 30 mm more than at infinity
-        Exposure    +0.53 stops for the bellows, or 1.44 times as long
-        Coverage    the corners need 199.2 mm of the 210 mm image circle
-        Decided by  a, b
+  stdout = """
+    Aperture    f/64
+    Tilt        14°, lens pointing down
+    Swing       none
+    Focus       180 mm from lens to film, 30 mm more than at infinity
+    Exposure    +0.53 stops for the bellows, or 1.44 times as long
+    Coverage    the corners need 199.2 mm of the 210 mm image circle
+    Decided by  a, b
 
-        a  soft  0.238 mm
-        b  soft  0.309 mm
+    a  soft  0.238 mm
+    b  soft  0.309 mm
 
-        0 sharp, 2 soft, 0 out of frame. Sharp means a blur of at most 0.102 mm.
-        No setting makes all the points in the frame sharp.
+    0 sharp, 2 soft, 0 out of frame. Sharp means a blur of at most 0.102 mm.
+    No setting makes all the points in the frame sharp.
 
-        """,
-    }
-  })
+    """
+
+  expect_report(input, stdout, exit_code: 1)
 }
 
 test "a soft point isn't lost to a turn of the lens that would sharpen it out of frame"
@@ -1302,26 +1248,23 @@ test "a soft point isn't lost to a turn of the lens that would sharpen it out of
 
     """
 
-  with_tool(() => {
-    expect run_command("", input: input) == CommandResult {
-      exit_code: 1,
-      stdout: """
-        Aperture    f/5.6 (the widest stop with a known image circle)
-        Tilt        none
-        Swing       none
-        Focus       156 mm from lens to film, 6 mm more than at infinity
-        Exposure    +0.11 stops for the bellows, or 1.08 times as long
-        Coverage    the corners need 147.8 mm of the 180 mm image circle
-        Decided by  post
+  stdout = """
+    Aperture    f/5.6 (the widest stop with a known image circle)
+    Tilt        none
+    Swing       none
+    Focus       156 mm from lens to film, 6 mm more than at infinity
+    Exposure    +0.11 stops for the bellows, or 1.08 times as long
+    Coverage    the corners need 147.8 mm of the 180 mm image circle
+    Decided by  post
 
-        post  soft  0.028 mm
+    post  soft  0.028 mm
 
-        0 sharp, 1 soft, 0 out of frame. Sharp means a blur of at most 0.01 mm.
-        No setting makes all the points in the frame sharp.
+    0 sharp, 1 soft, 0 out of frame. Sharp means a blur of at most 0.01 mm.
+    No setting makes all the points in the frame sharp.
 
-        """,
-    }
-  })
+    """
+
+  expect_report(input, stdout, exit_code: 1)
 }
 
 test "a small subject is soft at the stop that suits it best" with scenarios {
@@ -1342,29 +1285,26 @@ test "a small subject is soft at the stop that suits it best" with scenarios {
 
     """
 
-  with_tool(() => {
-    expect run_command("", input: input) == CommandResult {
-      exit_code: 1,
-      stdout: """
-        Aperture    f/16
-        Tilt        4.5°, lens pointing down
-        Swing       none
-        Focus       376 mm from lens to film, 76 mm more than at infinity
-        Exposure    +0.65 stops for the bellows, or 1.57 times as long
-        Coverage    the corners need 200.0 mm of the 450 mm image circle
-        Decided by  p0, p2, p3
+  stdout = """
+    Aperture    f/16
+    Tilt        4.5°, lens pointing down
+    Swing       none
+    Focus       376 mm from lens to film, 76 mm more than at infinity
+    Exposure    +0.65 stops for the bellows, or 1.57 times as long
+    Coverage    the corners need 200.0 mm of the 450 mm image circle
+    Decided by  p0, p2, p3
 
-        p0  soft  0.043 mm
-        p1  soft  0.040 mm
-        p2  soft  0.044 mm
-        p3  soft  0.044 mm
+    p0  soft  0.043 mm
+    p1  soft  0.040 mm
+    p2  soft  0.044 mm
+    p3  soft  0.044 mm
 
-        0 sharp, 4 soft, 0 out of frame. Sharp means a blur of at most 0.03 mm.
-        No setting makes all the points in the frame sharp.
+    0 sharp, 4 soft, 0 out of frame. Sharp means a blur of at most 0.03 mm.
+    No setting makes all the points in the frame sharp.
 
-        """,
-    }
-  })
+    """
+
+  expect_report(input, stdout, exit_code: 1)
 }
 
 test "optional points just behind a required one are kept, at a narrower stop" with scenarios {
@@ -1382,25 +1322,23 @@ test "optional points just behind a required one are kept, at a narrower stop" w
 
     """
 
-  with_tool(() => {
-    expect run_command("", input: input) == CommandResult {
-      stdout: """
-        Aperture    f/13
-        Tilt        none
-        Swing       none
-        Focus       297.6 mm from lens to film, 147.6 mm more than at infinity
-        Exposure    +1.98 stops for the bellows, or 3.94 times as long
-        Coverage    the corners need 77.5 mm of the 210 mm image circle
-        Decided by  near, p2
-        Optional    2 of 2 sharp, and the required points alone get f/5.6
+  stdout = """
+    Aperture    f/13
+    Tilt        none
+    Swing       none
+    Focus       297.6 mm from lens to film, 147.6 mm more than at infinity
+    Exposure    +1.98 stops for the bellows, or 3.94 times as long
+    Coverage    the corners need 77.5 mm of the 210 mm image circle
+    Decided by  near, p2
+    Optional    2 of 2 sharp, and the required points alone get f/5.6
 
-        near  sharp  0.099 mm
-        p1    sharp  0.035 mm  optional
-        p2    sharp  0.102 mm  optional
+    near  sharp  0.099 mm
+    p1    sharp  0.035 mm  optional
+    p2    sharp  0.102 mm  optional
 
-        3 sharp, 0 soft, 0 out of frame. Sharp means a blur of at most 0.102 mm.
+    3 sharp, 0 soft, 0 out of frame. Sharp means a blur of at most 0.102 mm.
 
-        """,
-    }
-  })
+    """
+
+  expect_report(input, stdout, exit_code: 0)
 }
