@@ -319,14 +319,35 @@ pub fn traced_spot(
   List.filled_by(90, index => (hits[index] - hits[index + 90]).length()).max() else 0.0
 }
 
-// The same camera as `field_camera`, as the first seven lines of a scene file.
-pub const field_camera_lines = """
-  lens: 150 mm
-  apertures: f/5.6 to f/64
-  image circle: 230 mm
-  film: 4x5 landscape
-  tilt: -20 to 20 by 1
-  swing: -20 to 20 by 1
-  bellows: 80 mm to 320 mm by 0.5 mm
-
+// Returns the first seven lines of a scene file. By default, they're for a 4x5 with no movements.
+pub fn camera_lines(
+  lens: Str = "150 mm",
+  apertures: Str = "f/5.6 to f/64",
+  circle: Str = "230 mm",
+  film: Str = "120 mm by 96 mm",
+  tilt: Str = "none",
+  swing: Str = "none",
+  bellows: Str = "140 mm to 200 mm by 0.5 mm",
+) -> Text {
   """
+    lens: {lens}
+    apertures: {apertures}
+    image circle: {circle}
+    film: {film}
+    tilt: {tilt}
+    swing: {swing}
+    bellows: {bellows}
+
+    """
+}
+
+// An image circle that grows as the lens is stopped down.
+pub const data_sheet_circle = "180 mm at f/5.6, 210 mm at f/22"
+
+// The same camera as `field_camera`.
+pub const field_camera_lines = camera_lines(
+  film: "4x5 landscape",
+  tilt: "-20 to 20 by 1",
+  swing: "-20 to 20 by 1",
+  bellows: "80 mm to 320 mm by 0.5 mm",
+)

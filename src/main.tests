@@ -1,7 +1,9 @@
 // These tests run the real main on a simulated machine.
 import random
 import server/scenarios { CommandResult, run_command, write_file }
-import ./fixtures { Rig, edge_scene, field_camera_lines, marks, optional_scene }
+import ./fixtures {
+  Rig, camera_lines, data_sheet_circle, edge_scene, field_camera_lines, marks, optional_scene,
+}
 import ./read_back
 import ./scale { Scale }
 import ./units { Angle }
@@ -206,14 +208,7 @@ test "input that can't be read exits with 2" with scenarios {
 }
 
 test "a rock that costs four stops to keep in frame is named as deciding" with scenarios {
-  input = """
-    lens: 150 mm
-    apertures: f/5.6 to f/64
-    image circle: 230 mm
-    film: 96 mm by 120 mm
-    tilt: -15 to 15 by 1
-    swing: -5 to 5 by 1
-    bellows: 140 mm to 200 mm by 0.5 mm
+  input = camera_lines(film: "96 mm by 120 mm", tilt: "-15 to 15 by 1", swing: "-5 to 5 by 1") + """
     pitch: 15 down
     point rock: 1290 mm ahead, 930 mm down, 380 mm right
     point tree: 47000 mm ahead, 1400 mm up, 3900 mm left
@@ -243,14 +238,16 @@ test "a rock that costs four stops to keep in frame is named as deciding" with s
 }
 
 test "a stone on the edge is named beside the blurriest point" with scenarios {
-  input = """
-    lens: 210 mm
-    apertures: f/5.6 to f/64
-    image circle: 300 mm
-    film: 96 mm by 120 mm
-    tilt: -15 to 15 by 1
-    swing: -5 to 5 by 1
-    bellows: 200 mm to 250 mm by 0.5 mm
+  camera = camera_lines(
+    lens: "210 mm",
+    circle: "300 mm",
+    film: "96 mm by 120 mm",
+    tilt: "-15 to 15 by 1",
+    swing: "-5 to 5 by 1",
+    bellows: "200 mm to 250 mm by 0.5 mm",
+  )
+
+  input = camera + """
     pitch: 10 down
     point stone: 2310 mm ahead, 1090 mm down, 90 mm left
     point hill: 136000 mm ahead, 3100 mm up, 29000 mm right
@@ -280,14 +277,7 @@ test "a stone on the edge is named beside the blurriest point" with scenarios {
 }
 
 test "the deciding points of a soft scene get a setting by themselves" with scenarios {
-  input = """
-    lens: 150 mm
-    apertures: f/5.6 to f/64
-    image circle: 230 mm
-    film: 120 mm by 96 mm
-    tilt: none
-    swing: none
-    bellows: 140 mm to 200 mm by 0.5 mm
+  input = camera_lines() + """
     point twig: 610 mm ahead, 180 mm up
     point hill: 1000000 mm ahead
     """
@@ -320,14 +310,7 @@ test "of two points in the same place, one is named as deciding" with scenarios 
 }
 
 test "a lamp far outside the picture doesn't cost the fork that's in it" with scenarios {
-  input = """
-    lens: 150 mm
-    apertures: f/5.6 to f/64
-    image circle: 230 mm
-    film: 120 mm by 96 mm
-    tilt: -15 to 15 by 1
-    swing: -5 to 5 by 1
-    bellows: 140 mm to 200 mm by 0.5 mm
+  input = camera_lines(tilt: "-15 to 15 by 1", swing: "-5 to 5 by 1") + """
     pitch: 40 down
     point fork: 480 mm ahead, 690 mm down, 240 mm left
     point jug: 1080 mm ahead, 670 mm down, 260 mm right
@@ -357,14 +340,7 @@ test "a lamp far outside the picture doesn't cost the fork that's in it" with sc
 }
 
 test "an oak far outside the picture doesn't cost the peak on its edge" with scenarios {
-  input = """
-    lens: 150 mm
-    apertures: f/5.6 to f/64
-    image circle: 230 mm
-    film: 120 mm by 96 mm
-    tilt: none
-    swing: none
-    bellows: 140 mm to 200 mm by 0.5 mm
+  input = camera_lines() + """
     point gate: 6000 mm ahead
     point peak: 1000000 mm ahead, 316000 mm up
     point oak: 12000 mm ahead, 9000 mm right
@@ -391,14 +367,7 @@ test "an oak far outside the picture doesn't cost the peak on its edge" with sce
 }
 
 test "the frame isn't called empty when a narrow stop has the peak in it" with scenarios {
-  input = """
-    lens: 150 mm
-    apertures: f/5.6 to f/64
-    image circle: 230 mm
-    film: 120 mm by 96 mm
-    tilt: none
-    swing: none
-    bellows: 140 mm to 200 mm by 0.5 mm
+  input = camera_lines() + """
     point peak: 1000000 mm ahead, 326000 mm up
     point oak: 12000 mm ahead, 9000 mm right
     """
@@ -423,14 +392,7 @@ test "the frame isn't called empty when a narrow stop has the peak in it" with s
 }
 
 test "a point on the edge is left out when it can't be sharp with the rest" with scenarios {
-  input = """
-    lens: 150 mm
-    apertures: f/5.6 to f/64
-    image circle: 230 mm
-    film: 120 mm by 96 mm
-    tilt: none
-    swing: none
-    bellows: 140 mm to 200 mm by 0.5 mm
+  input = camera_lines() + """
     point rose: 750 mm ahead
     point peak: 1000000 mm ahead, 316000 mm up
     """
@@ -455,14 +417,7 @@ test "a point on the edge is left out when it can't be sharp with the rest" with
 }
 
 test "an oak far outside the picture neither costs the rock nor decides" with scenarios {
-  input = """
-    lens: 150 mm
-    apertures: f/5.6 to f/64
-    image circle: 230 mm
-    film: 96 mm by 120 mm
-    tilt: -15 to 15 by 1
-    swing: -5 to 5 by 1
-    bellows: 140 mm to 200 mm by 0.5 mm
+  input = camera_lines(film: "96 mm by 120 mm", tilt: "-15 to 15 by 1", swing: "-5 to 5 by 1") + """
     pitch: 15 down
     point rock: 1290 mm ahead, 930 mm down, 380 mm right
     point tree: 47000 mm ahead, 1400 mm up, 3900 mm left
@@ -495,14 +450,7 @@ test "an oak far outside the picture neither costs the rock nor decides" with sc
 
 // A lens with 28 mm of rise, whose image circle is on line 3.
 fn tower_scene(circle: Str) -> Text {
-  """
-    lens: 150 mm
-    apertures: f/5.6 to f/64
-    image circle: {circle}
-    film: 120 mm by 96 mm
-    tilt: -10 to 10 by 1
-    swing: none
-    bellows: 140 mm to 200 mm by 0.5 mm
+  camera_lines(circle: circle, tilt: "-10 to 10 by 1") + """
     shift: 28 mm up
     point tower: 20000 mm ahead, 6000 mm up
     """
@@ -543,20 +491,8 @@ test "an image circle's figures may be equal, and in any order" with scenarios {
   expect_report(input, stdout, exit_code: 0)
 }
 
-// A 4x5 camera's lines, without its movements and bellows.
-const lens_and_film = """
-  lens: 150 mm
-  apertures: f/5.6 to f/64
-  image circle: 180 mm at f/5.6, 210 mm at f/22
-  film: 120 mm by 96 mm
-
-  """
-
 test "a deciding point whose name has a comma is in quotes" with scenarios {
-  input = lens_and_film + """
-    tilt: -10 to 10 by 1
-    swing: none
-    bellows: 140 mm to 200 mm by 0.5 mm
+  input = camera_lines(circle: data_sheet_circle, tilt: "-10 to 10 by 1") + """
     point barn, left corner: 2000 mm ahead, 500 mm left
     point gate: 3000 mm ahead
     point barn: 4000 mm ahead, 1000 mm left
@@ -583,10 +519,7 @@ test "a deciding point whose name has a comma is in quotes" with scenarios {
 }
 
 test "a deciding point's own quotes are doubled only if its name is in quotes" with scenarios {
-  input = lens_and_film + """
-    tilt: -10 to 10 by 1
-    swing: none
-    bellows: 140 mm to 200 mm by 0.5 mm
+  input = camera_lines(circle: data_sheet_circle, tilt: "-10 to 10 by 1") + """
     pitch: 30 down
     point 12" rule: 770 mm ahead, 600 mm down
     point "Old" jug: 1100 mm ahead, 540 mm down, 100 mm right
@@ -622,7 +555,8 @@ fn expect_uncovered(input: Str, note: Str) {
 }
 
 fn gate_scene(tilt: Str, swing: Str, bellows: Str) -> Text {
-  lens_and_film + "tilt: {tilt}\nswing: {swing}\nbellows: {bellows}\npoint gate: 3000 mm ahead\n"
+  camera_lines(circle: data_sheet_circle, tilt: tilt, swing: swing, bellows: bellows)
+    + "point gate: 3000 mm ahead\n"
 }
 
 test "no circle is asked for when a corner is 90° or more from the axis" with scenarios {
@@ -645,29 +579,17 @@ test "a corner that's short of 90° gets its figure, however large" with scenari
   expect_uncovered(input, "this film needs a {needed} image circle, and the lens has 210 mm")
 }
 
-// A camera with no movements, for the scenes that have optional points.
-const rigid_lines = """
-  lens: 150 mm
-  apertures: f/5.6 to f/64
-  image circle: 230 mm
-  film: 120 mm by 96 mm
-  tilt: none
-  swing: none
-  bellows: 140 mm to 200 mm by 0.5 mm
-
-  """
-
 test "a scene with only optional points is refused" with scenarios {
-  input = rigid_lines + "optional point gate: 4000 mm ahead\n"
+  input = camera_lines() + "optional point gate: 4000 mm ahead\n"
   expect_refusal(input, "at least one point has to be required")
 }
 
 test "if the required points get no setting, the report is theirs alone" with scenarios {
   (gate, oak) =
     ("optional point gate: 4000 mm ahead\n", "point oak: 12000 mm ahead, 9000 mm right\n")
-  small_lens = rigid_lines.replace("230", "60") + "point barn: 12 m ahead\n"
+  small_lens = camera_lines(circle: "60 mm") + "point barn: 12 m ahead\n"
   with_tool(() => {
-    expect run_command("", input: rigid_lines + gate + oak) == CommandResult {
+    expect run_command("", input: camera_lines() + gate + oak) == CommandResult {
       exit_code: 1,
       stdout: "No setting: no required point is in the frame once the camera is focused.\n\n"
         + "oak  out of frame\n",
@@ -679,7 +601,7 @@ test "if the required points get no setting, the report is theirs alone" with sc
 
 test "an optional point that's soft or out of frame is counted, and that's all" with scenarios {
   // This lens only covers its film up close, which the report says if a required point is soft.
-  input = rigid_lines.replace("230", "120") + """
+  input = camera_lines(circle: "120 mm") + """
     point rose: 60 cm ahead
     optional point hill: 1 km ahead
     optional point gate: 4 m behind
@@ -695,10 +617,8 @@ test "an optional point that's soft or out of frame is counted, and that's all" 
 }
 
 test "a twig that can't be sharp leaves the meadow as it was" with scenarios {
-  input = lens_and_film + """
-    tilt: -20 to 20 by 1
-    swing: -3 to 3 by 1
-    bellows: 140 mm to 200 mm by 0.5 mm
+  camera = camera_lines(circle: data_sheet_circle, tilt: "-20 to 20 by 1", swing: "-3 to 3 by 1")
+  input = camera + """
     pitch: 10 down
     point flowers: 3000 mm ahead, 1400 mm down, 400 mm left
     point boulder: 8000 mm ahead, 1000 mm down, 2000 mm right
@@ -735,10 +655,13 @@ test "a twig that can't be sharp leaves the meadow as it was" with scenarios {
 }
 
 test "a branch that's past the limit says what it needs, and a later post is kept" with scenarios {
-  input = lens_and_film + """
-    tilt: -2 to 10 by 1
-    swing: none
-    bellows: 145 mm to 170 mm by 0.5 mm
+  camera = camera_lines(
+    circle: data_sheet_circle,
+    tilt: "-2 to 10 by 1",
+    bellows: "145 mm to 170 mm by 0.5 mm",
+  )
+
+  input = camera + """
     pitch: 10 down
     optional limit: f/22
     point flowers: 3000 mm ahead, 1400 mm down, 400 mm left
@@ -772,7 +695,7 @@ test "a branch that's past the limit says what it needs, and a later post is kep
 }
 
 test "the hill is kept before the rose, at any stop if there's no limit" with scenarios {
-  input = rigid_lines + """
+  input = camera_lines() + """
     optional point hill: 500000 mm ahead
     point gate: 4000 mm ahead
     optional point rose: 2400 mm ahead, 200 mm right
@@ -800,7 +723,7 @@ test "the hill is kept before the rose, at any stop if there's no limit" with sc
 }
 
 test "the required points' own stop is the limit, if it's narrower" with scenarios {
-  input = rigid_lines + """
+  input = camera_lines() + """
     optional limit: f/10
     point gate: 4000 mm ahead
     point barn: 12000 mm ahead, 1000 mm right
@@ -832,7 +755,7 @@ test "the required points' own stop is the limit, if it's narrower" with scenari
 
 test "no optional point is kept when a required one is soft, though one may be sharp"
     with scenarios {
-  input = rigid_lines + """
+  input = camera_lines() + """
     point rose: 1200 mm ahead
     point hill: 500000 mm ahead
     optional point gate: 2400 mm ahead
@@ -863,7 +786,7 @@ test "no optional point is kept when a required one is soft, though one may be s
 }
 
 test "a required point that's out of frame doesn't keep a peak from being tried" with scenarios {
-  input = rigid_lines + """
+  input = camera_lines() + """
     optional limit: f/16
     point gate: 20000 mm ahead
     optional point peak: 1000000 mm ahead, 322000 mm up
@@ -899,19 +822,17 @@ test "a limit changes nothing in a scene with no optional point" with scenarios 
 }
 
 // The camera for the scenes that have a focus scale.
-const bed_lines = """
-  lens: 150 mm
-  apertures: f/5.6 to f/64
-  image circle: 180 mm at f/5.6, 210 mm at f/22
-  film: 4x5 landscape
-  tilt: -20 to 20 by 1
-  swing: none
-  bellows: 130 mm to 220 mm by 0.5 mm
-
-  """
+fn bed_camera(tilt: Str = "-20 to 20 by 1") -> Text {
+  camera_lines(
+    circle: data_sheet_circle,
+    film: "4x5 landscape",
+    tilt: tilt,
+    bellows: "130 mm to 220 mm by 0.5 mm",
+  )
+}
 
 test "the scale's reading is directly under the focus" with scenarios {
-  input = bed_lines + """
+  input = bed_camera() + """
     focus scale: 23 mm at infinity
     pitch: 10 down
     point flowers: 3 m ahead, 1.4 m down, 0.4 m left
@@ -940,7 +861,7 @@ test "the scale's reading is directly under the focus" with scenarios {
 
 test "a reading below 0 has a minus sign" with scenarios {
   input = "focus scale: -5 mm at infinity  # with the recessed board\n"
-    + bed_lines
+    + bed_camera()
     + "point tower: 20 m ahead\n"
 
   stdout = """
@@ -963,7 +884,7 @@ test "a reading below 0 has a minus sign" with scenarios {
 }
 
 test "the scale may read 0 at infinity" with scenarios {
-  input = bed_lines + """
+  input = bed_camera() + """
     focus scale: 0 mm at infinity
     point ridge: 3 km ahead
     """
@@ -988,7 +909,7 @@ test "the scale may read 0 at infinity" with scenarios {
 }
 
 test "the scale's row has no note about the camera's limit" with scenarios {
-  input = bed_lines.replace("-20 to 20 by 1", "none") + """
+  input = bed_camera(tilt: "none") + """
     point coin: 30 cm ahead
     focus scale: 8.5 cm at infinity
     """
@@ -1014,7 +935,7 @@ test "the scale's row has no note about the camera's limit" with scenarios {
 }
 
 test "with optional points, the reading is for the final setting" with scenarios {
-  input = bed_lines + """
+  input = bed_camera() + """
     focus scale: 40 mm at infinity
     pitch: 10 down
     point flowers: 3 m ahead, 1.4 m down, 0.4 m left
@@ -1045,7 +966,7 @@ test "with optional points, the reading is for the final setting" with scenarios
 }
 
 test "a report with no setting has no reading" with scenarios {
-  input = bed_lines + """
+  input = bed_camera() + """
     focus scale: 23 mm at infinity
     point oak: 12 m ahead, 9 m right
     """
@@ -1063,12 +984,12 @@ test "a report with no setting has no reading" with scenarios {
 test "a focus scale without its last words, or a second one, is refused" with scenarios {
   (scale, tower) = ("focus scale: 23 mm at infinity\n", "point tower: 20 m ahead\n")
   expect_refusal(
-    bed_lines + "focus scale: 23 mm\n" + tower,
+    bed_camera() + "focus scale: 23 mm\n" + tower,
     "line 8: focus scale takes what it reads at infinity, as in 23 mm at infinity",
   )
 
   expect_refusal(
-    bed_lines + scale + tower + "focus scale: 25 mm at infinity\n",
+    bed_camera() + scale + tower + "focus scale: 25 mm at infinity\n",
     "line 10: focus scale was already given on line 8",
   )
 }
@@ -1084,8 +1005,7 @@ test "the reading is on a mark even when infinity isn't, up to the last one" wit
     ),
   )
 
-  input = bed_lines.replace("-20 to 20 by 1", "none")
-    + "focus scale: 23.3 mm at infinity\npoint a: {ahead} ahead\n"
+  input = bed_camera(tilt: "none") + "focus scale: 23.3 mm at infinity\npoint a: {ahead} ahead\n"
   with_tool(() => {
     expect run_command("", input: input).stdout
       .contains("\nFocus       {focus}\nScale       {reading}\n")
@@ -1110,10 +1030,14 @@ test "a ruler whose marks are multiples of their spacing adds its row, and that'
 }
 
 test "a film that's never covered is reported, though no point is in frame" with scenarios {
-  input = lens_and_film + """
-    tilt: -20 to 20 by 1
-    swing: -15 to 15 by 1
-    bellows: 80 mm to 100 mm by 0.5 mm
+  camera = camera_lines(
+    circle: data_sheet_circle,
+    tilt: "-20 to 20 by 1",
+    swing: "-15 to 15 by 1",
+    bellows: "80 mm to 100 mm by 0.5 mm",
+  )
+
+  input = camera + """
     point a: 3 m ahead, 5 m left
 
     """
@@ -1128,14 +1052,15 @@ test "a film that's never covered is reported, though no point is in frame" with
 }
 
 test "a film that's never covered gets the two lines, and no list of points" with scenarios {
-  input = """
-    lens: 150 mm
-    apertures: f/5.6 to f/64
-    image circle: 50 mm
-    film: 4x5 landscape
-    tilt: -20 to 20 by 1
-    swing: -15 to 15 by 1
-    bellows: 80 mm to 320 mm by 5 mm
+  camera = camera_lines(
+    circle: "50 mm",
+    film: "4x5 landscape",
+    tilt: "-20 to 20 by 1",
+    swing: "-15 to 15 by 1",
+    bellows: "80 mm to 320 mm by 5 mm",
+  )
+
+  input = camera + """
     point a: 3 m ahead, 5 m left
     optional point b: 3 m ahead
 
@@ -1151,10 +1076,8 @@ test "a film that's never covered gets the two lines, and no list of points" wit
 }
 
 test "the corner of a painting that just fills the film is in the frame" with scenarios {
-  input = lens_and_film + """
-    tilt: -20 to 20 by 1
-    swing: -15 to 15 by 1
-    bellows: 140 mm to 200 mm by 0.5 mm
+  camera = camera_lines(circle: data_sheet_circle, tilt: "-20 to 20 by 1", swing: "-15 to 15 by 1")
+  input = camera + """
     point corner: 1950 mm ahead, 720 mm right, 576 mm up
 
     """
@@ -1178,10 +1101,7 @@ test "the corner of a painting that just fills the film is in the frame" with sc
 }
 
 test "a point on the frame's edge is in it, and one that's a micron past is out" with scenarios {
-  input = lens_and_film + """
-    tilt: none
-    swing: none
-    bellows: 157 mm to 157 mm by 1 mm
+  input = camera_lines(circle: data_sheet_circle, bellows: "157 mm to 157 mm by 1 mm") + """
     point on: 1570 mm ahead, 600 mm right
     point past: 1570 mm ahead, 600.01 mm left
 
@@ -1208,10 +1128,14 @@ test "a point on the frame's edge is in it, and one that's a micron past is out"
 }
 
 test "points that are in the frame but soft get a setting" with scenarios {
-  input = lens_and_film + """
-    tilt: -20 to 20 by 1
-    swing: -15 to 15 by 1
-    bellows: 80 mm to 320 mm by 5 mm
+  camera = camera_lines(
+    circle: data_sheet_circle,
+    tilt: "-20 to 20 by 1",
+    swing: "-15 to 15 by 1",
+    bellows: "80 mm to 320 mm by 5 mm",
+  )
+
+  input = camera + """
     point a: 1 m ahead, 26 cm up
     point b: 50 cm ahead, 13 cm down
 
@@ -1239,10 +1163,14 @@ test "points that are in the frame but soft get a setting" with scenarios {
 
 test "a soft point isn't lost to a turn of the lens that would sharpen it out of frame"
     with scenarios {
-  input = lens_and_film + """
-    tilt: -20 to 20 by 1
-    swing: -15 to 15 by 1
-    bellows: 140 mm to 200 mm by 2 mm
+  camera = camera_lines(
+    circle: data_sheet_circle,
+    tilt: "-20 to 20 by 1",
+    swing: "-15 to 15 by 1",
+    bellows: "140 mm to 200 mm by 2 mm",
+  )
+
+  input = camera + """
     blur limit: 0.01 mm
     point post: 4 m ahead, 1.5 m right
 
@@ -1268,14 +1196,16 @@ test "a soft point isn't lost to a turn of the lens that would sharpen it out of
 }
 
 test "a small subject is soft at the stop that suits it best" with scenarios {
-  input = """
-    lens: 300 mm
-    apertures: f/5.6 to f/64 in thirds
-    image circle: 450 mm
-    film: 4x5 landscape
-    tilt: -40 to 40 by 0.1
-    swing: none
-    bellows: 80 mm to 700 mm by 0.1 mm
+  camera = camera_lines(
+    lens: "300 mm",
+    apertures: "f/5.6 to f/64 in thirds",
+    circle: "450 mm",
+    film: "4x5 landscape",
+    tilt: "-40 to 40 by 0.1",
+    bellows: "80 mm to 700 mm by 0.1 mm",
+  )
+
+  input = camera + """
     shift: 30 mm up
     blur limit: 0.03 mm
     point p0: 1521 mm ahead, 4 mm left, 8 mm up
@@ -1308,14 +1238,16 @@ test "a small subject is soft at the stop that suits it best" with scenarios {
 }
 
 test "optional points just behind a required one are kept, at a narrower stop" with scenarios {
-  input = """
-    lens: 150 mm
-    apertures: f/5.6 to f/64 in thirds
-    image circle: 210 mm
-    film: 4x5 landscape
-    tilt: -20 to 20 by 0.1
-    swing: -15 to 15 by 0.1
-    bellows: 80 mm to 320 mm by 0.1 mm
+  camera = camera_lines(
+    apertures: "f/5.6 to f/64 in thirds",
+    circle: "210 mm",
+    film: "4x5 landscape",
+    tilt: "-20 to 20 by 0.1",
+    swing: "-15 to 15 by 0.1",
+    bellows: "80 mm to 320 mm by 0.1 mm",
+  )
+
+  input = camera + """
     point near: 300 mm ahead
     optional point p1: 302.5 mm ahead
     optional point p2: 305 mm ahead
