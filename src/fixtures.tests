@@ -351,3 +351,13 @@ pub const field_camera_lines = camera_lines(
   swing: "-20 to 20 by 1",
   bellows: "80 mm to 320 mm by 0.5 mm",
 )
+
+// The camera for the scenes that have a focus scale.
+pub fn bed_camera(tilt: Str = "-20 to 20 by 1") -> Text {
+  camera_lines(
+    circle: data_sheet_circle,
+    film: "4x5 landscape",
+    tilt: tilt,
+    bellows: "130 mm to 220 mm by 0.5 mm",
+  )
+}
