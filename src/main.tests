@@ -61,6 +61,49 @@ test "a scene that's all sharp exits with 0, and may come from standard input" w
   })
 }
 
+test "a scene may be in feet and inches, with its points first" with scenarios {
+  file = """
+    # A wall on the left, on an 8x10.
+    point door: 18 ft ahead, 5 ft left
+    point gutter: 5 ft left, 14 ft up, 40 ft ahead  # paced out
+    point far corner: 90 ft ahead, 48 in down, 6 ft left
+    point my bag: 3 ft behind, 5 ft down
+
+    lens: 12 in
+    apertures: f/6.8 to f/90 in halves
+    image circle: 15 in at f/8, 17 in at f/22
+    film: 8x10 portrait
+    tilt: -5 to 5 by 2.5
+    swing: -15 to 15 by 0.5
+    bellows: 11 in to 14 in by 0.125 in
+    shift: 1 in up
+
+    """
+
+  stdout = """
+    Aperture    f/22
+    Tilt        none
+    Swing       8.5°, lens pointing left
+    Focus       311.15 mm from lens to film, 6.35 mm more than at infinity
+    Exposure    +0.06 stops for the bellows, or 1.04 times as long
+    Coverage    the corners need 426.7 mm of the 431.8 mm image circle
+    Decided by  door, gutter, far corner
+
+    door        sharp         0.080 mm
+    gutter      sharp         0.052 mm
+    far corner  sharp         0.120 mm
+    my bag      out of frame  not in front of the lens
+
+    3 sharp, 0 soft, 1 out of frame. Sharp means a blur of at most 0.209 mm.
+
+    """
+
+  with_tool(() => {
+    write_file("wall.scene", file)
+    expect run_command("wall.scene") == CommandResult { exit_code: 1, stdout }
+  })
+}
+
 test "soft points exit with 1" with scenarios {
   with_tool(() => {
     ran = run_command("", input: field_camera_lines + "point a: 1.5 m ahead\npoint b: 1 km ahead")

@@ -1,7 +1,7 @@
 // Scenes that give the reading of the camera's ruler at infinity.
 import random
 import server/scenarios { CommandResult, run_command }
-import ../fixtures { Rig, bed_camera, marks, optional_scene }
+import ../fixtures { Rig, bed_camera, camera_lines, data_sheet_circle, marks, optional_scene }
 import ../scale { Scale }
 import ../written { write_out }
 import ./running { expect_report, with_tool }
@@ -156,6 +156,48 @@ test "the reading is on a mark even when infinity isn't, up to the last one" wit
     expect run_command("", input: input).stdout
       .contains("\nFocus       {focus}\nScale       {reading}\n")
   })
+}
+
+test "a ruler whose marks fall elsewhere can change the setting" with scenarios {
+  camera = camera_lines(
+    circle: data_sheet_circle,
+    tilt: "-10 to 10 by 1",
+    swing: "-3 to 3 by 1",
+    bellows: "140 mm to 170 mm by 0.5 mm",
+  )
+
+  input = camera + """
+    pitch: 10 down
+    focus scale: 23.2 mm at infinity
+    point flowers: 3000 mm ahead, 1400 mm down, 400 mm left
+    point boulder: 8000 mm ahead, 1000 mm down, 2000 mm right
+    point barn door: 40000 mm ahead, 1400 mm down, 6000 mm left
+    point barn roof: 40000 mm ahead, 4000 mm up, 6000 mm left
+    point ridge: 3000000 mm ahead, 150000 mm up
+
+    """
+
+  stdout = """
+    Aperture    f/11
+    Tilt        5°, lens pointing down
+    Swing       1°, lens pointing right
+    Focus       154.3 mm from lens to film, 4.3 mm more than at infinity
+    Scale       27.5 mm
+    Exposure    +0.08 stops for the bellows, or 1.06 times as long
+    Coverage    the corners need 177.0 mm of the 180 mm image circle
+    Decided by  flowers, barn door, barn roof
+
+    flowers    sharp  0.030 mm
+    boulder    sharp  0.076 mm
+    barn door  sharp  0.076 mm
+    barn roof  sharp  0.102 mm
+    ridge      sharp  0.058 mm
+
+    5 sharp, 0 soft, 0 out of frame. Sharp means a blur of at most 0.102 mm.
+
+    """
+
+  expect_report(input, stdout, exit_code: 0)
 }
 
 test "a ruler whose marks are multiples of their spacing adds its row, and that's all" (seed: Int)

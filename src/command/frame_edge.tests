@@ -55,6 +55,34 @@ test "a point on the frame's edge is in it, and one that's a micron past is out"
   expect_report(input, stdout, exit_code: 1)
 }
 
+test "a jamb that's imaged on the edge, just at a mark, is kept in frame" with scenarios {
+  input = camera_lines(lens: "120 mm", bellows: "110 mm to 140 mm by 0.5 mm") + """
+    blur limit: 0.03 mm
+    point jamb: 3320 mm ahead, 596 mm up, 1600 mm right
+    point sill: 3030 mm ahead, 520 mm up, 155 mm right
+
+    """
+
+  stdout = """
+    Aperture    f/16
+    Tilt        none
+    Swing       none
+    Focus       124.5 mm from lens to film, 4.5 mm more than at infinity
+    Exposure    +0.11 stops for the bellows, or 1.08 times as long
+    Coverage    the corners need 148.1 mm of the 230 mm image circle
+    Decided by  jamb, sill
+
+    jamb  sharp  0.023 mm
+    sill  soft   0.035 mm
+
+    1 sharp, 1 soft, 0 out of frame. Sharp means a blur of at most 0.03 mm.
+    No setting makes all the points in the frame sharp.
+
+    """
+
+  expect_report(input, stdout, exit_code: 1)
+}
+
 test "a lamp far outside the picture doesn't cost the fork that's in it" with scenarios {
   input = camera_lines(tilt: "-15 to 15 by 1", swing: "-5 to 5 by 1") + """
     pitch: 40 down
@@ -223,6 +251,62 @@ test "a soft point isn't lost to a turn of the lens that would sharpen it out of
     post  soft  0.028 mm
 
     0 sharp, 1 soft, 0 out of frame. Sharp means a blur of at most 0.01 mm.
+    No setting makes all the points in the frame sharp.
+
+    """
+
+  expect_report(input, stdout, exit_code: 1)
+}
+
+test "a lamp that's in frame at its exact focus, but not at the next mark, gets a setting"
+    with scenarios {
+  input = camera_lines(bellows: "140 mm to 220 mm by 5 mm") + """
+    blur limit: 0.01 mm
+    point lamp: 1000 mm ahead, 270 mm up
+
+    """
+
+  stdout = """
+    Aperture    f/32
+    Tilt        none
+    Swing       none
+    Focus       175 mm from lens to film, 25 mm more than at infinity
+    Exposure    +0.44 stops for the bellows, or 1.36 times as long
+    Coverage    the corners need 131.7 mm of the 230 mm image circle
+    Decided by  lamp
+
+    lamp  soft  0.064 mm
+
+    0 sharp, 1 soft, 0 out of frame. Sharp means a blur of at most 0.01 mm.
+    No setting makes all the points in the frame sharp.
+
+    """
+
+  expect_report(input, stdout, exit_code: 1)
+}
+
+test "of two points that their next marks lose, the one that stays in frame longer is held"
+    with scenarios {
+  input = camera_lines(tilt: "-10 to 10 by 2", bellows: "140 mm to 220 mm by 5 mm") + """
+    blur limit: 0.03 mm
+    point lintel: 2950 mm ahead, 895 mm up
+    point vase: 750 mm ahead, 190 mm down
+
+    """
+
+  stdout = """
+    Aperture    f/16
+    Tilt        none
+    Swing       none
+    Focus       185 mm from lens to film, 35 mm more than at infinity
+    Exposure    +0.61 stops for the bellows, or 1.52 times as long
+    Coverage    the corners need 124.6 mm of the 230 mm image circle
+    Decided by  vase
+
+    lintel  out of frame  above
+    vase    soft          0.128 mm
+
+    0 sharp, 1 soft, 1 out of frame. Sharp means a blur of at most 0.03 mm.
     No setting makes all the points in the frame sharp.
 
     """

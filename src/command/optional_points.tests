@@ -255,3 +255,64 @@ test "optional points just behind a required one are kept, at a narrower stop" w
 
   expect_report(input, stdout, exit_code: 0)
 }
+
+test "a post that's already sharp is kept, and has its say in the focus" with scenarios {
+  input = camera_lines() + """
+    point gate: 4000 mm ahead
+    optional point cart: 6100 mm ahead
+    optional point post: 6500 mm ahead
+
+    """
+
+  stdout = """
+    Aperture    f/16
+    Tilt        none
+    Swing       none
+    Focus       154.5 mm from lens to film, 4.5 mm more than at infinity
+    Exposure    +0.09 stops for the bellows, or 1.06 times as long
+    Coverage    the corners need 149.2 mm of the 230 mm image circle
+    Decided by  gate, post
+    Optional    2 of 2 sharp, and the required points alone get f/5.6
+
+    gate  sharp  0.084 mm
+    cart  sharp  0.050 mm  optional
+    post  sharp  0.063 mm  optional
+
+    3 sharp, 0 soft, 0 out of frame. Sharp means a blur of at most 0.102 mm.
+
+    """
+
+  expect_report(input, stdout, exit_code: 0)
+}
+
+test "that post is given up if its say would bring a required twig into frame, soft"
+    with scenarios {
+  input = camera_lines() + """
+    point gate: 4000 mm ahead
+    point twig: 600 mm ahead, 186 mm up
+    optional point cart: 6100 mm ahead
+    optional point post: 6500 mm ahead
+
+    """
+
+  stdout = """
+    Aperture    f/16
+    Tilt        none
+    Swing       none
+    Focus       155 mm from lens to film, 5 mm more than at infinity
+    Exposure    +0.09 stops for the bellows, or 1.07 times as long
+    Coverage    the corners need 148.7 mm of the 230 mm image circle
+    Decided by  gate, cart
+    Optional    2 of 2 sharp, and the required points alone get f/5.6
+
+    gate  sharp         0.056 mm
+    twig  out of frame  above
+    cart  sharp         0.078 mm  optional
+    post  sharp         0.092 mm  optional
+
+    3 sharp, 0 soft, 1 out of frame. Sharp means a blur of at most 0.102 mm.
+
+    """
+
+  expect_report(input, stdout, exit_code: 1)
+}

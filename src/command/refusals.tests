@@ -174,6 +174,16 @@ test "a scene with only optional points is refused" with scenarios {
   expect_refusal(input, "at least one point has to be required")
 }
 
+test "a required point can't have the name of an optional one" with scenarios {
+  input = camera_lines() + """
+    optional point gate: 4000 mm ahead
+    point gate: 6100 mm ahead
+
+    """
+
+  expect_refusal(input, "line 9: there's already a point named gate")
+}
+
 test "a focus scale without its last words, or a second one, is refused" with scenarios {
   (scale, tower) = ("focus scale: 23 mm at infinity\n", "point tower: 20 m ahead\n")
   expect_refusal(
