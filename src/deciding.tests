@@ -1,15 +1,11 @@
 import random
 import vectors { Vec3, vec3 }
 import ./camera { Camera }
-import ./fixtures { Rig, coarse_camera, field_camera, point_at, points_in_frame }
+import ./fixtures { Rig, coarse_camera, field_camera, point_at, points_in_frame, setting_for }
 
 fn scene_of(camera: Camera, positions: [Vec3<F64>]) -> Scene {
   points = List.filled_by(positions.size, index => point_at("p{index}", positions[index]))
   Scene { camera, pitch: 0, limit: 0.1, points }
-}
-
-fn setting_for(scene: Scene, points: [Point]) -> Setting? {
-  framing.frame(scene.camera, scene.sights(points), scene.limit) catch _ { return none }
 }
 
 test "the nearest and the farthest point decide, and those between them don't" {

@@ -8,6 +8,7 @@ import ./coverage
 import ./optics { Lens, Sight }
 import ./scale { Scale }
 import ./scene { Point, Scene }
+import ./solver { Solution }
 import ./units { Angle, Length }
 
 pub fn marks<T: Decimal>(low: T, high: T, step: T) -> Scale<T> {
@@ -30,8 +31,17 @@ pub fn field_camera(circle: Length = 230) -> Camera {
   }
 }
 
+// The same camera, with no movements.
+pub fn rigid_camera() -> Camera {
+  Camera { ..field_camera(), tilt: marks<Angle>(0, 0, 1), swing: marks<Angle>(0, 0, 1) }
+}
+
 pub fn setting(f_number: FNumber, tilt: Angle, swing: Angle, focus: Length) -> Setting {
   Setting { stop: Stop { f_number, circle: 230 }, tilt, swing, focus }
+}
+
+pub fn point(name: Str, right: Length, up: Length, ahead: Length) -> Point {
+  Point { name, right, up, ahead }
 }
 
 pub fn sight(right: F64, up: F64, ahead: F64) -> Sight {
@@ -267,6 +277,14 @@ pub fn points_in_frame(scene: Scene, focus: Length) -> List<Point> {
     scene.sight(point) is some(seen) and optics.is_in_frame(scene.camera.film, focus, seen)
   })
 }
+
+// Returns what the photographer gets by entering only these points, all as required.
+pub fn entered(scene: Scene, points: [Point]) -> Solution? {
+  as_required = points.map(point => Point { ..point, is_optional: false })
+  some(solver.solve(Scene { ..scene, points: as_required })) catch _ { none }
+}
+
+pub fn setting_for(scene: Scene, points: [Point]) -> Setting? { entered(scene, points)?.setting }
 
 // Returns where a straight lens images the point, or the nearer end of the bellows.
 pub fn exact_focus(camera: Camera, seen: Sight) -> Length {

@@ -1,13 +1,10 @@
 import random
 import ./fixtures {
-  Rig, coarse_camera, field_camera, marks, points_in_frame, setting, sight, try_every_setting,
+  Rig, coarse_camera, field_camera, marks, points_in_frame, rigid_camera, setting, sight,
+  try_every_setting,
 }
 import ./scene { Scene }
 import ./units { Angle }
-
-fn rigid_camera() -> Camera {
-  Camera { ..field_camera(), tilt: marks<Angle>(0, 0, 1), swing: marks<Angle>(0, 0, 1) }
-}
 
 test "a point that's out of frame has no say" {
   points = [sight(0.0, 0.0, 2850.0), sight(900.0, 0.0, each(10.0, 500.0))]

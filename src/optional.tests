@@ -1,19 +1,13 @@
 import random
 import vectors { vec3 }
 import ./camera { Camera }
-import ./fixtures { Rig, field_camera, marks, optional_scene, points_in_frame, setting }
+import ./fixtures { Rig, entered, optional_scene, point, points_in_frame, rigid_camera, setting }
 import ./solver { Solution }
-import ./units { Angle, Length }
-
-fn point(name: Str, right: Length, up: Length, ahead: Length) -> Point {
-  Point { name, right, up, ahead }
-}
 
 fn optional(take place: Point) -> Point { Point { ..place, is_optional: true } }
 
 fn rigid_scene(points: List<Point>) -> Scene {
-  camera = Camera { ..field_camera(), tilt: marks<Angle>(0, 0, 1), swing: marks<Angle>(0, 0, 1) }
-  Scene { camera, pitch: 0, limit: 0.102, points }
+  Scene { camera: rigid_camera(), pitch: 0, limit: 0.102, points }
 }
 
 fn fates(solution: Solution) -> List<Fate> { solution.readings.map(reading => reading.fate) }
@@ -66,12 +60,6 @@ test "a point is kept at the limit, and says what it needs just past it" {
   expect fates(solver.solve(Scene { ..scene, optional_limit: 44.99 })) == [:required, :needs(45)]
 }
 
-// Returns what the photographer gets by entering only these points, all as required.
-fn entered(scene: Scene, points: [Point]) -> Solution? {
-  as_required = points.map(point => Point { ..point, is_optional: false })
-  some(solver.solve(Scene { ..scene, points: as_required })) catch _ { none }
-}
-
 // Tries every setting, for those that have these points all in frame and sharp.
 fn sharp_settings(scene: Scene, points: [Point]) -> List<Setting> {
   showing = fixtures.every_mark(scene.camera.focus)
@@ -84,7 +72,8 @@ fn sharp_settings(scene: Scene, points: [Point]) -> List<Setting> {
   })
 }
 
-// What the ticket's words give, and how many points failed its second test.
+// What the slow model gives. `harmful` counts the points that were given up because their setting
+// would leave a required one in frame and soft.
 data Expected { solution: Solution, fates: List<Fate>, harmful: Int }
 
 // The slow model: reruns the scene a point at a time, as the photographer used to.

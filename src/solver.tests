@@ -1,13 +1,10 @@
 import random
 import ./camera { Camera }
 import ./fixtures {
-  Rig, edge_scene, field_camera, fuller_settings, marks, points_in_frame, setting,
+  Rig, edge_scene, field_camera, fuller_settings, marks, point, points_in_frame, rigid_camera,
+  setting, setting_for,
 }
 import ./units { Angle, Length }
-
-fn point(name: Str, right: Length, up: Length, ahead: Length) -> Point {
-  Point { name, right, up, ahead }
-}
 
 fn scene_of(points: List<Point>) -> Scene {
   Scene { camera: field_camera(), pitch: 0, limit: 0.1, points }
@@ -38,7 +35,7 @@ test "a blur that's exactly at the limit is sharp" {
 }
 
 test "a point that the marks can't reach is soft, though an exact focus would make it sharp" {
-  camera = Camera { ..field_camera(), tilt: marks<Angle>(0, 0, 1), swing: marks<Angle>(0, 0, 1) }
+  camera = rigid_camera()
   scene = Scene { ..scene_of([point("bust", 0, 0, 1650)]), limit: 0.05 }  // Its image is at 165 mm.
   expect verdicts(Scene { ..scene, camera }) is [:sharp(_)]
   expect verdicts(Scene { ..scene, camera: Camera { ..camera, focus: marks<Length>(80, 320, 10) } })
@@ -74,12 +71,6 @@ test "a point that's out of frame is named if the others don't lead to the setti
   expect setting_for(scene, [path]) == setting(11, 6, 0, 149)
   expect setting_for(scene, [path, root]) == setting(11, 4, 0, 150)
   expect solve(scene).deciders == [path, root]
-}
-
-// Returns what the photographer gets by entering only these points.
-fn setting_for(scene: Scene, points: [Point]) -> Setting? {
-  solution = solve(Scene { ..scene, points }) catch _ { return none }
-  solution.setting
 }
 
 test "the deciding points alone get the same setting, and none is named needlessly" (seed: Int) {
