@@ -1,5 +1,6 @@
 import random
-import ./fixtures { Rig, coarse_camera, every_mark, field_camera, sight }
+import ./fixtures { Rig, coarse_camera, field_camera, sight }
+import ./models
 
 test "holding keeps just the marks that have the points in frame" (seed: Int) {
   var rng = random.new(seed)
@@ -17,7 +18,7 @@ test "holding keeps just the marks that have the points in frame" (seed: Int) {
 // get.
 fn on_an_edge(edit rng: random.Rng, camera: Camera, past: F64) -> List<Sight> {
   Film { width, height, rise, shift } = camera.film
-  focus = F64(rng.choice(every_mark(camera.focus)) else panic("a scale has a mark"))
+  focus = F64(rng.choice(models.every_mark(camera.focus)) else panic("a scale has a mark"))
   side = if rng.chance(0.5) { 0.5 } else { -0.5 }
   (x, y) = if rng.chance(0.5) { (side, 0.0) } else { (0.0, side) }
   [-2.0, -1.0, 0.0, 1.0, 2.0]
@@ -40,8 +41,8 @@ test "the marks agree with the verdict for points on the very edge" (seed: Int) 
   (firsts, seconds) = (on_an_edge(edit rng, camera, past), on_an_edge(edit rng, camera, past))
   for index, first in firsts {
     pair = [first, seconds[index]]
-    expect (holding(camera, pair).map(held => every_mark(held.focus)) else [])
-      == every_mark(camera.focus)
+    expect (holding(camera, pair).map(held => models.every_mark(held.focus)) else [])
+      == models.every_mark(camera.focus)
         .filter(focus => pair.all(point => optics.is_in_frame(camera.film, focus, point)))
   }
 }

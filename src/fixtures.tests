@@ -1,14 +1,11 @@
-// Cameras and points that several modules' tests share.
-import math { tau }
+// Cameras, points and scenes that several modules' tests share. Some are fixed, and some are drawn.
 import random
 import vectors { Vec3, vec2, vec3 }
 import ./apertures { Circle, FNumber, Stop }
 import ./camera { Camera, Film, Setting }
-import ./coverage
-import ./optics { Lens, Sight }
+import ./optics { Sight }
 import ./scale { Scale }
 import ./scene { Point, Scene }
-import ./solver { Solution }
 import ./units { Angle, Length }
 
 pub fn marks<T: Decimal>(low: T, high: T, step: T) -> Scale<T> {
@@ -62,7 +59,7 @@ fn drawn(edit rng: random.Rng, range: (F64, F64)) -> F64 {
   range.0 + rng.float() * (range.1 - range.0)
 }
 
-fn length(millimeters: F64) -> Length {
+pub fn length(millimeters: F64) -> Length {
   Length.from_float(millimeters, :half_even) else panic("a test's point isn't that far")
 }
 
@@ -149,16 +146,6 @@ pub fn sights(edit rng: random.Rng, camera: Camera) -> List<Sight> {
   positions(edit rng, camera).map(position => sight(position.x, position.y, position.z))
 }
 
-// Returns the blur, in microns, that comes from missing this focus by half a mark. It traces the
-// rays of a point straight ahead, and rounds off what floats lose on the way.
-pub fn half_mark_blur(camera: Camera, chosen: Setting) -> F64 {
-  (focal_length, focus) = (F64(camera.focal_length), F64(chosen.focus))
-  ahead = if focus == focal_length { 1e15 } else { 1.0 / (1.0 / focal_length - 1.0 / focus) }
-  missed = focus + F64(camera.focus.step) / 2.0
-  opening = focal_length / F64(chosen.stop.f_number)
-  (traced_spot(vec3(0.0, 0.0, ahead), focal_length, 0.0, 0.0, missed, opening) * 1000.0).round_to(3)
-}
-
 // Returns a direction that crosses an edge of the frame at some length of the bellows.
 fn ray_to_edge(edit rng: random.Rng, camera: Camera) -> Vec3<F64> {
   (across, side) = (rng.float() - 0.5, if rng.chance(0.5) { 0.5 } else { -0.5 })
@@ -237,104 +224,6 @@ pub fn optional_scene(edit rng: random.Rng, rig: Rig) -> Scene {
   limits: List<FNumber> = [4, 8, 21.99, 22, 32, 45, 256]
   if rng.chance(0.7) { scene.optional_limit = rng.choice(limits) }
   scene
-}
-
-pub fn every_mark<T: Decimal>(scale: Scale<T>) -> List<T> {
-  var all = List<T>()
-  for units in scale.low.units..=scale.high.units by scale.step.units { all.push(T.units(units)) }
-  all
-}
-
-// Returns the largest blur of any of the points, in whole microns.
-pub fn largest_blur(camera: Camera, chosen: Setting, points: [Sight]) -> F64 {
-  lens = Lens.at(camera, chosen)
-  largest = points.map(point => lens.blur(point)).max() else 0.0
-  (largest * 1000.0).ceil()
-}
-
-pub data Trial { setting: Setting, microns: F64 }
-
-// The slow model of the search: every setting that covers the film, with its largest blur.
-pub fn try_every_setting(camera: Camera, points: [Sight]) -> List<Trial> {
-  var trials = List<Trial>()
-  for stop in camera.stops {
-    for tilt in every_mark(camera.tilt) {
-      for swing in every_mark(camera.swing) {
-        for focus in every_mark(camera.focus) {
-          tried = Setting { stop, tilt, swing, focus }
-          if not coverage.covers(camera, tried) { continue }
-          trials.push(Trial { setting: tried, microns: largest_blur(camera, tried, points) })
-        }
-      }
-    }
-  }
-
-  trials
-}
-
-pub fn points_in_frame(scene: Scene, focus: Length) -> List<Point> {
-  scene.points.filter(point => {
-    scene.sight(point) is some(seen) and optics.is_in_frame(scene.camera.film, focus, seen)
-  })
-}
-
-// Returns what the photographer gets by entering only these points, all as required.
-pub fn entered(scene: Scene, points: [Point]) -> Solution? {
-  as_required = points.map(point => Point { ..point, is_optional: false })
-  some(solver.solve(Scene { ..scene, points: as_required })) catch _ { none }
-}
-
-pub fn setting_for(scene: Scene, points: [Point]) -> Setting? { entered(scene, points)?.setting }
-
-// Returns where a straight lens images the point, or the nearer end of the bellows.
-pub fn exact_focus(camera: Camera, seen: Sight) -> Length {
-  (ahead, focal_length) = (1.0 / seen.nearness, F64(camera.focal_length))
-  if ahead <= focal_length { return camera.focus.high }
-  image = ahead * focal_length / (ahead - focal_length)
-  length(image.clamp(F64(camera.focus.low), F64(camera.focus.high)))
-}
-
-// Returns the focus marks at which some setting covers the film.
-pub fn covering_marks(camera: Camera) -> List<Length> {
-  Set.of(try_every_setting(camera, []).map(trial => trial.setting.focus)).keys()
-}
-
-// The slow model of "fuller": every setting that has these points in frame and at least one more,
-// with all the points in its frame sharp.
-pub fn fuller_settings(scene: Scene, had: [Point]) -> List<Trial> {
-  every_mark(scene.camera.focus).flat_map(focus => {
-    shown = points_in_frame(scene, focus)
-    if shown.size == had.size or not had.all(point => shown.has(point)) { return List<Trial>() }
-
-    camera = Camera { ..scene.camera, focus: scene.camera.focus.part(focus, focus) }
-    try_every_setting(camera, shown.filter_map(point => scene.sight(point)))
-      .filter(trial => trial.microns <= F64(scene.limit.units / 1000))
-  })
-}
-
-// Traces rays through the rim of the opening, and returns the width of the spot on the film. Each
-// ray is bent by the thin lens's rule: it meets the parallel central ray in the focal plane.
-pub fn traced_spot(
-  point: Vec3<F64>,
-  focal_length: F64,
-  tilt: F64,
-  swing: F64,
-  focus: F64,
-  opening: F64,
-) -> F64 {
-  across = vec3(swing.cos(), 0.0, -swing.sin())
-  upward = vec3(tilt.sin() * swing.sin(), tilt.cos(), tilt.sin() * swing.cos())
-  backward = upward.cross(across)
-
-  hits = List.filled_by(180, index => {
-    turn = tau * F64(index) / 180.0
-    rim = (across.scale(turn.cos()) + upward.scale(turn.sin())).scale(opening / 2.0)
-    incoming = rim - point
-    outgoing = incoming.scale(focal_length / incoming.dot(backward)) - rim
-    rim + outgoing.scale((-focus - rim.z) / outgoing.z)
-  })
-
-  List.filled_by(90, index => (hits[index] - hits[index + 90]).length()).max() else 0.0
 }
 
 // Returns the first seven lines of a scene file. By default, they're for a 4x5 with no movements.

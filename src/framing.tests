@@ -1,8 +1,7 @@
 import random
-import ./fixtures {
-  Rig, coarse_camera, field_camera, marks, points_in_frame, rigid_camera, setting, sight,
-  try_every_setting,
-}
+import ./fixtures { Rig, coarse_camera, field_camera, marks, rigid_camera, setting, sight }
+import ./models
+import ./rays
 import ./scene { Scene }
 import ./units { Angle }
 
@@ -19,7 +18,7 @@ test "a foreground that only the tilt brings into frame counts" {
   points = [near, sight(0.0, -500.0, 50_000.0)]
   chosen = frame(field_camera(circle: 400), points, 0.1)
   expect optics.is_in_frame(field_camera().film, chosen.focus, near)
-  expect fixtures.largest_blur(field_camera(), chosen, points) <= 100.0
+  expect models.largest_blur(field_camera(), chosen, points) <= 100.0
 }
 
 test "it stops down further to keep a point on the edge in frame" {
@@ -63,7 +62,7 @@ test "any lens sees a point on the edge at the very mark that it's imaged on" (s
   var rng = random.new(seed)
   camera = coarse_camera(edit rng, each(Rig.all))
   focal_length = F64(camera.focal_length)
-  for mark in fixtures.every_mark(camera.focus).filter(mark => mark > camera.focal_length) {
+  for mark in models.every_mark(camera.focus).filter(mark => mark > camera.focal_length) {
     times = focal_length / (F64(mark) - focal_length)
     right = F64(camera.film.shift) + F64(camera.film.width) / 2.0
     point = sight(right * times, F64(camera.film.rise) * times, F64(mark) * times)
@@ -81,7 +80,7 @@ test "every point is in frame and sharp if any setting allows, and at the widest
   var rng = random.new(seed)
   camera = coarse_camera(edit rng, each(Rig.all))
   points = fixtures.positions(edit rng, camera, view: 0.34).map(at => sight(at.x, at.y, at.z))
-  flawless = try_every_setting(camera, points).filter(trial => {
+  flawless = models.try_every_setting(camera, points).filter(trial => {
     trial.microns <= 150.0
       and points.all(point => optics.is_in_frame(camera.film, trial.setting.focus, point))
   })
@@ -117,16 +116,16 @@ fn turn_count(chosen: Setting) -> Int { turns(chosen).count(is_turned => is_turn
 // Settings with the same blur go to the smaller movements, and then by the blur before rounding.
 fn tie_break(scene: Scene, tried: Setting) -> (Angle, F64) {
   lens = optics.Lens.at(scene.camera, tried)
-  blurs = scene.sights(points_in_frame(scene, tried.focus)).map(seen => lens.blur(seen))
+  blurs = scene.sights(models.points_in_frame(scene, tried.focus)).map(seen => lens.blur(seen))
   (tried.tilt.abs() + tried.swing.abs(), blurs.max() else panic("it has a point in frame"))
 }
 
 // The slow model of the point that's held when every other way leaves the frame empty.
 fn point_held_by_hand(scene: Scene) -> Sight? {
   (camera, film) = (scene.camera, scene.camera.film)
-  (all_marks, covering) = (fixtures.every_mark(camera.focus), fixtures.covering_marks(camera))
+  (all_marks, covering) = (models.every_mark(camera.focus), models.covering_marks(camera))
   candidates = scene.sights(scene.points).filter(seen => {
-    exact = fixtures.exact_focus(camera, seen)
+    exact = models.exact_focus(camera, seen)
     next_mark = all_marks.first_where(mark => mark >= exact) else panic("it's within the limits")
     [exact, next_mark].any(focus => optics.is_in_frame(film, focus, seen))
       and covering.any(focus => optics.is_in_frame(film, focus, seen))
@@ -145,21 +144,21 @@ fn check_last_resort(scene: Scene, offered: Setting?) {
   expect (offered is none) == (held is none)
 
   (some(chosen), some(point)) = (offered, held) else return
-  shown = scene.sights(points_in_frame(scene, chosen.focus))
+  shown = scene.sights(models.points_in_frame(scene, chosen.focus))
   expect shown.has(point)
 
-  trials = try_every_setting(scene.camera, shown).filter(trial => {
+  trials = models.try_every_setting(scene.camera, shown).filter(trial => {
     shown.all(seen => optics.is_in_frame(scene.camera.film, trial.setting.focus, seen))
   })
 
-  picture = Scene { ..scene, points: points_in_frame(scene, chosen.focus) }
+  picture = Scene { ..scene, points: models.points_in_frame(scene, chosen.focus) }
   best = trials.min_by(trial => {
     (trial.microns, trial.setting.stop.f_number, tie_break(picture, trial.setting))
   }) else panic("the offered setting is one")
 
   own = trials.first_where(trial => trial.setting == chosen) else panic("it isn't allowed")
   expect chosen.stop == best.setting.stop
-  expect own.microns <= best.microns + fixtures.half_mark_blur(scene.camera, best.setting)
+  expect own.microns <= best.microns + rays.half_mark_blur(scene.camera, best.setting)
 }
 
 test "when no point can be sharp, one is held rather than leave the frame empty" (seed: Int) {
@@ -183,8 +182,8 @@ test "the first choice gives way only to the best of the fullest settings" (seed
     scene = fixtures.edge_scene(edit rng, rig)
     points = scene.sights(scene.points)
     first = first_choice(scene.camera, points, scene.limit)
-    had = if first is some(kept) { points_in_frame(scene, kept.focus) } else { [] }
-    fuller_ones = fixtures.fuller_settings(scene, had)
+    had = if first is some(kept) { models.points_in_frame(scene, kept.focus) } else { [] }
+    fuller_ones = models.fuller_settings(scene, had)
     offered = some(frame(scene.camera, points, scene.limit)) catch _ { none }
     if fuller_ones.is_empty() {
       if first is some(kept) {
@@ -198,13 +197,13 @@ test "the first choice gives way only to the best of the fullest settings" (seed
 
     // The most points come first, then the widest stop, and then the least blur.
     groups = fuller_ones.group_by(trial => {
-      (-points_in_frame(scene, trial.setting.focus).size, trial.setting.stop.f_number)
+      (-models.points_in_frame(scene, trial.setting.focus).size, trial.setting.stop.f_number)
     })
 
     rivals = groups[groups.keys().min() else panic("there's a fuller setting")]
     best = rivals.min_by(trial => (trial.microns, tie_break(scene, trial.setting)))
       else panic("a group has a setting")
-    rounding = fixtures.half_mark_blur(scene.camera, best.setting)
+    rounding = rays.half_mark_blur(scene.camera, best.setting)
     as_good = rivals.filter(trial => trial.microns <= best.microns + rounding)
 
     chosen = fuller(scene.camera, points, scene.limit, scene.sights(had))
@@ -213,10 +212,10 @@ test "the first choice gives way only to the best of the fullest settings" (seed
     expect as_good.any(trial => trial.setting == chosen)
     expect as_good.all(trial => turn_count(chosen) <= turn_count(trial.setting))
 
-    blur = fixtures.largest_blur(
+    blur = models.largest_blur(
       scene.camera,
       chosen,
-      scene.sights(points_in_frame(scene, chosen.focus)),
+      scene.sights(models.points_in_frame(scene, chosen.focus)),
     )
     expect as_good.all(trial => blur <= trial.microns or turns(trial.setting) != turns(chosen))
   }

@@ -1,5 +1,7 @@
 import random
-import ./fixtures { Rig, coarse_camera, field_camera, marks, setting, sight, try_every_setting }
+import ./fixtures { Rig, coarse_camera, field_camera, marks, setting, sight }
+import ./models
+import ./rays
 
 test "one point straight ahead needs no movements, though one would shave its blur" {
   point = [sight(0.0, 0.0, 2850.0)]
@@ -20,7 +22,7 @@ test "a wall on the left needs a swing to the left, and no tilt" {
 test "a small tilt is kept if it cuts the blur, even when it gains no stop" {
   camera = Camera { ..field_camera(), focus: marks<Length>(80, 320, 0.1) }
   points = [sight(0.0, -8600.0, 30_000.0), sight(0.0, -8600.0, 1e6)]
-  expect optics.is_sharp(fixtures.largest_blur(camera, setting(5.6, 0, 0, 150.4), points), 0.1)
+  expect optics.is_sharp(models.largest_blur(camera, setting(5.6, 0, 0, 150.4), points), 0.1)
   expect simplest_setting(camera, points, 0.1) == setting(5.6, 1, 0, 150)
 }
 
@@ -33,14 +35,14 @@ test "simplifying never costs a stop or a sharp point, and costs little blur" (s
   var rng = random.new(seed)
   camera = coarse_camera(edit rng, each(Rig.all))
   points = fixtures.sights(edit rng, camera)
-  trials = try_every_setting(camera, points)
+  trials = models.try_every_setting(camera, points)
   found = simplest_setting(camera, points, 0.1)
   expect (found is none) == trials.is_empty()
 
   chosen = found else return
   own = trials.first_where(trial => trial.setting == chosen) else panic("it isn't allowed")
   best = search.best_setting(camera, points, 0.1) else panic("there's a setting")
-  rounding = fixtures.half_mark_blur(camera, best)
+  rounding = rays.half_mark_blur(camera, best)
   for trial in trials {
     if trial.microns <= 100.0 {
       expect own.microns <= 100.0 and chosen.stop.f_number <= trial.setting.stop.f_number

@@ -1,4 +1,5 @@
-import ./fixtures { field_camera, setting, sight, traced_spot, whole }
+import ./fixtures { field_camera, setting, sight, whole }
+import ./rays
 
 fn lens(chosen: Setting) -> Lens { Lens.at(field_camera(), chosen) }
 
@@ -44,8 +45,14 @@ test "defocus matches traced rays to half a percent" (
   focus: Bellows,
 ) {
   point = vec3(F64(right) / 100.0, F64(up) / 100.0, 1.0).scale(F64(ahead))
-  traced =
-    traced_spot(point, 150.0, F64(tilt).to_radians(), F64(swing).to_radians(), F64(focus), 18.75)
+  traced = rays.traced_spot(
+    point,
+    150.0,
+    F64(tilt).to_radians(),
+    F64(swing).to_radians(),
+    F64(focus),
+    18.75,
+  )
 
   chosen = setting(8, whole(tilt), whole(swing), whole(focus))
   expect lens(chosen)

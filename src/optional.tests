@@ -1,7 +1,8 @@
 import random
 import vectors { vec3 }
 import ./camera { Camera }
-import ./fixtures { Rig, entered, optional_scene, point, points_in_frame, rigid_camera, setting }
+import ./fixtures { Rig, optional_scene, point, rigid_camera, setting }
+import ./models
 import ./solver { Solution }
 
 fn optional(take place: Point) -> Point { Point { ..place, is_optional: true } }
@@ -62,11 +63,11 @@ test "a point is kept at the limit, and says what it needs just past it" {
 
 // Tries every setting, for those that have these points all in frame and sharp.
 fn sharp_settings(scene: Scene, points: [Point]) -> List<Setting> {
-  showing = fixtures.every_mark(scene.camera.focus)
-    .filter(focus => points_in_frame(Scene { ..scene, points }, focus).size == points.size)
+  showing = models.every_mark(scene.camera.focus)
+    .filter(focus => models.points_in_frame(Scene { ..scene, points }, focus).size == points.size)
   showing.flat_map(focus => {
     camera = Camera { ..scene.camera, focus: scene.camera.focus.part(focus, focus) }
-    fixtures.try_every_setting(camera, scene.sights(points))
+    models.try_every_setting(camera, scene.sights(points))
       .filter(trial => trial.microns <= F64(scene.limit.units / 1000))
       .map(trial => trial.setting)
   })
@@ -79,9 +80,10 @@ data Expected { solution: Solution, fates: List<Fate>, harmful: Int }
 // The slow model: reruns the scene a point at a time, as the photographer used to.
 fn by_hand(scene: Scene) -> Expected? {
   required = scene.points.filter(point => not point.is_optional)
-  var expected = Expected { solution: try entered(scene, required), fates: [], harmful: 0 }
+  var expected = Expected { solution: try models.entered(scene, required), fates: [], harmful: 0 }
   first_stop = expected.solution.setting.stop.f_number
-  var had = points_in_frame(Scene { ..scene, points: required }, expected.solution.setting.focus)
+  var had =
+    models.points_in_frame(Scene { ..scene, points: required }, expected.solution.setting.focus)
   for point in scene.points {
     if required.has(point) {
       expected.fates.push(:required)
@@ -94,7 +96,7 @@ fn by_hand(scene: Scene) -> Expected? {
       continue
     }
 
-    theirs = entered(scene, wanted) else panic("a setting has them all sharp")
+    theirs = models.entered(scene, wanted) else panic("a setting has them all sharp")
     stop = theirs.setting.stop.f_number
     others = required.filter(other => not wanted.has(other))
     if others.any(other => judge(scene, theirs.setting, other) is :soft(_)) {
@@ -162,7 +164,7 @@ test "many points close together get the fates that a search for each would" (se
     }
 
     // A twig that's much too close comes into frame at a slightly shorter bellows.
-    alone = entered(scene, scene.required()) else continue
+    alone = models.entered(scene, scene.required()) else continue
     film = scene.camera.film
     focus = alone.setting.focus - scene.camera.focus.step * rng.between(1, 3)
     edge = vec3(F64(film.shift) + F64(film.width) / 2.0, F64(film.rise), F64(focus))
@@ -178,7 +180,7 @@ test "an optional point never costs a required one its sharpness or its place" (
   rig = each(Rig.all)
   for _ in 0..20 {
     scene = optional_scene(edit rng, rig)
-    alone = entered(scene, scene.required()) else continue
+    alone = models.entered(scene, scene.required()) else continue
     readings = solver.solve(scene).readings.filter(reading => not reading.point.is_optional)
     for index, reading in readings {
       expect (alone.readings[index].verdict, reading.verdict) is (:sharp(_), :sharp(_))
@@ -194,7 +196,7 @@ test "optional points never stop the lens down past the limit" (seed: Int) {
   for _ in 0..20 {
     scene = optional_scene(edit rng, rig)
     limit = scene.optional_limit else continue
-    alone = entered(scene, scene.required()) else continue
+    alone = models.entered(scene, scene.required()) else continue
     expect solver.solve(scene).setting.stop.f_number <= max(limit, alone.setting.stop.f_number)
   }
 }

@@ -3,7 +3,7 @@
 import vectors { Vec3, vec3 }
 import ./apertures { FNumber }
 import ./camera { Setting }
-import ./fixtures { traced_spot }
+import ./rays
 import ./scene { Point, Scene }
 import ./units { Angle, Length }
 
@@ -217,7 +217,7 @@ fn check_point(scene: Scene, setting: Setting, point: Point, line: Str) {
   focal_length = F64(scene.camera.focal_length)
   opening = focal_length / F64(setting.stop.f_number)
   (tilt, swing) = (F64(setting.tilt).to_radians(), F64(setting.swing).to_radians())
-  spot = traced_spot(at, focal_length, tilt, swing, focus, opening)
+  spot = rays.traced_spot(at, focal_length, tilt, swing, focus, opening)
   traced = spot.hypot(2.44 * 0.00055 * focus / opening)
 
   // It's rounded up to a micron, and the rays agree with the formula to half a percent.

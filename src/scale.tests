@@ -1,4 +1,5 @@
-import ./fixtures { every_mark, marks }
+import ./fixtures { marks }
+import ./models
 import ./units { Angle, Length }
 
 test "limits between marks are moved inward" {
@@ -33,7 +34,7 @@ test "narrowing keeps the marks that are neither too low nor too high" {
 
 test "marks are counted from the scale's own zero, on both sides of it" {
   zero = each<Length>(-0.8, 0.2, 131.2, 500.2)
-  expect Scale.between<Length>(130, 133, 1, zero).map(scale => every_mark(scale))
+  expect Scale.between<Length>(130, 133, 1, zero).map(scale => models.every_mark(scale))
     == [130.2, 131.2, 132.2]
   expect Scale.between<Length>(130.1, 130.3, 1, zero)?.low == 130.2
   expect Scale.between<Length>(130.3, 131.1, 1, zero) is none
@@ -46,7 +47,7 @@ test "a scale with any zero has the marks that counting from there reaches" {
     .filter(mark => low <= mark.units <= high)
   found =
     Scale.between(Length.units(low), Length.units(high), Length.units(step), Length.units(zero))
-  expect (found.map(each => every_mark(each)) else []) == counted
+  expect (found.map(each => models.every_mark(each)) else []) == counted
 
   scale = found else return
   for units in -8..8 {
@@ -56,6 +57,6 @@ test "a scale with any zero has the marks that counting from there reaches" {
   expect scale.nearest_zero() == counted.min_by(mark => (mark.abs(), -mark))
   if not scale.is_one_mark() {
     (lower, upper) = scale.halves()
-    expect every_mark(lower) + every_mark(upper) == counted
+    expect models.every_mark(lower) + models.every_mark(upper) == counted
   }
 }

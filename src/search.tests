@@ -1,6 +1,7 @@
 import random
 import vectors { vec3 }
-import ./fixtures { Rig, coarse_camera, field_camera, marks, setting, sight, try_every_setting }
+import ./fixtures { Rig, coarse_camera, field_camera, marks, setting, sight }
+import ./models
 import ./units { Angle }
 
 // A floor 1.72 m below the lens, for which the hinge rule gives a tilt of 5°.
@@ -40,7 +41,7 @@ test "it's as good as trying every setting" (seed: Int) {
   camera = coarse_camera(edit rng, each(Rig.all))
   points = fixtures.sights(edit rng, camera)
   limit = rng.between(20, 200)
-  trials = try_every_setting(camera, points)
+  trials = models.try_every_setting(camera, points)
   workable = trials.filter(trial => trial.microns <= F64(limit))
 
   expected = workable.min_by(
@@ -52,9 +53,9 @@ test "it's as good as trying every setting" (seed: Int) {
   found = best_setting(camera, points, Length.units(limit * 1000))
   expect (found is none) == (expected is none)
   if found is some(chosen) and expected is some(best) {
-    expect trials.has(fixtures.Trial { setting: chosen, microns: best.microns })
+    expect trials.has(models.Trial { setting: chosen, microns: best.microns })
     expect chosen.stop == best.setting.stop and movement(chosen) == movement(best.setting)
-    expect fixtures.largest_blur(camera, chosen, points) == best.microns
+    expect models.largest_blur(camera, chosen, points) == best.microns
   }
 
   expect best_setting(camera, points.reversed(), Length.units(limit * 1000)) == found
@@ -69,7 +70,7 @@ test "cutting the focus marks into views doesn't change the best setting" (seed:
   (shorter, longer) = camera.focus.halves()
   views = [View { focus: longer, sights }, View { focus: shorter, sights }]
   expected = best_setting(camera, sights, 0.1)
-    .map(best => Found { setting: best, microns: fixtures.largest_blur(camera, best, sights) })
+    .map(best => Found { setting: best, microns: models.largest_blur(camera, best, sights) })
   expect best_among(camera, views, 0.1, needs_sharp: false) == expected
 }
 
@@ -85,7 +86,7 @@ test "for a small subject, it finds the very setting that trying them all does" 
   })
 
   limit = Length.units(rng.between(20, 200) * 1000)
-  expected = try_every_setting(camera, points)
+  expected = models.try_every_setting(camera, points)
     .map(trial => trial.setting)
     .min_by(tried => rank_setting(camera, tried, points, limit).0)
   expect best_setting(camera, points, limit) == expected

@@ -1,9 +1,7 @@
 import random
 import ./camera { Camera }
-import ./fixtures {
-  Rig, edge_scene, field_camera, fuller_settings, marks, point, points_in_frame, rigid_camera,
-  setting, setting_for,
-}
+import ./fixtures { Rig, edge_scene, field_camera, marks, point, rigid_camera, setting }
+import ./models
 import ./units { Angle, Length }
 
 fn scene_of(points: List<Point>) -> Scene {
@@ -68,8 +66,8 @@ test "a point that's out of frame is named if the others don't lead to the setti
 
   scene = Scene { ..scene_of([path, root]), camera }
   expect verdicts(scene) is [:sharp(_), :out_of_frame]
-  expect setting_for(scene, [path]) == setting(11, 6, 0, 149)
-  expect setting_for(scene, [path, root]) == setting(11, 4, 0, 150)
+  expect models.setting_for(scene, [path]) == setting(11, 6, 0, 149)
+  expect models.setting_for(scene, [path, root]) == setting(11, 4, 0, 150)
   expect solve(scene).deciders == [path, root]
 }
 
@@ -79,18 +77,18 @@ test "the deciding points alone get the same setting, and none is named needless
   for _ in 0..20 {
     scene = edge_scene(edit rng, rig)
     Solution { setting: chosen, deciders: named, .. } = solve(scene) catch _ { continue }
-    expect setting_for(scene, named) == chosen
+    expect models.setting_for(scene, named) == chosen
     expect named == scene.points.filter(point => named.has(point))
 
-    shown = points_in_frame(scene, chosen.focus)
-    expect named.all(point => shown.has(point)) or setting_for(scene, shown) != chosen
+    shown = models.points_in_frame(scene, chosen.focus)
+    expect named.all(point => shown.has(point)) or models.setting_for(scene, shown) != chosen
 
     lens = Lens.at(scene.camera, chosen)
     blurriest = shown.max_by(point => lens.blur(scene.sight(point) else panic("it's in frame")))
       else panic("a setting has a point in frame")
     expect named.has(blurriest)
     for spare in named.filter(point => point != blurriest) {
-      expect setting_for(scene, named.filter(point => point != spare)) != chosen
+      expect models.setting_for(scene, named.filter(point => point != spare)) != chosen
     }
   }
 }
@@ -100,9 +98,9 @@ test "no point is lost if some setting keeps it and the others, all of them shar
   rig = each(Rig.all)
   for _ in 0..10 {
     scene = edge_scene(edit rng, rig)
-    chosen = setting_for(scene, scene.points)
-    shown = if chosen is some(offered) { points_in_frame(scene, offered.focus) } else { [] }
-    expect fuller_settings(scene, shown).map(trial => trial.setting).first() == none
+    chosen = models.setting_for(scene, scene.points)
+    shown = if chosen is some(offered) { models.points_in_frame(scene, offered.focus) } else { [] }
+    expect models.fuller_settings(scene, shown).map(trial => trial.setting).first() == none
   }
 }
 
@@ -134,7 +132,7 @@ test "I'm told that the film can't be covered just if no setting covers it" (see
     // A longer lens throws a narrower cone, so many of these can't cover the film.
     var scene = edge_scene(edit rng, rig)
     scene.camera.focal_length *= rng.between(1, 2)
-    is_hopeless = fixtures.try_every_setting(scene.camera, []).is_empty()
+    is_hopeless = models.try_every_setting(scene.camera, []).is_empty()
     expect (refusal(scene) == :film_not_covered) == is_hopeless
   }
 }
@@ -146,7 +144,7 @@ test "the frame includes its edges and corners, and nothing a micron past them" 
   camera = edge_scene(edit rng, each(Rig.all)).camera
   (across, upward) = each((-1, 0), (1, 0), (0, -1), (0, 1), (-1, -1), (-1, 1), (1, -1), (1, 1))
   past: Length = each(0, 0.001)
-  for focus in fixtures.every_mark(camera.focus) {
+  for focus in models.every_mark(camera.focus) {
     times = rng.between(1, 1000)
     right = (camera.film.shift + (camera.film.width.div(2, :floor) + past) * across) * times
     up = (camera.film.rise + (camera.film.height.div(2, :floor) + past) * upward) * times
@@ -168,10 +166,10 @@ test "a point that's there once I focus on it gets a setting, if any shows it" (
     if rng.chance(0.7) { scene.limit = 0.001 }
     if refusal(scene) != :nothing_in_frame { continue }
 
-    covering = fixtures.covering_marks(scene.camera)
+    covering = models.covering_marks(scene.camera)
     for seen in scene.sights(scene.points) {
       film = scene.camera.film
-      expect not optics.is_in_frame(film, fixtures.exact_focus(scene.camera, seen), seen)
+      expect not optics.is_in_frame(film, models.exact_focus(scene.camera, seen), seen)
         or not covering.any(focus => optics.is_in_frame(film, focus, seen))
     }
   }
