@@ -1,16 +1,9 @@
 #!/bin/sh
 # Solves a scene of 100,000 points on a camera with very fine marks, whose answer is known.
 set -eu
+. "$(dirname "$0")/helpers.sh"
 
-cat > floor.scene <<'END'
-lens: 150 mm
-apertures: f/5.6 to f/64 in thirds
-image circle: 400 mm
-film: 4x5 landscape
-tilt: -40 to 40 by 0.1
-swing: -40 to 40 by 0.1
-bellows: 80 mm to 500 mm by 0.01 mm
-END
+fine_camera > floor.scene
 
 # By the hinge rule, a floor that's 150 / sin 7.3° below the lens needs a tilt of 7.3°, and the
 # film at 150 / cos 7.3°.

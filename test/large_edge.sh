@@ -1,16 +1,9 @@
 #!/bin/sh
 # Solves a floor of 100,000 points that runs past the edge of the frame, on very fine marks.
 set -eu
+. "$(dirname "$0")/helpers.sh"
 
-cat > camera <<'END'
-lens: 150 mm
-apertures: f/5.6 to f/64 in thirds
-image circle: 400 mm
-film: 4x5 landscape
-tilt: -40 to 40 by 0.1
-swing: -40 to 40 by 0.1
-bellows: 80 mm to 500 mm by 0.01 mm
-END
+fine_camera > camera
 
 awk 'BEGIN {
   for (i = 0; i < 100000; i++) {

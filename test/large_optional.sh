@@ -1,15 +1,10 @@
 #!/bin/sh
 # Solves a scene of a thousand optional points on very fine marks, whose answer is known.
 set -eu
+. "$(dirname "$0")/helpers.sh"
 
-cat > floor.scene <<'END'
-lens: 150 mm
-apertures: f/5.6 to f/64 in thirds
-image circle: 400 mm
-film: 4x5 landscape
-tilt: -40 to 40 by 0.1
-swing: -40 to 40 by 0.1
-bellows: 80 mm to 500 mm by 0.01 mm
+fine_camera > floor.scene
+cat >> floor.scene <<'END'
 optional limit: f/8
 point mat: 4000 mm ahead, 1180.5 mm down
 point far left: 50 m ahead, 1180.5 mm down, 10 m left

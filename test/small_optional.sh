@@ -1,16 +1,7 @@
 #!/bin/sh
 # Solves small subjects that have a thousand optional points, each in under 10 seconds.
 set -eu
-
-# Runs the program on a scene, and fails unless it offers a setting in time.
-solve() {
-  code=0
-  timeout 10 "$PROGRAM" "$1" > out || code=$?
-  if [ "$code" -gt 1 ] || ! grep -q '^Aperture ' out; then
-    echo "$1: exit code $code"
-    exit 1
-  fi
-}
+. "$(dirname "$0")/helpers.sh"
 
 cat > line.scene <<'END'
 lens: 150 mm

@@ -1,6 +1,7 @@
 #!/bin/sh
 # Solves small subjects on fine marks, each in under 10 seconds.
 set -eu
+. "$(dirname "$0")/helpers.sh"
 
 cat > four.scene <<'END'
 lens: 300 mm
@@ -17,16 +18,6 @@ point p1: 1522 mm ahead, 4 mm right, 14 mm up
 point p2: 1500 mm ahead, 1 mm right, 10 mm up
 point p3: 1524 mm ahead, 1 mm right, 14 mm up
 END
-
-# Runs the program on a scene, and fails unless it offers a setting in time.
-solve() {
-  code=0
-  timeout 10 "$PROGRAM" "$1" > out || code=$?
-  if [ "$code" -gt 1 ] || ! grep -q '^Aperture ' out; then
-    echo "$1: exit code $code"
-    exit 1
-  fi
-}
 
 # No swing helps these four, so the report is the same as for a camera that has none.
 sed 's/^swing.*/swing: none/' four.scene > rigid.scene
