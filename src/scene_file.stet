@@ -136,7 +136,8 @@ fn Draft.add_line(edit self, line: Int, text: Str) {
 
 fn single_spaced(text: Str) -> Text { text.words().list().join(" ") }
 
-fn Draft.optional<T: Owned>(self, key: Key, parse_value: fn(Str) -> T?) -> T? {
+// Reads the value on the key's line, or returns none if the file has no such line.
+fn Draft.value_if_given<T: Owned>(self, key: Key, parse_value: fn(Str) -> T?) -> T? {
   entry = try @entries.get(key)
   value = parse_value(entry.value)
     else fail Mistake { line: entry.line, message: "{key.title} takes {key.form}" }
@@ -144,8 +145,9 @@ fn Draft.optional<T: Owned>(self, key: Key, parse_value: fn(Str) -> T?) -> T? {
   some(value)
 }
 
-fn Draft.required<T: Owned>(self, key: Key, parse_value: fn(Str) -> T?) -> T {
-  @optional(key, parse_value) else fail Mistake {
+// The same, for a line that can't be left out.
+fn Draft.value<T: Owned>(self, key: Key, parse_value: fn(Str) -> T?) -> T {
+  @value_if_given(key, parse_value) else fail Mistake {
     line: none,
     message: "the {key.title} line is missing. It takes {key.form}",
   }
@@ -171,15 +173,15 @@ fn Draft.focus_marks(self, focal_length: Length, reading_at_infinity: Length?) -
   }
 
   zero = ruler_zero(focal_length, reading_at_infinity) else fail too_large
-  marks = @required(:bellows, text => phrases.length_scale(text, zero))
+  marks = @value(:bellows, text => phrases.length_scale(text, zero))
   if marks.high.checked_sub(zero) is none { fail too_large }
   marks
 }
 
 fn Draft.camera(self) -> Camera {
-  focal_length = @required(:lens, phrases.positive_length)
-  f_numbers = @required(:stops, phrases.f_numbers)
-  circles = @required(:circle, phrases.circles)
+  focal_length = @value(:lens, phrases.positive_length)
+  f_numbers = @value(:stops, phrases.f_numbers)
+  circles = @value(:circle, phrases.circles)
   if apertures.is_shrinking(circles) {
     fail Mistake {
       line: @entries.get(:circle)?.line,
@@ -195,14 +197,14 @@ fn Draft.camera(self) -> Camera {
     }
   }
 
-  shift = @optional(:shift, parse_shift) else Offset { right: 0, up: 0, ahead: 0 }
-  reading_at_infinity = @optional(:focus_scale, phrases.reading_at_infinity)
+  shift = @value_if_given(:shift, parse_shift) else Offset { right: 0, up: 0, ahead: 0 }
+  reading_at_infinity = @value_if_given(:focus_scale, phrases.reading_at_infinity)
   Camera {
     focal_length,
     stops,
-    film: Film { ..@required(:film, phrases.film), rise: shift.up, shift: shift.right },
-    tilt: @required(:tilt, phrases.angle_scale),
-    swing: @required(:swing, phrases.angle_scale),
+    film: Film { ..@value(:film, phrases.film), rise: shift.up, shift: shift.right },
+    tilt: @value(:tilt, phrases.angle_scale),
+    swing: @value(:swing, phrases.angle_scale),
     focus: @focus_marks(focal_length, reading_at_infinity),
     reading_at_infinity,
   }
@@ -249,10 +251,7 @@ fn Draft.scene(self) -> Scene {
   }
 
   claim if succeeds { result.points.any(point => not point.is_optional) }
-  claim if succeeds {
-    result.points == @points and result.points.size > 0 and result.camera.stops.size > 0
-  }
-
+  claim if succeeds { result.points == @points and result.camera.stops.size > 0 }
   claim if succeeds {
     every key: Key {
       if @entries.get(key) is some(entry) {
@@ -273,9 +272,9 @@ fn Draft.scene(self) -> Scene {
   }
 
   camera = @camera()
-  pitch = @optional(:pitch, phrases.pitch) else 0
-  limit = @optional(:limit, phrases.positive_length) else usual_limit(camera.film)
-  optional_limit = @optional(:optional_limit, apertures.parse_f_number)
+  pitch = @value_if_given(:pitch, phrases.pitch) else 0
+  limit = @value_if_given(:limit, phrases.positive_length) else usual_limit(camera.film)
+  optional_limit = @value_if_given(:optional_limit, apertures.parse_f_number)
   if @points.is_empty() {
     fail Mistake {
       line: none,
@@ -327,7 +326,7 @@ pub fn parse(text: Str) -> Scene {
     result.points.size == lines_of(text).count(line => not is_ignored(line) and is_point(line))
   }
 
-  claim if succeeds { result.points.size > 0 and have_own_names(result.points) }
+  claim if succeeds { have_own_names(result.points) }
   claim if succeeds { result.points.any(point => not point.is_optional) }
 
   // Stopping down never makes the image circle smaller.
