@@ -10,7 +10,10 @@ import ./scene { Point, Scene }
 
 // Says whether the scene would get this setting, if these were its only points, all required.
 pub fn leads_to(scene: Scene, points: [Point], setting: Setting) -> Bool {
-  found = framing.frame(scene.camera, scene.sights(points), scene.limit) catch _ { return false }
+  found = framing.frame(scene.camera, scene.sights(points), scene.blur_limit) catch _ {
+    return false
+  }
+
   found == setting
 }
 

@@ -6,7 +6,7 @@ import ./models
 
 fn scene_of(camera: Camera, positions: [Vec3<F64>]) -> Scene {
   points = List.filled_by(positions.size, index => point_at("p{index}", positions[index]))
-  Scene { camera, pitch: 0, limit: 0.1, points }
+  Scene { camera, pitch: 0, blur_limit: 0.1, points }
 }
 
 test "the nearest and the farthest point decide, and those between them don't" {

@@ -201,7 +201,7 @@ pub fn edge_scene(edit rng: random.Rng, rig: Rig) -> Scene {
     points.push(Point { ..place, name: "p{index}" })
   }
 
-  Scene { camera, pitch, limit: Length.units(rng.between(60, 200) * 1000), points }
+  Scene { camera, pitch, blur_limit: Length.units(rng.between(60, 200) * 1000), points }
 }
 
 // Returns a scene like `edge_scene`'s with more points inside the frame, at other depths, where

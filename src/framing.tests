@@ -165,13 +165,14 @@ test "when no point can be sharp, one is held rather than leave the frame empty"
   var rng = random.new(seed)
   rig = each(Rig.all)
   for _ in 0..10 {
-    scene = Scene { ..fixtures.edge_scene(edit rng, rig), limit: 0.001 }
+    scene = Scene { ..fixtures.edge_scene(edit rng, rig), blur_limit: 0.001 }
     points = scene.sights(scene.points)
-    if first_choice(scene.camera, points, scene.limit) is not none { continue }
+    if first_choice(scene.camera, points, scene.blur_limit) is not none { continue }
 
-    offered = some(frame(scene.camera, points, scene.limit)) catch _ { none }
+    offered = some(frame(scene.camera, points, scene.blur_limit)) catch _ { none }
     check_last_resort(scene, offered)
-    expect offered == (some(frame(scene.camera, points.reversed(), scene.limit)) catch _ { none })
+    expect offered
+      == (some(frame(scene.camera, points.reversed(), scene.blur_limit)) catch _ { none })
   }
 }
 
@@ -181,13 +182,13 @@ test "the first choice gives way only to the best of the fullest settings" (seed
   for _ in 0..20 {
     scene = fixtures.edge_scene(edit rng, rig)
     points = scene.sights(scene.points)
-    first = first_choice(scene.camera, points, scene.limit)
+    first = first_choice(scene.camera, points, scene.blur_limit)
     had = if first is some(kept) { models.points_in_frame(scene, kept.focus) } else { [] }
     fuller_ones = models.fuller_settings(scene, had)
-    offered = some(frame(scene.camera, points, scene.limit)) catch _ { none }
+    offered = some(frame(scene.camera, points, scene.blur_limit)) catch _ { none }
     if fuller_ones.is_empty() {
       if first is some(kept) {
-        expect offered == for_picture_alone(scene.camera, points, scene.limit, kept)
+        expect offered == for_picture_alone(scene.camera, points, scene.blur_limit, kept)
       } else {
         check_last_resort(scene, offered)
       }
@@ -206,9 +207,9 @@ test "the first choice gives way only to the best of the fullest settings" (seed
     rounding = rays.half_mark_blur(scene.camera, best.setting)
     as_good = rivals.filter(trial => trial.microns <= best.microns + rounding)
 
-    chosen = fuller(scene.camera, points, scene.limit, scene.sights(had))
+    chosen = fuller(scene.camera, points, scene.blur_limit, scene.sights(had))
       else panic("there's a fuller setting")
-    expect offered == for_picture_alone(scene.camera, points, scene.limit, chosen)
+    expect offered == for_picture_alone(scene.camera, points, scene.blur_limit, chosen)
     expect as_good.any(trial => trial.setting == chosen)
     expect as_good.all(trial => turn_count(chosen) <= turn_count(trial.setting))
 

@@ -77,6 +77,6 @@ pub fn fuller_settings(scene: Scene, had: [Point]) -> List<Trial> {
 
     camera = Camera { ..scene.camera, focus: scene.camera.focus.part(focus, focus) }
     try_every_setting(camera, shown.filter_map(point => scene.sight(point)))
-      .filter(trial => trial.microns <= F64(scene.limit.units / 1000))
+      .filter(trial => trial.microns <= F64(scene.blur_limit.units / 1000))
   })
 }

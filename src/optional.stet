@@ -87,7 +87,7 @@ fn harmless_setting(scene: Scene, points: [Point]) -> Setting? {
   proof sharp_goes_by_sights(scene, points, sights)
   if sights.size < points.size { return none }
 
-  setting = try framing.perfect(scene.camera, sights, scene.limit)
+  setting = try framing.perfect(scene.camera, sights, scene.blur_limit)
   is_harmful =
     scene.points.any(point => not point.is_optional and judge(scene, setting, point) is :soft(_))
   if is_harmful { none } else { setting }
@@ -150,14 +150,15 @@ fn is_sharp_at_any(
   camera = Camera { ..scene.camera, stops }
   sights = scene.sights(points)
   proof sharp_goes_by_sights(scene, points, sights)
-  proof rivals.same_in_part(camera, scene.camera, sights, scene.limit)
-  marks.any(focus => fullest.can_be_sharp(camera, focus, sights, scene.limit))
+  proof rivals.same_in_part(camera, scene.camera, sights, scene.blur_limit)
+  marks.any(focus => fullest.can_be_sharp(camera, focus, sights, scene.blur_limit))
 }
 
-// The stop that the required points get is always within the limit.
-pub fn is_within_limit(scene: Scene, first: Setting, f_number: FNumber) -> Bool {
-  limit = scene.optional_limit else return true
-  f_number <= max(limit, first.stop.f_number)
+// Says whether the stop is within the optional limit. The one that the required points get always
+// is.
+pub fn is_acceptable_stop(scene: Scene, first: Setting, f_number: FNumber) -> Bool {
+  narrowest = scene.optional_limit else return true
+  f_number <= max(narrowest, first.stop.f_number)
 }
 
 // Starts from `first`, which is the setting that the required points get by themselves.
@@ -189,7 +190,7 @@ pub fn choose(scene: Scene, first: Setting) -> Choice {
       wanted = together(scene, first, fates)
       proof had_are_served(wanted, scene, first, fates + [:kept])
       match harmless_setting(scene, wanted) {
-        some(found) if is_within_limit(scene, first, found.stop.f_number) => {
+        some(found) if is_acceptable_stop(scene, first, found.stop.f_number) => {
           fate = :kept
           setting = found
           given = wanted

@@ -8,7 +8,7 @@ import ./solver { Solution }
 fn optional(take place: Point) -> Point { Point { ..place, is_optional: true } }
 
 fn rigid_scene(points: List<Point>) -> Scene {
-  Scene { camera: rigid_camera(), pitch: 0, limit: 0.102, points }
+  Scene { camera: rigid_camera(), pitch: 0, blur_limit: 0.102, points }
 }
 
 fn fates(solution: Solution) -> List<Fate> { solution.readings.map(reading => reading.fate) }
@@ -68,7 +68,7 @@ fn sharp_settings(scene: Scene, points: [Point]) -> List<Setting> {
   showing.flat_map(focus => {
     camera = Camera { ..scene.camera, focus: scene.camera.focus.part(focus, focus) }
     models.try_every_setting(camera, scene.sights(points))
-      .filter(trial => trial.microns <= F64(scene.limit.units / 1000))
+      .filter(trial => trial.microns <= F64(scene.blur_limit.units / 1000))
       .map(trial => trial.setting)
   })
 }
@@ -102,7 +102,7 @@ fn by_hand(scene: Scene) -> Expected? {
     if others.any(other => judge(scene, theirs.setting, other) is :soft(_)) {
       expected.fates.push(:given_up)
       expected.harmful += 1
-    } else if scene.optional_limit is some(limit) and stop > limit and stop > first_stop {
+    } else if scene.optional_limit is some(narrowest) and stop > narrowest and stop > first_stop {
       expected.fates.push(:needs(stop))
     } else {
       expected.fates.push(:kept)
@@ -141,7 +141,7 @@ fn fates_by_search(scene: Scene, first: Setting) -> List<Fate> {
     }
 
     searched.push(match found?.stop.f_number {
-      some(stop) => if is_within_limit(scene, first, stop) { :kept } else { :needs(stop) }
+      some(stop) => if is_acceptable_stop(scene, first, stop) { :kept } else { :needs(stop) }
       none => if point.is_optional { :given_up } else { :required }
     })
   }
@@ -195,9 +195,9 @@ test "optional points never stop the lens down past the limit" (seed: Int) {
   rig = each(Rig.all)
   for _ in 0..20 {
     scene = optional_scene(edit rng, rig)
-    limit = scene.optional_limit else continue
+    narrowest = scene.optional_limit else continue
     alone = models.entered(scene, scene.required()) else continue
-    expect solver.solve(scene).setting.stop.f_number <= max(limit, alone.setting.stop.f_number)
+    expect solver.solve(scene).setting.stop.f_number <= max(narrowest, alone.setting.stop.f_number)
   }
 }
 
@@ -210,10 +210,12 @@ test "with every required point in frame, no point is lost that could be had" (s
     var had = scene.required()
     if had.any(point => judge(scene, first, point) is :out_of_frame) { continue }
 
-    limit = max(scene.optional_limit else 1000, first.stop.f_number)
+    narrowest = max(scene.optional_limit else 1000, first.stop.f_number)
     for reading in readings.filter(reading => reading.point.is_optional) {
       possible = sharp_settings(scene, had + [reading.point])
-      if possible.any(rival => rival.stop.f_number <= limit) { expect reading.verdict is :sharp(_) }
+      if possible.any(rival => rival.stop.f_number <= narrowest) {
+        expect reading.verdict is :sharp(_)
+      }
 
       if reading.fate is :kept { had.push(reading.point) }
     }

@@ -182,8 +182,8 @@ fn check_point(scene: Scene, setting: Setting, point: Point, line: Str) {
   expect name == point.name and found.size == if point.is_optional { 4 } else { 3 }
   if point.is_optional and found[3] != "optional" {
     stop = found[3].strip_prefix("optional, needs f/") else panic("it says what it needs")
-    limit = scene.optional_limit else panic("only a limit can keep it out")
-    expect number<FNumber>(stop) > max(limit, setting.stop.f_number) and verdict != "sharp"
+    narrowest = scene.optional_limit else panic("only a limit can keep it out")
+    expect number<FNumber>(stop) > max(narrowest, setting.stop.f_number) and verdict != "sharp"
   }
 
   (at, film, focus) = (from_camera(scene, point), scene.camera.film, F64(setting.focus))
@@ -223,7 +223,7 @@ fn check_point(scene: Scene, setting: Setting, point: Point, line: Str) {
   // It's rounded up to a micron, and the rays agree with the formula to half a percent.
   blur = number<Length>(word(detail, 0))
   expect traced * 0.995 <= F64(blur) <= traced * 1.005 + 0.001
-  expect verdict == if blur <= scene.limit { "sharp" } else { "soft" }
+  expect verdict == if blur <= scene.blur_limit { "sharp" } else { "soft" }
 }
 
 pub fn check_report(scene: Scene, report: Str, exit_code: Int) {
@@ -242,7 +242,7 @@ pub fn check_report(scene: Scene, report: Str, exit_code: Int) {
   expect summary.starts_with(
     "{sharp} sharp, {soft} soft, {lines.size - sharp - soft} out of frame. "
   )
-  expect float(summary, 15) == F64(scene.limit)
+  expect float(summary, 15) == F64(scene.blur_limit)
 
   required = lines.filter(line => not line.contains("  optional"))
   expect summary.contains("No setting makes all the points in the frame sharp.")

@@ -167,7 +167,7 @@ fn summary(scene: Scene, readings: [Reading]) -> Text {
     ""
   }
 
-  "{counts} Sharp means a blur of at most {length_text(scene.limit)}.\n{advice}"
+  "{counts} Sharp means a blur of at most {length_text(scene.blur_limit)}.\n{advice}"
 }
 
 fn optional_text(solution: Solution) -> Text {

@@ -10,8 +10,8 @@ pub data Point { name: Text, right: Length, up: Length, ahead: Length, is_option
 
 pub data Scene {
   camera: Camera,
-  pitch: Angle,   // how far the whole camera points below the level
-  limit: Length,  // the largest blur that's sharp
+  pitch: Angle,        // how far the whole camera points below the level
+  blur_limit: Length,  // the largest blur that's sharp
   points: List<Point>,
   optional_limit: FNumber? = none,  // the narrowest stop to accept for an optional point's sake
 }

@@ -15,7 +15,7 @@ table Key        | title: Str       | form: Str {
   swing          | "swing"          | "none, or limits under 90° and the marks between them, as in -20 to 20 by 1"
   bellows        | "bellows"        | "limits and the marks between them, as in 80 mm to 320 mm by 0.5 mm"
   focus_scale    | "focus scale"    | "what it reads at infinity, as in 23 mm at infinity"
-  limit          | "blur limit"     | "a length above 0, as in 0.1 mm"
+  blur_limit     | "blur limit"     | "a length above 0, as in 0.1 mm"
   pitch          | "pitch"          | "up to 90° and a direction, as in 30 down or 10 up"
   shift          | "shift"          | "how far the lens is moved across the film, as in 10 mm up, 5 mm left"
   optional_limit | "optional limit" | "the narrowest stop to accept for an optional point, as in f/22"
@@ -211,7 +211,7 @@ fn Draft.camera(self) -> Camera {
 }
 
 // The usual limit for a print that's seen from its own diagonal away, in whole microns.
-fn usual_limit(film: Film) -> Length {
+fn usual_blur_limit(film: Film) -> Length {
   diagonal = F64(film.width).hypot(F64(film.height))
   Length.from_float((diagonal / 1500.0).round_to(3), :half_even)
     else panic("the limit is shorter than the film")
@@ -234,7 +234,7 @@ spec fn agrees(scene: Scene, key: Key, value: Str) -> Bool {
       and phrases.length_scale(value, zero) == camera.focus
     :focus_scale =>
       camera.reading_at_infinity is some(reading) and phrases.reading_at_infinity(value) == reading
-    :limit => phrases.positive_length(value) == scene.limit
+    :blur_limit => phrases.positive_length(value) == scene.blur_limit
     :pitch => phrases.pitch(value) == scene.pitch
     :shift => phrases.offset(value)
       == Offset { right: camera.film.shift, up: camera.film.rise, ahead: 0 }
@@ -257,7 +257,7 @@ fn Draft.scene(self) -> Scene {
       if @entries.get(key) is some(entry) {
         agrees(result, key, entry.value)
       } else {
-        key is :focus_scale | :limit | :pitch | :shift | :optional_limit
+        key is :focus_scale | :blur_limit | :pitch | :shift | :optional_limit
       }
     }
   }
@@ -273,7 +273,8 @@ fn Draft.scene(self) -> Scene {
 
   camera = @camera()
   pitch = @value_if_given(:pitch, phrases.pitch) else 0
-  limit = @value_if_given(:limit, phrases.positive_length) else usual_limit(camera.film)
+  blur_limit =
+    @value_if_given(:blur_limit, phrases.positive_length) else usual_blur_limit(camera.film)
   optional_limit = @value_if_given(:optional_limit, apertures.parse_f_number)
   if @points.is_empty() {
     fail Mistake {
@@ -286,7 +287,7 @@ fn Draft.scene(self) -> Scene {
     fail Mistake { line: none, message: "at least one point has to be required" }
   }
 
-  Scene { camera, pitch, limit, points: @points, optional_limit }
+  Scene { camera, pitch, blur_limit, points: @points, optional_limit }
 }
 
 // Says whether the line is a point or a key in its right form, and the scene has what it gives.

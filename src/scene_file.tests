@@ -13,7 +13,7 @@ test "a scene is a camera and its points" {
   expect parse(field_camera_lines + door) == Scene {
     camera: field_camera(),
     pitch: 0,
-    limit: 0.102,
+    blur_limit: 0.102,
     points: [Point { name: "front door", right: -1000, up: 0, ahead: 3000 }],
   }
 }
@@ -22,7 +22,7 @@ test "the optional lines" {
   scene = parse(
     door + field_camera_lines + "pitch: 30 down\nblur limit: 0.05 mm\nshift: 1 cm up, 5 mm left"
   )
-  expect (scene.pitch, scene.limit) == (30, 0.05)
+  expect (scene.pitch, scene.blur_limit) == (30, 0.05)
   expect scene.camera.film == Film { width: 120, height: 96, rise: 10, shift: -5 }
 }
 
@@ -255,5 +255,5 @@ test "a line that's given twice is reported, even if the two agree" (seed: Int) 
 
 test "the usual blur limit is the film's diagonal over 1500" {
   (film, microns) = each(("6x9", 67), ("4x5", 102), ("5x7", 139), ("8x10", 209))
-  expect parse(field_camera_lines.replace("4x5", film) + door).limit.units == microns * 1000
+  expect parse(field_camera_lines.replace("4x5", film) + door).blur_limit.units == microns * 1000
 }

@@ -116,7 +116,7 @@ fn first_setting(scene: Scene, required: [Point]) -> Setting {
   sights = scene.sights(required)
   proof verdicts.bounds_hold_for_fewer(scene, required)
   proof verdicts_go_by_sights(scene, required, sights)
-  setting = framing.frame(scene.camera, sights, scene.limit)
+  setting = framing.frame(scene.camera, sights, scene.blur_limit)
   prove every rival: Setting {
     if bounds_hold(scene) and not works(scene, required, setting) {
       not sharpens(scene, required, rival, setting)
@@ -143,8 +143,8 @@ spec fn keeps_all_it_can(scene: Scene, first: Setting, readings: [Reading]) -> B
     wanted = scene.required() + kept_points(readings[..index]) + [reading.point]
     every rival: Setting {
       stop = rival.stop.f_number
-      is_in_limit = stop <= (scene.optional_limit else stop) or stop <= first.stop.f_number
-      if is_sharp_for(scene, wanted, rival) and is_in_limit { reading.fate is :required | :kept }
+      is_acceptable = stop <= (scene.optional_limit else stop) or stop <= first.stop.f_number
+      if is_sharp_for(scene, wanted, rival) and is_acceptable { reading.fate is :required | :kept }
     }
   }
 }
@@ -215,8 +215,8 @@ pub fn solve(scene: Scene) -> Solution {
   }
 
   // Optional points never stop me down past my limit.
-  claim if succeeds and scene.optional_limit is some(limit) {
-    result.setting.stop.f_number <= limit
+  claim if succeeds and scene.optional_limit is some(narrowest) {
+    result.setting.stop.f_number <= narrowest
       or result.setting.stop.f_number <= result.first.stop.f_number
   }
 

@@ -5,7 +5,7 @@ import ./models
 import ./units { Angle, Length }
 
 fn scene_of(points: List<Point>) -> Scene {
-  Scene { camera: field_camera(), pitch: 0, limit: 0.1, points }
+  Scene { camera: field_camera(), pitch: 0, blur_limit: 0.1, points }
 }
 
 fn verdicts(scene: Scene) -> List<Verdict> { solve(scene).readings.map(reading => reading.verdict) }
@@ -28,13 +28,15 @@ test "each point is sharp, soft or out of frame" {
 test "a blur that's exactly at the limit is sharp" {
   scene = scene_of([point("sky", 0, 0, 1_000_000_000)])
   wide_open = setting(5.6, 0, 0, 150)  // The Airy disk is 7.5 microns.
-  expect judge(Scene { ..scene, limit: 0.008 }, wide_open, scene.points[0]) == :sharp(8.0)
-  expect judge(Scene { ..scene, limit: 0.0079 }, wide_open, scene.points[0]) == :soft(8.0)
+  expect judge(Scene { ..scene, blur_limit: 0.008 }, wide_open, scene.points[0]) == :sharp(8.0)
+  expect judge(Scene { ..scene, blur_limit: 0.0079 }, wide_open, scene.points[0]) == :soft(8.0)
 }
 
 test "a point that the marks can't reach is soft, though an exact focus would make it sharp" {
   camera = rigid_camera()
-  scene = Scene { ..scene_of([point("bust", 0, 0, 1650)]), limit: 0.05 }  // Its image is at 165 mm.
+
+  // Its image is at 165 mm.
+  scene = Scene { ..scene_of([point("bust", 0, 0, 1650)]), blur_limit: 0.05 }
   expect verdicts(Scene { ..scene, camera }) is [:sharp(_)]
   expect verdicts(Scene { ..scene, camera: Camera { ..camera, focus: marks<Length>(80, 320, 10) } })
     is [:soft(_)]
@@ -163,7 +165,7 @@ test "a point that's there once I focus on it gets a setting, if any shows it" (
   for _ in 0..10 {
     // With the smaller limit, no point can be sharp.
     var scene = edge_scene(edit rng, rig)
-    if rng.chance(0.7) { scene.limit = 0.001 }
+    if rng.chance(0.7) { scene.blur_limit = 0.001 }
     if refusal(scene) != :nothing_in_frame { continue }
 
     covering = models.covering_marks(scene.camera)

@@ -24,14 +24,14 @@ fn verdict_on(blur: F64, limit: Length) -> Verdict {
 pub fn judge(scene: Scene, setting: Setting, point: Point) -> Verdict {
   claim if scene.sight(point) is some(seen)
       and optics.is_in_frame(scene.camera.film, setting.focus, seen) {
-    identical(result, verdict_on(Lens.at(scene.camera, setting).blur(seen), scene.limit))
+    identical(result, verdict_on(Lens.at(scene.camera, setting).blur(seen), scene.blur_limit))
   } else {
     result is :out_of_frame
   }
 
   sight = scene.sight(point) else return :out_of_frame
   if not optics.is_in_frame(scene.camera.film, setting.focus, sight) { return :out_of_frame }
-  verdict_on(Lens.at(scene.camera, setting).blur(sight), scene.limit)
+  verdict_on(Lens.at(scene.camera, setting).blur(sight), scene.blur_limit)
 }
 
 pub spec fn is_shown(scene: Scene, setting: Setting, point: Point) -> Bool {

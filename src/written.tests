@@ -109,7 +109,7 @@ pub fn write_out(edit rng: random.Rng, take drawn: Scene) -> Written {
     "swing: {movement_words(edit rng, camera.swing)}",
     "bellows: {length_words(edit rng, shortest)} to {length_words(edit rng, longest)} by "
       + length_words(edit rng, camera.focus.step),
-    "blur limit: {length_words(edit rng, scene.limit)}",
+    "blur limit: {length_words(edit rng, scene.blur_limit)}",
     "pitch: {angle_words(edit rng, scene.pitch.abs())} {if scene.pitch < 0 { "up" } else { "down" }}",
     "shift: " + offset_words(edit rng, [
       (camera.film.rise, "down", "up"),

@@ -53,7 +53,7 @@ pub spec fn is_sound(scene: Scene, first: Setting, fates: [Fate], setting: Setti
 
   fates.size <= scene.points.size
     and (every index, fate in fates { (fate is :required) == not scene.points[index].is_optional })
-    and is_within_limit(scene, first, setting.stop.f_number)
+    and is_acceptable_stop(scene, first, setting.stop.f_number)
     and if fates.has(:kept) { is_theirs(scene, first, fates, setting) } else { setting == first }
 }
 
@@ -66,7 +66,7 @@ pub spec fn can_keep_next(scene: Scene, first: Setting, earlier: [Fate]) -> Bool
     and (every point in scene.points { point.is_optional or is_shown(scene, first, point) })
     and any rival: Setting {
       serves(scene, first, earlier + [:kept], rival)
-        and is_within_limit(scene, first, rival.stop.f_number)
+        and is_acceptable_stop(scene, first, rival.stop.f_number)
     }
 }
 
@@ -96,7 +96,7 @@ proof fn sharp_goes_by_sights(scene: Scene, points: [Point], sights: [Sight]) {
         and scene.camera.allows(setting)
         and coverage.covers(scene.camera, setting)
         and shows_all(scene.camera.film, setting.focus, sights)
-        and rivals.all_sharp(scene.camera, setting, sights, scene.limit))
+        and rivals.all_sharp(scene.camera, setting, sights, scene.blur_limit))
   } by {
     sharp_at(scene, points, setting)
   }
@@ -115,7 +115,7 @@ proof fn sharp_at(scene: Scene, points: [Point], setting: Setting) {
   claim (every point in points { judge(scene, setting, point) is :sharp(_) })
     == (sights.size == points.size
       and shows_all(scene.camera.film, setting.focus, sights)
-      and rivals.all_sharp(scene.camera, setting, sights, scene.limit))
+      and rivals.all_sharp(scene.camera, setting, sights, scene.blur_limit))
 
   prove (sights.size == points.size) == every point in points { scene.sight(point) is not none }
   prove every point in points {

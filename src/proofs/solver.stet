@@ -16,7 +16,8 @@ proof fn verdicts_go_by_sights(scene: Scene, points: [Point], sights: [Sight]) {
   require are_sights_of(sights, scene, points)
 
   claim every setting: Setting {
-    works(scene, points, setting) == rivals.is_flawless(scene.camera, setting, sights, scene.limit)
+    works(scene, points, setting)
+      == rivals.is_flawless(scene.camera, setting, sights, scene.blur_limit)
   } by {
     works_if_flawless(scene, points, sights, setting)
   }
@@ -60,7 +61,7 @@ proof fn works_if_flawless(scene: Scene, points: [Point], sights: [Sight], setti
   require are_sights_of(sights, scene, points)
 
   claim works(scene, points, setting)
-    == rivals.is_flawless(scene.camera, setting, sights, scene.limit)
+    == rivals.is_flawless(scene.camera, setting, sights, scene.blur_limit)
 
   shown_points(scene, points, sights, setting)
 }
@@ -100,16 +101,16 @@ proof fn soft_only_if_forced(
     scene.camera.allows(setting),
     coverage.covers(scene.camera, setting)
   require rivals.bounds_always_hold(scene.camera, sights)
-  require rivals.is_best_for_shown(scene.camera, setting, sights, scene.limit)
+  require rivals.is_best_for_shown(scene.camera, setting, sights, scene.blur_limit)
   require sharpens(scene, points, rival, setting)
 
-  claim rivals.is_flawless(scene.camera, setting, sights, scene.limit)
+  claim rivals.is_flawless(scene.camera, setting, sights, scene.blur_limit)
 
   shown = shown_at(scene.camera.film, setting.focus, sights)
   shown_points(scene, points, sights, setting)
   rivals.is_rival_if_bounds_hold(scene.camera, rival, sights, shown)
   prove shows_all(scene.camera.film, rival.focus, shown)
-  prove rivals.all_sharp(scene.camera, rival, shown, scene.limit)
+  prove rivals.all_sharp(scene.camera, rival, shown, scene.blur_limit)
 }
 
 // The claims on `optional.choose` are about fates, and those on `solve` are about lists of points.
@@ -193,7 +194,7 @@ proof fn rival_could_keep(
     scene.required() + kept_points(readings) + [scene.points[fates.size]],
     rival,
   )
-  require optional.is_within_limit(scene, first, rival.stop.f_number)
+  require optional.is_acceptable_stop(scene, first, rival.stop.f_number)
 
   claim optional.can_keep_next(scene, first, fates)
 
@@ -218,7 +219,7 @@ proof fn none_is_lost(scene: Scene, first: Setting, readings: [Reading], fates: 
         scene,
         scene.required() + kept_points(readings[..index]) + [reading.point],
         rival,
-      ) and optional.is_within_limit(scene, first, rival.stop.f_number) {
+      ) and optional.is_acceptable_stop(scene, first, rival.stop.f_number) {
         reading.fate is :required | :kept
       }
     }
