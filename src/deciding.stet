@@ -44,30 +44,30 @@ pub fn deciding_points(scene: Scene, given: [Point], setting: Setting) -> List<P
   claim if leads_to(scene, given, setting) { leads_to(scene, result, setting) }
 
   (inside, outside) = by_blur(scene, given, setting)
-  var kept = inside, named = in_order(given, inside)
+  var remaining = inside, named = in_order(given, inside)
   if outside.is_empty() or not leads_to(scene, named, setting) {
-    kept = inside + outside
+    remaining = inside + outside
     named = given
   }
 
   // Dropping long runs first, and the sharpest points first, keeps the searches few.
-  var run = kept.size
+  var run = remaining.size
   loop {
-    size_before = kept.size
-    var end = kept.size
+    size_before = remaining.size
+    var end = remaining.size
     while end > 1 {
       start = max(end - run, 1)
-      fewer = kept[..start] + kept[end..]
+      fewer = remaining[..start] + remaining[end..]
       points = in_order(given, fewer)
       if leads_to(scene, points, setting) {
-        kept = fewer
+        remaining = fewer
         named = points
       }
 
       end = start
     }
 
-    if run <= 1 and kept.size == size_before { return named }
+    if run <= 1 and remaining.size == size_before { return named }
     run = run.ceil_div(2)
   }
 }

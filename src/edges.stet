@@ -39,8 +39,8 @@ pub fn holding(camera: Camera, sights: [Sight]) -> Camera? {
   }
 
   claim every mark: Length {
-    is_kept = result is some(held) and held.focus.has(mark)
-    is_kept == (camera.focus.has(mark) and shows_all(camera.film, mark, sights))
+    is_included = result is some(held) and held.focus.has(mark)
+    is_included == (camera.focus.has(mark) and shows_all(camera.film, mark, sights))
   }
 
   prove every shorter: Length {

@@ -14,8 +14,8 @@ import ./fullest
 import ./movements
 import ./optics { Sight }
 import ./rivals {
-  all_sharp, bounds_always_hold, can_cover, can_offer, is_as_wide, is_best_for_shown, is_flawless,
-  is_rival, is_sharp_rival,
+  all_sharp, bounds_always_hold, can_cover, can_offer, is_as_wide, is_best_for_shown,
+  leaves_none_soft, is_rival, is_sharp_rival,
 }
 import ./scale { Scale }
 import ./search
@@ -23,23 +23,23 @@ import ./units { Length }
 
 pub type NoSetting = film_not_covered | nothing_in_frame
 
-// Returns the best setting for the `counted` points, of those that have the `kept` ones in frame.
-fn best_keeping(
+// Returns the best setting for the `counted` points, of those that have the `held` ones in frame.
+fn best_holding(
   camera: Camera,
   counted: [Sight],
-  kept: [Sight],
+  held: [Sight],
   limit: Length,
   needs_sharp: Bool,
 ) -> Setting? {
   claim if result is some(setting) {
     camera.allows(setting)
       and coverage.covers(camera, setting)
-      and shows_all(camera.film, setting.focus, kept)
+      and shows_all(camera.film, setting.focus, held)
       and (not needs_sharp or all_sharp(camera, setting, counted, limit))
   }
 
   claim every rival: Setting {
-    if is_rival(camera, rival, counted) and shows_all(camera.film, rival.focus, kept) {
+    if is_rival(camera, rival, counted) and shows_all(camera.film, rival.focus, held) {
       if all_sharp(camera, rival, counted, limit) {
         result is some(setting) and is_as_wide(camera, setting, rival, counted, limit)
       } else {
@@ -48,14 +48,14 @@ fn best_keeping(
     }
   }
 
-  held = try holding(camera, kept)
-  proof rivals.same_in_part(held, camera, counted, limit)
-  movements.simplest_setting(held, counted, limit, needs_sharp)
+  narrowed = try holding(camera, held)
+  proof rivals.same_in_part(narrowed, camera, counted, limit)
+  movements.simplest_setting(narrowed, counted, limit, needs_sharp)
 }
 
-// Returns a setting that has every point in frame and sharp, if there is one.
-pub fn perfect(camera: Camera, sights: [Sight], limit: Length) -> Setting? {
-  best_keeping(camera, sights, sights, limit, needs_sharp: true)
+// Returns the best of the settings that have every point in frame and sharp, if there are any.
+pub fn best_with_all_sharp(camera: Camera, sights: [Sight], limit: Length) -> Setting? {
+  best_holding(camera, sights, sights, limit, needs_sharp: true)
 }
 
 // Returns where a straight lens images the point, or as near to that as the bellows goes. It's
@@ -118,16 +118,16 @@ fn best_for_cast(
   counted = cast.filter_map(((sight, role)) => if role is :left_out { none } else { sight })
   if counted.is_empty() { fail NoSetting.nothing_in_frame }
 
-  kept = cast.filter_map(((sight, role)) => if role is :held { sight } else { none })
+  held = cast.filter_map(((sight, role)) => if role is :held { sight } else { none })
   prove every setting: Setting {
     if keeps_held(camera, setting, cast) and bounds_always_hold(camera, sights) {
-      is_rival(camera, setting, counted) and shows_all(camera.film, setting.focus, kept)
+      is_rival(camera, setting, counted) and shows_all(camera.film, setting.focus, held)
     }
   } by {
     rivals.is_rival_if_bounds_hold(camera, setting, sights, counted)
   }
 
-  setting = best_keeping(camera, counted, kept, limit, needs_sharp: false)
+  setting = best_holding(camera, counted, held, limit, needs_sharp: false)
     else fail NoSetting.film_not_covered
 
   prove if counts_just_shown(camera.film, setting.focus, cast) {
@@ -135,7 +135,7 @@ fn best_for_cast(
   } by {
     counted_are_shown(camera.film, setting.focus, sights, cast)
     prove every mark: Length {
-      if shows_all(camera.film, mark, counted) { shows_all(camera.film, mark, kept) }
+      if shows_all(camera.film, mark, counted) { shows_all(camera.film, mark, held) }
     }
   }
 
@@ -197,14 +197,14 @@ fn fuller(camera: Camera, sights: [Sight], limit: Length, shown: [Sight]) -> Set
   proved require edges.can_show_all(camera, shown)
 
   claim if result is some(setting) {
-    is_flawless(camera, setting, sights, limit)
+    leaves_none_soft(camera, setting, sights, limit)
       and shows_all(camera.film, setting.focus, shown)
       and shown_at(camera.film, setting.focus, sights).size > shown.size
   }
 
   claim every rival: Setting {
     if bounds_always_hold(camera, sights)
-        and is_flawless(camera, rival, sights, limit)
+        and leaves_none_soft(camera, rival, sights, limit)
         and shows_all(camera.film, rival.focus, shown)
         and shown_at(camera.film, rival.focus, sights).size > shown.size {
       result is some(setting) and rivals.is_as_full(camera.film, setting, rival, sights)
@@ -221,7 +221,7 @@ fn fuller(camera: Camera, sights: [Sight], limit: Length, shown: [Sight]) -> Set
 // and shows no others. Those outside it may have swayed the choice between a tilt and a swing.
 fn for_picture_alone(camera: Camera, sights: [Sight], limit: Length, chosen: Setting) -> Setting {
   shown = sights.filter(sight => optics.is_in_frame(camera.film, chosen.focus, sight))
-  alone = perfect(camera, shown, limit) else return chosen
+  alone = best_with_all_sharp(camera, shown, limit) else return chosen
   shown_alone = sights.filter(sight => optics.is_in_frame(camera.film, alone.focus, sight))
   if shown_alone.size > shown.size { chosen } else { alone }
 }
@@ -316,16 +316,17 @@ fn last_resort(camera: Camera, sights: [Sight], limit: Length) -> Setting {
 pub fn frame(camera: Camera, sights: [Sight], limit: Length) -> Setting {
   claim if succeeds { camera.allows(result) and coverage.covers(camera, result) }
   claim if succeeds { shown_at(camera.film, result.focus, sights).size > 0 }
-  claim if sights.size > 0 and perfect(camera, sights, limit) is some(best) {
+  claim if sights.size > 0 and best_with_all_sharp(camera, sights, limit) is some(best) {
     succeeds and result == best
   }
 
-  // If a flawless setting keeps the points in the picture, it has no others and no wider stop, and
-  // they're all sharp.
+  // If a setting leaves none soft and has the points in the picture, it has no others and no wider
+  // stop, and they're all sharp.
   claim if succeeds and bounds_always_hold(camera, sights) {
     shown = shown_at(camera.film, result.focus, sights)
     every rival: Setting {
-      if is_flawless(camera, rival, sights, limit) and shows_all(camera.film, rival.focus, shown) {
+      if leaves_none_soft(camera, rival, sights, limit)
+          and shows_all(camera.film, rival.focus, shown) {
         identical(shown_at(camera.film, rival.focus, sights), shown)
           and is_as_wide(camera, result, rival, shown, limit)
       }
@@ -336,14 +337,15 @@ pub fn frame(camera: Camera, sights: [Sight], limit: Length) -> Setting {
   // alone.
   claim if succeeds {
     shown = shown_at(camera.film, result.focus, sights)
-    if perfect(camera, shown, limit) is some(alone) {
+    if best_with_all_sharp(camera, shown, limit) is some(alone) {
       result == alone or shown_at(camera.film, alone.focus, sights).size > shown.size
     }
   }
 
   // A soft setting is the best for its points, whatever others a rival brings into frame.
   claim if succeeds {
-    is_flawless(camera, result, sights, limit) or is_best_for_shown(camera, result, sights, limit)
+    leaves_none_soft(camera, result, sights, limit)
+      or is_best_for_shown(camera, result, sights, limit)
   }
 
   claim if fails :nothing_in_frame { can_cover(camera) }
@@ -355,7 +357,7 @@ pub fn frame(camera: Camera, sights: [Sight], limit: Length) -> Setting {
 
   claim if fails :nothing_in_frame and bounds_always_hold(camera, sights) {
     every rival: Setting {
-      if is_flawless(camera, rival, sights, limit) {
+      if leaves_none_soft(camera, rival, sights, limit) {
         shown_at(camera.film, rival.focus, sights).size == 0
       }
     }
@@ -365,15 +367,15 @@ pub fn frame(camera: Camera, sights: [Sight], limit: Length) -> Setting {
 
   proof keeping_points_loses_none(camera.film, sights)
   prove every rival: Setting {
-    if bounds_always_hold(camera, sights) and is_flawless(camera, rival, sights, limit) {
+    if bounds_always_hold(camera, sights) and leaves_none_soft(camera, rival, sights, limit) {
       is_sharp_rival(camera, rival, shown_at(camera.film, rival.focus, sights), limit)
     }
   } by {
-    rivals.flawless_is_rival(camera, rival, sights, limit)
+    rivals.none_soft_is_rival(camera, rival, sights, limit)
   }
 
   if sights.is_empty() { return last_resort(camera, sights, limit) }
-  if perfect(camera, sights, limit) is some(setting) {
+  if best_with_all_sharp(camera, sights, limit) is some(setting) {
     proof all_are_shown(camera.film, setting.focus, sights)
     return setting
   }

@@ -80,20 +80,21 @@ test "every point is in frame and sharp if any setting allows, and at the widest
   var rng = random.new(seed)
   camera = coarse_camera(edit rng, each(Rig.all))
   points = fixtures.positions(edit rng, camera, view: 0.34).map(at => sight(at.x, at.y, at.z))
-  flawless = models.try_every_setting(camera, points).filter(trial => {
+  sharp_ones = models.try_every_setting(camera, points).filter(trial => {
     trial.microns <= 150.0
       and points.all(point => optics.is_in_frame(camera.film, trial.setting.focus, point))
   })
 
-  widest = flawless.map(trial => trial.setting.stop.f_number).min() else return
+  widest = sharp_ones.map(trial => trial.setting.stop.f_number).min() else return
   chosen = frame(camera, points, 0.15)
-  expect chosen.stop.f_number == widest and flawless.any(trial => trial.setting == chosen)
+  expect chosen.stop.f_number == widest and sharp_ones.any(trial => trial.setting == chosen)
 }
 
 // Returns the setting that's offered unless there's a fuller one.
 fn first_choice(camera: Camera, points: [Sight], limit: Length) -> Setting? {
   if points.is_empty() { return none }
-  perfect(camera, points, limit) else (compromise(camera, points, limit) catch _ { return none })
+  best_with_all_sharp(camera, points, limit)
+    else (compromise(camera, points, limit) catch _ { return none })
 }
 
 test "the first choice is the one for just the points that it has in frame" (seed: Int) {
@@ -183,12 +184,12 @@ test "the first choice gives way only to the best of the fullest settings" (seed
     scene = fixtures.edge_scene(edit rng, rig)
     points = scene.sights(scene.points)
     first = first_choice(scene.camera, points, scene.blur_limit)
-    had = if first is some(kept) { models.points_in_frame(scene, kept.focus) } else { [] }
+    had = if first is some(early) { models.points_in_frame(scene, early.focus) } else { [] }
     fuller_ones = models.fuller_settings(scene, had)
     offered = some(frame(scene.camera, points, scene.blur_limit)) catch _ { none }
     if fuller_ones.is_empty() {
-      if first is some(kept) {
-        expect offered == for_picture_alone(scene.camera, points, scene.blur_limit, kept)
+      if first is some(early) {
+        expect offered == for_picture_alone(scene.camera, points, scene.blur_limit, early)
       } else {
         check_last_resort(scene, offered)
       }

@@ -11,7 +11,7 @@ import ./edges { holding, shown_at }
 import ./movements
 import ./optics { Sight }
 import ./scale { Scale }
-import ./rivals { all_sharp, bounds_always_hold, is_as_full, is_flawless, is_sharp_rival }
+import ./rivals { all_sharp, bounds_always_hold, is_as_full, leaves_none_soft, is_sharp_rival }
 import ./search { View }
 import ./units { Length }
 
@@ -147,14 +147,14 @@ pub fn best_setting(
   proved require focus.is_part_of(camera.focus), fewest > 0
 
   claim if result is some(setting) {
-    is_flawless(camera, setting, sights, limit)
+    leaves_none_soft(camera, setting, sights, limit)
       and focus.has(setting.focus)
       and shown_at(camera.film, setting.focus, sights).size >= fewest
   }
 
   claim every rival: Setting {
     if bounds_always_hold(camera, sights)
-        and is_flawless(camera, rival, sights, limit)
+        and leaves_none_soft(camera, rival, sights, limit)
         and focus.has(rival.focus)
         and shown_at(camera.film, rival.focus, sights).size >= fewest {
       result is some(setting) and is_as_full(camera.film, setting, rival, sights)
@@ -179,13 +179,13 @@ pub fn best_setting(
   // points.
   prove every rival: Setting {
     if bounds_always_hold(camera, sights)
-        and is_flawless(camera, rival, sights, limit)
+        and leaves_none_soft(camera, rival, sights, limit)
         and focus.has(rival.focus)
         and shown_at(camera.film, rival.focus, sights).size >= fewest {
       found is some(setting) and is_as_full(camera.film, setting, rival, sights)
     }
   } by {
-    rivals.flawless_is_rival(camera, rival, sights, limit)
+    rivals.none_soft_is_rival(camera, rival, sights, limit)
     prove qualifies(camera, rival, points, limit)
     first_run_competes(runs, camera, sights, limit)
   }

@@ -87,7 +87,7 @@ fn harmless_setting(scene: Scene, points: [Point]) -> Setting? {
   proof sharp_goes_by_sights(scene, points, sights)
   if sights.size < points.size { return none }
 
-  setting = try framing.perfect(scene.camera, sights, scene.blur_limit)
+  setting = try framing.best_with_all_sharp(scene.camera, sights, scene.blur_limit)
   is_harmful =
     scene.points.any(point => not point.is_optional and judge(scene, setting, point) is :soft(_))
   if is_harmful { none } else { setting }

@@ -94,8 +94,14 @@ pub spec fn is_sharp_rival(
   is_rival(camera, setting, sights) and all_sharp(camera, setting, sights, limit)
 }
 
-// Says whether the setting could have been offered, and makes every point in its frame sharp.
-pub spec fn is_flawless(camera: Camera, setting: Setting, sights: [Sight], limit: Length) -> Bool {
+// Says whether the setting could have been offered, and makes every point in its frame sharp. Any
+// number of them may be out of frame.
+pub spec fn leaves_none_soft(
+  camera: Camera,
+  setting: Setting,
+  sights: [Sight],
+  limit: Length,
+) -> Bool {
   opaque
 
   camera.allows(setting)
@@ -207,8 +213,8 @@ pub proof fn is_rival_if_bounds_hold(
   }
 }
 
-pub proof fn flawless_is_rival(camera: Camera, setting: Setting, sights: [Sight], limit: Length) {
-  claim if bounds_always_hold(camera, sights) and is_flawless(camera, setting, sights, limit) {
+pub proof fn none_soft_is_rival(camera: Camera, setting: Setting, sights: [Sight], limit: Length) {
+  claim if bounds_always_hold(camera, sights) and leaves_none_soft(camera, setting, sights, limit) {
     is_sharp_rival(camera, setting, shown_at(camera.film, setting.focus, sights), limit)
   }
 

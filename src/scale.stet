@@ -130,8 +130,8 @@ pub fn Scale.narrowed<T: Decimal>(
 
   claim if is_falling(is_too_low) and is_rising(is_too_high) {
     every value: T {
-      is_kept = @has(value) and not is_too_low(value) and not is_too_high(value)
-      is_kept == (result is some(part) and part.has(value))
+      is_included = @has(value) and not is_too_low(value) and not is_too_high(value)
+      is_included == (result is some(part) and part.has(value))
     }
   }
 

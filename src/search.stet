@@ -66,11 +66,11 @@ pub fn best_setting(
 
   var best: (Rank, Setting)? = none
   while regions.pop() is some(next) {
-    invariant if best is some((kept_rank, kept)) {
-      camera.allows(kept)
-        and coverage.covers(camera, kept)
-        and kept_rank.standing() == standing_of(camera, kept, sights, limit)
-        and not (needs_sharp and kept_rank.is_soft)
+    invariant if best is some((leader_rank, leader)) {
+      camera.allows(leader)
+        and coverage.covers(camera, leader)
+        and leader_rank.standing() == standing_of(camera, leader, sights, limit)
+        and not (needs_sharp and leader_rank.is_soft)
     }
 
     // Each rival is yet to be looked at, or is no better than the best so far.
@@ -176,10 +176,10 @@ fn best_in(camera: Camera, view: View, limit: Length, needs_sharp: Bool) -> (Ran
     }
   }
 
-  held = Camera { ..camera, focus: view.focus }
-  proof rivals.same_in_part(held, camera, view.sights, limit)
-  setting = try best_setting(held, view.sights, limit, needs_sharp)
-  (rank_setting(held, setting, view.sights, limit).0, setting)
+  narrowed = Camera { ..camera, focus: view.focus }
+  proof rivals.same_in_part(narrowed, camera, view.sights, limit)
+  setting = try best_setting(narrowed, view.sights, limit, needs_sharp)
+  (rank_setting(narrowed, setting, view.sights, limit).0, setting)
 }
 
 spec fn is_sharp_by(best: (Rank, Setting)?, stop: Stop) -> Bool {
@@ -216,11 +216,11 @@ pub fn best_among(camera: Camera, views: [View], limit: Length, needs_sharp: Boo
 
   var best: (Rank, Setting)? = none
   for index, view in views {
-    invariant if best is some((rank, kept)) {
-      camera.allows(kept)
-        and coverage.covers(camera, kept)
-        and rank.is_for(kept, limit)
-        and if rank.is_soft { not needs_sharp } else { is_sharp_in(views, camera, kept, limit) }
+    invariant if best is some((rank, leader)) {
+      camera.allows(leader)
+        and coverage.covers(camera, leader)
+        and rank.is_for(leader, limit)
+        and if rank.is_soft { not needs_sharp } else { is_sharp_in(views, camera, leader, limit) }
     }
 
     invariant every rival: Setting {

@@ -22,8 +22,9 @@ pub data Solution {
   deciders: List<Point>,
 }
 
-// Says whether the camera can be set this way, with its film covered and no point soft.
-spec fn works(scene: Scene, points: [Point], setting: Setting) -> Bool {
+// Says whether the camera can be set this way, with its film covered and no point soft. It's the
+// same as `rivals.leaves_none_soft`, in terms of the verdict on each point.
+spec fn leaves_none_soft(scene: Scene, points: [Point], setting: Setting) -> Bool {
   opaque
 
   scene.camera.allows(setting)
@@ -55,14 +56,14 @@ spec fn shows_a_point(scene: Scene, points: [Point], setting: Setting) -> Bool {
   any point in points { is_shown(scene, setting, point) }
 }
 
-// If any setting works and keeps those of the points that are in the picture, then I'm not told
-// that they're soft, I've lost none that it has, and I'm not stopped down further than it is.
+// If any setting leaves none soft and has those of the points that are in the picture, then I'm not
+// told that they're soft, I've lost none that it has, and I'm not stopped down further than it is.
 spec fn wastes_nothing(scene: Scene, points: [Point], setting: Setting) -> Bool {
   opaque
 
   every rival: Setting {
-    if works(scene, points, rival) and keeps_points(scene, points, rival, setting) {
-      works(scene, points, setting)
+    if leaves_none_soft(scene, points, rival) and keeps_points(scene, points, rival, setting) {
+      leaves_none_soft(scene, points, setting)
         and keeps_points(scene, points, setting, rival)
         and setting.stop.f_number <= rival.stop.f_number
     }
@@ -74,7 +75,7 @@ spec fn wastes_nothing(scene: Scene, points: [Point], setting: Setting) -> Bool 
 spec fn is_soft_only_if_forced(scene: Scene, points: [Point], setting: Setting) -> Bool {
   opaque
 
-  works(scene, points, setting)
+  leaves_none_soft(scene, points, setting)
     or every rival: Setting { not sharpens(scene, points, rival, setting) }
 }
 
@@ -105,7 +106,7 @@ fn first_setting(scene: Scene, required: [Point]) -> Setting {
   claim if fails :film_not_covered and bounds_hold(scene) { not rivals.can_cover(scene.camera) }
   claim if fails :nothing_in_frame and bounds_hold(scene) {
     every rival: Setting {
-      not (works(scene, required, rival) and shows_a_point(scene, required, rival))
+      not (leaves_none_soft(scene, required, rival) and shows_a_point(scene, required, rival))
     }
   }
 
@@ -118,7 +119,7 @@ fn first_setting(scene: Scene, required: [Point]) -> Setting {
   proof verdicts_go_by_sights(scene, required, sights)
   setting = framing.frame(scene.camera, sights, scene.blur_limit)
   prove every rival: Setting {
-    if bounds_hold(scene) and not works(scene, required, setting) {
+    if bounds_hold(scene) and not leaves_none_soft(scene, required, setting) {
       not sharpens(scene, required, rival, setting)
     }
   } by {
@@ -192,7 +193,8 @@ pub fn solve(scene: Scene) -> Solution {
   claim if fails :film_not_covered and bounds_hold(scene) { not rivals.can_cover(scene.camera) }
   claim if fails :nothing_in_frame and bounds_hold(scene) {
     every rival: Setting {
-      not (works(scene, scene.required(), rival) and shows_a_point(scene, scene.required(), rival))
+      not (leaves_none_soft(scene, scene.required(), rival)
+        and shows_a_point(scene, scene.required(), rival))
     }
   }
 

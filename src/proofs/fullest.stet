@@ -103,9 +103,9 @@ proof fn unseen_points_have_no_say(
   claim are_runs(views, focus, points, fewest)
   claim misses_none(views, camera, focus, points, limit, fewest)
 
-  kept = ever_seen(points, focus)
+  seen = ever_seen(points, focus)
   prove every mark: Length {
-    if focus.has(mark) { identical(seen_at(kept, mark), seen_at(points, mark)) }
+    if focus.has(mark) { identical(seen_at(seen, mark), seen_at(points, mark)) }
   } by {
     same_at_mark(points, focus, mark)
   }
@@ -120,7 +120,7 @@ spec fn shows_just(view: View, film: Film, sights: [Sight]) -> Bool {
   }
 }
 
-proof fn flawless_competes(
+proof fn none_soft_competes(
   runs: [View],
   index: Int,
   camera: Camera,
@@ -131,11 +131,11 @@ proof fn flawless_competes(
   require 0 <= index < runs.size,
     shows_just(runs[index], camera.film, sights),
     runs[index].focus.has(setting.focus)
-  require bounds_always_hold(camera, sights), is_flawless(camera, setting, sights, limit)
+  require bounds_always_hold(camera, sights), leaves_none_soft(camera, setting, sights, limit)
 
   claim search.competes_in(runs, camera, setting, limit, true)
 
-  rivals.flawless_is_rival(camera, setting, sights, limit)
+  rivals.none_soft_is_rival(camera, setting, sights, limit)
 }
 
 proof fn first_run_competes(runs: [View], camera: Camera, sights: [Sight], limit: Length) {
@@ -153,6 +153,6 @@ proof fn first_run_competes(runs: [View], camera: Camera, sights: [Sight], limit
       search.competes_in(runs, camera, setting, limit, true)
     }
   } by {
-    flawless_competes(runs, 0, camera, setting, sights, limit)
+    none_soft_competes(runs, 0, camera, setting, sights, limit)
   }
 }

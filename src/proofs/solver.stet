@@ -16,10 +16,10 @@ proof fn verdicts_go_by_sights(scene: Scene, points: [Point], sights: [Sight]) {
   require are_sights_of(sights, scene, points)
 
   claim every setting: Setting {
-    works(scene, points, setting)
-      == rivals.is_flawless(scene.camera, setting, sights, scene.blur_limit)
+    leaves_none_soft(scene, points, setting)
+      == rivals.leaves_none_soft(scene.camera, setting, sights, scene.blur_limit)
   } by {
-    works_if_flawless(scene, points, sights, setting)
+    softness_goes_by_sights(scene, points, sights, setting)
   }
 
   claim every setting: Setting {
@@ -57,11 +57,11 @@ proof fn shown_points(scene: Scene, points: [Point], sights: [Sight], setting: S
   }
 }
 
-proof fn works_if_flawless(scene: Scene, points: [Point], sights: [Sight], setting: Setting) {
+proof fn softness_goes_by_sights(scene: Scene, points: [Point], sights: [Sight], setting: Setting) {
   require are_sights_of(sights, scene, points)
 
-  claim works(scene, points, setting)
-    == rivals.is_flawless(scene.camera, setting, sights, scene.blur_limit)
+  claim leaves_none_soft(scene, points, setting)
+    == rivals.leaves_none_soft(scene.camera, setting, sights, scene.blur_limit)
 
   shown_points(scene, points, sights, setting)
 }
@@ -104,7 +104,7 @@ proof fn soft_only_if_forced(
   require rivals.is_best_for_shown(scene.camera, setting, sights, scene.blur_limit)
   require sharpens(scene, points, rival, setting)
 
-  claim rivals.is_flawless(scene.camera, setting, sights, scene.blur_limit)
+  claim rivals.leaves_none_soft(scene.camera, setting, sights, scene.blur_limit)
 
   shown = shown_at(scene.camera.film, setting.focus, sights)
   shown_points(scene, points, sights, setting)
@@ -160,11 +160,11 @@ proof fn kept_waste_nothing(
   if not fates.has(:kept) { return }
 
   prove optional.serves(scene, first, fates, setting) and optional.is_harmless(scene, setting)
-  prove works(scene, counted, setting)
+  prove leaves_none_soft(scene, counted, setting)
   prove every rival: Setting {
     if bounds_hold(scene)
         and wastes_nothing(scene, scene.required(), first)
-        and works(scene, counted, rival)
+        and leaves_none_soft(scene, counted, rival)
         and keeps_points(scene, counted, rival, setting) {
       keeps_points(scene, counted, setting, rival) and setting.stop.f_number <= rival.stop.f_number
     }
@@ -173,7 +173,7 @@ proof fn kept_waste_nothing(
       if is_shown(scene, first, point) { is_shown(scene, setting, point) }
     }
 
-    prove works(scene, scene.required(), rival)
+    prove leaves_none_soft(scene, scene.required(), rival)
     prove keeps_points(scene, scene.required(), rival, first)
     prove optional.serves(scene, first, fates, rival)
   }
