@@ -4,6 +4,7 @@
 // holds of the rounded floats too, so they agree with `optics.is_in_frame` even on the very edge.
 import ./camera { Camera, Film }
 import ./optics { Sight }
+import ./scale { Scale }
 import ./units { Length, millimeters }
 
 // The same as `is_past_edge`, along one axis of the picture.
@@ -32,14 +33,11 @@ pub spec fn shown_at(film: Film, focus: Length, sights: [Sight]) -> [Sight] {
   sights.filter(sight => optics.is_in_frame(film, focus, sight))
 }
 
-// Returns the camera with just the focus marks that have all of these points in frame.
-pub fn holding(camera: Camera, sights: [Sight]) -> Camera? {
-  claim if result is some(held) {
-    held == Camera { ..camera, focus: held.focus } and held.focus.is_part_of(camera.focus)
-  }
-
+// Returns the camera's focus marks that have all of these points in frame, if there are any.
+pub fn marks_showing(camera: Camera, sights: [Sight]) -> Scale<Length>? {
+  claim if result is some(marks) { marks.is_part_of(camera.focus) }
   claim every mark: Length {
-    is_included = result is some(held) and held.focus.has(mark)
+    is_included = result is some(marks) and marks.has(mark)
     is_included == (camera.focus.has(mark) and shows_all(camera.film, mark, sights))
   }
 
@@ -51,12 +49,22 @@ pub fn holding(camera: Camera, sights: [Sight]) -> Camera? {
     moves_steadily(camera.film, sight, shorter, longer)
   }
 
-  focus = try camera.focus.narrowed(
+  camera.focus.narrowed(
     focus => sights.any(sight => is_past_edge(camera.film, focus, sight, is_outbound: false)),
     focus => sights.any(sight => is_past_edge(camera.film, focus, sight, is_outbound: true)),
   )
+}
 
-  Camera { ..camera, focus }
+// A point, and the focus marks that have it in frame.
+pub data Visible {
+  index: Int,  // the point's place in the list that it came from
+  sight: Sight,
+  marks: Scale<Length>,
+}
+
+// Returns none if no mark has the point in frame.
+pub fn Visible.of(camera: Camera, index: Int, sight: Sight) -> Visible? {
+  Visible { index, sight, marks: try marks_showing(camera, [sight]) }
 }
 
 pub spec fn can_show(camera: Camera, sight: Sight) -> Bool {
@@ -71,17 +79,17 @@ pub spec fn can_show_all(camera: Camera, sights: [Sight]) -> Bool {
   }
 }
 
-// The same as `holding`, for points that have been in frame together.
-pub fn still_holding(camera: Camera, sights: [Sight]) -> Camera {
+// The same as `marks_showing`, for points that have been in frame together.
+pub fn marks_still_showing(camera: Camera, sights: [Sight]) -> Scale<Length> {
   proved require can_show_all(camera, sights)
 
-  claim holding(camera, sights) == result
+  claim marks_showing(camera, sights) == result
 
-  held = holding(camera, sights)
+  marks = marks_showing(camera, sights)
 
   // So the panic is never reached.
-  prove held is not none
-  held else panic("one focus has shown these points together")
+  prove marks is not none
+  marks else panic("one focus has shown these points together")
 }
 
 // A point that has left the frame stays out, and one that's yet to come in was out before.

@@ -2,15 +2,15 @@ import random
 import ./fixtures { Rig, coarse_camera, field_camera, sight }
 import ./models
 
-test "holding keeps just the marks that have the points in frame" (seed: Int) {
+test "it finds just the marks that have the points in frame" (seed: Int) {
   var rng = random.new(seed)
   film = Film { width: 120, height: 96, rise: each(0, 70), shift: each(0, -70) }
   camera = Camera { ..field_camera(), film }
   point = sight(rng.normal() * 300.0, each(0.0, rng.normal() * 300.0), 1000.0)
-  held = holding(camera, [point])
+  marks = marks_showing(camera, [point])
   for millimeters in 80..=320 {
     focus: Length = fixtures.whole(millimeters)
-    expect (held is some(part) and part.focus.has(focus)) == optics.is_in_frame(film, focus, point)
+    expect (marks is some(run) and run.has(focus)) == optics.is_in_frame(film, focus, point)
   }
 }
 
@@ -41,7 +41,7 @@ test "the marks agree with the verdict for points on the very edge" (seed: Int) 
   (firsts, seconds) = (on_an_edge(edit rng, camera, past), on_an_edge(edit rng, camera, past))
   for index, first in firsts {
     pair = [first, seconds[index]]
-    expect (holding(camera, pair).map(held => models.every_mark(held.focus)) else [])
+    expect (marks_showing(camera, pair).map(run => models.every_mark(run)) else [])
       == models.every_mark(camera.focus)
         .filter(focus => pair.all(point => optics.is_in_frame(camera.film, focus, point)))
   }

@@ -9,7 +9,7 @@ part proofs/framing
 
 import ./camera { Camera, Film, Setting }
 import ./coverage
-import ./edges { can_show, holding, shown_at, shows_all, still_holding }
+import ./edges { Visible, can_show, shown_at, shows_all }
 import ./fullest
 import ./movements
 import ./optics { Sight }
@@ -48,7 +48,7 @@ fn best_holding(
     }
   }
 
-  narrowed = try holding(camera, held)
+  narrowed = Camera { ..camera, focus: try edges.marks_showing(camera, held) }
   proof rivals.same_in_part(narrowed, camera, counted, limit)
   movements.simplest_setting(narrowed, counted, limit, needs_sharp)
 }
@@ -213,8 +213,8 @@ fn fuller(camera: Camera, sights: [Sight], limit: Length, shown: [Sight]) -> Set
 
   if shown.size == sights.size { return none }
 
-  held = still_holding(camera, shown)
-  fullest.best_setting(camera, held.focus, sights, limit, fewest: shown.size + 1)
+  marks = edges.marks_still_showing(camera, shown)
+  fullest.best_setting(camera, marks, sights, limit, fewest: shown.size + 1)
 }
 
 // Returns the setting that the points in the picture get by themselves, if that makes them sharp
@@ -226,33 +226,28 @@ fn for_picture_alone(camera: Camera, sights: [Sight], limit: Length, chosen: Set
   if shown_alone.size > shown.size { chosen } else { alone }
 }
 
-// Returns the index of each point that's in frame when it's focused on, with the marks that show
-// it. Those that stay in frame to the longest bellows come first.
-fn focused_points(camera: Camera, sights: [Sight]) -> List<(Int, Scale<Length>)> {
-  claim every (index, marks) in result {
-    0 <= index < sights.size and are_marks_of(marks, camera, sights[index])
-  }
-
+// Returns the points that are in frame when they're focused on. Those that stay in frame to the
+// longest bellows come first.
+fn focused_points(camera: Camera, sights: [Sight]) -> List<Visible> {
+  claim every point in result { is_one_of(point, camera, sights) }
   claim every index, sight in sights {
     if is_seen_when_focused(camera, sight) and can_show(camera, sight) {
-      any (listed, _) in result { listed == index }
+      any point in result { point.index == index }
     }
   }
 
-  var points = List<(Int, Scale<Length>)>()
+  var points = List<Visible>()
   for index, sight in sights {
-    invariant every (listed, marks) in points {
-      0 <= listed < sights.size and are_marks_of(marks, camera, sights[listed])
-    }
+    invariant every point in points { is_one_of(point, camera, sights) }
 
-    if is_seen_when_focused(camera, sight) and holding(camera, [sight]) is some(held) {
-      points.push((index, held.focus))
+    if is_seen_when_focused(camera, sight) and Visible.of(camera, index, sight) is some(point) {
+      points.push(point)
     }
   }
 
   // A tie goes by where the points are, so that their order can't change the answer.
-  points.sorted_by(((index, marks)) => {
-    (-marks.high, sights[index].nearness, sights[index].ray.x, sights[index].ray.y)
+  points.sorted_by(point => {
+    (-point.marks.high, point.sight.nearness, point.sight.ray.x, point.sight.ray.y)
   })
 }
 
@@ -272,18 +267,19 @@ fn point_to_hold(camera: Camera, sights: [Sight]) -> Int? {
   candidates = focused_points(camera, sights)
 
   // Each point's marks are mostly among those before, so one search can rule out thousands.
-  var held = copy camera, uncovered: Scale<Length>? = none
-  for place, (index, marks) in candidates {
+  var narrowed = copy camera, uncovered: Scale<Length>? = none
+  for place, point in candidates {
     invariant if uncovered is some(tried) {
       tried.is_part_of(camera.focus) and never_covers(camera, tried, sights)
     }
 
-    invariant every (_, earlier) in candidates[..place] { never_covers(camera, earlier, sights) }
+    invariant every earlier in candidates[..place] { never_covers(camera, earlier.marks, sights) }
 
+    marks = point.marks
     if uncovered is some(tried) and tried.has(marks.low) and tried.has(marks.high) { continue }
-    held.focus = marks
-    proof covers_in_part(held, camera, sights)
-    if search.finds_cover(held) { return index }
+    narrowed.focus = marks
+    proof covers_in_part(narrowed, camera, sights)
+    if search.finds_cover(narrowed) { return point.index }
     uncovered = marks
   }
 
@@ -305,9 +301,9 @@ fn last_resort(camera: Camera, sights: [Sight], limit: Length) -> Setting {
   // Aiming the camera again is no use if the film can't be covered.
   if not search.finds_cover(camera) { fail NoSetting.film_not_covered }
 
-  held = point_to_hold(camera, sights) else fail NoSetting.nothing_in_frame
+  held_index = point_to_hold(camera, sights) else fail NoSetting.nothing_in_frame
   cast = List.filled_by(sights.size, index => {
-    (sights[index], if index == held { Role.held } else { Role.left_out })
+    (sights[index], if index == held_index { Role.held } else { Role.left_out })
   })
 
   settle(camera, cast, limit, proof_only(sights))

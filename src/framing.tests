@@ -105,8 +105,10 @@ test "the first choice is the one for just the points that it has in frame" (see
   seen = points.filter(point => optics.is_in_frame(camera.film, chosen.focus, point))
 
   // The focus is free, or is held back by one of those points.
-  cameras = seen.filter_map(point => holding(camera, [point])) + [camera]
-  expect cameras.any(held => movements.simplest_setting(held, seen, 0.1) == chosen)
+  runs = seen.filter_map(point => edges.marks_showing(camera, [point])) + [camera.focus]
+  expect runs.any(focus => {
+    movements.simplest_setting(Camera { ..camera, focus }, seen, 0.1) == chosen
+  })
 }
 
 // Says whether the lens is tilted, and whether it's swung.

@@ -7,16 +7,13 @@ part proofs/fullest
 
 import ./camera { Camera, Film, Setting }
 import ./coverage
-import ./edges { holding, shown_at }
+import ./edges { Visible, shown_at }
 import ./movements
 import ./optics { Sight }
 import ./scale { Scale }
 import ./rivals { all_sharp, bounds_always_hold, is_as_full, leaves_none_soft, is_sharp_rival }
 import ./search { View }
 import ./units { Length }
-
-// A point, and the focus marks that have it in frame.
-data Visible { sight: Sight, marks: Scale<Length> }
 
 // Returns the marks at which these points come into the frame, and the first after they leave it.
 fn crossings(focus: Scale<Length>, points: [Visible]) -> List<Length> {
@@ -209,8 +206,7 @@ fn visible_points(camera: Camera, sights: [Sight]) -> List<Visible> {
       }
     }
 
-    held = holding(camera, [sight]) else continue
-    points.push(Visible { sight, marks: held.focus })
+    if Visible.of(camera, index, sight) is some(point) { points.push(point) }
   }
 
   points

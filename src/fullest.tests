@@ -1,7 +1,7 @@
 import ./fixtures { field_camera, marks, sight }
 
 fn visible(ahead: F64, low: Length, high: Length) -> Visible {
-  Visible { sight: sight(0.0, 0.0, ahead), marks: marks<Length>(low, high, 0.5) }
+  Visible { index: 0, sight: sight(0.0, 0.0, ahead), marks: marks<Length>(low, high, 0.5) }
 }
 
 fn runs(points: [Visible], fewest: Int = 1) -> List<(Length, Length, Int)> {

@@ -9,7 +9,7 @@ import ./apertures { FNumber }
 import ./camera { Camera, Setting }
 import ./coverage
 import ./deciding
-import ./edges { holding, shows_all }
+import ./edges { Visible, shows_all }
 import ./framing
 import ./fullest
 import ./optics { Sight }
@@ -114,11 +114,11 @@ fn risky_marks(scene: Scene, first: Setting) -> List<Scale<Length>> {
 
     if point.is_optional or judge(scene, first, point) is not :out_of_frame { continue }
     sight = scene.sight(point) else continue
-    run = holding(scene.camera, [sight])?.focus else continue
-    if run.high < first.focus {
-      shorter = max(shorter else run.high, run.high)
+    Visible { marks, .. } = Visible.of(scene.camera, index, sight) else continue
+    if marks.high < first.focus {
+      shorter = max(shorter else marks.high, marks.high)
     } else {
-      longer = min(longer else run.low, run.low)
+      longer = min(longer else marks.low, marks.low)
     }
   }
 

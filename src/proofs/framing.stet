@@ -81,6 +81,10 @@ spec fn are_marks_of(marks: Scale<Length>, camera: Camera, sight: Sight) -> Bool
   }
 }
 
+spec fn is_one_of(point: Visible, camera: Camera, sights: [Sight]) -> Bool {
+  0 <= point.index < sights.size and are_marks_of(point.marks, camera, sights[point.index])
+}
+
 // Says whether no setting at these focus marks covers the film, so long as the bounds hold.
 spec fn never_covers(camera: Camera, marks: Scale<Length>, sights: [Sight]) -> Bool {
   opaque
