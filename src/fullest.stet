@@ -10,9 +10,9 @@ import ./coverage
 import ./edges { Visible, shown_at }
 import ./movements
 import ./optics { Sight }
-import ./scale { Scale }
 import ./rivals { all_sharp, bounds_always_hold, is_as_full, leaves_none_soft, is_sharp_rival }
-import ./search { View }
+import ./scale { Scale }
+import ./search { View, has_sharp_setting }
 import ./units { Length }
 
 // Returns the marks at which these points come into the frame, and the first after they leave it.
@@ -81,7 +81,7 @@ fn views_of_seen(
     rivals.sharp_with_fewer(camera, rival, seen_at(points, rival.focus), always, limit)
   }
 
-  if not can_be_sharp(camera, focus, always, limit) { return [] }
+  if not search.can_be_sharp(camera, focus, always, limit) { return [] }
 
   cuts = crossings(focus, points).sorted()
   if cuts.is_empty() { return [View { focus, sights: always }] }
@@ -91,20 +91,6 @@ fn views_of_seen(
   most = shorter.first()?.sights.size else fewest
   longer = views(camera, longer_marks, points, limit, fewest: most)
   fuller_of(shorter, longer, most)
-}
-
-// Says whether some setting within `focus` makes these points sharp.
-pub fn can_be_sharp(camera: Camera, focus: Scale<Length>, sights: [Sight], limit: Length) -> Bool {
-  proved require focus.is_part_of(camera.focus)
-
-  claim if result { has_sharp_setting(camera, focus, sights, limit) }
-  claim every rival: Setting {
-    if focus.has(rival.focus) and is_sharp_rival(camera, rival, sights, limit) { result }
-  }
-
-  held = Camera { ..camera, focus }
-  proof rivals.same_in_part(held, camera, sights, limit)
-  sights.is_empty() or search.best_setting(held, sights, limit, needs_sharp: true) is not none
 }
 
 // Joins the views of two halves. Those of the shorter have `most` points, and the others no fewer.

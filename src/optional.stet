@@ -11,11 +11,11 @@ import ./coverage
 import ./deciding
 import ./edges { Visible, shows_all }
 import ./framing
-import ./fullest
 import ./optics { Sight }
 import ./rivals
 import ./scale { Scale }
 import ./scene { Point, Scene }
+import ./search
 import ./units { Length }
 import ./verdicts { bounds_hold, is_sharp_for, is_shown, judge }
 
@@ -151,7 +151,7 @@ fn is_sharp_at_any(
   sights = scene.sights(points)
   proof sharp_goes_by_sights(scene, points, sights)
   proof rivals.same_in_part(camera, scene.camera, sights, scene.blur_limit)
-  marks.any(focus => fullest.can_be_sharp(camera, focus, sights, scene.blur_limit))
+  marks.any(focus => search.can_be_sharp(camera, focus, sights, scene.blur_limit))
 }
 
 // Says whether the stop is within the optional limit. The one that the required points get always

@@ -10,7 +10,7 @@ import ./frontier { Frontier }
 import ./optics { Sight }
 import ./rank { Rank, rank_setting }
 import ./region { Bounds, Region }
-import ./rivals { Standing, all_sharp, is_rival, standing_of }
+import ./rivals { Standing, all_sharp, is_rival, is_sharp_rival, standing_of }
 import ./scale { Scale }
 import ./units { Length }
 
@@ -97,6 +97,36 @@ pub fn best_setting(
   }
 
   best.map(((_, setting)) => setting)
+}
+
+pub spec fn has_sharp_setting(
+  camera: Camera,
+  focus: Scale<Length>,
+  sights: [Sight],
+  limit: Length,
+) -> Bool {
+  opaque
+
+  sights.size == 0 or any setting: Setting {
+    all_sharp(camera, setting, sights, limit)
+      and camera.allows(setting)
+      and coverage.covers(camera, setting)
+      and focus.has(setting.focus)
+  }
+}
+
+// Says whether some setting within `focus` makes these points sharp.
+pub fn can_be_sharp(camera: Camera, focus: Scale<Length>, sights: [Sight], limit: Length) -> Bool {
+  proved require focus.is_part_of(camera.focus)
+
+  claim if result { has_sharp_setting(camera, focus, sights, limit) }
+  claim every rival: Setting {
+    if focus.has(rival.focus) and is_sharp_rival(camera, rival, sights, limit) { result }
+  }
+
+  narrowed = Camera { ..camera, focus }
+  proof rivals.same_in_part(narrowed, camera, sights, limit)
+  sights.is_empty() or best_setting(narrowed, sights, limit, needs_sharp: true) is not none
 }
 
 fn covers_within(camera: Camera, region: Region) -> Bool {

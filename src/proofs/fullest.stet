@@ -63,22 +63,6 @@ spec fn misses_none(
   }
 }
 
-spec fn has_sharp_setting(
-  camera: Camera,
-  focus: Scale<Length>,
-  sights: [Sight],
-  limit: Length,
-) -> Bool {
-  opaque
-
-  sights.size == 0 or any setting: Setting {
-    all_sharp(camera, setting, sights, limit)
-      and camera.allows(setting)
-      and coverage.covers(camera, setting)
-      and focus.has(setting.focus)
-  }
-}
-
 spec fn ever_seen(points: [Visible], focus: Scale<Length>) -> [Visible] {
   points.filter(point => point.marks.low <= focus.high and focus.low <= point.marks.high)
 }
