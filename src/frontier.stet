@@ -29,7 +29,7 @@ pub type Frontier {
   // Only a few points ever matter, so the bounds use just those that have been the blurriest.
   troublesome: List<Sight>,
   queue: Heap<Ranked>,
-  popped: Int = 0,
+  visits: Int = 0,
 }
   claim every sight in @troublesome { is_among(sight, @sights) }
   claim is_heap(@queue.items(), is_better)
@@ -129,22 +129,19 @@ pub fn Frontier.pop(edit self) -> Ranked? {
   }
 
   proof ranks_are_ordered(@queue.items())
-  taken = try @queue.pop(is_better)
-
-  // Without this, thousands of regions would be halved down to single marks for want of a point
-  // that rules them out. With more points it's done less often, so it costs a small share of the
-  // search.
-  @popped += 1
-  if @popped % (32 + @sights.size / 8) == 0 { @heed_blurriest(taken.region.middle()) }
-
-  taken
+  @queue.pop(is_better)
 }
 
-// Has later bounds take into account the point that this setting blurs the most.
-fn Frontier.heed_blurriest(edit self, setting: Setting) {
-  lens = Lens.at(@camera, setting)
-  worst = @sights.max_by(sight => lens.blur(sight)) else panic("there's a point to focus on")
-  @troublesome.push_unique(worst)
+// Counts a region that the search is looking into. Every so often, it has later bounds take into
+// account the blurriest point at the region's middle.
+//
+// Without this, thousands of regions would be halved down to single marks for want of a point that
+// rules them out. With more points it's done less often, so it costs a small share of the search.
+pub fn Frontier.learn_from(edit self, region: Region) {
+  @visits += 1
+  if @visits % (32 + @sights.size / 8) == 0 {
+    @troublesome.push_unique(Lens.at(@camera, region.middle()).blurriest(@sights))
+  }
 }
 
 // Ranks a setting, and has later bounds take its blurriest point into account.

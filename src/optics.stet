@@ -77,6 +77,10 @@ pub fn Lens.blur(self, sight: Sight) -> F64 {
   combined(@defocus(sight), diffraction(@opening, @focus))
 }
 
+pub fn Lens.blurriest(self, sights: [Sight]) -> Sight {
+  sights.max_by(sight => @blur(sight)) else panic("there's a point to focus on")
+}
+
 // Blur is judged and printed in whole microns. Rounding up never makes a soft point look sharp.
 pub fn microns(blur: F64) -> F64 {
   claim result.is_nan() or blur * 1000.0 <= result

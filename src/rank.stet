@@ -64,7 +64,7 @@ pub fn rank_setting(
   claim rivals.is_among(result.1, sights)
 
   lens = Lens.at(camera, setting)
-  worst = sights.max_by(sight => lens.blur(sight)) else panic("there's a point to focus on")
+  worst = lens.blurriest(sights)
   prove every sight in sights {
     rivals.microns_at(camera, setting, sight) <= optics.microns(lens.blur(worst))
   } by {

@@ -83,6 +83,7 @@ pub fn best_setting(
     if best is some((best_rank, _)) and best_rank <= next.rank { break }
     if needs_sharp and next.rank.is_soft { break }
 
+    regions.learn_from(next.region)
     if next.region.only_setting() is some(setting) {
       if not coverage.covers(camera, setting) { continue }
       rank = regions.try_out(setting)
