@@ -10,6 +10,7 @@ part proofs/framing
 import ./camera { Camera, Film, Setting }
 import ./coverage
 import ./edges { Visible, can_show, shown_at, shows_all }
+import ./focused { is_seen_at_its_mark, is_seen_when_focused }
 import ./fullest
 import ./movements
 import ./optics { Sight }
@@ -56,30 +57,6 @@ fn best_holding(
 // Returns the best of the settings that have every point in frame and sharp, if there are any.
 pub fn best_with_all_sharp(camera: Camera, sights: [Sight], limit: Length) -> Setting? {
   best_holding(camera, sights, sights, limit, needs_sharp: true)
-}
-
-// Returns where a straight lens images the point, or as near to that as the bellows goes. It's
-// rounded to a length, so that an image that's just on a mark never falls a hair past it.
-fn exact_focus(camera: Camera, sight: Sight) -> Length {
-  convergence = 1.0 / F64(camera.focal_length) - sight.nearness
-  image = if convergence > 0.0 { Length.from_float(1.0 / convergence, :half_even) } else { none }
-  min(max(image else camera.focus.high, camera.focus.low), camera.focus.high)
-}
-
-// Says whether the point is on the ground glass with the lens straight, at the first mark that
-// reaches its image, or else with the bellows right out.
-fn is_seen_at_its_mark(camera: Camera, sight: Sight) -> Bool {
-  claim if result { can_show(camera, sight) }
-
-  exact = exact_focus(camera, sight)
-  reaching = camera.focus.narrowed(focus => focus < exact, _ => false)
-  optics.is_in_frame(camera.film, reaching?.low else camera.focus.high, sight)
-}
-
-// The same, but a point also counts if it's there at its exact focus, which may be between marks.
-pub fn is_seen_when_focused(camera: Camera, sight: Sight) -> Bool {
-  optics.is_in_frame(camera.film, exact_focus(camera, sight), sight)
-    or is_seen_at_its_mark(camera, sight)
 }
 
 // A point only moves down this list, so the rounds below come to an end.

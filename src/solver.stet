@@ -5,6 +5,7 @@ import ./camera { Setting }
 import ./coverage
 import ./deciding
 import ./edges { shown_at, shows_all }
+import ./focused
 import ./framing
 import ./optics { Lens, Sight }
 import ./optional { Choice, Fate }
@@ -86,7 +87,7 @@ spec fn shows_a_focused_point(scene: Scene, points: [Point], rival: Setting) -> 
   scene.camera.allows(rival) and coverage.covers(scene.camera, rival) and any point in points {
     is_shown(scene, rival, point)
       and scene.sight(point) is some(sight)
-      and framing.is_seen_when_focused(scene.camera, sight)
+      and focused.is_seen_when_focused(scene.camera, sight)
   }
 }
 
