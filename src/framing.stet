@@ -14,6 +14,7 @@ import ./focused { is_seen_at_its_mark, is_seen_when_focused }
 import ./fullest
 import ./movements
 import ./optics { Sight }
+import ./refusal { NoSetting }
 import ./rivals {
   all_sharp, bounds_always_hold, can_cover, can_offer, is_as_wide, is_best_for_shown,
   leaves_none_soft, is_rival, is_sharp_rival,
@@ -21,8 +22,6 @@ import ./rivals {
 import ./scale { Scale }
 import ./search
 import ./units { Length }
-
-pub type NoSetting = film_not_covered | nothing_in_frame
 
 // Returns the best setting for the `counted` points, of those that have the `held` ones in frame.
 fn best_holding(
@@ -275,10 +274,10 @@ fn last_resort(camera: Camera, sights: [Sight], limit: Length) -> Setting {
     }
   }
 
-  // Aiming the camera again is no use if the film can't be covered.
-  if not search.finds_cover(camera) { fail NoSetting.film_not_covered }
+  reason = refusal.for_empty_frame(camera)
+  if reason is :film_not_covered { fail reason }
 
-  held_index = point_to_hold(camera, sights) else fail NoSetting.nothing_in_frame
+  held_index = point_to_hold(camera, sights) else fail reason
   cast = List.filled_by(sights.size, index => {
     (sights[index], if index == held_index { Role.held } else { Role.left_out })
   })
@@ -347,7 +346,7 @@ pub fn frame(camera: Camera, sights: [Sight], limit: Length) -> Setting {
     rivals.none_soft_is_rival(camera, rival, sights, limit)
   }
 
-  if sights.is_empty() { return last_resort(camera, sights, limit) }
+  if sights.is_empty() { fail refusal.for_empty_frame(camera) }
   if best_with_all_sharp(camera, sights, limit) is some(setting) {
     proof all_are_shown(camera.film, setting.focus, sights)
     return setting

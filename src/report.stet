@@ -3,8 +3,8 @@ import unicode
 import ./apertures { f_number_text }
 import ./camera { Camera, Film, Setting }
 import ./coverage
-import ./framing { NoSetting }
 import ./optics { Sight }
+import ./refusal { NoSetting }
 import ./scale { Scale }
 import ./scene { Point, Scene }
 import ./solver { Reading, Solution }

@@ -2,6 +2,7 @@ import random
 import ./camera { Camera }
 import ./fixtures { Rig, edge_scene, field_camera, marks, point, rigid_camera, setting }
 import ./models
+import ./refusal { NoSetting }
 import ./units { Angle, Length }
 
 fn scene_of(points: List<Point>) -> Scene {
@@ -122,7 +123,7 @@ test "each kind of drawn scene has sharp, soft and lost points, and turns the le
   expect solutions.count(solution => solution.setting.swing != 0) >= 20
 }
 
-fn refusal(scene: Scene) -> framing.NoSetting? {
+fn reason_for(scene: Scene) -> NoSetting? {
   _ = solve(scene) catch reason { return reason }
   none
 }
@@ -135,7 +136,7 @@ test "I'm told that the film can't be covered just if no setting covers it" (see
     var scene = edge_scene(edit rng, rig)
     scene.camera.focal_length *= rng.between(1, 2)
     is_hopeless = models.try_every_setting(scene.camera, []).is_empty()
-    expect (refusal(scene) == :film_not_covered) == is_hopeless
+    expect (reason_for(scene) == :film_not_covered) == is_hopeless
   }
 }
 
@@ -166,7 +167,7 @@ test "a point that's there once I focus on it gets a setting, if any shows it" (
     // With the smaller limit, no point can be sharp.
     var scene = edge_scene(edit rng, rig)
     if rng.chance(0.7) { scene.blur_limit = 0.001 }
-    if refusal(scene) != :nothing_in_frame { continue }
+    if reason_for(scene) != :nothing_in_frame { continue }
 
     covering = models.covering_marks(scene.camera)
     for seen in scene.sights(scene.points) {
