@@ -1,6 +1,7 @@
 import random
 import ./fixtures { Rig, coarse_camera, field_camera, marks, rigid_camera, setting, sight }
 import ./models
+import ./movements
 import ./rays
 import ./scene { Scene }
 import ./units { Angle }
@@ -82,7 +83,7 @@ test "every point is in frame and sharp if any setting allows, and at the widest
 fn first_choice(camera: Camera, points: [Sight], limit: Length) -> Setting? {
   if points.is_empty() { return none }
   best_with_all_sharp(camera, points, limit)
-    else (compromise(camera, points, limit) catch _ { return none })
+    else (rounds.starting_with_seen(camera, points, limit) catch _ { return none })
 }
 
 test "the first choice is the one for just the points that it has in frame" (seed: Int) {
