@@ -9,49 +9,22 @@ part proofs/framing
 
 import ./camera { Camera, Film, Setting }
 import ./coverage
-import ./edges { Visible, can_show, shown_at, shows_all }
+import ./edges { shown_at, shows_all }
 import ./focused { is_seen_when_focused }
 import ./fullest
+import ./last_resort
 import ./optics { Sight }
 import ./refusal
 import ./rivals {
   bounds_always_hold, can_cover, can_offer, is_as_wide, is_best_for_shown, leaves_none_soft,
-  is_rival, is_sharp_rival,
+  is_sharp_rival,
 }
 import ./rounds
-import ./scale { Scale }
-import ./search
 import ./units { Length }
 
 // Returns the best of the settings that have every point in frame and sharp, if there are any.
 pub fn best_with_all_sharp(camera: Camera, sights: [Sight], limit: Length) -> Setting? {
   rounds.best_holding(camera, sights, sights, limit, needs_sharp: true)
-}
-
-// Of the settings that have more in frame than the points that are `shown`, and all of it sharp,
-// returns the best of those that have the most.
-fn fuller(camera: Camera, sights: [Sight], limit: Length, shown: [Sight]) -> Setting? {
-  proved require edges.can_show_all(camera, shown)
-
-  claim if result is some(setting) {
-    leaves_none_soft(camera, setting, sights, limit)
-      and shows_all(camera.film, setting.focus, shown)
-      and shown_at(camera.film, setting.focus, sights).size > shown.size
-  }
-
-  claim every rival: Setting {
-    if bounds_always_hold(camera, sights)
-        and leaves_none_soft(camera, rival, sights, limit)
-        and shows_all(camera.film, rival.focus, shown)
-        and shown_at(camera.film, rival.focus, sights).size > shown.size {
-      result is some(setting) and rivals.is_as_full(camera.film, setting, rival, sights)
-    }
-  }
-
-  if shown.size == sights.size { return none }
-
-  marks = edges.marks_still_showing(camera, shown)
-  fullest.best_setting(camera, marks, sights, limit, fewest: shown.size + 1)
 }
 
 // Returns the setting that the points in the picture get by themselves, if that makes them sharp
@@ -61,85 +34,6 @@ fn for_picture_alone(camera: Camera, sights: [Sight], limit: Length, chosen: Set
   alone = best_with_all_sharp(camera, shown, limit) else return chosen
   shown_alone = sights.filter(sight => optics.is_in_frame(camera.film, alone.focus, sight))
   if shown_alone.size > shown.size { chosen } else { alone }
-}
-
-// Returns the points that are in frame when they're focused on. Those that stay in frame to the
-// longest bellows come first.
-fn focused_points(camera: Camera, sights: [Sight]) -> List<Visible> {
-  claim every point in result { is_one_of(point, camera, sights) }
-  claim every index, sight in sights {
-    if is_seen_when_focused(camera, sight) and can_show(camera, sight) {
-      any point in result { point.index == index }
-    }
-  }
-
-  var points = List<Visible>()
-  for index, sight in sights {
-    invariant every point in points { is_one_of(point, camera, sights) }
-
-    if is_seen_when_focused(camera, sight) and Visible.of(camera, index, sight) is some(point) {
-      points.push(point)
-    }
-  }
-
-  // A tie goes by where the points are, so that their order can't change the answer.
-  points.sorted_by(point => {
-    (-point.marks.high, point.sight.nearness, point.sight.ray.x, point.sight.ray.y)
-  })
-}
-
-// Of the points that are in frame when they're focused on, and that a setting that covers the film
-// shows, returns the index of the one that stays in frame to the longest bellows.
-fn point_to_hold(camera: Camera, sights: [Sight]) -> Int? {
-  claim if result is some(index) {
-    0 <= index < sights.size and can_offer(camera, sights[index])
-  }
-
-  claim if result is none and bounds_always_hold(camera, sights) {
-    every sight in sights {
-      not (is_seen_when_focused(camera, sight) and can_offer(camera, sight))
-    }
-  }
-
-  candidates = focused_points(camera, sights)
-
-  // Each point's marks are mostly among those before, so one search can rule out thousands.
-  var narrowed = copy camera, uncovered: Scale<Length>? = none
-  for place, point in candidates {
-    invariant if uncovered is some(tried) {
-      tried.is_part_of(camera.focus) and never_covers(camera, tried, sights)
-    }
-
-    invariant every earlier in candidates[..place] { never_covers(camera, earlier.marks, sights) }
-
-    marks = point.marks
-    if uncovered is some(tried) and tried.has(marks.low) and tried.has(marks.high) { continue }
-    narrowed.focus = marks
-    proof covers_in_part(narrowed, camera, sights)
-    if search.finds_cover(narrowed) { return point.index }
-    uncovered = marks
-  }
-
-  none
-}
-
-// Holds one point in frame, however soft that leaves it, and any others that come in with it.
-fn last_resort(camera: Camera, sights: [Sight], limit: Length) -> Setting {
-  claim if succeeds { camera.allows(result) and coverage.covers(camera, result) }
-  claim if succeeds { is_best_for_shown(camera, result, sights, limit) }
-  claim if fails :film_not_covered and bounds_always_hold(camera, sights) { not can_cover(camera) }
-  claim if fails :nothing_in_frame { can_cover(camera) }
-  claim if fails :nothing_in_frame and bounds_always_hold(camera, sights) {
-    every sight in sights {
-      not (is_seen_when_focused(camera, sight) and can_offer(camera, sight))
-    }
-  }
-
-  reason = refusal.for_empty_frame(camera)
-  if reason is :film_not_covered { fail reason }
-
-  held_index = point_to_hold(camera, sights) else fail reason
-  rounds.starting_with_held(camera, sights, limit, held_index)
 }
 
 pub fn frame(camera: Camera, sights: [Sight], limit: Length) -> Setting {
@@ -212,12 +106,18 @@ pub fn frame(camera: Camera, sights: [Sight], limit: Length) -> Setting {
   settled = rounds.starting_with_seen(camera, sights, limit) else {
     // Any mark shows all of no points.
     prove camera.focus.has(camera.focus.low) and shows_all(camera.film, camera.focus.low, [])
-    rescued = fuller(camera, sights, limit, shown: []) else last_resort(camera, sights, limit)
+    rescued = fullest.fuller(camera, sights, limit, shown: [])
+      else last_resort.hold_a_point(camera, sights, limit)
     return for_picture_alone(camera, sights, limit, rescued)
   }
 
   shown = sights.filter(sight => optics.is_in_frame(camera.film, settled.focus, sight))
   prove identical(shown, shown_at(camera.film, settled.focus, sights))
   proof keeping_is_transitive(camera.film, sights, settled.focus)
-  for_picture_alone(camera, sights, limit, fuller(camera, sights, limit, shown) else settled)
+  for_picture_alone(
+    camera,
+    sights,
+    limit,
+    fullest.fuller(camera, sights, limit, shown) else settled,
+  )
 }

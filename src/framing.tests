@@ -199,7 +199,7 @@ test "the first choice gives way only to the best of the fullest settings" (seed
     rounding = rays.half_mark_blur(scene.camera, best.setting)
     as_good = rivals.filter(trial => trial.microns <= best.microns + rounding)
 
-    chosen = fuller(scene.camera, points, scene.blur_limit, scene.sights(had))
+    chosen = fullest.fuller(scene.camera, points, scene.blur_limit, scene.sights(had))
       else panic("there's a fuller setting")
     expect offered == for_picture_alone(scene.camera, points, scene.blur_limit, chosen)
     expect as_good.any(trial => trial.setting == chosen)

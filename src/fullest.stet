@@ -7,7 +7,7 @@ part proofs/fullest
 
 import ./camera { Camera, Film, Setting }
 import ./coverage
-import ./edges { Visible, shown_at }
+import ./edges { Visible, shown_at, shows_all }
 import ./movements
 import ./optics { Sight }
 import ./rivals { all_sharp, bounds_always_hold, is_as_full, leaves_none_soft, is_sharp_rival }
@@ -120,7 +120,7 @@ fn fuller_of(take shorter: List<View>, take longer: List<View>, most: Int) -> Li
 
 // Returns the best of the settings within `focus` that have the most points in frame, with all of
 // them sharp. That has to be at least `fewest`.
-pub fn best_setting(
+fn best_setting(
   camera: Camera,
   focus: Scale<Length>,
   sights: [Sight],
@@ -174,6 +174,32 @@ pub fn best_setting(
   }
 
   found
+}
+
+// Of the settings that have more in frame than the points that are `shown`, and all of it sharp,
+// returns the best of those that have the most.
+pub fn fuller(camera: Camera, sights: [Sight], limit: Length, shown: [Sight]) -> Setting? {
+  proved require edges.can_show_all(camera, shown)
+
+  claim if result is some(setting) {
+    leaves_none_soft(camera, setting, sights, limit)
+      and shows_all(camera.film, setting.focus, shown)
+      and shown_at(camera.film, setting.focus, sights).size > shown.size
+  }
+
+  claim every rival: Setting {
+    if bounds_always_hold(camera, sights)
+        and leaves_none_soft(camera, rival, sights, limit)
+        and shows_all(camera.film, rival.focus, shown)
+        and shown_at(camera.film, rival.focus, sights).size > shown.size {
+      result is some(setting) and is_as_full(camera.film, setting, rival, sights)
+    }
+  }
+
+  if shown.size == sights.size { return none }
+
+  marks = edges.marks_still_showing(camera, shown)
+  best_setting(camera, marks, sights, limit, fewest: shown.size + 1)
 }
 
 // Returns the points that some focus mark has in frame.
