@@ -1,10 +1,8 @@
-// Settles which points are in the picture.
+// Chooses the setting for some points, and so which of them are in the picture.
 //
-// The frame narrows as the bellows grows, so the focus decides which points are in it, and they
-// decide the focus. This finds a setting that was chosen for just the points that it has in frame.
-// The search never gains by pushing a point out, since it's judged on a fixed set of them. That
-// setting then gives way to any fuller one, which shows those points and more, all of them sharp.
-// If the rounds lose every point and there's no such setting, they start again with one point held.
+// A setting that has them all in frame and sharp comes first. If there's none, the rounds find one
+// for as many as stay in frame. That gives way to any fuller one, which shows those points and
+// more, all of them sharp. If the frame is still empty, the last resort holds one point in it.
 part proofs/framing
 
 import ./camera { Camera, Film, Setting }
@@ -27,13 +25,18 @@ pub fn best_with_all_sharp(camera: Camera, sights: [Sight], limit: Length) -> Se
   rounds.best_holding(camera, sights, sights, limit, needs_sharp: true)
 }
 
+fn in_frame(film: Film, focus: Length, sights: [Sight]) -> List<Sight> {
+  claim identical(result, shown_at(film, focus, sights))
+
+  sights.filter(sight => optics.is_in_frame(film, focus, sight))
+}
+
 // Returns the setting that the points in the picture get by themselves, if that makes them sharp
 // and shows no others. Those outside it may have swayed the choice between a tilt and a swing.
 fn for_picture_alone(camera: Camera, sights: [Sight], limit: Length, chosen: Setting) -> Setting {
-  shown = sights.filter(sight => optics.is_in_frame(camera.film, chosen.focus, sight))
+  shown = in_frame(camera.film, chosen.focus, sights)
   alone = best_with_all_sharp(camera, shown, limit) else return chosen
-  shown_alone = sights.filter(sight => optics.is_in_frame(camera.film, alone.focus, sight))
-  if shown_alone.size > shown.size { chosen } else { alone }
+  if in_frame(camera.film, alone.focus, sights).size > shown.size { chosen } else { alone }
 }
 
 pub fn frame(camera: Camera, sights: [Sight], limit: Length) -> Setting {
@@ -103,21 +106,15 @@ pub fn frame(camera: Camera, sights: [Sight], limit: Length) -> Setting {
     return setting
   }
 
-  settled = rounds.starting_with_seen(camera, sights, limit) else {
-    // Any mark shows all of no points.
-    prove camera.focus.has(camera.focus.low) and shows_all(camera.film, camera.focus.low, [])
-    rescued = fullest.fuller(camera, sights, limit, shown: [])
-      else last_resort.hold_a_point(camera, sights, limit)
-    return for_picture_alone(camera, sights, limit, rescued)
-  }
+  settled = rounds.starting_with_seen(camera, sights, limit)
+  shown = if settled is some(setting) { in_frame(camera.film, setting.focus, sights) } else { [] }
 
-  shown = sights.filter(sight => optics.is_in_frame(camera.film, settled.focus, sight))
-  prove identical(shown, shown_at(camera.film, settled.focus, sights))
-  proof keeping_is_transitive(camera.film, sights, settled.focus)
-  for_picture_alone(
-    camera,
-    sights,
-    limit,
-    fullest.fuller(camera, sights, limit, shown) else settled,
-  )
+  // Any mark shows all of no points.
+  prove camera.focus.has(camera.focus.low) and shows_all(camera.film, camera.focus.low, [])
+  proof keeping_is_transitive(camera.film, sights, settled?.focus else camera.focus.low)
+
+  chosen = fullest.fuller(camera, sights, limit, shown)
+    else settled
+    else last_resort.hold_a_point(camera, sights, limit)
+  for_picture_alone(camera, sights, limit, chosen)
 }
