@@ -26,22 +26,26 @@ pub type Fate =
   | needs(FNumber)  // It would have been kept, but this stop is past the limit.
   | given_up
 
+// The points that lead to a setting by themselves.
+pub type Basis =
+  | required_points         // all of them, if no optional one is kept
+  | with_kept(List<Point>)  // the kept ones, and the required ones in the first picture
+
 pub data Choice {
   setting: Setting,
-  fates: List<Fate>,    // one for each of the scene's points
-  given: List<Point>?,  // the points that gave the setting, if an optional one is kept
+  fates: List<Fate>,  // one for each of the scene's points
+  basis: Basis,
 }
 
-// Given the fates of the scene's first few points, returns the next one, if there is one, with
-// those that were kept and the required ones that `first` has in frame. They're in the scene's
-// order.
-fn together(scene: Scene, first: Setting, fates: [Fate]) -> List<Point> {
-  claim are_had(result, scene, first, fates + [:kept])
+// Returns the required points that `first` has in frame and the optional ones that these fates
+// keep, in the scene's order. There may be fates for just the first few points.
+fn points_had(scene: Scene, first: Setting, fates: [Fate]) -> List<Point> {
+  claim are_had(result, scene, first, fates)
 
   var points = List<Point>()
   for index, point in scene.points {
     counts = if point.is_optional {
-      index == fates.size or fates.get(index) == :kept
+      fates.get(index) == :kept
     } else {
       judge(scene, first, point) is not :out_of_frame
     }
@@ -166,14 +170,14 @@ pub fn choose(scene: Scene, first: Setting) -> Choice {
   claim result.fates.size == scene.points.size
     and is_sound(scene, first, result.fates, result.setting)
   claim loses_none(scene, first, result.fates)
-  claim if result.given is some(points) {
+  claim if result.basis is :with_kept(points) {
     deciding.leads_to(scene, points, result.setting)
   } else {
     result.setting == first
   }
 
   risky = if scene.has_optional() { risky_marks(scene, first) } else { [] }
-  var setting = first, fates = List<Fate>(), given: List<Point>? = none
+  var setting = first, fates = List<Fate>(), basis = Basis.required_points
   var is_safe = false  // whether a point that's sharp at `setting` can be kept without a search
   for point in scene.points {
     // After each point, the choice so far does no harm, and has lost none that could be had.
@@ -187,13 +191,13 @@ pub fn choose(scene: Scene, first: Setting) -> Choice {
       // A search would find this same stop, at which no setting can do any harm.
       fate = :kept
     } else if point.is_optional {
-      wanted = together(scene, first, fates)
+      wanted = points_had(scene, first, fates + [:kept])
       proof had_are_served(wanted, scene, first, fates + [:kept])
       match harmless_setting(scene, wanted) {
         some(found) if is_acceptable_stop(scene, first, found.stop.f_number) => {
           fate = :kept
           setting = found
-          given = wanted
+          basis = :with_kept(wanted)
           is_safe = not is_sharp_at_any(scene, wanted, found.stop.f_number, risky)
 
           // More points only rule out more settings, so this holds until the next search.
@@ -207,10 +211,10 @@ pub fn choose(scene: Scene, first: Setting) -> Choice {
     fates.push(fate)
   }
 
-  if not is_safe { return Choice { setting, fates, given } }
+  if not is_safe { return Choice { setting, fates, basis } }
 
   // Any points that were kept since the last search have their say in the setting too.
-  all_had = together(scene, first, fates)
+  all_had = points_had(scene, first, fates)
   proof had_are_served(all_had, scene, first, fates)
   best = harmless_setting(scene, all_had)
 
@@ -221,5 +225,5 @@ pub fn choose(scene: Scene, first: Setting) -> Choice {
 
   final = best else panic("no setting at this stop does any harm")
   if final.stop.f_number > setting.stop.f_number { panic("the setting so far has them all sharp") }
-  Choice { setting: final, fates, given: all_had }
+  Choice { setting: final, fates, basis: :with_kept(all_had) }
 }

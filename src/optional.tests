@@ -135,7 +135,7 @@ fn fates_by_search(scene: Scene, first: Setting) -> List<Fate> {
   var searched = List<Fate>()
   for point in scene.points {
     found = if point.is_optional {
-      harmless_setting(scene, together(scene, first, searched))
+      harmless_setting(scene, points_had(scene, first, searched + [:kept]))
     } else {
       none
     }

@@ -236,7 +236,7 @@ pub fn solve(scene: Scene) -> Solution {
   required: [Point] = if scene.has_optional() { scene.required() } else { scene.points }
   prove required == scene.required()
   first = first_setting(scene, required)
-  Choice { setting, fates, given } = optional.choose(scene, first)
+  Choice { setting, fates, basis } = optional.choose(scene, first)
   readings = List.filled_by(scene.points.size, index => {
     point = scene.points[index]
     Reading { point, verdict: judge(scene, setting, point), fate: fates[index] }
@@ -245,6 +245,10 @@ pub fn solve(scene: Scene) -> Solution {
   proof required_lose_nothing(scene, first, setting, fates)
   proof kept_waste_nothing(scene, first, setting, readings, fates)
   proof none_is_lost(scene, first, readings, fates)
-  deciders = deciding.deciding_points(scene, given else required, setting)
+  deciders = match basis {
+    :required_points => deciding.deciding_points(scene, required, setting)
+    :with_kept(points) => deciding.deciding_points(scene, points, setting)
+  }
+
   Solution { setting, first, readings, deciders }
 }
