@@ -1,9 +1,9 @@
 // Settles which of the optional points are kept.
 //
 // They're tried in the order written, each with the points that are already in the picture. Nothing
-// is ever taken out of it, so a point can't cost one that matters more. Most points are sharp at
-// the setting so far, and need no search of their own.
-part proofs/optional
+// is ever taken out of it, so a point can't cost one that matters more. `Choice.try_next` is the
+// whole rule, and shortcut.stet only saves most points their search.
+part shortcut, proofs/optional
 
 import ./apertures { FNumber }
 import ./camera { Camera, Setting }
@@ -33,7 +33,7 @@ pub type Basis =
 
 pub data Choice {
   setting: Setting,
-  fates: List<Fate>,  // one for each of the scene's points
+  fates: List<Fate>,  // one for each of the scene's points so far
   basis: Basis,
 }
 
@@ -97,72 +97,28 @@ fn harmless_setting(scene: Scene, points: [Point]) -> Setting? {
   if is_harmful { none } else { setting }
 }
 
-// Returns the focus marks, on either side of `first`'s, from where a required point that it leaves
-// out would first come into frame. Only a setting at one of those can be harmful.
-fn risky_marks(scene: Scene, first: Setting) -> List<Scale<Length>> {
-  claim every marks in result { marks.is_part_of(scene.camera.focus) }
-  claim has_every_risk(result, scene, first)
-
-  focus = scene.camera.focus
-  var shorter: Length? = none, longer: Length? = none
-  for index, point in scene.points {
-    invariant focus.has(shorter else focus.low) and focus.has(longer else focus.low)
-    invariant every earlier in scene.points[..index] {
-      every setting: Setting {
-        if brings_in(scene, first, setting, earlier) {
-          (shorter is some(mark) and setting.focus <= mark)
-            or (longer is some(mark) and setting.focus >= mark)
-        }
-      }
-    }
-
-    if point.is_optional or judge(scene, first, point) is not :out_of_frame { continue }
-    sight = scene.sight(point) else continue
-    Visible { marks, .. } = Visible.of(scene.camera, index, sight) else continue
-    if marks.high < first.focus {
-      shorter = max(shorter else marks.high, marks.high)
-    } else {
-      longer = min(longer else marks.low, marks.low)
-    }
-  }
-
-  var risky = List<Scale<Length>>()
-  if shorter is some(mark) { risky.push(focus.part(focus.low, mark)) }
-  if longer is some(mark) { risky.push(focus.part(mark, focus.high)) }
-  risky
-}
-
-// Says whether some setting makes the points sharp, at this stop and one of these focus marks.
-fn is_sharp_at_any(
-  scene: Scene,
-  points: [Point],
-  f_number: FNumber,
-  marks: [Scale<Length>],
-) -> Bool {
-  proved require every focus in marks { focus.is_part_of(scene.camera.focus) }
-  proved require every point in points { scene.points.has(point) }
-
-  claim every rival: Setting {
-    if bounds_hold(scene)
-        and is_sharp_for(scene, points, rival)
-        and rival.stop.f_number == f_number {
-      result or every focus in marks { not focus.has(rival.focus) }
-    }
-  }
-
-  stops = scene.camera.stops.filter(stop => stop.f_number == f_number)
-  camera = Camera { ..scene.camera, stops }
-  sights = scene.sights(points)
-  proof sharp_goes_by_sights(scene, points, sights)
-  proof rivals.same_in_part(camera, scene.camera, sights, scene.blur_limit)
-  marks.any(focus => search.can_be_sharp(camera, focus, sights, scene.blur_limit))
-}
-
 // Says whether the stop is within the optional limit. The one that the required points get always
 // is.
 pub fn is_acceptable_stop(scene: Scene, first: Setting, f_number: FNumber) -> Bool {
   narrowest = scene.optional_limit else return true
   f_number <= max(narrowest, first.stop.f_number)
+}
+
+// Decides the fate of the next point, which is optional. It's kept if it has a harmless setting
+// with those that are had already, at an acceptable stop.
+fn Choice.try_next(edit self, scene: Scene, first: Setting) {
+  next = @fates.size
+  @fates.push(:kept)  // until it fails one of the tests
+  wanted = points_had(scene, first, @fates)
+  proof had_are_served(wanted, scene, first, @fates)
+  match harmless_setting(scene, wanted) {
+    some(found) if is_acceptable_stop(scene, first, found.stop.f_number) => {
+      @setting = found
+      @basis = :with_kept(wanted)
+    }
+    some(found) => @fates[next] = :needs(found.stop.f_number)
+    none => @fates[next] = :given_up
+  }
 }
 
 // Starts from `first`, which is the setting that the required points get by themselves.
@@ -176,54 +132,25 @@ pub fn choose(scene: Scene, first: Setting) -> Choice {
     result.setting == first
   }
 
-  risky = if scene.has_optional() { risky_marks(scene, first) } else { [] }
-  var setting = first, fates = List<Fate>(), basis = Basis.required_points
-  var is_safe = false  // whether a point that's sharp at `setting` can be kept without a search
+  var choice = Choice { setting: first, fates: [], basis: :required_points }
+  var shortcut = Shortcut(scene, first)
   for point in scene.points {
     // After each point, the choice so far does no harm, and has lost none that could be had.
-    invariant is_sound(scene, first, fates, setting) and loses_none(scene, first, fates)
-    invariant if is_safe {
-      fates.has(:kept) and none_harms(scene, first, fates, setting)
+    invariant is_sound(scene, first, choice.fates, choice.setting)
+      and loses_none(scene, first, choice.fates)
+    invariant if shortcut.is_harm_ruled_out {
+      choice.fates.has(:kept) and none_harms(scene, first, choice.fates, choice.setting)
     }
 
-    var fate = Fate.required
-    if point.is_optional and is_safe and judge(scene, setting, point) is :sharp(_) {
-      // A search would find this same stop, at which no setting can do any harm.
-      fate = :kept
-    } else if point.is_optional {
-      wanted = points_had(scene, first, fates + [:kept])
-      proof had_are_served(wanted, scene, first, fates + [:kept])
-      match harmless_setting(scene, wanted) {
-        some(found) if is_acceptable_stop(scene, first, found.stop.f_number) => {
-          fate = :kept
-          setting = found
-          basis = :with_kept(wanted)
-          is_safe = not is_sharp_at_any(scene, wanted, found.stop.f_number, risky)
-
-          // More points only rule out more settings, so this holds until the next search.
-          prove if is_safe { none_harms(scene, first, fates + [:kept], found) }
-        }
-        some(found) => fate = :needs(found.stop.f_number)
-        none => fate = :given_up
-      }
+    if not point.is_optional {
+      choice.fates.push(:required)
+    } else if shortcut.keeps(scene, choice, point) {
+      choice.fates.push(:kept)
+    } else {
+      choice.try_next(scene, first)
+      shortcut.follow_search(scene, choice)
     }
-
-    fates.push(fate)
   }
 
-  if not is_safe { return Choice { setting, fates, basis } }
-
-  // Any points that were kept since the last search have their say in the setting too.
-  all_had = points_had(scene, first, fates)
-  proof had_are_served(all_had, scene, first, fates)
-  best = harmless_setting(scene, all_had)
-
-  // So neither panic is reached, as long as the bounds hold.
-  prove if bounds_hold(scene) {
-    best is some(found) and found.stop.f_number <= setting.stop.f_number
-  }
-
-  final = best else panic("no setting at this stop does any harm")
-  if final.stop.f_number > setting.stop.f_number { panic("the setting so far has them all sharp") }
-  Choice { setting: final, fates, basis: :with_kept(all_had) }
+  shortcut.finish(scene, first, choice)
 }

@@ -130,7 +130,7 @@ test "it keeps the points that rerunning the scene by hand would" (seed: Int) {
   }
 }
 
-// Returns the fates that come of a search for each point, with none taken to be safe.
+// Returns the fates that come of a search for each point, with no shortcut.
 fn fates_by_search(scene: Scene, first: Setting) -> List<Fate> {
   var searched = List<Fate>()
   for point in scene.points {
