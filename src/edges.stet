@@ -64,6 +64,9 @@ pub data Visible {
 
 // Returns none if no mark has the point in frame.
 pub fn Visible.of(camera: Camera, index: Int, sight: Sight) -> Visible? {
+  claim if result is some(point) { point.index == index and identical(point.sight, sight) }
+  claim result?.marks == marks_showing(camera, [sight])
+
   Visible { index, sight, marks: try marks_showing(camera, [sight]) }
 }
 

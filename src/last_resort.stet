@@ -26,6 +26,11 @@ fn focused_points(camera: Camera, sights: [Sight]) -> List<Visible> {
   var points = List<Visible>()
   for index, sight in sights {
     invariant every point in points { is_one_of(point, camera, sights) }
+    invariant every earlier in 0..index {
+      if is_seen_when_focused(camera, sights[earlier]) and can_show(camera, sights[earlier]) {
+        any point in points { point.index == earlier }
+      }
+    }
 
     if is_seen_when_focused(camera, sight) and Visible.of(camera, index, sight) is some(point) {
       points.push(point)

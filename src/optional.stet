@@ -107,9 +107,21 @@ pub fn is_acceptable_stop(scene: Scene, first: Setting, f_number: FNumber) -> Bo
 // Decides the fate of the next point, which is optional. It's kept if it has a harmless setting
 // with those that are had already, at an acceptable stop.
 fn Choice.try_next(edit self, scene: Scene, first: Setting) {
+  proved require scene.points.get(@fates.size)?.is_optional == true
+  proved require @is_right(scene, first)
+
+  claim @is_right(scene, first) and @fates.size == old @fates.size + 1
+  claim if @fates.last() == :kept {
+    @basis is :with_kept(points) and are_had(points, scene, first, @fates)
+  } else {
+    if (old self).can_do_no_harm(scene, first) { @can_do_no_harm(scene, first) }
+  }
+
+  spec earlier = @fates
   next = @fates.size
   @fates.push(:kept)  // until it fails one of the tests
   wanted = points_had(scene, first, @fates)
+  prove @fates == earlier + [:kept]
   proof had_are_served(wanted, scene, first, @fates)
   match harmless_setting(scene, wanted) {
     some(found) if is_acceptable_stop(scene, first, found.stop.f_number) => {
@@ -119,6 +131,10 @@ fn Choice.try_next(edit self, scene: Scene, first: Setting) {
     some(found) => @fates[next] = :needs(found.stop.f_number)
     none => @fates[next] = :given_up
   }
+
+  prove @fates == earlier + [@fates[next]]
+  prove @fates[next] is :kept or not can_keep_next(scene, first, earlier)
+  proof one_more_fate(scene, first, earlier, @fates[next], old @setting)
 }
 
 // Starts from `first`, which is the setting that the required points get by themselves.
@@ -134,13 +150,11 @@ pub fn choose(scene: Scene, first: Setting) -> Choice {
 
   var choice = Choice { setting: first, fates: [], basis: :required_points }
   var shortcut = Shortcut(scene, first)
-  for point in scene.points {
+  for index, point in scene.points {
     // After each point, the choice so far does no harm, and has lost none that could be had.
-    invariant is_sound(scene, first, choice.fates, choice.setting)
-      and loses_none(scene, first, choice.fates)
-    invariant if shortcut.is_harm_ruled_out {
-      choice.fates.has(:kept) and none_harms(scene, first, choice.fates, choice.setting)
-    }
+    invariant choice.fates.size == index and choice.is_right(scene, first)
+    invariant shortcut.knows_the_risks(scene, first)
+    invariant if shortcut.is_harm_ruled_out { choice.can_do_no_harm(scene, first) }
 
     if not point.is_optional {
       choice.fates.push(:required)
@@ -148,7 +162,7 @@ pub fn choose(scene: Scene, first: Setting) -> Choice {
       choice.fates.push(:kept)
     } else {
       choice.try_next(scene, first)
-      shortcut.follow_search(scene, choice)
+      shortcut.follow_search(scene, choice, proof_only(first))
     }
   }
 

@@ -19,14 +19,32 @@ fn Shortcut.keeps(self, scene: Scene, choice: Choice, point: Point) -> Bool {
 
 // Takes account of a search, which has a new setting if it kept its point. More points only rule
 // out more settings, so what's learned here holds until the next one does.
-fn Shortcut.follow_search(edit self, scene: Scene, choice: Choice) {
+fn Shortcut.follow_search(edit self, scene: Scene, choice: Choice, first: ProofOnly<Setting>) {
+  proved require @knows_the_risks(scene, first), choice.is_right(scene, first)
+  proved require if choice.fates.last() == :kept {
+    choice.basis is :with_kept(points) and are_had(points, scene, first, choice.fates)
+  } else {
+    not @is_harm_ruled_out or choice.can_do_no_harm(scene, first)
+  }
+
+  claim @knows_the_risks(scene, first)
+  claim if @is_harm_ruled_out { choice.can_do_no_harm(scene, first) }
+
   if choice.fates.last() == :kept and choice.basis is :with_kept(points) {
+    proof had_are_served(points, scene, first, choice.fates)
+    prove scene.has_optional() and is_theirs(scene, first, choice.fates, choice.setting)
     @is_harm_ruled_out = rules_out_harm(scene, points, choice.setting.stop.f_number, @risky)
   }
 }
 
 // Gives any points that were kept without a search their say in the setting.
 fn Shortcut.finish(self, scene: Scene, first: Setting, take choice: Choice) -> Choice {
+  proved require choice.fates.size == scene.points.size
+  proved require choice.is_right(scene, first)
+  proved require if @is_harm_ruled_out { choice.can_do_no_harm(scene, first) }
+
+  claim result.fates == (old choice).fates and result.is_right(scene, first)
+
   if not @is_harm_ruled_out { return choice }
 
   points = points_had(scene, first, choice.fates)

@@ -86,6 +86,20 @@ proof fn had_are_served(points: [Point], scene: Scene, first: Setting, fates: [F
   }
 }
 
+// A point that isn't kept changes nothing for those that are had.
+proof fn one_more_fate(scene: Scene, first: Setting, fates: [Fate], fate: Fate, setting: Setting) {
+  require scene.points.get(fates.size)?.is_optional == true
+
+  claim if fate is :needs(_) | :given_up and is_sound(scene, first, fates, setting) {
+    is_sound(scene, first, fates + [fate], setting)
+  }
+
+  claim if loses_none(scene, first, fates)
+      and (fate is :kept or not can_keep_next(scene, first, fates)) {
+    loses_none(scene, first, fates + [fate])
+  }
+}
+
 // The search's claims are about sights, and these are about the points' verdicts.
 proof fn sharp_goes_by_sights(scene: Scene, points: [Point], sights: [Sight]) {
   require identical(sights, scene.sights(points)), every point in points { scene.points.has(point) }
@@ -158,4 +172,20 @@ spec fn none_harms(scene: Scene, first: Setting, fates: [Fate], setting: Setting
       is_harmless(scene, rival)
     }
   }
+}
+
+spec fn Choice.is_right(self, scene: Scene, first: Setting) -> Bool {
+  is_sound(scene, first, @fates, @setting) and loses_none(scene, first, @fates) and match @basis {
+    :required_points => @setting == first
+    :with_kept(points) => deciding.leads_to(scene, points, @setting)
+  }
+}
+
+spec fn Choice.can_do_no_harm(self, scene: Scene, first: Setting) -> Bool {
+  @fates.has(:kept) and none_harms(scene, first, @fates, @setting)
+}
+
+spec fn Shortcut.knows_the_risks(self, scene: Scene, first: Setting) -> Bool {
+  (every marks in @risky { marks.is_part_of(scene.camera.focus) })
+    and (not scene.has_optional() or has_every_risk(@risky, scene, first))
 }
