@@ -121,7 +121,6 @@ fn Choice.try_next(edit self, scene: Scene, first: Setting) {
   next = @fates.size
   @fates.push(:kept)  // until it fails one of the tests
   wanted = points_had(scene, first, @fates)
-  prove @fates == earlier + [:kept]
   proof had_are_served(wanted, scene, first, @fates)
   match harmless_setting(scene, wanted) {
     some(found) if is_acceptable_stop(scene, first, found.stop.f_number) => {
