@@ -18,7 +18,7 @@ fn Shortcut.keeps(self, scene: Scene, choice: Choice, point: Point) -> Bool {
 }
 
 // Takes account of a search, which has a new setting if it kept its point. More points only rule
-// out more settings, so what's learned here holds until the next one does.
+// out more settings, so what's learned here holds until another search keeps a point.
 fn Shortcut.follow_search(edit self, scene: Scene, choice: Choice, first: ProofOnly<Setting>) {
   proved require @knows_the_risks(scene, first), choice.is_right(scene, first)
   proved require if choice.fates.last() == :kept {

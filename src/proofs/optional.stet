@@ -174,6 +174,7 @@ spec fn none_harms(scene: Scene, first: Setting, fates: [Fate], setting: Setting
   }
 }
 
+// Says whether the choice does no harm, has lost no point that could be had, and has a true basis.
 spec fn Choice.is_right(self, scene: Scene, first: Setting) -> Bool {
   is_sound(scene, first, @fates, @setting) and loses_none(scene, first, @fates) and match @basis {
     :required_points => @setting == first
@@ -181,6 +182,7 @@ spec fn Choice.is_right(self, scene: Scene, first: Setting) -> Bool {
   }
 }
 
+// Says whether keeping a point that's sharp at this setting could never lead to a harmful one.
 spec fn Choice.can_do_no_harm(self, scene: Scene, first: Setting) -> Bool {
   @fates.has(:kept) and none_harms(scene, first, @fates, @setting)
 }
