@@ -25,7 +25,8 @@ None.
    points and the kept ones.
 9. Stopping down never makes the image circle smaller. A scene is refused at its `image circle` line if
    any figure is smaller than one for a wider stop, in whatever order they're written, and even if the
-   lens lacks those stops. Equal figures are fine, and a plain one counts as the widest stop's of all.
+   lens lacks those stops. Equal figures are fine. A plain figure counts as being for the widest stop
+   of all.
 10. An optional point never costs a required one its sharpness or its place in the frame.
 11. Optional points never stop me down past my limit. That's the `optional limit`, or the stop that
     the required points get alone if that's narrower.
@@ -38,8 +39,8 @@ None.
     settings that cover the film. A point is in frame when focused on if a straight lens has it there at
     its exact focus, or at the first mark that reaches it. A focus past the marks is taken as the
     nearest one.
-15. A shortcut never changes the answer. Skipping blocks of settings, ruling out runs of focus marks
-    and keeping an optional point without a search all give what trying everything would.
+15. A faster answer is the same answer. The shortcuts are skipping blocks of settings, ruling out runs
+    of focus marks, and keeping an optional point without a search. Each gives what the slow way would.
 
 ## Other rules
 
@@ -84,13 +85,18 @@ cost of a soft picture.
 
 ### Optional points
 
-- The stop in `optional, needs f/32` is for that point and those kept before it, and takes no account
-  of any kept later.
+- The setting starts as the one that the required points get by themselves. Each optional point is tried
+  with those kept so far and the required points in that first picture. It's kept if some setting has
+  them all in frame and sharp, and the one that they'd get by themselves leaves no other required point
+  in frame and soft, at a stop within the limit. That then becomes the setting.
+- A point that isn't kept has no say, and none is kept when a required point is soft.
+- A point that only the limit keeps out says what it needs, as in `optional, needs f/32`. That stop is
+  for the point and those kept before it, and takes no account of any kept later.
 - The "Optional" row counts the optional points that are sharp at the final setting, kept or not.
 - While a required point is out of frame, an optional one may be given up though another setting would
   keep it and do no harm.
 - The `optional limit` is read like a stop in the `apertures` line, so its `f/` may be left out. It
-  changes nothing in a scene with no optional point.
+  needn't be one of the lens's stops, and changes nothing in a scene with no optional point.
 
 ### "Decided by"
 
@@ -98,13 +104,22 @@ cost of a soft picture.
   optional one is kept, and otherwise the kept ones and the required ones in the first picture.
 - The deciding points are in the scene's order, and include the blurriest one. No other could be left
   out without changing the setting, so where two would decide equally, one is named. One that's out
-  of frame is named only if the points in frame, all together, don't lead to the setting.
-- Two names that only print the same are accepted, and it adds their places in the whole list of
-  points. Names that only look alike, such as a Latin and a Cyrillic "a", are printed as they are. So
-  are names that differ invisibly, as by a zero-width space.
+  of frame is named only if the points in frame, all together, don't lead to the setting. One may be
+  named not for its blur, but because the focus has to keep it in frame.
+- A name that holds a comma or begins with a double quote is put in double quotes, and each one inside
+  it is doubled, as in `"barn, left corner", 12" rule, "cup, 3"" tall"`. The quotes go by what's
+  printed, and a name that looks blank is `""`. The list of points adds no quotes.
+- Two names that only print the same are accepted, and get their places in the whole list of points, as
+  in `"barn" (point 2)`. Names that only look alike, such as a Latin and a Cyrillic "a", are printed as
+  they are. So are names that differ invisibly, as by a zero-width space.
 
 ### The rest of the report
 
+- The report leaves direction marks out of a name, and shows a control character as �.
+- A point's blur is the root of the squares of its defocus and of the Airy disk of green light. The
+  exposure factor is the bellows length over the focal length, squared.
+- A point that's out of frame has a side that it's past in place of its blur, unless it isn't in front
+  of the lens.
 - "No setting makes all the points in the frame sharp", and any note after it, appear only if a
   required point is soft.
 - If no setting covers the film, the points aren't listed, and the report says what image circle the
@@ -113,6 +128,7 @@ cost of a soft picture.
   lens's axis, it says that no image circle could cover the film.
 - If the required points get no setting, the report lists no optional point. If there are any, it says
   "no required point is in the frame" in place of "no point is in the frame".
+- Help that can't be written exits with 101, and not with a report's 3.
 
 ### Marks and the focus scale
 
@@ -121,6 +137,8 @@ cost of a soft picture.
   marks are accepted.
 - The ruler's reading at infinity needn't be on a mark. So the line can change the setting, the blurs
   and the exit code, and "Focus" needn't be a multiple of the spacing.
+- The reading at infinity is for a lens that's one focal length from the film, and may be 0 or negative.
+  The `bellows` limits are from lens to film, with or without it.
 - The "Focus" row says "the camera's limit" at the ruler's first and last marks within the limits.
 - If none of the ruler's marks is within the limits, the scene is refused at its `bellows` line.
 - If the ruler's 0 or one of its readings is too large to hold as a length, which is about 9 million
@@ -128,6 +146,7 @@ cost of a soft picture.
 
 ### Reading a scene
 
+- No stop is offered that's wider than all of the `image circle` line's figures.
 - A stop's engraved number is taken as exact, so f/11 is 11 and not 11.3.
 - The named films are 84 by 56, 120 by 96, 170 by 120 and 245 by 195 mm, which is what a holder leaves
   bare.

@@ -4,6 +4,7 @@ import ./command/running { expect_report, refusal, with_tool }
 import ./fixtures { camera_lines, field_camera_lines }
 
 const meadow: [u8] = embed "../examples/meadow.scene"
+const branch: [u8] = embed "../examples/branch.scene"
 
 const meadow_report = """
   Aperture    f/11
@@ -29,6 +30,29 @@ test "the README's example" with scenarios {
   with_tool(() => {
     write_file("meadow.scene", meadow)
     expect run_command("meadow.scene") == CommandResult { exit_code: 1, stdout: meadow_report }
+  })
+}
+
+test "the README's example of optional points" with scenarios {
+  ending = """
+    Decided by  flowers, ridge, post
+    Optional    1 of 3 sharp, and the required points alone get f/5.6
+
+    flowers  sharp  0.054 mm
+    ridge    sharp  0.086 mm
+    branch   soft   0.266 mm  optional, needs f/32
+    twig     soft   2.226 mm  optional
+    post     sharp  0.081 mm  optional
+
+    3 sharp, 2 soft, 0 out of frame. Sharp means a blur of at most 0.102 mm.
+
+    """
+
+  with_tool(() => {
+    write_file("branch.scene", branch)
+    ran = run_command("branch.scene")
+    expect ran.exit_code == 0 and ran.stdout.starts_with("Aperture    f/16\n")
+    expect ran.stdout.ends_with(ending)
   })
 }
 
